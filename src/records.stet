@@ -1,0 +1,108 @@
+// The two firms' histories, and how they're read from CSV.
+import ./money { Money, Promise }
+import ./sheets { Sheet }
+
+// An amendment or a reissue with no promise leaves the terms as they were. `completed` is only the
+// bank's belief that the money arrived.
+pub type BankEvent =
+  | sent(Promise)
+  | amended(Promise?)
+  | reissued(replaces: Text, Promise?)
+  | cancelled
+  | refunded(Money)
+  | completed
+
+pub data BankRecord { at: Moment, ref: Text, event: BankEvent, recipient: Text? = none }
+
+pub type PartnerEvent = received | amended | reissued(replaces: Text) | cancelled | paid(Money)
+
+pub data PartnerRecord { at: Moment, ref: Text, event: PartnerEvent, bank_ref: Text? = none }
+
+// Each firm's files hold everything that it recorded up to its own cutoff, and nothing later.
+pub data Cutoffs { bank: Moment, partner: Moment }
+
+const bank_columns: [Str] = [
+  "id", "at", "event", "ref", "replaces", "recipient", "amount", "currency", "rate", "pay_currency",
+]
+
+const partner_columns: [Str] = [
+  "id", "at", "event", "ref", "replaces", "bank_ref", "amount", "currency",
+]
+
+// Adds one of the bank's files to `records`, which are kept by id.
+pub fn read_bank(text: Str, cutoff: Moment, edit records: Map<Text, BankRecord>) {
+  var sheet = Sheet.open(text, bank_columns)
+  while sheet.next() {
+    check_replaces(sheet)
+    sheet.keep(edit records, BankRecord {
+      at: time_by(cutoff, sheet),
+      ref: sheet.required("ref"),
+      event: bank_event(sheet),
+      recipient: sheet.optional("recipient"),
+    })
+  }
+}
+
+// Adds one of the partner's files to `records`, which are kept by id.
+pub fn read_partner(text: Str, cutoff: Moment, edit records: Map<Text, PartnerRecord>) {
+  var sheet = Sheet.open(text, partner_columns)
+  while sheet.next() {
+    check_replaces(sheet)
+    sheet.keep(edit records, PartnerRecord {
+      at: time_by(cutoff, sheet),
+      ref: sheet.required("ref"),
+      event: partner_event(sheet),
+      bank_ref: sheet.optional("bank_ref"),
+    })
+  }
+}
+
+fn bank_event(sheet: Sheet) -> BankEvent {
+  match sheet.required("event") {
+    "sent" => :sent(sheet.promise())
+    "amended" => :amended(new_terms(sheet))
+    "reissued" => :reissued(sheet.required("replaces"), new_terms(sheet))
+    "cancelled" => :cancelled
+    "refunded" => :refunded(sheet.money())
+    "completed" => :completed
+    else =>
+      fail sheet.expected("event", "sent, amended, reissued, cancelled, refunded or completed")
+  }
+}
+
+fn partner_event(sheet: Sheet) -> PartnerEvent {
+  match sheet.required("event") {
+    "received" => :received
+    "amended" => :amended
+    "reissued" => :reissued(sheet.required("replaces"))
+    "cancelled" => :cancelled
+    "paid" => :paid(sheet.money())
+    else => fail sheet.expected("event", "received, amended, reissued, cancelled or paid")
+  }
+}
+
+// New terms are given in full or not at all.
+fn new_terms(sheet: Sheet) -> Promise? {
+  columns = ["amount", "currency", "rate", "pay_currency"]
+  if columns.all(column => sheet.optional(column) is none) { none } else { sheet.promise() }
+}
+
+// A later record is refused and not skipped, since it may be the payout that rules out a refund.
+fn time_by(cutoff: Moment, sheet: Sheet) -> Moment {
+  at = sheet.moment("at")
+  if at > cutoff {
+    fail sheet.invalid("{at} is after this file's cutoff, {cutoff}")
+  }
+
+  at
+}
+
+// Ignoring a stray `replaces` would split one remittance in two.
+fn check_replaces(sheet: Sheet) {
+  replaced = sheet.optional("replaces") else return
+  if sheet.required("event") != "reissued" {
+    fail sheet.invalid("only a reissued record replaces a reference")
+  }
+
+  if replaced == sheet.required("ref") { fail sheet.invalid("a reissue needs a new reference") }
+}
