@@ -14,6 +14,17 @@ pub type BankEvent =
 
 pub data BankRecord { at: Moment, ref: Text, event: BankEvent, recipient: Text? = none }
 
+// Whether the record brings a new reference into use.
+pub fn BankRecord.is_issue(self) -> Bool { @event is :sent(_) | :reissued(_, _) }
+
+pub fn BankRecord.terms(self) -> Promise? {
+  match @event {
+    :sent(promise) => promise
+    :amended(promise) | :reissued(_, promise) => promise
+    :cancelled | :refunded(_) | :completed => none
+  }
+}
+
 pub type PartnerEvent = received | amended | reissued(replaces: Text) | cancelled | paid(Money)
 
 pub data PartnerRecord { at: Moment, ref: Text, event: PartnerEvent, bank_ref: Text? = none }

@@ -1,0 +1,95 @@
+// What a chain's sender was promised, and whether the bank's history can be believed.
+import ./chains { Chain }
+import ./money { Promise }
+import ./records { BankRecord }
+
+pub table Contradiction | message: Str {
+  never_sent            | "the bank has no sent record for it"
+  sent_repeatedly       | "it links more than one sent record"
+  not_issued            | "the bank used a reference that it hadn't issued"
+  tangled_reissues      | "the bank's reissues fork, loop or reuse a reference"
+  unclear_terms         | "the bank gave it different terms at the same moment"
+  late_terms            | "its terms were changed after money had moved"
+  paid_before_sent      | "it was paid out before it was sent"
+}
+
+// The bank's latest terms as of the first payout or refund, so that a later amendment can't make a
+// short payout look right. Returns none if the records don't say what they were.
+pub fn promise(chain: Chain) -> Promise? {
+  // A promise always comes from the bank's records, and never from the partner's.
+  claim if result is some(terms) { chain.bank.any(record => record.terms() == terms) }
+
+  sends = chain.bank.filter(record => record.event is :sent(_))
+  [send] = sends[..] else return none
+  moved = money_moved_at(chain)
+  revisions = chain.bank.filter(record => is_revision(record) and not is_after(record, moved))
+  latest = revisions.max_by(record => record.at) else return send.terms()
+  is_unclear = revisions.any(record => record.at == latest.at and record.terms() != latest.terms())
+  if is_unclear { none } else { latest.terms() }
+}
+
+fn is_revision(record: BankRecord) -> Bool {
+  record.event is :amended(some(_)) | :reissued(_, some(_))
+}
+
+fn is_after(record: BankRecord, moment: Moment?) -> Bool { moment is some(at) and record.at > at }
+
+fn money_moved_at(chain: Chain) -> Moment? {
+  payouts = chain.partner.filter(record => record.event is :paid(_)).map(record => record.at)
+  refunds = chain.bank.filter(record => record.event is :refunded(_)).map(record => record.at)
+  (payouts + refunds).min()
+}
+
+// A chain with no bank records has none: it's unknown to the bank, which is another matter.
+pub fn contradictions(chain: Chain) -> List<Contradiction> {
+  // A remittance whose promise can't be told never passes as sound.
+  claim if not chain.bank.is_empty() and promise(chain) is none { not result.is_empty() }
+
+  if chain.bank.is_empty() { return [] }
+  sends = chain.bank.filter(record => record.event is :sent(_))
+  [send] = sends[..] else return [if sends.is_empty() { :never_sent } else { :sent_repeatedly }]
+
+  var found = List<Contradiction>()
+  if uses_unissued_reference(chain.bank) { found.push(:not_issued) }
+  if current_reference(chain.bank) is none { found.push(:tangled_reissues) }
+  if chain.partner.any(record => record.event is :paid(_) and record.at < send.at) {
+    found.push(:paid_before_sent)
+  }
+
+  agreed = promise(chain) else return found + [:unclear_terms]
+  moved = money_moved_at(chain)
+  if chain.bank.any(record => {
+    is_revision(record) and is_after(record, moved) and record.terms() != agreed
+  }) {
+    found.push(:late_terms)
+  }
+
+  found
+}
+
+fn uses_unissued_reference(records: [BankRecord]) -> Bool {
+  issues = records.filter(record => record.is_issue())
+  issued_at = Map.of(issues, record => (record.ref, record.at))
+  records.any(record => {
+    used = if record.event is :reissued(replaced, _) { replaced[..] } else { record.ref[..] }
+    not (issued_at.get(used) is some(at) and at <= record.at)
+  })
+}
+
+// Follows the reissues from the sent record to the reference that nothing has replaced. Returns
+// none unless they all lie on that one line. Times aren't used, since several may be the same.
+pub fn current_reference(records: [BankRecord]) -> Text? {
+  send = try records.first_where(record => record.event is :sent(_))
+  var replacements = Map<Text, Text>()
+  for record in records {
+    if record.event is :reissued(replaced, _) { replacements[replaced] = record.ref }
+  }
+
+  var current = send.ref, line = Set.of([send.ref])
+  while replacements.swap_remove(current) is some(next) {
+    line.add(next)
+    current = next
+  }
+
+  if line.size == records.count(record => record.is_issue()) { current } else { none }
+}

@@ -1,0 +1,80 @@
+import ./samples { by_bank, by_partner, php, terms, usd }
+
+// A chain in which B1 was sent at hour 1 for 100 cents, and perhaps paid out later.
+fn sent_then(later: [BankRecord], paid_at: Int? = none) -> Chain {
+  var chain = Chain { bank: [by_bank(1, "B1", :sent(terms(100)))], partner: [] }
+  chain.bank.extend(later)
+  if paid_at is some(at) {
+    chain.partner.push(by_partner(at, "P1", :paid(php(4000)), "B1"))
+  }
+
+  chain
+}
+
+test "a reissue or an amendment with no terms keeps the promised rate" {
+  chain = sent_then([by_bank(2, "B2", :reissued("B1", none)), by_bank(3, "B2", :amended(none))])
+  expect promise(chain) == terms(100)
+  expect contradictions(chain).is_empty()
+  expect current_reference(chain.bank) == "B2"
+}
+
+test "the latest terms are the promise" {
+  chain = sent_then([
+    by_bank(3, "B2", :reissued("B1", terms(200, "51"))),
+    by_bank(2, "B1", :amended(terms(200))),
+  ])
+  expect promise(chain) == terms(200, "51")
+  expect contradictions(chain).is_empty()
+}
+
+test "an amendment at the moment of sending replaces the first terms" {
+  expect promise(sent_then([by_bank(1, "B1", :amended(terms(200)))])) == terms(200)
+}
+
+test "lowering the rate after a short payout doesn't change the promise" {
+  chain = sent_then([by_bank(3, "B1", :amended(terms(100, "40")))], paid_at: 2)
+  expect promise(chain) == terms(100)
+  expect contradictions(chain) == [:late_terms]
+}
+
+test "nor does lowering the amount after a short refund" {
+  chain = sent_then([by_bank(2, "B1", :refunded(usd(80))), by_bank(3, "B1", :amended(terms(80)))])
+  expect promise(chain) == terms(100)
+  expect contradictions(chain) == [:late_terms]
+}
+
+test "restating the same terms after a payout is no change" {
+  chain = sent_then([by_bank(3, "B1", :amended(terms(100, "50.00")))], paid_at: 2)
+  expect contradictions(chain).is_empty()
+}
+
+test "two sets of terms at one moment leave no promise" {
+  chain = sent_then([by_bank(2, "B1", :amended(terms(1))), by_bank(2, "B1", :amended(terms(2)))])
+  expect promise(chain) is none
+  expect contradictions(chain) == [:unclear_terms]
+}
+
+test "a chain needs exactly one sent record" {
+  expect contradictions(sent_then([by_bank(2, "B2", :sent(terms(100)))])) == [:sent_repeatedly]
+  expect contradictions(Chain { bank: [by_bank(2, "B1", :cancelled)], partner: [] })
+    == [:never_sent]
+}
+
+test "reissues at one moment are followed by reference" {
+  chain = sent_then([by_bank(1, "A", :reissued("Z", none)), by_bank(1, "Z", :reissued("B1", none))])
+  expect current_reference(chain.bank) == "A"
+  expect contradictions(chain).is_empty()
+}
+
+test "a fork or a loop of reissues is a contradiction" {
+  second = each(by_bank(2, "B3", :reissued("B1", none)), by_bank(2, "B1", :reissued("B2", none)))
+  chain = sent_then([by_bank(2, "B2", :reissued("B1", none)), second])
+  expect contradictions(chain).has(:tangled_reissues)
+}
+
+test "a reference can't be used before it's issued" {
+  early = each(by_bank(0, "B1", :cancelled), by_bank(2, "B7", :cancelled))
+  expect contradictions(sent_then([early])) == [:not_issued]
+}
+
+expect contradictions(sent_then([], paid_at: 0)) == [:paid_before_sent]
