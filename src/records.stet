@@ -25,9 +25,17 @@ pub fn BankRecord.terms(self) -> Promise? {
   }
 }
 
+pub fn BankRecord.refund(self) -> Money? {
+  if @event is :refunded(money) { money } else { none }
+}
+
 pub type PartnerEvent = received | amended | reissued(replaces: Text) | cancelled | paid(Money)
 
 pub data PartnerRecord { at: Moment, ref: Text, event: PartnerEvent, bank_ref: Text? = none }
+
+pub fn PartnerRecord.payout(self) -> Money? {
+  if @event is :paid(money) { money } else { none }
+}
 
 // Each firm's files hold everything that it recorded up to its own cutoff, and nothing later.
 pub data Cutoffs { bank: Moment, partner: Moment }

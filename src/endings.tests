@@ -1,0 +1,67 @@
+import ./records { PartnerRecord }
+import ./samples { by_bank, by_partner, hour, php, usd }
+
+// B1 is sent at hour 1, and both cutoffs are at hour 10.
+fn endings(bank: [BankRecord] = [], partner: [PartnerRecord] = []) -> Endings {
+  var chain = Chain { bank: [by_bank(1, "B1", :sent(samples.terms(100)))], partner }
+  chain.bank.extend(bank)
+  Endings.of(chain, Cutoffs { bank: hour(10), partner: hour(10) })
+}
+
+test "only cancelling the current reference cancels the remittance" {
+  reissue = by_bank(3, "B2", :reissued("B1", none))
+  expect endings([by_bank(2, "B1", :cancelled)]).standing == :cancelled
+  expect endings([by_bank(each(2, 3, 4), "B1", :cancelled), reissue]).standing == :open
+  expect endings([by_bank(3, "B2", :cancelled), reissue]).standing == :cancelled
+}
+
+test "the bank's last word stands, and a cancellation wins a tie" {
+  completion = by_bank(3, "B1", :completed)
+  expect endings([by_bank(2, "B1", :cancelled), completion]).standing == :completed
+  expect endings([by_bank(3, "B1", :cancelled), completion]).standing == :cancelled
+  expect endings([completion, by_bank(4, "B2", :reissued("B1", none))]).standing == :open
+}
+
+test "a reference is collectable until the partner pays, cancels or replaces it" {
+  receipt = by_partner(2, "P1", :received, "B1")
+  expect endings([by_bank(3, "B1", :cancelled)], [receipt]).collectable == ["P1"]
+  expect endings([], [receipt, by_partner(2, "P2", :reissued("P1"))]).collectable == ["P2"]
+  expect endings([], [receipt, by_partner(2, "P1", :cancelled)]).collectable.is_empty()
+  expect endings([], [receipt, by_partner(3, "P1", :paid(php(1)))]).collectable.is_empty()
+}
+
+test "a cancelled reference is reopened by a receipt, but not by an amendment" {
+  cancellation = by_partner(3, "P1", :cancelled, "B1")
+  expect endings([], [cancellation, by_partner(4, "P1", :received)]).collectable == ["P1"]
+  expect endings([], [cancellation, by_partner(4, "P1", :amended)]).collectable.is_empty()
+}
+
+test "a reissue that a later payout answers isn't outstanding" {
+  reissue = by_bank(4, "B2", :reissued("B1", none))
+  first = by_partner(each(3, 4), "P1", :paid(php(4000)), "B1")
+  expect endings([reissue], [first]).is_reissued_since_payout
+  expect not endings(
+    [reissue],
+    [first, by_partner(5, "P2", :paid(php(1000)), "B2")],
+  ).is_reissued_since_payout
+}
+
+test "a record at the other firm's cutoff should have been answered" {
+  at = each(10, 11)
+  late = endings(
+    [by_bank(at, "B2", :reissued("B1", none)), by_bank(at, "B2", :cancelled)],
+    [by_partner(at, "P1", :cancelled, "B1")],
+  )
+  is_late = at == 11
+  expect late.unanswered == Unanswered {
+    issue: is_late,
+    bank_ending: is_late,
+    partner_start: is_late,
+    partner_cancellation: is_late,
+  }
+}
+
+test "a late refund doesn't excuse an old cancellation that went unanswered" {
+  late = endings([by_bank(2, "B1", :cancelled), by_bank(11, "B1", :refunded(usd(100)))])
+  expect not late.unanswered.bank_ending
+}
