@@ -12,6 +12,11 @@ Money is Shown {
   fn text(self) -> Text { format(@units, @currency) }
 }
 
+// Adds up the amounts that are in `currency`, and no others.
+pub fn total(amounts: [Money], currency: Currency) -> i128 {
+  amounts.sum(amount => if amount.currency == currency { i128(amount.units) } else { 0 })
+}
+
 // `denominator` smallest units of `from` buy exactly `numerator` smallest units of `to`.
 pub data Rate { from: Currency, to: Currency, numerator: Positive, denominator: Positive }
 

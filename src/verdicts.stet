@@ -1,0 +1,137 @@
+// Judges whether the two firms' endings of a chain are compatible.
+import ./chains { Chain }
+import ./endings { Endings }
+import ./money { Currency, Money, Promise }
+import ./records { Cutoffs }
+
+// The reasons to list an obligation, in the report's order. One obligation may have several.
+pub table Finding        | needs_action: Bool | heading: Str {
+  refunded_and_collected | true               | "Refunded and collected"
+  neither                | true               | "Neither refunded nor collected"
+  paid_twice             | true               | "Double payments"
+  short_payout           | true               | "Short payouts"
+  overpaid               | true               | "Overpaid"
+  wrong_currency         | true               | "Paid in the wrong currency"
+  wrong_refund           | true               | "Refunded the wrong amount"
+  still_collectable      | true               | "Could still be paid again"
+  payout_overlooked      | true               | "Collected, but cancelled or reissued by the bank"
+  unknown_to_bank        | true               | "Unknown to the bank"
+  contradictory          | true               | "Records that contradict each other"
+  waiting                | false              | "Families still waiting"
+  too_early              | false              | "Too early to tell"
+}
+
+pub type Obligation {
+  pub readonly chain: Chain,
+  pub readonly endings: Endings,
+  pub readonly findings: List<Finding>,
+}
+
+pub fn Obligation.is_delivered(self) -> Bool {
+  @findings.is_empty() and not @endings.payouts.is_empty()
+}
+
+pub fn Obligation.is_refunded(self) -> Bool { @findings.is_empty() and @endings.payouts.is_empty() }
+
+pub fn Obligation.needs_action(self) -> Bool { @findings.any(finding => finding.needs_action) }
+
+pub fn judge(take chain: Chain, cutoffs: Cutoffs) -> Obligation {
+  endings = Endings.of(chain, cutoffs)
+  Obligation { findings: Finding.all.filter(finding => applies(finding, endings)), chain, endings }
+}
+
+fn applies(finding: Finding, endings: Endings) -> Bool {
+  is_paid = not endings.payouts.is_empty()
+  is_refunded = not endings.refunds.is_empty()
+  match finding {
+    :refunded_and_collected => is_refunded and is_paid
+    :neither => is_stranded(endings) and not may_be_mid_cancellation(endings)
+    :paid_twice => endings.payouts.size > 1 and is_overpaid(endings)
+    :short_payout => is_paid and is_short(endings)
+    :overpaid => endings.payouts.size == 1 and is_overpaid(endings)
+    :wrong_currency =>
+      endings.promise is some(promise) and not is_all_in(endings.payouts, promise.rate.to)
+    :wrong_refund => is_refunded and not is_paid and is_refund_wrong(endings)
+    :still_collectable => has_spare_reference(endings) and not may_be_mid_refund(endings)
+    :payout_overlooked => is_paid and not is_refunded and is_payout_overlooked(endings)
+    :unknown_to_bank => endings.standing is :unknown and not endings.unanswered.partner_start
+    :contradictory => not endings.contradictions.is_empty()
+    :waiting => is_waiting(endings)
+    :too_early => is_too_early(endings)
+  }
+}
+
+fn is_all_in(amounts: [Money], currency: Currency) -> Bool {
+  amounts.all(amount => amount.currency == currency)
+}
+
+// Cash in another currency can't be called short or enough, as there's no rate for it.
+fn is_short(endings: Endings) -> Bool {
+  promise = endings.promise else return false
+  is_all_in(endings.payouts, promise.rate.to)
+    and money.total(endings.payouts, promise.rate.to) < promise.least
+}
+
+// But on top of a full payout, it's too much at any rate.
+fn is_overpaid(endings: Endings) -> Bool {
+  promise = endings.promise else return false
+  paid = money.total(endings.payouts, promise.rate.to)
+  is_paid_in_full = paid > 0 and paid >= promise.least
+  paid > promise.most or (is_paid_in_full and not is_all_in(endings.payouts, promise.rate.to))
+}
+
+fn is_refund_wrong(endings: Endings) -> Bool {
+  promise = endings.promise else return false
+  not is_all_in(endings.refunds, promise.sent.currency)
+    or money.total(endings.refunds, promise.sent.currency) != promise.sent.units
+}
+
+// The bank's next step would be to refund the sender, or the partner's to pay again.
+fn is_payout_overlooked(endings: Endings) -> Bool {
+  endings.standing is :cancelled or (endings.standing is :open and endings.is_reissued_since_payout)
+}
+
+fn has_money_moved(endings: Endings) -> Bool {
+  not endings.payouts.is_empty() or not endings.refunds.is_empty()
+}
+
+// The bank wants it paid, and the partner has it ready or hasn't yet been able to report it.
+fn is_waiting(endings: Endings) -> Bool {
+  not has_money_moved(endings) and endings.standing is :open and may_be_collectable(endings)
+}
+
+fn may_be_collectable(endings: Endings) -> Bool {
+  not endings.collectable.is_empty() or endings.unanswered.issue
+}
+
+// The bank has the sender's money, and it isn't on its way to anyone.
+fn is_stranded(endings: Endings) -> Bool {
+  endings.standing is not :unknown and not has_money_moved(endings) and not is_waiting(endings)
+}
+
+fn has_spare_reference(endings: Endings) -> Bool {
+  endings.collectable.size > if has_money_moved(endings) { 0 } else { 1 }
+}
+
+// One firm has ended it since the other's cutoff, so the other's answer may be in its next file.
+fn may_be_mid_cancellation(endings: Endings) -> Bool {
+  if may_be_collectable(endings) {
+    endings.unanswered.bank_ending
+  } else {
+    endings.unanswered.partner_cancellation
+  }
+}
+
+// The bank has refunded it, and the partner's next report may show that it has stopped it too.
+fn may_be_mid_refund(endings: Endings) -> Bool {
+  if endings.refunds.is_empty() or not endings.payouts.is_empty() { return false }
+  if endings.collectable.is_empty() { return endings.unanswered.issue }
+  endings.collectable.size == 1 and endings.unanswered.bank_ending
+}
+
+// A cutoff only ever explains a record that's missing, and never one that's there.
+fn is_too_early(endings: Endings) -> Bool {
+  (endings.standing is :unknown and endings.unanswered.partner_start)
+    or (is_stranded(endings) and may_be_mid_cancellation(endings))
+    or may_be_mid_refund(endings)
+}

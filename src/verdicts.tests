@@ -1,0 +1,110 @@
+import ./money { Positive }
+import ./records { BankRecord, PartnerRecord }
+import ./samples { by_bank, by_partner, hour, php, terms, usd }
+
+fn judged(bank: [BankRecord], partner: [PartnerRecord]) -> Obligation {
+  judge(Chain { bank, partner }, Cutoffs { bank: hour(10), partner: hour(10) })
+}
+
+// B1 is sent at hour 1, with a promise of 5,000 centavos. A record after hour 10 is past the other
+// firm's cutoff.
+fn found(later: [BankRecord], partner: [PartnerRecord]) -> List<Finding> {
+  var bank: List<BankRecord> = [by_bank(1, "B1", :sent(terms(100)))]
+  bank.extend(later)
+  judged(bank, partner).findings
+}
+
+fn received(at: Int = 2) -> PartnerRecord { by_partner(at, "P1", :received, "B1") }
+fn stopped(at: Int = 4) -> PartnerRecord { by_partner(at, "P1", :cancelled, "B1") }
+
+fn paid(centavos: Positive, at: Int = 5) -> PartnerRecord {
+  by_partner(at, "P1", :paid(php(centavos)), "B1")
+}
+
+fn cancelled(at: Int = 3) -> BankRecord { by_bank(at, "B1", :cancelled) }
+fn refunded(cents: Positive, at: Int = 6) -> BankRecord { by_bank(at, "B1", :refunded(usd(cents))) }
+
+test "a full payout is delivered, and a full refund is refunded" {
+  send = by_bank(1, "B1", :sent(terms(100)))
+  expect judged([send], [received(), paid(5000)]).is_delivered()
+  expect judged([send], [paid(4000), paid(1000)]).is_delivered()
+  expect judged([send, cancelled(), refunded(100)], [received(), stopped()]).is_refunded()
+  expect judged([send, refunded(100)], []).is_refunded()
+}
+
+test "the bank's word isn't a payout record" {
+  expect found([by_bank(3, "B1", :completed)], [received()]) == [:neither]
+  expect found([by_bank(11, "B1", :completed)], [received()]) == [:too_early]
+}
+
+test "refunded and collected is found on either side of the cutoffs" {
+  expect found([refunded(each(1, 100), each(3, 11))], [received(), paid(5000, each(5, 11))])
+    == [:refunded_and_collected]
+}
+
+test "a payout is judged to the unit" {
+  expect found([], [paid(4999)]) == [:short_payout]
+  expect found([], [paid(5001)]) == [:overpaid]
+  expect found([], [paid(5000), paid(5000)]) == [:paid_twice]
+  expect found([], [paid(2000), paid(2000)]) == [:short_payout]
+}
+
+test "a promise between two units is kept by either" {
+  (centavos, is_kept) = each((5049, false), (5050, true), (5051, true), (5052, false))
+  obligation = judged([by_bank(1, "B1", :sent(terms(100, "50.505")))], [paid(centavos)])
+  expect obligation.is_delivered() == is_kept
+}
+
+test "cash in another currency isn't counted toward the promise" {
+  dollars = by_partner(5, "P1", :paid(usd(5000)), "B1")
+  expect found([], [dollars]) == [:wrong_currency]
+  expect found([], [dollars, paid(5000)]) == [:paid_twice, :wrong_currency]
+}
+
+test "a refund has to be what was sent" {
+  expect found([refunded(99)], []) == [:wrong_refund]
+  expect found([refunded(100), refunded(100)], []) == [:wrong_refund]
+  expect found([by_bank(6, "B1", :refunded(php(100)))], []) == [:wrong_refund]
+}
+
+test "a family is waiting only if the partner has the money ready, or may have" {
+  expect found([], [received()]) == [:waiting]
+  expect judged([by_bank(11, "B1", :sent(terms(100)))], []).findings == [:waiting]
+  expect found([], []) == [:neither]
+  expect found([by_bank(11, "B1", :amended(none))], []) == [:neither]
+  expect found([], [received(), stopped()]) == [:neither]
+  expect found([cancelled()], [received()]) == [:neither]
+  expect found([cancelled(each(3, 11))], [received(), stopped()]) == [:neither]
+}
+
+test "an answer that may be in the other firm's next file isn't missing yet" {
+  expect found([], [received(), stopped(11)]) == [:too_early]
+  expect found([cancelled(11)], [received()]) == [:too_early]
+  expect found([refunded(100, 11)], [received()]) == [:too_early]
+  expect judged([], [paid(5000, 11)]).findings == [:too_early]
+  expect judged([], [received(), paid(5000, 11)]).findings == [:unknown_to_bank]
+}
+
+test "a refund isn't final before the partner has had a chance to report the remittance" {
+  bank = [by_bank(11, "B1", :sent(terms(100))), refunded(100, 12)]
+  expect judged(bank, []).findings == [:too_early]
+}
+
+test "a reference that could pay out a second time is reported" {
+  second = by_partner(4, "P2", :received, "B2")
+  reissue = by_bank(3, "B2", :reissued("B1", none))
+  expect found([refunded(100)], [received()]) == [:still_collectable]
+  expect found([reissue], [received(), second, paid(5000)]) == [:still_collectable]
+  expect found([reissue], [received(), second]) == [:still_collectable, :waiting]
+}
+
+test "a payout that the bank has overlooked is reported until it marks it completed" {
+  mistake = each(cancelled(7), by_bank(7, "B2", :reissued("B1", none)))
+  expect found([mistake], [paid(5000)]) == [:payout_overlooked]
+  expect found([mistake, by_bank(8, "B1", :completed)], [paid(5000)]).is_empty()
+}
+
+test "an amendment after a short payout doesn't hide it" {
+  expect found([by_bank(6, "B1", :amended(terms(100, "40")))], [paid(4000)])
+    == [:short_payout, :contradictory]
+}
