@@ -14,7 +14,13 @@ Money is Shown {
 
 // Adds up the amounts that are in `currency`, and no others.
 pub fn total(amounts: [Money], currency: Currency) -> i128 {
+  claim result == exact_total(amounts, currency)
+
   amounts.sum(amount => if amount.currency == currency { i128(amount.units) } else { 0 })
+}
+
+pub spec fn exact_total(amounts: [Money], currency: Currency) -> Int {
+  amounts.sum(amount => if amount.currency == currency { amount.units } else { 0 })
 }
 
 // `denominator` smallest units of `from` buy exactly `numerator` smallest units of `to`.

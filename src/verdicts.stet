@@ -1,8 +1,13 @@
 // Judges whether the two firms' endings of a chain are compatible.
 import ./chains { Chain }
 import ./endings { Endings }
-import ./money { Currency, Money, Promise }
+import ./evidence {
+  cash_paid, cash_refunded, is_too_little, is_too_much, was_collected, was_paid_only_in,
+  was_refunded,
+}
+import ./money { Currency, Money }
 import ./records { Cutoffs }
+import ./terms
 
 // The reasons to list an obligation, in the report's order. One obligation may have several.
 pub table Finding        | needs_action: Bool | heading: Str {
@@ -36,7 +41,55 @@ pub fn Obligation.is_refunded(self) -> Bool { @findings.is_empty() and @endings.
 pub fn Obligation.needs_action(self) -> Bool { @findings.any(finding => finding.needs_action) }
 
 pub fn judge(take chain: Chain, cutoffs: Cutoffs) -> Obligation {
+  spec bank = old chain.bank
+  spec partner = old chain.partner
+  claim result.chain == old chain and result.endings.promise == terms.promise(old chain)
+
+  // Nothing is delivered without payout records for what was promised, or if it was refunded.
+  claim if result.is_delivered() {
+    was_collected(partner)
+      and not was_refunded(bank)
+      and result.endings.promise is some(promise)
+      and was_paid_only_in(partner, promise.rate.to)
+      and not is_too_little(cash_paid(partner, promise.rate.to), promise)
+      and not is_too_much(cash_paid(partner, promise.rate.to), promise)
+  }
+
+  // Anything else that isn't listed went back to its sender in full, and was never collected.
+  claim if result.findings.is_empty() and not result.is_delivered() {
+    not was_collected(partner)
+      and result.endings.promise is some(promise)
+      and cash_refunded(bank, promise.sent.currency) == promise.sent.units
+  }
+
+  // Nothing is closed while the partner would still pay on one of its references.
+  claim if result.findings.is_empty() { result.endings.collectable.is_empty() }
+
+  claim result.findings.has(:refunded_and_collected)
+    == (was_refunded(bank) and was_collected(partner))
+
+  // Payouts are called short, or too much, exactly when the promised rate says that they are.
+  claim if result.endings.promise is some(promise) and was_paid_only_in(partner, promise.rate.to) {
+    paid = cash_paid(partner, promise.rate.to)
+    is_over = result.findings.has(:paid_twice) or result.findings.has(:overpaid)
+    result.findings.has(:short_payout) == (was_collected(partner) and is_too_little(paid, promise))
+      and is_over == is_too_much(paid, promise)
+  }
+
+  // Nobody is led to refund or reissue money that has already moved.
+  claim if result.findings.has(:waiting) or result.findings.has(:neither) {
+    not was_collected(partner) and not was_refunded(bank)
+  }
+
   endings = Endings.of(chain, cutoffs)
+  proof evidence.payouts_match(partner)
+  proof evidence.refunds_match(bank)
+  if endings.promise is some(promise) {
+    proof evidence.payouts_add_up(partner, promise.rate.to)
+    proof evidence.refunds_add_up(bank, promise.sent.currency)
+    proof evidence.rounding_is_exact(cash_paid(partner, promise.rate.to), promise)
+  }
+
   Obligation { findings: Finding.all.filter(finding => applies(finding, endings)), chain, endings }
 }
 
