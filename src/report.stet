@@ -1,0 +1,163 @@
+// The report's words: a summary, and the obligations under each finding.
+import printf
+import time
+import ./chains { Chain }
+import ./endings { Endings }
+import ./money { Promise }
+import ./records { Cutoffs }
+import ./totals { Totals }
+import ./verdicts { Finding, Obligation }
+
+pub fn summary(obligations: [Obligation], cutoffs: Cutoffs) -> Text {
+  delivered = obligations.count(obligation => obligation.is_delivered())
+  refunded = obligations.count(obligation => obligation.is_refunded())
+  troubled = obligations.count(obligation => obligation.needs_action())
+  counts = [
+    "{delivered.with_commas()} delivered",
+    "{refunded.with_commas()} refunded",
+    "{(obligations.size - delivered - refunded - troubled).with_commas()} pending",
+    "{troubled.with_commas()} to act on",
+  ]
+
+  line("Bank's records to {utc(cutoffs.bank)}, partner's to {utc(cutoffs.partner)}")
+    + line("{obligations.size.with_noun("remittance")}: {counts.join(", ")}")
+}
+
+fn utc(moment: Moment) -> Text { "{time.Timestamp.of(moment)}" }
+
+// A section for each finding that anything has, in the order of `obligations`.
+pub fn sections(obligations: [Obligation], cutoffs: Cutoffs) -> Text {
+  var text = ""
+  for finding in Finding.all {
+    count = obligations.count(obligation => obligation.findings.has(finding))
+    if count > 0 { text.add("\n{finding.heading} ({count.with_commas()})\n") }
+    for obligation in obligations {
+      if not obligation.findings.has(finding) { continue }
+      text.add(line("  {title(obligation.chain)}"))
+      text.add(line("    {explanation(finding, obligation, cutoffs)}"))
+    }
+  }
+
+  text
+}
+
+// Names and references come from outside, and mustn't be able to forge a line of the report.
+fn line(text: Str) -> Text { "{printf.replace_control_chars(text)}\n" }
+
+fn title(chain: Chain) -> Text {
+  "{recipient(chain)} (bank {listed(chain.bank_refs())}; partner {listed(chain.partner_refs())})"
+}
+
+fn listed(refs: [Text]) -> Text {
+  if refs.is_empty() { "none" } else { refs.join(", ") }
+}
+
+// The latest name, where an amendment counts as later than the record that it amends.
+fn recipient(chain: Chain) -> Text {
+  named = chain.bank.filter(record => record.recipient is not none)
+  latest = named.max_by(record => (record.at, not record.is_issue()))
+  latest?.recipient else "Unnamed recipient"
+}
+
+fn explanation(finding: Finding, obligation: Obligation, cutoffs: Cutoffs) -> Text {
+  endings = obligation.endings
+  paid = Totals.of(endings.payouts)
+  refunded = Totals.of(endings.refunds)
+  match finding {
+    :refunded_and_collected => "The sender got {refunded} back, and the family collected {paid}."
+    :neither => "{sent(endings)} was {bank_position(endings)}, but {partner_position(obligation)}."
+    :paid_twice => "Paid {endings.payouts.size} times. {comparison(endings)}"
+    :short_payout | :overpaid | :wrong_currency => comparison(endings)
+    :wrong_refund => "{sent(endings)} was sent, but {refunded} was refunded."
+    :still_collectable => "{money_moved(endings)}, and {partner_position(obligation)}."
+    :payout_overlooked if endings.standing is :cancelled =>
+      "{paid} was collected, but the bank has cancelled it. Don't refund it."
+    :payout_overlooked => "{paid} was collected, but the bank has reissued it since."
+    :unknown_to_bank => "{money_moved(endings)}, and {quoted_refs(obligation.chain)}."
+    :contradictory => "{money_moved(endings)}, and {endings.contradictions.map(reason => reason.message).join(", and ")}."
+    :waiting => waiting(obligation, cutoffs)
+    :too_early => too_early(obligation)
+  }
+}
+
+fn sent(endings: Endings) -> Text {
+  if endings.promise is some(promise) { "{promise.sent}" } else { "An unclear amount" }
+}
+
+fn promised(promise: Promise) -> Text { money.format(promise.least, promise.rate.to) }
+
+// Sets the payouts against the promise.
+fn comparison(endings: Endings) -> Text {
+  promise = endings.promise else panic("a payout is only judged against a promise")
+  paid = money.total(endings.payouts, promise.rate.to)
+  gap = if endings.payouts.any(cash => cash.currency != promise.rate.to) {
+    ""
+  } else if paid < promise.least {
+    ": {money.format(promise.least - paid, promise.rate.to)} short"
+  } else {
+    ": {money.format(paid - promise.most, promise.rate.to)} too much"
+  }
+
+  "Promised {promised(promise)} for {promise.sent}, paid {Totals.of(endings.payouts)}{gap}."
+}
+
+fn money_moved(endings: Endings) -> Text {
+  if not endings.payouts.is_empty() { return "{Totals.of(endings.payouts)} was collected" }
+  if not endings.refunds.is_empty() { return "{Totals.of(endings.refunds)} was refunded" }
+  "Nothing was collected"
+}
+
+fn bank_position(endings: Endings) -> Str {
+  match endings.standing {
+    :open => "sent"
+    :cancelled => "cancelled with no refund"
+    :completed => "marked completed with no payout record"
+    :unknown => "never recorded"
+  }
+}
+
+fn partner_position(obligation: Obligation) -> Text {
+  collectable = obligation.endings.collectable
+  if obligation.chain.partner.is_empty() { return "the partner has no record of it" }
+  if collectable.is_empty() { return "the partner has cancelled it" }
+  "the partner would still pay on {collectable.join(" and ")}"
+}
+
+fn quoted_refs(chain: Chain) -> Text {
+  quoted = Set.of(chain.partner.filter_map(record => record.bank_ref)).keys()
+  if quoted.is_empty() { return "the partner quotes no bank reference" }
+  "the bank has no record of {quoted.join(" or ")}"
+}
+
+// A reissue doesn't restart the family's wait.
+fn waiting(obligation: Obligation, cutoffs: Cutoffs) -> Text {
+  endings = obligation.endings
+  amount = if endings.promise is some(promise) { promised(promise) } else { "An unclear amount" }
+  since = obligation.chain.bank[0].at
+  if endings.collectable.is_empty() and since > cutoffs.partner {
+    return "{amount}, sent after the partner's cutoff."
+  }
+
+  days = (max(cutoffs.bank, cutoffs.partner) - since) / 24h
+  age = if days == 0 { "under a day" } else { days.with_noun("day") }
+  place = if endings.collectable.is_empty() {
+    "Reissued after the partner's cutoff"
+  } else {
+    "Ready on {endings.collectable.join(" and ")}"
+  }
+
+  "{amount}, waiting {age}. {place}."
+}
+
+fn too_early(obligation: Obligation) -> Text {
+  endings = obligation.endings
+  if endings.standing is :unknown {
+    "{money_moved(endings)}, and the partner first recorded it after the bank's cutoff."
+  } else if not endings.refunds.is_empty() {
+    "{Totals.of(endings.refunds)} was refunded, and the partner's next report must show it stopped."
+  } else if endings.unanswered.bank_ending {
+    "{sent(endings)} was {bank_position(endings)}, after the partner's cutoff."
+  } else {
+    "{sent(endings)} isn't refunded yet, but the partner cancelled it after the bank's cutoff."
+  }
+}
