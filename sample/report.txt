@@ -26,3 +26,14 @@ Families still waiting (2)
 Too early to tell (1)
   Elena Ramos (bank B111; partner P511)
     USD 75.00 was cancelled with no refund, after the partner's cutoff.
+
+Between the firms
+       Paid out      Held back  Wired by bank      Bank owes
+  PHP 47,675.00  PHP 22,435.00  PHP 16,860.00   PHP 8,380.00
+       USD 0.00       USD 0.00     USD 100.00    USD -100.00
+  VND 6,300,000          VND 0          VND 0  VND 6,300,000
+
+Net amount owed
+  PHP 8,380.00 is USD 149.64 at the recorded rate.
+  VND 6,300,000 is USD 247.54 at the recorded rate.
+  The bank owes the partner USD 297.18.

@@ -3,10 +3,15 @@ import cli
 import io
 import system
 import time
+import ./accounts { Accounts }
 import ./chains
+import ./money { Currency }
+import ./netting
 import ./records { BankRecord, Cutoffs, PartnerRecord }
 import ./report
+import ./settlements { Settlement }
 import ./sheets { Invalid }
+import ./statement { Netting }
 import ./verdicts { Obligation }
 
 // Reconciles a bank's remittance records with its payout partner's report. Exits with 1 if anything
@@ -16,10 +21,15 @@ data Options {
   partner: Files,                  // the partner's report, as CSV
   bank_cutoff: time.Timestamp,     // when the bank's records end, like 2027-01-07T17:00:00-05:00
   partner_cutoff: time.Timestamp,  // when the partner's report ends
-}
+  settlements: List<cli.File>,     // money already wired between the firms, as CSV
+  net_in: Currency?,               // net the balances in this currency
+  rates: cli.File?,                // the rates to net them at, as CSV
+} where (net_in is none) == (rates is none), "--net-in and --rates go together"
 
 Options is cli.Cli {
-  bank_cutoff as "--bank-cutoff TIME", partner_cutoff as "--partner-cutoff TIME"
+  bank_cutoff as "--bank-cutoff TIME",
+  partner_cutoff as "--partner-cutoff TIME",
+  net_in as "--net-in CURRENCY"
 }
 
 type Files = List<cli.File> where not it.is_empty(), "name at least one file"
@@ -51,13 +61,35 @@ fn read_obligations(options: Options, cutoffs: Cutoffs) -> List<Obligation> {
   obligations
 }
 
+fn read_accounts(options: Options, obligations: [Obligation]) -> Accounts {
+  var wires = Map<Text, Settlement>()
+  for file in options.settlements {
+    read_sheet(file, text => settlements.read_settlements(text, edit wires))
+  }
+
+  Accounts.of(obligations, wires.values())
+}
+
+fn read_netting(options: Options) -> Netting? {
+  var request = Netting { target: try options.net_in, rates: [] }
+  read_sheet(try options.rates, text => request.rates = netting.read_rates(text))
+  request
+}
+
 data Outcome { text: Text, needs_action: Bool }
 
 fn reconcile(options: Options) -> Outcome {
   cutoffs = Cutoffs { bank: options.bank_cutoff.moment(), partner: options.partner_cutoff.moment() }
   obligations = read_obligations(options, cutoffs)
+  owed = statement.statement(
+    read_accounts(options, obligations),
+    read_netting(options),
+  ) catch netting.TooLarge(e) {
+    fail BadInput { message: "the {e.currency} balance is too large to convert at its rate" }
+  }
+
   Outcome {
-    text: report.summary(obligations, cutoffs) + report.sections(obligations, cutoffs),
+    text: report.summary(obligations, cutoffs) + report.sections(obligations, cutoffs) + owed,
     needs_action: obligations.any(obligation => obligation.needs_action()),
   }
 }

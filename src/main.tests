@@ -3,6 +3,8 @@ import server/scenarios { CommandResult, run_command, write_file }
 
 const bank_sample: [u8] = embed "../sample/bank.csv"
 const partner_sample: [u8] = embed "../sample/partner.csv"
+const settlements_sample: [u8] = embed "../sample/settlements.csv"
+const rates_sample: [u8] = embed "../sample/rates.csv"
 const sample_report: [u8] = embed "../sample/report.txt"
 
 const bank_header = "id,at,event,ref,replaces,recipient,amount,currency,rate,pay_currency"
@@ -12,12 +14,18 @@ const cutoff_options =
   "--bank-cutoff 2027-01-07T17:00:00-05:00 --partner-cutoff 2027-01-07T20:00:00+08:00"
 
 fn with_samples(scene: fn()) {
-  files = [("bank.csv", bank_sample), ("partner.csv", partner_sample)]
+  files = [
+    ("bank.csv", bank_sample),
+    ("partner.csv", partner_sample),
+    ("settlements.csv", settlements_sample),
+    ("rates.csv", rates_sample),
+  ]
   scenarios.run(main, autostart: false, files: files, scene)
 }
 
 fn run(more_options: Str = "") -> CommandResult {
-  run_command("--bank bank.csv --partner partner.csv {cutoff_options} {more_options}")
+  files = "--bank bank.csv --partner partner.csv --settlements settlements.csv"
+  run_command("{files} {cutoff_options} --net-in USD --rates rates.csv {more_options}")
 }
 
 test "the sample gives the sample report" with scenarios {
@@ -59,6 +67,22 @@ test "input that can't be used exits with 2, and prints no report" with scenario
     expect run_command("--bank bank.csv {cutoff_options}") == CommandResult {
       exit_code: 2,
       stderr: "arrived: --partner: name at least one file (see --help)\n",
+    }
+  })
+}
+
+test "netting needs rates, and a balance that fits" with scenarios {
+  with_samples(() => {
+    expect run_command("--bank bank.csv --partner partner.csv {cutoff_options} --net-in USD")
+      == CommandResult {
+        exit_code: 2,
+        stderr: "arrived: --net-in and --rates go together (see --help)\n",
+      }
+
+    write_file("rates.csv", "currency,rate,pay_currency\nPHP,999999999999999,USD")
+    expect run() == CommandResult {
+      exit_code: 2,
+      stderr: "arrived: the PHP balance is too large to convert at its rate\n",
     }
   })
 }

@@ -1,7 +1,9 @@
 // Amounts in a currency's whole smallest units, and the exact rates that convert them.
 import messages
 
-pub type Currency = Text where it.size == 3 and it.bytes.all(letter => letter is 'A'..='Z')
+pub type Currency = Text
+  where it.size == 3 and it.bytes.all(letter => letter is 'A'..='Z'),
+    "must be three capital letters, like USD"
 
 pub type Positive = Int where it >= 1
 

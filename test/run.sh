@@ -6,6 +6,7 @@ sample=$(dirname "$0")/../sample
 code=0
 "$PROGRAM" --bank "$sample/bank.csv" --partner "$sample/partner.csv" \
   --bank-cutoff 2027-01-07T17:00:00-05:00 --partner-cutoff 2027-01-07T20:00:00+08:00 \
+  --settlements "$sample/settlements.csv" --net-in USD --rates "$sample/rates.csv" \
   > report.txt || code=$?
 diff "$sample/report.txt" report.txt
 test "$code" = 1
