@@ -5,6 +5,7 @@ import system
 import time
 import ./accounts { Accounts }
 import ./chains
+import ./history
 import ./money { Currency }
 import ./netting
 import ./records { BankRecord, Cutoffs, PartnerRecord }
@@ -17,19 +18,21 @@ import ./verdicts { Obligation }
 // Reconciles a bank's remittance records with its payout partner's report. Exits with 1 if anything
 // needs action, and with 2 if the input can't be used.
 data Options {
-  bank: Files,                     // the bank's records, as CSV
-  partner: Files,                  // the partner's report, as CSV
-  bank_cutoff: time.Timestamp,     // when the bank's records end, like 2027-01-07T17:00:00-05:00
+  bank: Files,  // the bank's records, as CSV
+  partner: Files,  // the partner's report, as CSV
+  bank_cutoff: time.Timestamp,  // when the bank's records end, like 2027-01-07T17:00:00-05:00
   partner_cutoff: time.Timestamp,  // when the partner's report ends
-  settlements: List<cli.File>,     // money already wired between the firms, as CSV
-  net_in: Currency?,               // net the balances in this currency
-  rates: cli.File?,                // the rates to net them at, as CSV
+  settlements: List<cli.File>,  // money already wired between the firms, as CSV
+  net_in: Currency?,  // net the balances in this currency
+  rates: cli.File?,  // the rates to net them at, as CSV
+  history: Text?,  // in place of the report, show the remittance that has had this reference
 } where (net_in is none) == (rates is none), "--net-in and --rates go together"
 
 Options is cli.Cli {
   bank_cutoff as "--bank-cutoff TIME",
   partner_cutoff as "--partner-cutoff TIME",
-  net_in as "--net-in CURRENCY"
+  net_in as "--net-in CURRENCY",
+  history as "--history REF"
 }
 
 type Files = List<cli.File> where not it.is_empty(), "name at least one file"
@@ -78,9 +81,24 @@ fn read_netting(options: Options) -> Netting? {
 
 data Outcome { text: Text, needs_action: Bool }
 
+// Each firm may have used the reference for a different remittance, and then both are shown.
+fn look_up(ref: Str, obligations: [Obligation], cutoffs: Cutoffs) -> Outcome {
+  found = obligations.filter(obligation => history.mentions(obligation.chain, ref))
+  if found.is_empty() {
+    fail BadInput { message: "neither firm has a record of {ref}" }
+  }
+
+  Outcome {
+    text: found.map(obligation => history.history(obligation, cutoffs)).join("\n"),
+    needs_action: found.any(obligation => obligation.needs_action()),
+  }
+}
+
 fn reconcile(options: Options) -> Outcome {
   cutoffs = Cutoffs { bank: options.bank_cutoff.moment(), partner: options.partner_cutoff.moment() }
   obligations = read_obligations(options, cutoffs)
+  if options.history is some(ref) { return look_up(ref, obligations, cutoffs) }
+
   owed = statement.statement(
     read_accounts(options, obligations),
     read_netting(options),

@@ -86,3 +86,32 @@ test "netting needs rates, and a balance that fits" with scenarios {
     }
   })
 }
+
+test "any of a remittance's references finds its whole history" with scenarios {
+  ref = each("B102", "B104", "P502", "P504")
+  with_samples(() => {
+    expect run("--history {ref}") == CommandResult {
+      stdout: """
+        Jose Reyes (bank B102, B104; partner P502, P504)
+          2027-01-02T16:30:00Z  bank     B102  sent: USD 150.00 to pay PHP 8,415.00
+          2027-01-02T16:35:00Z  partner  P502  received, for B102
+          2027-01-03T14:15:00Z  bank     B102  cancelled
+          2027-01-03T14:20:00Z  bank     B104  reissued in place of B102
+          2027-01-03T14:30:00Z  partner  P504  reissued in place of P502, for B104
+          2027-01-04T01:30:00Z  partner  P504  paid PHP 8,415.00
+          Delivered.
+
+        """,
+    }
+  })
+}
+
+test "a history ends with its verdict" with scenarios {
+  with_samples(() => {
+    expect run("--history B110").stdout.ends_with("  Refunded.\n")
+    both = run("--history B103")
+    expect both.exit_code == 1 and both.stdout.contains("\n  Refunded and collected: The sender")
+    expect run("--history B1")
+      == CommandResult { exit_code: 2, stderr: "arrived: neither firm has a record of B1\n" }
+  })
+}

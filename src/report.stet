@@ -23,7 +23,7 @@ pub fn summary(obligations: [Obligation], cutoffs: Cutoffs) -> Text {
     + line("{obligations.size.with_noun("remittance")}: {counts.join(", ")}")
 }
 
-fn utc(moment: Moment) -> Text { "{time.Timestamp.of(moment)}" }
+pub fn utc(moment: Moment) -> Text { "{time.Timestamp.of(moment)}" }
 
 // A section for each finding that anything has, in the order of `obligations`.
 pub fn sections(obligations: [Obligation], cutoffs: Cutoffs) -> Text {
@@ -42,9 +42,9 @@ pub fn sections(obligations: [Obligation], cutoffs: Cutoffs) -> Text {
 }
 
 // Names and references come from outside, and mustn't be able to forge a line of the report.
-fn line(text: Str) -> Text { "{printf.replace_control_chars(text)}\n" }
+pub fn line(text: Str) -> Text { "{printf.replace_control_chars(text)}\n" }
 
-fn title(chain: Chain) -> Text {
+pub fn title(chain: Chain) -> Text {
   "{recipient(chain)} (bank {listed(chain.bank_refs())}; partner {listed(chain.partner_refs())})"
 }
 
@@ -59,7 +59,7 @@ fn recipient(chain: Chain) -> Text {
   latest?.recipient else "Unnamed recipient"
 }
 
-fn explanation(finding: Finding, obligation: Obligation, cutoffs: Cutoffs) -> Text {
+pub fn explanation(finding: Finding, obligation: Obligation, cutoffs: Cutoffs) -> Text {
   endings = obligation.endings
   paid = Totals.of(endings.payouts)
   refunded = Totals.of(endings.refunds)
@@ -84,7 +84,7 @@ fn sent(endings: Endings) -> Text {
   if endings.promise is some(promise) { "{promise.sent}" } else { "An unclear amount" }
 }
 
-fn promised(promise: Promise) -> Text { money.format(promise.least, promise.rate.to) }
+pub fn promised(promise: Promise) -> Text { money.format(promise.least, promise.rate.to) }
 
 // Sets the payouts against the promise.
 fn comparison(endings: Endings) -> Text {
