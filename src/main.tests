@@ -1,5 +1,6 @@
 // These tests run the real main on a simulated machine.
 import server/scenarios { CommandResult, run_command, write_file }
+import ./world { Plan, World }
 
 const bank_sample: [u8] = embed "../sample/bank.csv"
 const partner_sample: [u8] = embed "../sample/partner.csv"
@@ -113,5 +114,32 @@ test "a history ends with its verdict" with scenarios {
     expect both.exit_code == 1 and both.stdout.contains("\n  Refunded and collected: The sender")
     expect run("--history B1")
       == CommandResult { exit_code: 2, stderr: "arrived: neither firm has a record of B1\n" }
+  })
+}
+
+test "the report shows what really happened" (plans: List<Plan>, is_reversed: Bool) with scenarios {
+  truth = World.of(plans)
+  bank = if is_reversed { truth.bank.reversed() } else { truth.bank }
+  partner = if is_reversed { truth.partner.reversed() } else { truth.partner }
+  delivered = plans.count(plan => plan.fate is :delivered)
+  refunded = plans.count(plan => plan.fate is :refunded)
+  pending = plans.count(plan => plan.fate is :waiting)
+  troubled = plans.size - delivered - refunded - pending
+  with_samples(() => {
+    write_file("bank.csv", "{bank_header}\n{bank.join("\n")}")
+    write_file("partner.csv", "{partner_header}\n{partner.join("\n")}")
+    outcome = run_command("--bank bank.csv --partner partner.csv {cutoff_options}")
+    expect outcome.exit_code == if troubled > 0 { 1 } else { 0 }
+    expect outcome.stdout.contains(
+      ": {delivered} delivered, {refunded} refunded, {pending} pending, {troubled} to act on"
+    )
+    expect world.listed_in(outcome.stdout).sorted() == truth.listed.sorted()
+    expect outcome.stdout.ends_with(
+      if truth.dong_owed == 0 {
+        "Net amount owed\n  Neither firm owes the other anything.\n"
+      } else {
+        "Net amount owed\n  The bank owes the partner VND {truth.dong_owed.with_commas()}.\n"
+      }
+    )
   })
 }

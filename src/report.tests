@@ -1,3 +1,5 @@
+import ./accounts { Accounts }
+import ./history
 import ./records { BankRecord, PartnerRecord }
 import ./samples { by_bank, by_partner, hour, php, terms, usd }
 
@@ -47,4 +49,68 @@ test "what's too early to tell says which file is awaited" {
 test "a reissue doesn't restart a family's wait" {
   bank = [by_bank(1, "B1", :sent(terms(100))), by_bank(51, "B2", :reissued("B1", none))]
   expect explained(bank, []) == ["PHP 50.00, waiting 2 days. Reissued after the partner's cutoff."]
+}
+
+// With so few hours, references and amounts, generated histories are full of ties and tangles.
+type Hour = Int where 0 <= it <= 3
+type Cents = Int where 1 <= it <= 2
+type Name = a | b | c
+
+type Step =
+  | send(Cents)
+  | amend(Cents)
+  | reissue(Name, Cents?)
+  | cancel
+  | refund(Cents)
+  | complete
+  | receive(Name)
+  | replace(Name)
+  | stop
+  | pay(Cents, is_in_pesos: Bool)
+
+// Every history starts from one ordinary remittance, so that the steps have something to act on.
+fn judged(steps: [(Hour, Name, Step)], cutoffs: Cutoffs) -> List<Obligation> {
+  var bank: List<BankRecord> = [by_bank(0, "a", :sent(terms(2, "1")))]
+  var partner: List<PartnerRecord> = [by_partner(0, "a", :received, "a")]
+  for (at, name, step) in steps {
+    ref = name.name
+    match step {
+      :send(cents) => bank.push(by_bank(at, ref, :sent(terms(cents, "1"))))
+      :amend(cents) => bank.push(by_bank(at, ref, :amended(terms(cents, "1"))))
+      :reissue(earlier, cents) =>
+        bank.push(by_bank(at, ref, :reissued(earlier.name, cents.map(n => terms(n, "1")))))
+      :cancel => bank.push(by_bank(at, ref, :cancelled))
+      :refund(cents) => bank.push(by_bank(at, ref, :refunded(usd(cents))))
+      :complete => bank.push(by_bank(at, ref, :completed))
+      :receive(quoted) => partner.push(by_partner(at, ref, :received, quoted.name))
+      :replace(earlier) => partner.push(by_partner(at, ref, :reissued(earlier.name)))
+      :stop => partner.push(by_partner(at, ref, :cancelled))
+      :pay(units, is_in_pesos) =>
+        partner.push(by_partner(at, ref, :paid(if is_in_pesos { php(units) } else { usd(units) })))
+    }
+  }
+
+  chains.link(bank, partner).map(chain => verdicts.judge(chain, cutoffs))
+}
+
+test "any history can be reported, and neither row order nor a cutoff hides a problem" (
+  steps: List<(Hour, Name, Step)>,
+  bank_cutoff: Hour,
+  partner_cutoff: Hour,
+) {
+  cutoffs = Cutoffs { bank: hour(bank_cutoff), partner: hour(partner_cutoff) }
+  obligations = judged(steps, cutoffs)
+  expect judged(steps.reversed(), cutoffs).map(other => other.findings)
+    == obligations.map(obligation => obligation.findings)
+
+  answered = judged(steps, Cutoffs { bank: hour(9), partner: hour(9) })
+  for at, obligation in obligations {
+    expect not answered[at].findings.has(:too_early)
+    if not answered[at].findings.is_empty() { expect not obligation.findings.is_empty() }
+    expect history.history(obligation, cutoffs).starts_with(title(obligation.chain))
+  }
+
+  entries = sections(obligations, cutoffs).lines().count(text => text.starts_with("    "))
+  expect entries == obligations.sum(obligation => obligation.findings.size)
+  expect Accounts.of(obligations, []).held_back(each("PHP", "USD")) >= 0
 }

@@ -1,0 +1,100 @@
+// A model that works forward: it's told what really happened to each remittance, writes the files
+// that the two firms would have, and says what the report must show. It calls none of the program.
+pub table Fate | heading: Str {
+  delivered    | ""
+  refunded     | ""
+  both         | "Refunded and collected"
+  neither      | "Neither refunded nor collected"
+  paid_twice   | "Double payments"
+  paid_short   | "Short payouts"
+  waiting      | "Families still waiting"
+}
+
+// How the partner records a reissue: by the bank's new reference, by its own old one, or by both.
+pub type Habit = quotes | replaces | quotes_and_replaces
+
+pub type Dollars = Int where 1 <= it <= 5000
+
+pub data Plan { dollars: Dollars, fate: Fate, reissues: List<Habit>, amended_to: Dollars? }
+
+pub data World {
+  bank: List<Text> = [],
+  partner: List<Text> = [],
+  listed: List<(Text, Text)> = [],  // each heading, with a recipient under it
+  dong_owed: Int = 0,
+}
+
+// All of these rows are at one moment, in two time zones, so only references can order them.
+fn World.bank_row(edit self, row: Str) {
+  @bank.push("{@bank.size},2027-01-04T22:00:00-05:00,{row}")
+}
+
+fn World.partner_row(edit self, row: Str) {
+  @partner.push("{@partner.size},2027-01-05T11:00:00+08:00,{row}")
+}
+
+// Payouts come a day later.
+fn World.pay(edit self, ref: Str, dong: Int) {
+  @partner.push("{@partner.size},2027-01-06T11:00:00+08:00,paid,{ref},,,{dong},VND")
+}
+
+// The firms use the same texts for references, but for different remittances.
+fn World.add(edit self, number: Int, plan: Plan) {
+  var ours = "{number}-0", theirs = "{number + 1}-0"
+  @bank_row("sent,{ours},,family{number},{plan.dollars}00,USD,25000,VND")
+  @partner_row("received,{theirs},,{ours},,")
+  for count, habit in plan.reissues {
+    new_ours = "{number}-{count + 1}"
+    new_theirs = "{number + 1}-{count + 1}"
+    @bank_row("cancelled,{ours},,,,,,")
+    @bank_row("reissued,{new_ours},{ours},,,,,")
+    if habit is :quotes { @partner_row("cancelled,{theirs},,,,") }
+    @partner_row(match habit {
+      :quotes => "received,{new_theirs},,{new_ours},,"
+      :replaces => "reissued,{new_theirs},{theirs},,,"
+      :quotes_and_replaces => "reissued,{new_theirs},{theirs},{new_ours},,"
+    })
+
+    ours = new_ours
+    theirs = new_theirs
+  }
+
+  var dollars = plan.dollars, dong: Int = plan.dollars * 25_000
+  if plan.amended_to is some(amended) {
+    dollars = amended
+    dong = amended * 25_100
+    @bank_row("amended,{ours},,,{dollars}00,USD,25100,VND")
+  }
+
+  if plan.fate is :refunded | :both { @bank_row("refunded,{ours},,,{dollars}00,USD,,") }
+  if plan.fate is :refunded | :neither { @partner_row("cancelled,{theirs},,,,") }
+  if plan.fate is :delivered | :both | :paid_twice { @pay(theirs, dong) }
+  if plan.fate is :paid_twice { @pay("{number + 1}-0", dong) }
+  if plan.fate is :paid_short { @pay(theirs, dong - 1) }
+
+  @dong_owed += match plan.fate {
+    :delivered | :paid_twice => dong
+    :paid_short => dong - 1
+    :refunded | :both | :neither | :waiting => 0
+  }
+
+  if not plan.fate.heading.is_empty() { @listed.push((plan.fate.heading, "family{number}")) }
+}
+
+pub fn World.of(plans: [Plan]) -> World {
+  var world = World {}
+  for number, plan in plans { world.add(number, plan) }
+  world
+}
+
+// Reads a report back as each heading, with a recipient under it.
+pub fn listed_in(report: Str) -> List<(Text, Text)> {
+  var listed = List<(Text, Text)>(), heading = ""
+  for line in report.lines() {
+    before = line.cut_text(" (").0
+    if line.starts_with("  family") { listed.push((heading, before.trim())) }
+    if not line.starts_with(" ") { heading = before }
+  }
+
+  listed
+}

@@ -1,0 +1,43 @@
+#!/bin/sh
+# Runs the built program on 100,000 remittances, and on one that was reissued 100,000 times.
+set -eu
+
+reconcile() {
+  code=0
+  "$PROGRAM" --bank bank.csv --partner partner.csv --bank-cutoff 2027-01-07T00:00:00Z \
+    --partner-cutoff 2027-01-07T00:00:00Z "$@" > report.txt || code=$?
+}
+
+start_files() {
+  echo id,at,event,ref,replaces,recipient,amount,currency,rate,pay_currency > bank.csv
+  echo id,at,event,ref,replaces,bank_ref,amount,currency > partner.csv
+}
+
+count=${COUNT:-100000}
+at=2027-01-05T00:00:00Z
+later=2027-01-06T00:00:00Z
+
+# Every tenth payout is a dong short.
+start_files
+seq "$count" | awk -v at=$at -v later=$later '{
+  print $1 "," at ",sent,B" $1 ",,Family " $1 ",100,USD,25000,VND" >> "bank.csv"
+  print "r" $1 "," at ",received,P" $1 ",,B" $1 ",," >> "partner.csv"
+  print "p" $1 "," later ",paid,P" $1 ",,," ($1 % 10 ? 25000 : 24999) ",VND" >> "partner.csv"
+}'
+reconcile
+test "$code" = 1
+test "$(grep -c 'VND 1 short' report.txt)" = $((count / 10))
+tail -n 1 report.txt | tr -d , | grep -q "owes the partner VND $((count * 25000 - count / 10))\.$"
+
+start_files
+echo "0,$at,sent,B0,,Family,100,USD,25000,VND" >> bank.csv
+echo "0,$later,paid,P$count,,B0,25000,VND" >> partner.csv
+seq "$count" | awk -v at=$at '{
+  print $1 "," at ",reissued,B" $1 ",B" ($1 - 1) ",,100,USD,25000,VND" >> "bank.csv"
+  print $1 "," at ",reissued,P" $1 ",P" ($1 - 1) ",,," >> "partner.csv"
+}'
+reconcile
+test "$code" = 0
+grep -q '^1 remittance: 1 delivered' report.txt
+reconcile --history P7
+test "$(tail -n 1 report.txt)" = "  Delivered."
