@@ -10,6 +10,7 @@ pub table Contradiction | message: Str {
   tangled_reissues      | "the bank's reissues fork, loop or reuse a reference"
   unclear_terms         | "the bank gave it different terms at the same moment"
   late_terms            | "its terms were changed after money had moved"
+  reissued_after_refund | "the bank reissued it after refunding it"
   paid_before_sent      | "it was paid out before it was sent"
 }
 
@@ -52,6 +53,7 @@ pub fn contradictions(chain: Chain) -> List<Contradiction> {
   var found = List<Contradiction>()
   if uses_unissued_reference(chain.bank) { found.push(:not_issued) }
   if current_reference(chain.bank) is none { found.push(:tangled_reissues) }
+  if is_reissued_after_refund(chain.bank) { found.push(:reissued_after_refund) }
   if chain.partner.any(record => record.event is :paid(_) and record.at < send.at) {
     found.push(:paid_before_sent)
   }
@@ -65,6 +67,13 @@ pub fn contradictions(chain: Chain) -> List<Contradiction> {
   }
 
   found
+}
+
+// Without this, the refund would close a remittance that a family is expecting again.
+fn is_reissued_after_refund(records: [BankRecord]) -> Bool {
+  refunds = records.filter(record => record.event is :refunded(_))
+  refunded = refunds.map(record => record.at).min()
+  records.any(record => record.event is :reissued(_, _) and is_after(record, refunded))
 }
 
 fn uses_unissued_reference(records: [BankRecord]) -> Bool {

@@ -108,3 +108,8 @@ test "an amendment after a short payout doesn't hide it" {
   expect found([by_bank(6, "B1", :amended(terms(100, "40")))], [paid(4000)])
     == [:short_payout, :contradictory]
 }
+
+test "a refund doesn't close a remittance that was reissued afterward" {
+  expect found([refunded(100), by_bank(7, "B2", :reissued("B1", none))], []) == [:contradictory]
+  expect found([by_bank(5, "B2", :reissued("B1", none)), refunded(100)], []).is_empty()
+}
