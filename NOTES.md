@@ -16,3 +16,18 @@ The spec is a short brief, so these were decided here. Each is the owner's to ch
 4. A reissued remittance is one obligation, however many references it has had.
 5. The bank is never charged twice for one remittance, and all the cash that the partner paid is either owed to it or shown as held back.
 6. Amounts stay in whole smallest units, and two currencies are never netted without a recorded rate.
+
+## Other rules
+- Only references link records, and they're compared exactly, apart from spaces around them. A like name, amount or date never does.
+- A record after its own file's cutoff stops the run. Skipping it could hide a payout.
+- A cutoff only explains a missing record. It never excuses a wrong payout, or one that's beside a refund. There's no grace period before it.
+- A payout after the bank's cutoff counts as delivered if the bank's records so far agree with it.
+- A remittance with no payout and no refund is "waiting" if the bank wants it paid and the partner has it ready, or if it was issued after the partner's cutoff. Otherwise it's "neither", even if the bank marked it completed. The wait is counted from the first sending.
+- Payouts add up, so a top-up cures a short payout. Too much in one payout is "overpaid", and in several it's a double payment.
+- A partner's reference can be collected on until the partner pays, cancels or replaces it. One that's left after money has moved, or a second one, is reported.
+- A full payout on a remittance that the bank has cancelled, or has reissued since, is reported until the bank marks it completed.
+- Cancelling a reference that a reissue has replaced doesn't cancel the remittance.
+- A chain's records contradict each other if it hasn't exactly one `sent`, if the bank uses a reference before issuing it, if its reissues fork or loop or follow a refund, if it has two sets of terms at one moment, or if it's paid before it's sent.
+- The partner's amounts are read only on `paid` records.
+- A currency that ISO 4217 doesn't list has two decimal places.
+- A rates file has one rate for a pair of currencies, which is used both ways and never through a third. Balances and settlements are converted to the nearest unit, with halves going to the even one.
