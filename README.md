@@ -58,13 +58,13 @@ All are UTF-8 CSV with a header. Columns may be in any order, and others are ign
 ## How sure it is
 
 **Proved,** for every chain of records and any cutoffs:
-- A chain is called delivered only if it has no refund, and has the partner's payout records, all in the promised currency and within a unit of what the promised rate gives. The promise is one that the bank recorded.
+- A chain is called delivered only if it has no refund, and has the partner's payout records, all in the promised currency and adding up to less than a unit away from what the promised rate gives. The promise is one that the bank recorded.
 - A chain is found "refunded and collected" exactly when it has both a refund and a payout.
 - A chain with no finding was either delivered, or refunded in full and never collected.
 - Payouts in the promised currency are found short, or too much, exactly when they're a whole unit or more away from the promise.
 - No chain with a payout or a refund is found "waiting" or "neither".
 - For one chain, the bank is charged no more than one promise, no more than was paid, and nothing if it refunded the sender. With no refund or contradiction, it's charged all that was paid up to the promise.
-- Each currency's balance is its charges less its settlements, with nothing from another currency. Netting leaves a currency's balance as it is if there's no recorded rate from it to the chosen one.
+- Each currency's balance is its charges less its settlements, with nothing from another currency. Netting in one currency leaves another's balance as it is, unless a rate between them is recorded.
 
 **Only tested:** reading the files and rates, linking records into chains (against a slow search), choosing which of the bank's terms are the promise, which references can still be collected on, the other findings and how cutoffs affect them, that a sound remittance gets no finding, converting balances and settlements, and the printed report. The whole command is also tested against a model that writes both firms' files from what really happened.
 
