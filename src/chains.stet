@@ -1,71 +1,138 @@
 // Links the two firms' records into one chain for each obligation.
-import graph
+import ./groups { Groups, Reference }
 import ./records { BankRecord, PartnerRecord }
+
+part proofs/chains
 
 // Every record that's connected by a shared, replaced or quoted reference, oldest first. One of
 // the lists may be empty, but not both.
 pub data Chain { bank: List<BankRecord>, partner: List<PartnerRecord> }
 
-// The firms choose their references separately, so the same text may mean two different things.
-type Reference = bank(Text) | partner(Text)
+// Whether a record was made under the reference, replaces it or quotes it.
+spec fn bank_names(record: BankRecord, reference: Reference) -> Bool {
+  reference is :bank(ref)
+    and (record.ref == ref or (record.event is :reissued(replaced, _) and replaced == ref))
+}
 
-// The pairs of references that the records say are the same obligation.
-fn links(bank: [BankRecord], partner: [PartnerRecord]) -> List<(Reference, Reference)> {
-  var pairs = List<(Reference, Reference)>()
-  for record in bank {
-    if record.event is :reissued(replaced, _) { pairs.push((:bank(record.ref), :bank(replaced))) }
+spec fn partner_names(record: PartnerRecord, reference: Reference) -> Bool {
+  match reference {
+    :bank(ref) => record.bank_ref == ref
+    :partner(ref) => record.ref == ref or (record.event is :reissued(replaced) and replaced == ref)
   }
+}
 
-  for record in partner {
-    if record.event is :reissued(replaced) {
-      pairs.push((:partner(record.ref), :partner(replaced)))
-    }
+pub spec fn Chain.names(self, reference: Reference) -> Bool {
+  @bank.any(record => bank_names(record, reference))
+    or @partner.any(record => partner_names(record, reference))
+}
 
-    if record.bank_ref is some(quoted) { pairs.push((:partner(record.ref), :bank(quoted))) }
+// No record names both a reference that's in `side` and one that isn't.
+spec fn stands_apart(side: Set<Reference>, bank: [BankRecord], partner: [PartnerRecord]) -> Bool {
+  every named: Reference {
+    bank.all(
+      record => not bank_names(record, named) or side.has(named) == side.has(:bank(record.ref))
+    )
+      and partner.all(
+        record => not partner_names(record, named)
+          or side.has(named) == side.has(:partner(record.ref))
+      )
   }
-
-  pairs
 }
 
-// Sorts references into groups of those that are the same obligation.
-type Groups { numbers: Map<Reference, Size> = Map(), sets: graph.UnionFind = graph.UnionFind.new() }
-
-fn Groups.number(edit self, reference: Reference) -> Size {
-  unused = @numbers.size
-  @numbers.get_or_insert(reference, unused)
-}
-
-fn Groups.join(edit self, one: Reference, other: Reference) {
-  first = @number(one)
-  second = @number(other)
-  _ = @sets.union(first, second)
-}
-
-fn Groups.find(edit self, reference: Reference) -> Size {
-  number = @number(reference)
-  @sets.find(number)
+// Every record is in exactly one of the chains.
+pub spec fn share_out(chains: [Chain], bank: [BankRecord], partner: [PartnerRecord]) -> Bool {
+  is_permutation(chains.flat_map(chain => chain.bank), bank)
+    and is_permutation(chains.flat_map(chain => chain.partner), partner)
 }
 
 // Only references make a link. A like name, amount or date never does, since a family often gets
 // the same sum twice.
 pub fn link(take bank: List<BankRecord>, take partner: List<PartnerRecord>) -> List<Chain> {
-  var groups = Groups {}
-  for (one, other) in links(bank, partner) { groups.join(one, other) }
+  claim share_out(result, old bank, old partner)
+  claim every chain in result { not chain.bank.is_empty() or not chain.partner.is_empty() }
 
+  // No reference is in two chains. A reissue names both its old reference and its new one, so a
+  // remittance is one chain however many it has had.
+  claim every reference: Reference {
+    every i, one in result {
+      every j, other in result {
+        if one.names(reference) and other.names(reference) { i == j }
+      }
+    }
+  }
+
+  // Remittances that no record links are never in one chain.
+  claim every side: Set<Reference> {
+    if stands_apart(side, old bank, old partner) {
+      every chain in result {
+        every a: Reference {
+          every b: Reference {
+            if chain.names(a) and chain.names(b) { side.has(a) == side.has(b) }
+          }
+        }
+      }
+    }
+  }
+
+  var groups = group_references(bank, partner)
   bank.sort_by(record => (record.at, record.ref[..]))
   partner.sort_by(record => (record.at, record.ref[..]))
+  chains = gather(bank, partner, edit groups).values()
+  proof counts_share_out(chains, old bank, old partner)
+  chains
+}
+
+// Joins the references that the records say are the same obligation, and no others.
+fn group_references(bank: [BankRecord], partner: [PartnerRecord]) -> Groups {
+  claim joins_all(result, bank, partner)
+  claim joins_no_more(result, bank, partner)
+
+  var groups = Groups()
+  for at, record in bank {
+    invariant joins_all(groups, bank[..at], []) and joins_no_more(groups, bank, partner)
+
+    if record.event is :reissued(replaced, _) { groups.join(:bank(record.ref), :bank(replaced)) }
+  }
+
+  for at, record in partner {
+    invariant joins_all(groups, bank, partner[..at]) and joins_no_more(groups, bank, partner)
+
+    if record.event is :reissued(replaced) { groups.join(:partner(record.ref), :partner(replaced)) }
+    if record.bank_ref is some(quoted) { groups.join(:partner(record.ref), :bank(quoted)) }
+  }
+
+  groups
+}
+
+// Makes a chain of each group's records.
+fn gather(
+  take bank: List<BankRecord>,
+  take partner: List<PartnerRecord>,
+  edit groups: Groups,
+) -> Map<Size, Chain> {
+  proved require joins_all(groups, bank, partner)
+  claim hold_each_once(result.values(), old bank, old partner)
+  claim are_by_group(result, groups)
+  claim groups.joins_same_as(old groups)
+
   var chains = Map<Size, Chain>()
-  for record in take bank {
+  for at, record in take bank {
+    invariant hold_each_once(chains.values(), (old bank)[..at], [])
+    invariant are_by_group(chains, groups) and groups.joins_same_as(old groups)
+
     group = groups.find(:bank(record.ref))
     chains.get_or_insert(group, Chain { bank: [], partner: [] }).bank.push(record)
   }
 
-  for record in take partner {
+  for at, record in take partner {
+    invariant hold_each_once(chains.values(), old bank, (old partner)[..at])
+    invariant are_by_group(chains, groups) and groups.joins_same_as(old groups)
+
     group = groups.find(:partner(record.ref))
     chains.get_or_insert(group, Chain { bank: [], partner: [] }).partner.push(record)
   }
 
-  chains.values()
+  chains
 }
 
 // The references that each firm has recorded something under, oldest first.
