@@ -23,7 +23,10 @@ pub fn promise(chain: Chain) -> Promise? {
   sends = chain.bank.filter(record => record.event is :sent(_))
   [send] = sends[..] else return none
   moved = money_moved_at(chain)
-  revisions = chain.bank.filter(record => is_revision(record) and not is_after(record, moved))
+  revisions = chain.bank.filter(record => {
+    is_revision(record) and record.at >= send.at and not is_after(record, moved)
+  })
+
   latest = revisions.max_by(record => record.at) else return send.terms()
   is_unclear = revisions.any(record => record.at == latest.at and record.terms() != latest.terms())
   if is_unclear { none } else { latest.terms() }

@@ -31,6 +31,12 @@ test "an amendment at the moment of sending replaces the first terms" {
   expect promise(sent_then([by_bank(1, "B1", :amended(terms(200)))])) == terms(200)
 }
 
+test "an amendment that's dated before the sending isn't the latest terms" {
+  chain = sent_then([by_bank(0, "B1", :amended(terms(100, "40")))], paid_at: 2)
+  expect promise(chain) == terms(100)
+  expect contradictions(chain) == [:not_issued]
+}
+
 test "lowering the rate after a short payout doesn't change the promise" {
   chain = sent_then([by_bank(3, "B1", :amended(terms(100, "40")))], paid_at: 2)
   expect promise(chain) == terms(100)
