@@ -27,7 +27,8 @@ The spec is a short brief, so these were decided here. Each is the owner's to ch
 - A partner's reference can be collected on until the partner pays, cancels or replaces it. One that's left after money has moved, or a second one, is reported.
 - A full payout on a remittance that the bank has cancelled, or has reissued since, is reported until the bank marks it completed.
 - Cancelling a reference that a reissue has replaced doesn't cancel the remittance.
-- A chain's records contradict each other if it hasn't exactly one `sent`, if the bank uses a reference before issuing it, if its reissues fork or loop or follow a refund, if it has two sets of terms at one moment, or if it's paid before it's sent.
+- A chain's records contradict each other if it hasn't exactly one `sent`, if the bank uses a reference before issuing it, if its reissues fork or loop or follow a refund, if it has two sets of terms at one moment (even if later ones replace both), or if it's paid before it's sent.
+- A change of terms at the very moment of sending counts as after it, and one at the very moment that money first moved counts as before that.
 - The partner's amounts are read only on `paid` records.
 - A currency that ISO 4217 doesn't list has two decimal places.
 - A rates file has one rate for a pair of currencies, which is used both ways and never through a third. Balances and settlements are converted to the nearest unit, with halves going to the even one.

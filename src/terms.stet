@@ -61,7 +61,8 @@ pub fn contradictions(chain: Chain) -> List<Contradiction> {
     found.push(:paid_before_sent)
   }
 
-  agreed = promise(chain) else return found + [:unclear_terms]
+  if has_clashing_terms(chain.bank) { found.push(:unclear_terms) }
+  agreed = promise(chain) else return found
   moved = money_moved_at(chain)
   if chain.bank.any(record => {
     is_revision(record) and is_after(record, moved) and record.terms() != agreed
@@ -70,6 +71,13 @@ pub fn contradictions(chain: Chain) -> List<Contradiction> {
   }
 
   found
+}
+
+// An amendment at the moment of sending is no clash, since it can only have come second.
+fn has_clashing_terms(records: [BankRecord]) -> Bool {
+  revisions = records.filter(record => is_revision(record))
+  terms_at = Map.of(revisions, record => (record.at, record.terms()))
+  revisions.any(record => terms_at[record.at] != record.terms())
 }
 
 // Without this, the refund would close a remittance that a family is expecting again.

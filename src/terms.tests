@@ -60,6 +60,16 @@ test "two sets of terms at one moment leave no promise" {
   expect contradictions(chain) == [:unclear_terms]
 }
 
+test "a later amendment gives a promise again, but the clash is still reported" {
+  chain = sent_then([
+    by_bank(2, "B1", :amended(terms(1))),
+    by_bank(2, "B1", :amended(terms(2))),
+    by_bank(3, "B1", :amended(terms(3))),
+  ])
+  expect promise(chain) == terms(3)
+  expect contradictions(chain) == [:unclear_terms]
+}
+
 test "a chain needs exactly one sent record" {
   expect contradictions(sent_then([by_bank(2, "B2", :sent(terms(100)))])) == [:sent_repeatedly]
   expect contradictions(Chain { bank: [by_bank(2, "B1", :cancelled)], partner: [] })
