@@ -1,5 +1,6 @@
 // What the records themselves show, in the terms that claims use, and lemmas that tie those to the
 // summaries that the code works from. None of this is built into the program.
+import ./chains { Chain }
 import ./money { Currency, Promise }
 import ./records { BankRecord, PartnerRecord }
 
@@ -26,6 +27,53 @@ pub spec fn cash_refunded(records: [BankRecord], currency: Currency) -> Int {
 pub spec fn was_paid_only_in(records: [PartnerRecord], currency: Currency) -> Bool {
   every record in records {
     if record.event is :paid(cash) { cash.currency == currency }
+  }
+}
+
+pub spec fn was_sent_once(records: [BankRecord]) -> Bool {
+  records.count(record => record.event is :sent(_)) == 1
+}
+
+pub spec fn had_money_moved(chain: Chain, before: Moment) -> Bool {
+  chain.partner.any(record => record.event is :paid(_) and record.at < before)
+    or chain.bank.any(record => record.event is :refunded(_) and record.at < before)
+}
+
+// The terms that an amendment or a reissue gives, if it gives any.
+pub spec fn new_terms(record: BankRecord) -> Promise? {
+  match record.event {
+    :amended(promise) | :reissued(_, promise) => promise
+    :sent(_) | :cancelled | :refunded(_) | :completed => none
+  }
+}
+
+pub spec fn terms_clash(records: [BankRecord]) -> Bool {
+  any one in records {
+    any other in records {
+      one.at == other.at
+        and new_terms(one) is some(these)
+        and new_terms(other) is some(those)
+        and these != those
+    }
+  }
+}
+
+// The record changed the terms while that was still possible: after the sending, and before any
+// payout or refund.
+pub spec fn is_timely_change(record: BankRecord, chain: Chain) -> Bool {
+  new_terms(record) is not none
+    and chain.bank.all(send => send.event is not :sent(_) or send.at <= record.at)
+    and not had_money_moved(chain, before: record.at)
+}
+
+// The sending or a timely change gave these terms, and no timely change since gave any others.
+pub spec fn was_promised(chain: Chain, promise: Promise) -> Bool {
+  was_sent_once(chain.bank) and any record in chain.bank {
+    (record.event == :sent(promise)
+        or (is_timely_change(record, chain) and new_terms(record) == promise))
+      and every later in chain.bank {
+        if is_timely_change(later, chain) and later.at >= record.at { new_terms(later) == promise }
+      }
   }
 }
 

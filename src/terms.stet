@@ -1,5 +1,6 @@
 // What a chain's sender was promised, and whether the bank's history can be believed.
 import ./chains { Chain }
+import ./evidence { had_money_moved, is_timely_change, terms_clash, was_promised, was_sent_once }
 import ./money { Promise }
 import ./records { BankRecord }
 
@@ -20,12 +21,30 @@ pub fn promise(chain: Chain) -> Promise? {
   // A promise always comes from the bank's records, and never from the partner's.
   claim if result is some(terms) { chain.bank.any(record => record.terms() == terms) }
 
+  // It's the terms that were in force when money first moved, whenever the records settle those.
+  claim if result is some(terms) { was_promised(chain, terms) }
+  claim every terms: Promise {
+    if was_promised(chain, terms) { result == terms }
+  }
+
+  claim if result is none { not was_sent_once(chain.bank) or terms_clash(chain.bank) }
+
   sends = chain.bank.filter(record => record.event is :sent(_))
   [send] = sends[..] else return none
   moved = money_moved_at(chain)
   revisions = chain.bank.filter(record => {
     is_revision(record) and record.at >= send.at and not is_after(record, moved)
   })
+
+  // The revisions are just the timely changes.
+  prove every record in chain.bank {
+    if record.event is :sent(_) { record == send }
+  }
+
+  prove every record in revisions { chain.bank.has(record) and is_timely_change(record, chain) }
+  prove every record in chain.bank {
+    if is_timely_change(record, chain) { revisions.has(record) }
+  }
 
   latest = revisions.max_by(record => record.at) else return send.terms()
   is_unclear = revisions.any(record => record.at == latest.at and record.terms() != latest.terms())
@@ -39,9 +58,20 @@ fn is_revision(record: BankRecord) -> Bool {
 fn is_after(record: BankRecord, moment: Moment?) -> Bool { moment is some(at) and record.at > at }
 
 fn money_moved_at(chain: Chain) -> Moment? {
+  claim every at: Moment {
+    had_money_moved(chain, before: at) == (result is some(moved) and moved < at)
+  }
+
   payouts = chain.partner.filter(record => record.event is :paid(_)).map(record => record.at)
   refunds = chain.bank.filter(record => record.event is :refunded(_)).map(record => record.at)
   (payouts + refunds).min()
+}
+
+// A short payout can't be hidden: what the bank adds after money has moved never changes a promise.
+pub proof fn promise_is_fixed_once_money_moves(chain: Chain, amended: Chain, late: BankRecord) {
+  require amended.bank == chain.bank + [late], amended.partner == chain.partner
+  require had_money_moved(chain, before: late.at), late.event is not :sent(_)
+  claim promise(amended) == promise(chain)
 }
 
 // A chain with no bank records has none: it's unknown to the bank, which is another matter.
@@ -75,6 +105,8 @@ pub fn contradictions(chain: Chain) -> List<Contradiction> {
 
 // An amendment at the moment of sending is no clash, since it can only have come second.
 fn has_clashing_terms(records: [BankRecord]) -> Bool {
+  claim result == terms_clash(records)
+
   revisions = records.filter(record => is_revision(record))
   terms_at = Map.of(revisions, record => (record.at, record.terms()))
   revisions.any(record => terms_at[record.at] != record.terms())
