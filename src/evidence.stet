@@ -77,6 +77,39 @@ pub spec fn was_promised(chain: Chain, promise: Promise) -> Bool {
   }
 }
 
+pub spec fn is_issue(record: BankRecord) -> Bool { record.event is :sent(_) | :reissued(_, _) }
+
+pub spec fn replaces(record: BankRecord, ref: Text) -> Bool {
+  record.event is :reissued(replaced, _) and replaced == ref
+}
+
+// `line` is every reference that the bank issued, once each. The first was sent, and each of the
+// others replaced the one before it.
+pub spec fn is_line(records: [BankRecord], line: [Text]) -> Bool {
+  line.size == records.count(record => is_issue(record))
+    and line.all_distinct(ref => ref)
+    and records.any(record => record.event is :sent(_) and line.first() == record.ref)
+    and (every at in 1..line.size {
+      records.any(record => replaces(record, line[at - 1]) and record.ref == line[at])
+    })
+    and every record in records {
+      if record.event is :reissued(replaced, _) {
+        any at in 1..line.size { line[at - 1] == replaced and line[at] == record.ref }
+      }
+    }
+}
+
+// No fork, no loop and no reference that's issued twice.
+pub spec fn reissues_line_up(records: [BankRecord]) -> Bool {
+  was_sent_once(records) and any line: List<Text> { is_line(records, line) }
+}
+
+// The bank issued the reference, and hasn't replaced it.
+pub spec fn is_current(records: [BankRecord], ref: Text) -> Bool {
+  records.any(record => is_issue(record) and record.ref == ref)
+    and not records.any(record => replaces(record, ref))
+}
+
 // `paid` is a whole unit or more below what the sender's money buys at the promised rate.
 pub spec fn is_too_little(paid: Int, promise: Promise) -> Bool {
   (paid + 1) * promise.rate.denominator <= promise.sent.units * promise.rate.numerator

@@ -1,8 +1,13 @@
 // What a chain's sender was promised, and whether the bank's history can be believed.
 import ./chains { Chain }
-import ./evidence { had_money_moved, is_timely_change, terms_clash, was_promised, was_sent_once }
+import ./evidence {
+  had_money_moved, is_current, is_issue, is_line, is_timely_change, reissues_line_up, replaces,
+  terms_clash, was_promised, was_sent_once,
+}
 import ./money { Promise }
 import ./records { BankRecord }
+
+part proofs/terms
 
 pub table Contradiction | message: Str {
   never_sent            | "the bank has no sent record for it"
@@ -131,17 +136,43 @@ fn uses_unissued_reference(records: [BankRecord]) -> Bool {
 // Follows the reissues from the sent record to the reference that nothing has replaced. Returns
 // none unless they all lie on that one line. Times aren't used, since several may be the same.
 pub fn current_reference(records: [BankRecord]) -> Text? {
-  send = try records.first_where(record => record.event is :sent(_))
-  var replacements = Map<Text, Text>()
-  for record in records {
-    if record.event is :reissued(replaced, _) { replacements[replaced] = record.ref }
+  claim (result is not none) == reissues_line_up(records)
+  claim if result is some(current) {
+    every ref: Text { is_current(records, ref) == (ref == current) }
   }
 
+  send = try records.first_where(record => record.event is :sent(_))
+  var unfollowed = replacements(records)
   var current = send.ref, line = Set.of([send.ref])
-  while replacements.swap_remove(current) is some(next) {
+  spec all = unfollowed
+  spec var path: List<Text> = [send.ref]
+  while unfollowed.swap_remove(current) is some(next) {
+    invariant path.first() == send.ref and path.last() == current and lists_once(path, line)
+    invariant has_followed(path, all, unfollowed) and starts_any_line(path, records)
+
+    if line.has(next) { return none }
     line.add(next)
     current = next
+    spec path = path + [current]
   }
 
-  if line.size == records.count(record => record.is_issue()) { current } else { none }
+  proof issues_add_up(records)
+  if line.size != records.count(record => record.is_issue()) { return none }
+  proof full_path_is_a_line(records, path, all, unfollowed)
+  proof line_ends_at_current(records, path)
+  current
+}
+
+// Each reference that was reissued, and the one that took its place.
+fn replacements(records: [BankRecord]) -> Map<Text, Text> {
+  claim are_replacements(result, records)
+
+  var found = Map<Text, Text>()
+  for at, record in records {
+    invariant are_replacements(found, records[..at])
+
+    if record.event is :reissued(replaced, _) { found[replaced] = record.ref }
+  }
+
+  found
 }
