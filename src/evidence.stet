@@ -110,6 +110,48 @@ pub spec fn is_current(records: [BankRecord], ref: Text) -> Bool {
     and not records.any(record => replaces(record, ref))
 }
 
+// The bank had issued each reference by the time that it used or replaced it.
+pub spec fn uses_only_issued(records: [BankRecord]) -> Bool {
+  every record in records {
+    used = if record.event is :reissued(replaced, _) { replaced } else { record.ref }
+    records.any(issue => is_issue(issue) and issue.ref == used and issue.at <= record.at)
+  }
+}
+
+pub spec fn was_reissued_after_refund(records: [BankRecord]) -> Bool {
+  any refund in records {
+    refund.event is :refunded(_)
+      and records.any(record => record.event is :reissued(_, _) and record.at > refund.at)
+  }
+}
+
+pub spec fn was_paid_before_sent(chain: Chain) -> Bool {
+  any send in chain.bank {
+    send.event is :sent(_)
+      and chain.partner.any(record => record.event is :paid(_) and record.at < send.at)
+  }
+}
+
+pub spec fn was_changed_late(chain: Chain, promise: Promise) -> Bool {
+  any record in chain.bank {
+    new_terms(record) is some(terms)
+      and terms != promise
+      and had_money_moved(chain, before: record.at)
+  }
+}
+
+// The bank has a record of the remittance, and nothing in the chain contradicts anything else.
+pub spec fn is_consistent(chain: Chain) -> Bool {
+  reissues_line_up(chain.bank)
+    and uses_only_issued(chain.bank)
+    and not was_reissued_after_refund(chain.bank)
+    and not was_paid_before_sent(chain)
+    and not terms_clash(chain.bank)
+    and every promise: Promise {
+      not (was_promised(chain, promise) and was_changed_late(chain, promise))
+    }
+}
+
 // `paid` is a whole unit or more below what the sender's money buys at the promised rate.
 pub spec fn is_too_little(paid: Int, promise: Promise) -> Bool {
   (paid + 1) * promise.rate.denominator <= promise.sent.units * promise.rate.numerator

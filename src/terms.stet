@@ -1,8 +1,9 @@
 // What a chain's sender was promised, and whether the bank's history can be believed.
 import ./chains { Chain }
 import ./evidence {
-  had_money_moved, is_current, is_issue, is_line, is_timely_change, reissues_line_up, replaces,
-  terms_clash, was_promised, was_sent_once,
+  had_money_moved, is_consistent, is_current, is_issue, is_line, is_timely_change, reissues_line_up,
+  replaces, terms_clash, uses_only_issued, was_changed_late, was_paid_before_sent, was_promised,
+  was_reissued_after_refund, was_sent_once,
 }
 import ./money { Promise }
 import ./records { BankRecord }
@@ -84,6 +85,9 @@ pub fn contradictions(chain: Chain) -> List<Contradiction> {
   // A remittance whose promise can't be told never passes as sound.
   claim if not chain.bank.is_empty() and promise(chain) is none { not result.is_empty() }
 
+  // A sound chain has none, and any other has one.
+  claim result.is_empty() == (chain.bank.is_empty() or is_consistent(chain))
+
   if chain.bank.is_empty() { return [] }
   sends = chain.bank.filter(record => record.event is :sent(_))
   [send] = sends[..] else return [if sends.is_empty() { :never_sent } else { :sent_repeatedly }]
@@ -92,20 +96,29 @@ pub fn contradictions(chain: Chain) -> List<Contradiction> {
   if uses_unissued_reference(chain.bank) { found.push(:not_issued) }
   if current_reference(chain.bank) is none { found.push(:tangled_reissues) }
   if is_reissued_after_refund(chain.bank) { found.push(:reissued_after_refund) }
-  if chain.partner.any(record => record.event is :paid(_) and record.at < send.at) {
-    found.push(:paid_before_sent)
-  }
-
+  if is_paid_before(chain, send.at) { found.push(:paid_before_sent) }
   if has_clashing_terms(chain.bank) { found.push(:unclear_terms) }
-  agreed = promise(chain) else return found
-  moved = money_moved_at(chain)
-  if chain.bank.any(record => {
-    is_revision(record) and is_after(record, moved) and record.terms() != agreed
-  }) {
-    found.push(:late_terms)
+  if promise(chain) is some(agreed) and has_late_terms(chain, agreed) { found.push(:late_terms) }
+
+  prove every record in chain.bank {
+    if record.event is :sent(_) { record == send }
   }
 
+  prove is_paid_before(chain, send.at) == was_paid_before_sent(chain)
   found
+}
+
+fn is_paid_before(chain: Chain, at: Moment) -> Bool {
+  chain.partner.any(record => record.event is :paid(_) and record.at < at)
+}
+
+fn has_late_terms(chain: Chain, agreed: Promise) -> Bool {
+  claim result == was_changed_late(chain, agreed)
+
+  moved = money_moved_at(chain)
+  chain.bank.any(
+    record => is_revision(record) and is_after(record, moved) and record.terms() != agreed
+  )
 }
 
 // An amendment at the moment of sending is no clash, since it can only have come second.
@@ -119,14 +132,25 @@ fn has_clashing_terms(records: [BankRecord]) -> Bool {
 
 // Without this, the refund would close a remittance that a family is expecting again.
 fn is_reissued_after_refund(records: [BankRecord]) -> Bool {
+  claim result == was_reissued_after_refund(records)
+
   refunds = records.filter(record => record.event is :refunded(_))
   refunded = refunds.map(record => record.at).min()
   records.any(record => record.event is :reissued(_, _) and is_after(record, refunded))
 }
 
 fn uses_unissued_reference(records: [BankRecord]) -> Bool {
-  issues = records.filter(record => record.is_issue())
-  issued_at = Map.of(issues, record => (record.ref, record.at))
+  claim result != uses_only_issued(records)
+
+  var issued_at = Map<Text, Moment>()
+  for done, record in records {
+    invariant are_first_issues(issued_at, records[..done])
+
+    if not record.is_issue() { continue }
+    edit first = issued_at.get_or_insert(record.ref, record.at)
+    first = min(first, record.at)
+  }
+
   records.any(record => {
     used = if record.event is :reissued(replaced, _) { replaced[..] } else { record.ref[..] }
     not (issued_at.get(used) is some(at) and at <= record.at)

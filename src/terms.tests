@@ -88,6 +88,12 @@ test "a fork or a loop of reissues is a contradiction" {
   expect contradictions(chain).has(:tangled_reissues)
 }
 
+test "a reference that's issued again wasn't unissued the first time" {
+  chain =
+    sent_then([by_bank(2, "B2", :reissued("B1", none)), by_bank(3, "B1", :reissued("B2", none))])
+  expect contradictions(chain) == [:tangled_reissues]
+}
+
 test "a reference can't be used before it's issued" {
   early = each(by_bank(0, "B1", :cancelled), by_bank(2, "B7", :cancelled))
   expect contradictions(sent_then([early])) == [:not_issued]

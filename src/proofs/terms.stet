@@ -1,5 +1,14 @@
-// Why following the reissues finds their line whenever they have one.
+// What holds in the loops that check a chain's references.
 part of terms
+
+spec fn are_first_issues(times: Map<Text, Moment>, records: [BankRecord]) -> Bool {
+  (every ref, at in times {
+    records.any(issue => is_issue(issue) and issue.ref == ref and issue.at == at)
+  })
+    and every issue in records {
+      if is_issue(issue) { times.get(issue.ref) is some(at) and at <= issue.at }
+    }
+}
 
 // The map has fewer entries than there are reissues only if a reference was replaced twice.
 spec fn are_replacements(found: Map<Text, Text>, records: [BankRecord]) -> Bool {
