@@ -1,8 +1,15 @@
 // How each firm's side of a chain ends.
 import ./chains { Chain }
+import ./evidence {
+  bank_ended_late, bank_issued_late, cancels, closes, is_collectable, is_ready, is_ready_twice,
+  opens, partner_cancelled_late, partner_started_late, stands_cancelled, stands_open,
+  was_reissued_since_payout,
+}
 import ./money { Money, Promise }
-import ./records { BankRecord, Cutoffs }
+import ./records { BankRecord, Cutoffs, PartnerRecord }
 import ./terms { Contradiction }
+
+part proofs/endings
 
 // The bank's last word on a remittance, apart from refunds.
 pub type Standing = unknown | open | cancelled | completed
@@ -36,6 +43,13 @@ pub fn Endings.of(chain: Chain, cutoffs: Cutoffs) -> Endings {
     chain.bank.is_empty() or not result.contradictions.is_empty()
   }
 
+  // The rest is what the records show too.
+  claim result.contradictions == terms.contradictions(chain)
+  claim is_standing_of(result.standing, chain.bank)
+  claim lists_collectable(result.collectable, chain.partner)
+  claim result.is_reissued_since_payout == was_reissued_since_payout(chain)
+  claim is_unanswered_in(result.unanswered, chain, cutoffs)
+
   current = terms.current_reference(chain.bank)
   Endings {
     promise: terms.promise(chain),
@@ -49,6 +63,25 @@ pub fn Endings.of(chain: Chain, cutoffs: Cutoffs) -> Endings {
   }
 }
 
+spec fn is_standing_of(standing: Standing, records: [BankRecord]) -> Bool {
+  (standing is :unknown) == records.is_empty()
+    and (standing is :cancelled) == stands_cancelled(records)
+    and (standing is :open) == stands_open(records)
+}
+
+spec fn lists_collectable(refs: [Text], records: [PartnerRecord]) -> Bool {
+  (refs.size > 0) == is_ready(records)
+    and (refs.size > 1) == is_ready_twice(records)
+    and every ref: Text { refs.has(ref) == is_collectable(records, ref) }
+}
+
+spec fn is_unanswered_in(unanswered: Unanswered, chain: Chain, cutoffs: Cutoffs) -> Bool {
+  unanswered.issue == bank_issued_late(chain.bank, cutoffs)
+    and unanswered.bank_ending == bank_ended_late(chain.bank, cutoffs)
+    and unanswered.partner_start == partner_started_late(chain.partner, cutoffs)
+    and unanswered.partner_cancellation == partner_cancelled_late(chain.partner, cutoffs)
+}
+
 // Cancelling a reference that a reissue has replaced doesn't cancel the remittance.
 fn is_cancellation(record: BankRecord, current: Text?) -> Bool {
   record.event is :cancelled and record.ref == current
@@ -56,6 +89,9 @@ fn is_cancellation(record: BankRecord, current: Text?) -> Bool {
 
 // Of records at one moment, a cancellation is taken as the last, and an issue as the first.
 fn standing(records: [BankRecord], current: Text?) -> Standing {
+  proved require tells_cancellations(current, records)
+  claim is_standing_of(result, records)
+
   if records.is_empty() { return :unknown }
   issued = last_time(records, record => record.is_issue())
   completed = last_time(records, record => record.event is :completed)
@@ -77,8 +113,13 @@ fn is_since(event: Moment?, other: Moment?) -> Bool {
 // A reference stays collectable until the partner itself pays, cancels or replaces it, and becomes
 // so again if the partner takes it in afresh.
 fn collectable(chain: Chain) -> List<Text> {
+  claim lists_collectable(result, chain.partner)
+
   var opened = Map<Text, Moment>(), closed = Map<Text, Moment>()
-  for record in chain.partner {
+  for done, record in chain.partner {
+    invariant are_last_times(opened, chain.partner[..done], opens)
+    invariant are_last_times(closed, chain.partner[..done], closes)
+
     match record.event {
       :received => keep_latest(edit opened, record.ref, record.at)
       :reissued(replaced) => {
@@ -90,7 +131,15 @@ fn collectable(chain: Chain) -> List<Text> {
     }
   }
 
-  chain.partner_refs().filter(ref => not is_since(closed.get(ref), opened.get(ref)))
+  refs = chain.partner_refs().filter(ref => not is_since(closed.get(ref), opened.get(ref)))
+  prove every ref: Text {
+    is_collectable(chain.partner, ref)
+      == (chain.partner.any(record => record.ref == ref)
+        and not is_since(closed.get(ref), opened.get(ref)))
+  }
+
+  proof count_collectable(refs, chain.partner)
+  refs
 }
 
 fn keep_latest(edit times: Map<Text, Moment>, ref: Str, at: Moment) {
@@ -99,12 +148,17 @@ fn keep_latest(edit times: Map<Text, Moment>, ref: Str, at: Moment) {
 }
 
 fn is_reissued_since_payout(chain: Chain) -> Bool {
+  claim result == was_reissued_since_payout(chain)
+
   payouts = chain.partner.filter(record => record.event is :paid(_))
   paid = payouts.map(record => record.at).max() else return false
   chain.bank.any(record => record.event is :reissued(_, _) and record.at >= paid)
 }
 
 fn unanswered(chain: Chain, current: Text?, cutoffs: Cutoffs) -> Unanswered {
+  proved require tells_cancellations(current, chain.bank)
+  claim is_unanswered_in(result, chain, cutoffs)
+
   endings = chain.bank.filter(record => {
     record.event is :refunded(_) | :completed or is_cancellation(record, current)
   })

@@ -2,7 +2,7 @@
 // summaries that the code works from. None of this is built into the program.
 import ./chains { Chain }
 import ./money { Currency, Promise }
-import ./records { BankRecord, PartnerRecord }
+import ./records { BankRecord, Cutoffs, PartnerRecord }
 
 pub spec fn was_collected(records: [PartnerRecord]) -> Bool {
   records.any(record => record.event is :paid(_))
@@ -150,6 +150,88 @@ pub spec fn is_consistent(chain: Chain) -> Bool {
     and every promise: Promise {
       not (was_promised(chain, promise) and was_changed_late(chain, promise))
     }
+}
+
+// The record cancels the remittance, and not just a reference that it used to have.
+pub spec fn cancels(record: BankRecord, records: [BankRecord]) -> Bool {
+  record.event is :cancelled and reissues_line_up(records) and is_current(records, record.ref)
+}
+
+// The bank cancelled it, and hasn't marked it completed since.
+pub spec fn stands_cancelled(records: [BankRecord]) -> Bool {
+  any record in records {
+    cancels(record, records)
+      and records.all(other => other.event is not :completed or other.at <= record.at)
+  }
+}
+
+// The bank has neither cancelled it, nor marked it completed since it last issued it.
+pub spec fn stands_open(records: [BankRecord]) -> Bool {
+  not records.is_empty() and not stands_cancelled(records) and every record in records {
+    if record.event is :completed {
+      records.any(other => is_issue(other) and other.at > record.at)
+    }
+  }
+}
+
+pub spec fn was_reissued_since_payout(chain: Chain) -> Bool {
+  was_collected(chain.partner) and any reissue in chain.bank {
+    reissue.event is :reissued(_, _)
+      and chain.partner.all(record => record.event is not :paid(_) or record.at <= reissue.at)
+  }
+}
+
+pub spec fn opens(record: PartnerRecord, ref: Text) -> Bool {
+  record.ref == ref and record.event is :received | :reissued(_)
+}
+
+pub spec fn closes(record: PartnerRecord, ref: Text) -> Bool {
+  (record.ref == ref and record.event is :cancelled | :paid(_)) or record.event == :reissued(ref)
+}
+
+// The partner has used the reference, and has opened it again after each time that it closed it.
+pub spec fn is_collectable(records: [PartnerRecord], ref: Text) -> Bool {
+  records.any(record => record.ref == ref) and every record in records {
+    if closes(record, ref) {
+      records.any(later => opens(later, ref) and later.at > record.at)
+    }
+  }
+}
+
+pub spec fn is_ready(records: [PartnerRecord]) -> Bool {
+  records.any(record => is_collectable(records, record.ref))
+}
+
+pub spec fn is_ready_twice(records: [PartnerRecord]) -> Bool {
+  any one in records {
+    any other in records {
+      one.ref != other.ref
+        and is_collectable(records, one.ref)
+        and is_collectable(records, other.ref)
+    }
+  }
+}
+
+// In these four, "late" is after the other firm's cutoff, so that its files can't answer yet.
+pub spec fn bank_issued_late(records: [BankRecord], cutoffs: Cutoffs) -> Bool {
+  records.any(record => is_issue(record) and record.at > cutoffs.partner)
+}
+
+pub spec fn bank_ended_late(records: [BankRecord], cutoffs: Cutoffs) -> Bool {
+  records.any(record => ends(record, records))
+    and records.all(record => not ends(record, records) or record.at > cutoffs.partner)
+}
+
+pub spec fn partner_started_late(records: [PartnerRecord], cutoffs: Cutoffs) -> Bool {
+  not records.is_empty() and records.all(record => record.at > cutoffs.bank)
+}
+
+pub spec fn partner_cancelled_late(records: [PartnerRecord], cutoffs: Cutoffs) -> Bool {
+  records.any(record => record.event is :cancelled and record.at > cutoffs.bank)
+}
+
+spec fn ends(record: BankRecord, records: [BankRecord]) -> Bool {
+  record.event is :refunded(_) | :completed or cancels(record, records)
 }
 
 // `paid` is a whole unit or more below what the sender's money buys at the promised rate.

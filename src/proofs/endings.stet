@@ -1,0 +1,32 @@
+// What holds between the steps of working out a chain's endings.
+part of endings
+
+spec fn tells_cancellations(current: Text?, records: [BankRecord]) -> Bool {
+  every record in records { is_cancellation(record, current) == cancels(record, records) }
+}
+
+spec fn are_last_times(
+  times: Map<Text, Moment>,
+  records: [PartnerRecord],
+  acts_on: fn(PartnerRecord, Text) -> Bool,
+) -> Bool {
+  (every ref, at in times {
+    records.any(record => acts_on(record, ref) and record.at == at)
+  })
+    and every record in records {
+      every ref: Text {
+        if acts_on(record, ref) { times.get(ref) is some(at) and record.at <= at }
+      }
+    }
+}
+
+proof fn count_collectable(refs: [Text], records: [PartnerRecord]) {
+  require refs.all_distinct(ref => ref)
+  require every ref: Text { refs.has(ref) == is_collectable(records, ref) }
+  claim lists_collectable(refs, records)
+
+  if refs.size > 0 { prove is_collectable(records, refs[0]) }
+  if refs.size > 1 {
+    prove is_collectable(records, refs[1]) and refs[0] != refs[1]
+  }
+}
