@@ -1,9 +1,9 @@
 // How each firm's side of a chain ends.
 import ./chains { Chain }
 import ./evidence {
-  bank_ended_late, bank_issued_late, cancels, closes, is_collectable, is_ready, is_ready_twice,
-  opens, partner_cancelled_late, partner_started_late, stands_cancelled, stands_open,
-  was_reissued_since_payout,
+  bank_ended_late, bank_issued_late, cancels, closes, is_collectable, is_consistent, is_ready,
+  is_ready_twice, opens, partner_cancelled_late, partner_started_late, stands_cancelled,
+  stands_open, was_promised, was_reissued_since_payout,
 }
 import ./money { Money, Promise }
 import ./records { BankRecord, Cutoffs, PartnerRecord }
@@ -33,6 +33,17 @@ pub data Endings {
   unanswered: Unanswered,
 }
 
+// The endings say just what the chain's records do, apart from what depends on the cutoffs.
+pub spec fn Endings.describe(self, chain: Chain) -> Bool {
+  @payouts == chain.partner.filter_map(record => record.payout())
+    and @refunds == chain.bank.filter_map(record => record.refund())
+    and (every promise: Promise { (@promise == promise) == was_promised(chain, promise) })
+    and @contradictions.is_empty() == (chain.bank.is_empty() or is_consistent(chain))
+    and is_standing_of(@standing, chain.bank)
+    and lists_collectable(@collectable, chain.partner)
+    and @is_reissued_since_payout == was_reissued_since_payout(chain)
+}
+
 pub fn Endings.of(chain: Chain, cutoffs: Cutoffs) -> Endings {
   // Every payout record and every refund counts, whenever it was and under whichever reference.
   claim result.payouts == chain.partner.filter_map(record => record.payout())
@@ -44,10 +55,7 @@ pub fn Endings.of(chain: Chain, cutoffs: Cutoffs) -> Endings {
   }
 
   // The rest is what the records show too.
-  claim result.contradictions == terms.contradictions(chain)
-  claim is_standing_of(result.standing, chain.bank)
-  claim lists_collectable(result.collectable, chain.partner)
-  claim result.is_reissued_since_payout == was_reissued_since_payout(chain)
+  claim result.describe(chain)
   claim is_unanswered_in(result.unanswered, chain, cutoffs)
 
   current = terms.current_reference(chain.bank)

@@ -30,6 +30,12 @@ pub spec fn was_paid_only_in(records: [PartnerRecord], currency: Currency) -> Bo
   }
 }
 
+pub spec fn was_refunded_only_in(records: [BankRecord], currency: Currency) -> Bool {
+  every record in records {
+    if record.event is :refunded(cash) { cash.currency == currency }
+  }
+}
+
 pub spec fn was_sent_once(records: [BankRecord]) -> Bool {
   records.count(record => record.event is :sent(_)) == 1
 }
@@ -243,6 +249,24 @@ pub spec fn is_too_much(paid: Int, promise: Promise) -> Bool {
   (paid - 1) * promise.rate.denominator >= promise.sent.units * promise.rate.numerator
 }
 
+pub spec fn was_paid_in_full(records: [PartnerRecord], promise: Promise) -> Bool {
+  paid = cash_paid(records, promise.rate.to)
+  was_collected(records)
+    and was_paid_only_in(records, promise.rate.to)
+    and not is_too_little(paid, promise)
+    and not is_too_much(paid, promise)
+}
+
+pub spec fn was_refunded_in_full(records: [BankRecord], promise: Promise) -> Bool {
+  cash_refunded(records, promise.sent.currency) == promise.sent.units
+    and was_refunded_only_in(records, promise.sent.currency)
+}
+
+// The bank has cancelled it, or has reissued it since it was paid and not yet marked it completed.
+pub spec fn bank_missed_payout(chain: Chain) -> Bool {
+  stands_cancelled(chain.bank) or (stands_open(chain.bank) and was_reissued_since_payout(chain))
+}
+
 pub proof fn rounding_is_exact(paid: Int, promise: Promise) {
   claim is_too_little(paid, promise) == (paid < promise.least)
   claim is_too_much(paid, promise) == (paid > promise.most)
@@ -251,6 +275,7 @@ pub proof fn rounding_is_exact(paid: Int, promise: Promise) {
 pub proof fn payouts_match(records: [PartnerRecord]) {
   spec payouts = records.filter_map(record => record.payout())
   claim payouts.is_empty() != was_collected(records)
+  claim payouts.size == records.count(record => record.event is :paid(_))
 }
 
 pub proof fn refunds_match(records: [BankRecord]) {
@@ -269,6 +294,7 @@ pub proof fn payouts_add_up(records: [PartnerRecord], currency: Currency) {
 pub proof fn refunds_add_up(records: [BankRecord], currency: Currency) {
   spec refunds = records.filter_map(record => record.refund())
   claim money.exact_total(refunds, currency) == cash_refunded(records, currency)
+  claim refunds.all(cash => cash.currency == currency) == was_refunded_only_in(records, currency)
 
   if records.size > 0 { refunds_add_up(records[..records.size - 1], currency) }
 }

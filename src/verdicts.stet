@@ -2,8 +2,9 @@
 import ./chains { Chain }
 import ./endings { Endings }
 import ./evidence {
-  cash_paid, cash_refunded, is_too_little, is_too_much, was_collected, was_paid_only_in,
-  was_refunded,
+  bank_ended_late, bank_issued_late, bank_missed_payout, cash_paid, cash_refunded, is_consistent,
+  is_ready, is_too_little, is_too_much, partner_cancelled_late, partner_started_late, stands_open,
+  was_collected, was_paid_in_full, was_paid_only_in, was_refunded, was_refunded_in_full,
 }
 import ./money { Currency, Money }
 import ./records { Cutoffs }
@@ -31,6 +32,7 @@ pub type Obligation {
   pub readonly endings: Endings,
   pub readonly findings: List<Finding>,
 }
+  claim @endings.describe(@chain)
 
 pub fn Obligation.is_delivered(self) -> Bool {
   @findings.is_empty() and not @endings.payouts.is_empty()
@@ -81,6 +83,29 @@ pub fn judge(take chain: Chain, cutoffs: Cutoffs) -> Obligation {
     not was_collected(partner) and not was_refunded(bank)
   }
 
+  // A sound remittance is called delivered or refunded, and no other is.
+  spec is_sound = is_consistent(old chain) and not is_ready(partner)
+  claim result.is_delivered()
+    == (is_sound
+      and result.endings.promise is some(promise)
+      and was_paid_in_full(partner, promise)
+      and not was_refunded(bank)
+      and not bank_missed_payout(old chain))
+  claim result.is_refunded()
+    == (is_sound
+      and result.endings.promise is some(promise)
+      and was_refunded_in_full(bank, promise)
+      and not was_collected(partner)
+      and not bank_issued_late(bank, cutoffs))
+  claim result.findings.has(:contradictory) == not (bank.is_empty() or is_consistent(old chain))
+
+  // With no payout and no refund, it's under just one of these headings, and the right one.
+  claim if not was_collected(partner) and not was_refunded(bank) {
+    every finding in [Finding.waiting, :neither, :too_early, :unknown_to_bank] {
+      result.findings.has(finding) == (finding == heading_if_unpaid(old chain, cutoffs))
+    }
+  }
+
   endings = Endings.of(chain, cutoffs)
   proof evidence.payouts_match(partner)
   proof evidence.refunds_match(bank)
@@ -91,6 +116,23 @@ pub fn judge(take chain: Chain, cutoffs: Cutoffs) -> Obligation {
   }
 
   Obligation { findings: Finding.all.filter(finding => applies(finding, endings)), chain, endings }
+}
+
+// Where a chain belongs while no money has moved.
+spec fn heading_if_unpaid(chain: Chain, cutoffs: Cutoffs) -> Finding {
+  if chain.bank.is_empty() {
+    if partner_started_late(chain.partner, cutoffs) { :too_early } else { :unknown_to_bank }
+  } else if is_ready(chain.partner) or bank_issued_late(chain.bank, cutoffs) {
+    if stands_open(chain.bank) {
+      :waiting
+    } else if bank_ended_late(chain.bank, cutoffs) {
+      :too_early
+    } else {
+      :neither
+    }
+  } else {
+    if partner_cancelled_late(chain.partner, cutoffs) { :too_early } else { :neither }
+  }
 }
 
 fn applies(finding: Finding, endings: Endings) -> Bool {
