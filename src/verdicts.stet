@@ -3,10 +3,11 @@ import ./chains { Chain }
 import ./endings { Endings }
 import ./evidence {
   bank_ended_late, bank_issued_late, bank_missed_payout, cash_paid, cash_refunded, is_consistent,
-  is_ready, is_too_little, is_too_much, partner_cancelled_late, partner_started_late, stands_open,
-  was_collected, was_paid_in_full, was_paid_only_in, was_refunded, was_refunded_in_full,
+  is_ready, is_ready_twice, is_too_little, is_too_much, partner_cancelled_late,
+  partner_started_late, stands_open, was_collected, was_paid_in_full, was_paid_only_in,
+  was_refunded, was_refunded_in_full,
 }
-import ./money { Currency, Money }
+import ./money { Currency, Money, Promise }
 import ./records { Cutoffs }
 import ./terms
 
@@ -40,7 +41,11 @@ pub fn Obligation.is_delivered(self) -> Bool {
 
 pub fn Obligation.is_refunded(self) -> Bool { @findings.is_empty() and @endings.payouts.is_empty() }
 
-pub fn Obligation.needs_action(self) -> Bool { @findings.any(finding => finding.needs_action) }
+pub fn Obligation.needs_action(self) -> Bool {
+  claim result == @findings.any(finding => finding is not :waiting | :too_early)
+
+  @findings.any(finding => finding.needs_action)
+}
 
 pub fn judge(take chain: Chain, cutoffs: Cutoffs) -> Obligation {
   spec bank = old chain.bank
@@ -106,6 +111,27 @@ pub fn judge(take chain: Chain, cutoffs: Cutoffs) -> Obligation {
     }
   }
 
+  // Each of the other findings is made just when the records show it.
+  spec payouts = partner.count(record => record.event is :paid(_))
+  claim if result.findings.has(:paid_twice) { payouts > 1 }
+  claim if result.findings.has(:overpaid) { payouts == 1 }
+  claim result.findings.has(:wrong_currency)
+    == (result.endings.promise is some(promise) and not was_paid_only_in(partner, promise.rate.to))
+  claim result.findings.has(:wrong_refund)
+    == (was_refunded(bank)
+      and not was_collected(partner)
+      and result.endings.promise is some(promise)
+      and not was_refunded_in_full(bank, promise))
+  claim result.findings.has(:payout_overlooked)
+    == (was_collected(partner) and not was_refunded(bank) and bank_missed_payout(old chain))
+  claim result.findings.has(:unknown_to_bank)
+    == (bank.is_empty() and not partner_started_late(partner, cutoffs))
+  claim result.findings.has(:still_collectable)
+    == (is_ready_twice(partner)
+      or (is_ready(partner)
+        and (was_collected(partner)
+          or (was_refunded(bank) and not bank_ended_late(bank, cutoffs)))))
+
   endings = Endings.of(chain, cutoffs)
   proof evidence.payouts_match(partner)
   proof evidence.refunds_match(bank)
@@ -116,6 +142,48 @@ pub fn judge(take chain: Chain, cutoffs: Cutoffs) -> Obligation {
   }
 
   Obligation { findings: Finding.all.filter(finding => applies(finding, endings)), chain, endings }
+}
+
+// Once both firms could have answered every record, nothing is too early to tell. If it needs no
+// action, then the family has the money, or the sender has it back, or the partner has it ready.
+pub proof fn no_money_is_stranded_quietly(chain: Chain, cutoffs: Cutoffs) {
+  require chain.bank.all(record => record.at <= cutoffs.partner)
+  require chain.partner.all(record => record.at <= cutoffs.bank)
+
+  spec judged = judge(chain, cutoffs)
+  claim not judged.findings.has(:too_early)
+  claim if not judged.needs_action() and not chain.bank.is_empty() {
+    judged.is_delivered()
+      or judged.is_refunded()
+      or (judged.findings.has(:waiting) and is_ready(chain.partner))
+  }
+}
+
+// No cutoff excuses anything about a payout on a remittance that the bank has recorded.
+pub proof fn cutoffs_excuse_no_payout(
+  chain: Chain,
+  one: Cutoffs,
+  other: Cutoffs,
+  finding: Finding,
+) {
+  require was_collected(chain.partner), not chain.bank.is_empty()
+  claim judge(chain, one).findings.has(finding) == judge(chain, other).findings.has(finding)
+}
+
+// The plainest remittance, written out, so that no slip in what "sound" means can rule them all
+// out.
+pub proof fn plain_payout_is_delivered(chain: Chain, cutoffs: Cutoffs, promise: Promise) {
+  require chain.bank.size == 1, chain.partner.size == 1
+  require chain.bank[0].event == :sent(promise), chain.bank[0].at <= chain.partner[0].at
+  require chain.partner[0].event is :paid(cash)
+    and cash.currency == promise.rate.to
+    and cash.units == promise.most
+  claim judge(chain, cutoffs).is_delivered()
+
+  line: List<Text> = [chain.bank[0].ref]
+  prove evidence.is_line(chain.bank, line)
+  prove is_consistent(chain)
+  prove evidence.was_promised(chain, promise)
 }
 
 // Where a chain belongs while no money has moved.
