@@ -1,40 +1,46 @@
 // What the two firms owe each other, in each currency.
+import ./evidence { cash_paid, is_consistent, is_too_much, was_promised, was_refunded }
 import ./money { Currency, Money }
 import ./settlements { Settlement }
 import ./totals { Totals }
 import ./verdicts { Obligation }
 
-pub data Accounts {
-  paid_out: Totals,  // all the cash in the partner's report
-  owed: Totals,      // the part of that which the bank has to repay
-  wired: Totals,     // the bank's settlements, less the partner's
+pub type Accounts {
+  pub readonly paid_out: Totals,  // all the cash in the partner's report
+  pub readonly owed: Totals,      // the part of that which the bank has to repay
+  pub readonly wired: Totals,     // the bank's settlements, less the partner's
 }
+  claim every currency: Currency { 0 <= @owed.get(currency) <= @paid_out.get(currency) }
 
 // What the bank owes the partner for one obligation: the cash that kept the sender's promise.
 pub fn charge(obligation: Obligation) -> Money? {
-  spec endings = obligation.endings
+  spec chain = obligation.chain
 
   // The bank pays for no more than was promised, and for no more than was handed over.
   claim if result is some(owed) {
-    endings.promise is some(promise)
+    obligation.endings.promise is some(promise)
+      and was_promised(chain, promise)
       and owed.currency == promise.rate.to
-      and owed.units <= promise.most
-      and owed.units <= money.exact_total(endings.payouts, owed.currency)
+      and not is_too_much(owed.units, promise)
+      and owed.units <= cash_paid(chain.partner, owed.currency)
   }
 
-  // It isn't charged for money that it has already given back to the sender.
-  claim if not endings.refunds.is_empty() { result is none }
+  // It isn't charged for money that it has already given back to the sender, or on records that
+  // can't be believed.
+  claim if was_refunded(chain.bank) or not is_consistent(chain) { result is none }
 
-  // Otherwise, on sound records, the partner is repaid all that it paid up to the promise.
-  claim if endings.promise is some(promise)
-      and endings.refunds.is_empty()
-      and endings.contradictions.is_empty() {
-    (result?.units else 0) == min(money.exact_total(endings.payouts, promise.rate.to), promise.most)
+  // Otherwise the partner is repaid all that it paid up to the promise.
+  claim if is_consistent(chain) and not was_refunded(chain.bank) {
+    obligation.endings.promise is some(promise)
+      and units_in(result, promise.rate.to)
+        == min(cash_paid(chain.partner, promise.rate.to), promise.most)
   }
 
+  proof evidence.refunds_match(chain.bank)
   promise = try obligation.endings.promise
   if not obligation.endings.refunds.is_empty() { return none }
   if not obligation.endings.contradictions.is_empty() { return none }
+  proof evidence.payouts_add_up(chain.partner, promise.rate.to)
   units = Int(min(money.total(obligation.endings.payouts, promise.rate.to), promise.most))
   if units == 0 { none } else { Money { units, currency: promise.rate.to } }
 }
@@ -47,7 +53,7 @@ pub fn Accounts.of(obligations: [Obligation], settlements: [Settlement]) -> Acco
   // Each currency's totals have everything that's in that currency, and nothing that isn't.
   claim every currency: Currency {
     result.paid_out.get(currency)
-      == obligations.sum(obligation => money.exact_total(obligation.endings.payouts, currency))
+      == obligations.sum(obligation => cash_paid(obligation.chain.partner, currency))
   }
 
   claim every currency: Currency {
@@ -63,6 +69,15 @@ pub fn Accounts.of(obligations: [Obligation], settlements: [Settlement]) -> Acco
 
   var paid_out = Totals(), owed = Totals(), wired = Totals()
   for obligation in obligations {
+    invariant every currency: Currency { 0 <= owed.get(currency) <= paid_out.get(currency) }
+
+    prove every currency: Currency {
+      money.exact_total(obligation.endings.payouts, currency)
+        == cash_paid(obligation.chain.partner, currency)
+    } by {
+      evidence.payouts_add_up(obligation.chain.partner, currency)
+    }
+
     paid_out.add_all(obligation.endings.payouts)
     if charge(obligation) is some(amount) { owed.add(amount.units, amount.currency) }
   }
@@ -77,6 +92,8 @@ pub fn Accounts.of(obligations: [Obligation], settlements: [Settlement]) -> Acco
 
 // Cash that the partner paid and isn't being repaid for, until the firms agree who bears it.
 pub fn Accounts.held_back(self, currency: Currency) -> i128 {
+  claim result >= 0 and @owed.get(currency) + result == @paid_out.get(currency)
+
   @paid_out.get(currency) - @owed.get(currency)
 }
 

@@ -38,6 +38,7 @@ pub spec fn Endings.describe(self, chain: Chain) -> Bool {
   @payouts == chain.partner.filter_map(record => record.payout())
     and @refunds == chain.bank.filter_map(record => record.refund())
     and (every promise: Promise { (@promise == promise) == was_promised(chain, promise) })
+    and (@promise is not none or not is_consistent(chain))
     and @contradictions.is_empty() == (chain.bank.is_empty() or is_consistent(chain))
     and is_standing_of(@standing, chain.bank)
     and lists_collectable(@collectable, chain.partner)

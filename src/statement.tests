@@ -1,11 +1,21 @@
-import ./samples { php, rate, usd }
+import ./chains { Chain }
+import ./records { BankRecord, Cutoffs }
+import ./samples { by_bank, by_partner, hour, php, rate, terms, usd }
+import ./settlements { Settlement }
+import ./verdicts
 
-fn accounts_with(paid_out: [money.Money], owed: [money.Money], wired: [money.Money]) -> Accounts {
-  Accounts { paid_out: Totals.of(paid_out), owed: Totals.of(owed), wired: Totals.of(wired) }
+// The partner has paid out PHP 50.00 on these records of the bank's, and the bank has wired these
+// sums.
+fn paid_on(bank: [BankRecord], wired: [money.Money]) -> Accounts {
+  chain = Chain { bank, partner: [by_partner(2, "P1", :paid(php(5000)), "B1")] }
+  Accounts.of(
+    [verdicts.judge(chain, Cutoffs { bank: hour(3), partner: hour(3) })],
+    wired.map(cash => Settlement { payer: :bank, wired: cash, credited: cash }),
+  )
 }
 
 test "each firm may owe the other, until a rate is recorded" {
-  sample = accounts_with([php(5000)], [php(5000)], [usd(100)])
+  sample = paid_on([by_bank(1, "B1", :sent(terms(100)))], [usd(100)])
   expect statement(sample, none)
     .ends_with("  The bank owes the partner PHP 50.00.\n  The partner owes the bank USD 1.00.\n")
   expect statement(sample, Netting { target: "USD", rates: [] }).ends_with("""
@@ -19,8 +29,8 @@ test "each firm may owe the other, until a rate is recorded" {
 }
 
 test "a currency whose cash is all held back still has its row" {
-  expect statement(accounts_with([php(5000)], [], []), none)
+  expect statement(paid_on([], []), none)
     .contains("PHP 50.00  PHP 50.00       PHP 0.00   PHP 0.00\n")
 }
 
-expect statement(accounts_with([], [], []), none).contains("Nothing has been paid out or wired.")
+expect statement(Accounts.of([], []), none).contains("Nothing has been paid out or wired.")
