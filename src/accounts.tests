@@ -1,6 +1,6 @@
 import ./chains { Chain }
 import ./records { BankRecord, Cutoffs }
-import ./samples { by_bank, by_partner, hour, php, terms, usd }
+import ./samples { by_bank, by_partner, hour, php, rate, terms, usd }
 
 // A promise of 5,000 centavos, and these payouts.
 fn paid(payouts: [Money], later: [BankRecord] = []) -> Obligation {
@@ -33,9 +33,9 @@ test "a wire only settles the currency that it was credited in" {
   accounts = Accounts.of(
     [paid([php(5000), usd(7)]), paid([php(6000)])],
     [
-      Settlement { payer: :bank, wired: usd(100), credited: usd(100) },
-      Settlement { payer: :bank, wired: usd(60), credited: php(3000) },
-      Settlement { payer: :partner, wired: php(500), credited: php(500) },
+      Settlement.of(:bank, usd(100)),
+      Settlement.of(:bank, usd(60), rate("USD", "50", "PHP")),
+      Settlement.of(:partner, php(500)),
     ],
   )
   expect "{accounts.balances()}" == "PHP 75.00 and USD -1.00"
@@ -43,6 +43,6 @@ test "a wire only settles the currency that it was credited in" {
 }
 
 test "totals go past the largest amount" {
-  wire = Settlement { payer: :partner, wired: php(Int.max_value()), credited: php(Int.max_value()) }
+  wire = Settlement.of(:partner, php(Int.max_value()))
   expect Accounts.of([], [wire, wire]).balances().get("PHP") == i128(Int.max_value()) * 2
 }

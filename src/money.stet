@@ -28,6 +28,16 @@ pub spec fn exact_total(amounts: [Money], currency: Currency) -> Int {
 // `denominator` smallest units of `from` buy exactly `numerator` smallest units of `to`.
 pub data Rate { from: Currency, to: Currency, numerator: Positive, denominator: Positive }
 
+// What the units buy at the rate, to the nearest unit, with a half going to the even one.
+pub spec fn nearest_worth(units: Int, rate: Rate) -> Int {
+  claim 2 * (result * rate.denominator - units * rate.numerator).abs() <= rate.denominator
+
+  below = (units * rate.numerator).floor_div(rate.denominator)
+  twice_left = 2 * (units * rate.numerator - below * rate.denominator)
+  is_up = twice_left > rate.denominator or (twice_left == rate.denominator and below % 2 != 0)
+  if is_up { below + 1 } else { below }
+}
+
 // What a sender handed over, and what the rate that they were promised makes of it. If the exact
 // payout isn't a whole number of units, then `least` and `most` are the two on either side of it.
 pub type Promise {

@@ -1,4 +1,4 @@
-import ./samples { php, usd }
+import ./samples { php, rate, usd }
 import ./sheets { Invalid }
 
 fn settled(rows: Str) -> List<Settlement> {
@@ -9,8 +9,13 @@ fn settled(rows: Str) -> List<Settlement> {
 
 test "a wire stays in its own currency unless its row records a rate" {
   expect settled("1,bank,100,USD,,\n2,partner,3,USD,56.5,PHP\n1,bank,100,USD,,") == [
-    Settlement { payer: :bank, wired: usd(100), credited: usd(100) },
-    Settlement { payer: :partner, wired: usd(3), credited: php(170) },
+    Settlement { payer: :bank, wired: usd(100), rate: none, credited: usd(100) },
+    Settlement {
+      payer: :partner,
+      wired: usd(3),
+      rate: rate("USD", "56.5", "PHP"),
+      credited: php(170),
+    },
   ]
 }
 
@@ -23,4 +28,11 @@ test "a wire that can't be credited is refused" {
     "1,bank,9223372036854775807,USD,56,PHP",
   )
   expect settled(row) fails Invalid { line: 2, .. }
+}
+
+test "one id can't have two rates, even if they round to the same credit" {
+  expect settled("1,bank,1,USD,56.1,PHP\n1,bank,1,USD,56.2,PHP") fails Invalid {
+    line: 3,
+    message: "the id 1 was already used for a different record",
+  }
 }

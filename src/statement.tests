@@ -10,7 +10,7 @@ fn paid_on(bank: [BankRecord], wired: [money.Money]) -> Accounts {
   chain = Chain { bank, partner: [by_partner(2, "P1", :paid(php(5000)), "B1")] }
   Accounts.of(
     [verdicts.judge(chain, Cutoffs { bank: hour(3), partner: hour(3) })],
-    wired.map(cash => Settlement { payer: :bank, wired: cash, credited: cash }),
+    wired.map(cash => Settlement.of(:bank, cash)),
   )
 }
 
