@@ -1,6 +1,7 @@
 // What the two firms owe each other, in each currency.
 import ./evidence { cash_paid, is_consistent, is_too_much, was_promised, was_refunded }
 import ./money { Currency, Money }
+import ./records { BankRecord, Cutoffs, PartnerRecord }
 import ./settlements { Settlement }
 import ./totals { Totals }
 import ./verdicts { Obligation }
@@ -95,6 +96,18 @@ pub fn Accounts.held_back(self, currency: Currency) -> i128 {
   claim result >= 0 and @owed.get(currency) + result == @paid_out.get(currency)
 
   @paid_out.get(currency) - @owed.get(currency)
+}
+
+// From the records to the accounts, every unit that the partner paid is owed to it or held back.
+pub proof fn all_cash_is_accounted_for(
+  bank: List<BankRecord>,
+  partner: List<PartnerRecord>,
+  cutoffs: Cutoffs,
+  settlements: [Settlement],
+  currency: Currency,
+) {
+  spec accounts = Accounts.of(verdicts.judge_all(bank, partner, cutoffs), settlements)
+  claim accounts.owed.get(currency) + accounts.held_back(currency) == cash_paid(partner, currency)
 }
 
 // What the bank still owes the partner. It's negative where the partner owes the bank.

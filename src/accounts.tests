@@ -1,5 +1,4 @@
 import ./chains { Chain }
-import ./records { BankRecord, Cutoffs }
 import ./samples { by_bank, by_partner, hour, php, rate, terms, usd }
 
 // A promise of 5,000 centavos, and these payouts.

@@ -4,7 +4,6 @@ import io
 import system
 import time
 import ./accounts { Accounts }
-import ./chains
 import ./history
 import ./money { Currency }
 import ./netting
@@ -56,12 +55,7 @@ fn read_obligations(options: Options, cutoffs: Cutoffs) -> List<Obligation> {
     read_sheet(file, text => records.read_partner(text, cutoffs.partner, edit partner))
   }
 
-  var obligations = List<Obligation>()
-  for chain in chains.link(bank.values(), partner.values()) {
-    obligations.push(verdicts.judge(chain, cutoffs))
-  }
-
-  obligations
+  verdicts.judge_all(bank.values(), partner.values(), cutoffs)
 }
 
 fn read_accounts(options: Options, obligations: [Obligation]) -> Accounts {

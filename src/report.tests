@@ -90,7 +90,7 @@ fn judged(steps: [(Hour, Name, Step)], cutoffs: Cutoffs) -> List<Obligation> {
     }
   }
 
-  chains.link(bank, partner).map(chain => verdicts.judge(chain, cutoffs))
+  verdicts.judge_all(bank, partner, cutoffs)
 }
 
 test "any history can be reported, and neither row order nor a cutoff hides a problem" (

@@ -8,7 +8,7 @@ import ./evidence {
   was_refunded, was_refunded_in_full,
 }
 import ./money { Currency, Money, Promise }
-import ./records { Cutoffs }
+import ./records { BankRecord, Cutoffs, PartnerRecord }
 import ./terms
 
 // The reasons to list an obligation, in the report's order. One obligation may have several.
@@ -45,6 +45,38 @@ pub fn Obligation.needs_action(self) -> Bool {
   claim result == @findings.any(finding => finding is not :waiting | :too_early)
 
   @findings.any(finding => finding.needs_action)
+}
+
+// Links both firms' records, and judges each chain once.
+pub fn judge_all(
+  take bank: List<BankRecord>,
+  take partner: List<PartnerRecord>,
+  cutoffs: Cutoffs,
+) -> List<Obligation> {
+  claim result.map(obligation => obligation.chain) == chains.link(old bank, old partner)
+  claim every obligation in result { obligation == judge(obligation.chain, cutoffs) }
+
+  // The obligations have all the cash in the partner's report, and none of it twice.
+  claim every currency: Currency {
+    result.sum(obligation => cash_paid(obligation.chain.partner, currency))
+      == cash_paid(old partner, currency)
+  }
+
+  linked = chains.link(bank, partner)
+  spec all = linked
+  var obligations = List<Obligation>()
+  for done, chain in take linked {
+    invariant obligations.map(obligation => obligation.chain) == all[..done]
+    invariant every obligation in obligations { obligation == judge(obligation.chain, cutoffs) }
+    invariant every currency: Currency {
+      obligations.sum(obligation => cash_paid(obligation.chain.partner, currency))
+        == cash_paid(all[..done].flat_map(each => each.partner), currency)
+    }
+
+    obligations.push(judge(chain, cutoffs))
+  }
+
+  obligations
 }
 
 pub fn judge(take chain: Chain, cutoffs: Cutoffs) -> Obligation {
