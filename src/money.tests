@@ -11,6 +11,31 @@ test "a rate allows for each currency's decimal places" {
   expect payout(100_00, "EUR", "0.745", "JOD") == (74_500, 74_500)
 }
 
+// ZZZ isn't in ISO 4217.
+table Sample | code: Currency | units_in_one: Int {
+  dong       | "VND"          | 1
+  dollar     | "USD"          | 100
+  dinar      | "KWD"          | 1000
+  unlisted   | "ZZZ"          | 100
+}
+
+type Digits = Int where 1 <= it <= 999_999_999
+type Decimals = Int where 0 <= it <= 9
+
+test "a quoted rate is read exactly" (digits: Digits, decimals: Decimals) {
+  from = each(Sample.all)
+  to = each(Sample.all)
+  scale = Int(10).pow(decimals)
+  fraction = if decimals == 0 { "" } else { ".{(digits % scale).zero_pad(decimals)}" }
+  rate =
+    Rate.parse("{digits / scale}{fraction}", from.code, to.code) else panic("it's short enough")
+
+  // `scale` of one currency buys `digits` of the other.
+  expect rate.from == from.code and rate.to == to.code
+  expect i128(scale) * from.units_in_one * rate.numerator
+    == i128(digits) * to.units_in_one * rate.denominator
+}
+
 test "a payout between two units may be either" {
   expect payout(33_33, "USD", "56.105", "PHP") == (1_869_97, 1_869_98)
   expect payout(1, "VND", "0.00004", "USD") == (0, 1)

@@ -50,6 +50,10 @@ const partner_columns: [Str] = [
 
 // Adds one of the bank's files to `records`, which are kept by id.
 pub fn read_bank(text: Str, cutoff: Moment, edit records: Map<Text, BankRecord>) {
+  // A later file never loses or changes a record, and adds none that's after the cutoff.
+  claim every id, earlier in old records { records.get(id) == earlier }
+  claim every id, record in records { (old records).has(id) or record.at <= cutoff }
+
   var sheet = Sheet.open(text, bank_columns)
   while sheet.next() {
     check_replaces(sheet)
@@ -64,6 +68,10 @@ pub fn read_bank(text: Str, cutoff: Moment, edit records: Map<Text, BankRecord>)
 
 // Adds one of the partner's files to `records`, which are kept by id.
 pub fn read_partner(text: Str, cutoff: Moment, edit records: Map<Text, PartnerRecord>) {
+  // A later file never loses or changes a record, and adds none that's after the cutoff.
+  claim every id, earlier in old records { records.get(id) == earlier }
+  claim every id, record in records { (old records).has(id) or record.at <= cutoff }
+
   var sheet = Sheet.open(text, partner_columns)
   while sheet.next() {
     check_replaces(sheet)

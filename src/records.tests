@@ -85,6 +85,9 @@ test "a bad cell is named, with its line" {
     ("sent,B1,,,100,USD,,PHP", "rate must be a decimal"),
     ("sent,B1,,,100,USD,2,USD", "rate must be 1 between USD and itself"),
     ("amended,B1,,,100,USD,,", "pay_currency must be"),
+    ("amended,B1,,,,,57,", "amount must be"),
+    ("reissued,B2,B1,,,USD,,", "amount must be"),
+    ("amended,B1,,,,,,PHP", "amount must be"),
     ("delivered,B1,,,,,,", "event must be sent,"),
     ("cancelled,,,,,,,", "ref is empty"),
     ("reissued,B2,,,,,,", "replaces is empty"),
@@ -92,6 +95,22 @@ test "a bad cell is named, with its line" {
     ("amended,B2,B1,,,,,", "only a reissued record replaces a reference"),
   )
   expect bank_error("1,2027-01-07T12:00:00Z,{row}").starts_with("2: {message}")
+}
+
+test "a payout with no id is refused, and not skipped as a blank row" {
+  expect partner(",2027-01-07T12:00:00Z,paid,P1,,B1,500,PHP") fails Invalid {
+    line: 2,
+    message: "id is empty",
+  }
+}
+
+test "a link of the partner's is never dropped" {
+  (row, message) = each(
+    ("paid,P2,P1,,500,PHP", "only a reissued record replaces a reference"),
+    ("reissued,P2,,,,", "replaces is empty"),
+    ("reissued,P2,P2,,,", "a reissue needs a new reference"),
+  )
+  expect partner("1,2027-01-07T12:00:00Z,{row}") fails Invalid { line: 2, message }
 }
 
 test "a time needs its offset" {
