@@ -45,11 +45,20 @@ pub spec fn share_out(chains: [Chain], bank: [BankRecord], partner: [PartnerReco
     and is_permutation(chains.flat_map(chain => chain.partner), partner)
 }
 
+spec fn is_oldest_first(records: [BankRecord]) -> Bool {
+  every later in 0..records.size {
+    every earlier in 0..later { records[earlier].at <= records[later].at }
+  }
+}
+
 // Only references make a link. A like name, amount or date never does, since a family often gets
 // the same sum twice.
 pub fn link(take bank: List<BankRecord>, take partner: List<PartnerRecord>) -> List<Chain> {
   claim share_out(result, old bank, old partner)
   claim every chain in result { not chain.bank.is_empty() or not chain.partner.is_empty() }
+
+  // The report counts a family's wait from the first of the bank's records.
+  claim every chain in result { is_oldest_first(chain.bank) }
 
   // No reference is in two chains. A reissue names both its old reference and its new one, so a
   // remittance is one chain however many it has had.
@@ -110,7 +119,8 @@ fn gather(
   take partner: List<PartnerRecord>,
   edit groups: Groups,
 ) -> Map<Size, Chain> {
-  proved require joins_all(groups, bank, partner)
+  proved require joins_all(groups, bank, partner) and is_oldest_first(bank)
+  claim every _, chain in result { is_oldest_first(chain.bank) }
   claim hold_each_once(result.values(), old bank, old partner)
   claim are_by_group(result, groups)
   claim groups.joins_same_as(old groups)
@@ -118,6 +128,11 @@ fn gather(
   var chains = Map<Size, Chain>()
   for at, record in take bank {
     invariant hold_each_once(chains.values(), (old bank)[..at], [])
+    invariant every _, chain in chains {
+      is_oldest_first(chain.bank)
+        and chain.bank.all(kept => at > 0 and kept.at <= (old bank)[at - 1].at)
+    }
+
     invariant are_by_group(chains, groups) and groups.joins_same_as(old groups)
 
     group = groups.find(:bank(record.ref))
@@ -126,6 +141,7 @@ fn gather(
 
   for at, record in take partner {
     invariant hold_each_once(chains.values(), old bank, (old partner)[..at])
+    invariant every _, chain in chains { is_oldest_first(chain.bank) }
     invariant are_by_group(chains, groups) and groups.joins_same_as(old groups)
 
     group = groups.find(:partner(record.ref))
