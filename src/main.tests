@@ -1,6 +1,6 @@
 // These tests run the real main on a simulated machine.
 import server/scenarios { CommandResult, run_command, write_file }
-import ./world { Plan, World }
+import ./world { Fate, Plan, World }
 
 const bank_sample: [u8] = embed "../sample/bank.csv"
 const partner_sample: [u8] = embed "../sample/partner.csv"
@@ -117,13 +117,13 @@ test "a history ends with its verdict" with scenarios {
   })
 }
 
-test "the report shows what really happened" (plans: List<Plan>, is_reversed: Bool) with scenarios {
+fn expect_true_report(plans: [Plan], is_reversed: Bool) {
   truth = World.of(plans)
   bank = if is_reversed { truth.bank.reversed() } else { truth.bank }
   partner = if is_reversed { truth.partner.reversed() } else { truth.partner }
   delivered = plans.count(plan => plan.fate is :delivered)
   refunded = plans.count(plan => plan.fate is :refunded)
-  pending = plans.count(plan => plan.fate is :waiting)
+  pending = plans.count(plan => plan.fate is :waiting | :just_cancelled)
   troubled = plans.size - delivered - refunded - pending
   with_samples(() => {
     write_file("bank.csv", "{bank_header}\n{bank.join("\n")}")
@@ -142,4 +142,13 @@ test "the report shows what really happened" (plans: List<Plan>, is_reversed: Bo
       }
     )
   })
+}
+
+test "the report shows what really happened" (plans: List<Plan>, is_reversed: Bool) with scenarios {
+  expect_true_report(plans, is_reversed)
+}
+
+test "each fate alone has its heading, count, exit code and charge" with scenarios {
+  plan = Plan { dollars: 2, fate: each(Fate.all), reissues: [:replaces, :quotes], amended_to: 3 }
+  expect_true_report([plan], is_reversed: false)
 }

@@ -36,6 +36,12 @@ test "each finding says what happened" {
     == ["PHP 50.00 was collected, and it links more than one sent record."]
 }
 
+test "a gap is measured to the nearer of the two amounts that keep the promise" {
+  send = by_bank(1, "B1", :sent(terms(100, "50.505")))
+  (centavos, gap) = each((5049, "PHP 0.01 short."), (5052, "PHP 0.01 too much."))
+  expect explained([send], [by_partner(3, "P1", :paid(php(centavos)))])[0].ends_with(gap)
+}
+
 test "what's too early to tell says which file is awaited" {
   send = by_bank(1, "B1", :sent(terms(100)))
   expect explained([], [by_partner(51, "P1", :received)])
@@ -107,7 +113,14 @@ test "any history can be reported, and neither row order nor a cutoff hides a pr
   for at, obligation in obligations {
     expect not answered[at].findings.has(:too_early)
     if not answered[at].findings.is_empty() { expect not obligation.findings.is_empty() }
-    expect history.history(obligation, cutoffs).starts_with(title(obligation.chain))
+    story = history.history(obligation, cutoffs)
+    expect story.starts_with(title(obligation.chain))
+    expect story.contains("  Delivered.\n") == obligation.is_delivered()
+    expect story.contains("  Refunded.\n") == obligation.is_refunded()
+
+    // There's a line for the title, for each record and for each verdict.
+    records = obligation.chain.bank.size + obligation.chain.partner.size
+    expect story.lines().size == 1 + records + max(obligation.findings.size, 1)
   }
 
   entries = sections(obligations, cutoffs).lines().count(text => text.starts_with("    "))

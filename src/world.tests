@@ -1,13 +1,20 @@
 // A model that works forward: it's told what really happened to each remittance, writes the files
 // that the two firms would have, and says what the report must show. It calls none of the program.
-pub table Fate | heading: Str {
-  delivered    | ""
-  refunded     | ""
-  both         | "Refunded and collected"
-  neither      | "Neither refunded nor collected"
-  paid_twice   | "Double payments"
-  paid_short   | "Short payouts"
-  waiting      | "Families still waiting"
+pub table Fate      | heading: Str {
+  delivered         | ""
+  refunded          | ""
+  both              | "Refunded and collected"
+  neither           | "Neither refunded nor collected"
+  paid_twice        | "Double payments"
+  paid_short        | "Short payouts"
+  waiting           | "Families still waiting"
+  paid_over         | "Overpaid"
+  paid_in_dollars   | "Paid in the wrong currency"
+  refunded_short    | "Refunded the wrong amount"
+  left_ready        | "Could still be paid again"
+  cancelled_unaware | "Collected, but cancelled or reissued by the bank"
+  amended_late      | "Records that contradict each other"
+  just_cancelled    | "Too early to tell"
 }
 
 // How the partner records a reissue: by the bank's new reference, by its own old one, or by both.
@@ -34,8 +41,13 @@ fn World.partner_row(edit self, row: Str) {
 }
 
 // Payouts come a day later.
-fn World.pay(edit self, ref: Str, dong: Int) {
-  @partner.push("{@partner.size},2027-01-06T11:00:00+08:00,paid,{ref},,,{dong},VND")
+fn World.pay(edit self, ref: Str, units: Int, currency: Str = "VND") {
+  @partner.push("{@partner.size},2027-01-06T11:00:00+08:00,paid,{ref},,,{units},{currency}")
+}
+
+// This is after any payout, and a second after the partner's cutoff.
+fn World.late_bank_row(edit self, row: Str) {
+  @bank.push("{@bank.size},2027-01-07T07:00:01-05:00,{row}")
 }
 
 // The firms use the same texts for references, but for different remittances.
@@ -66,16 +78,28 @@ fn World.add(edit self, number: Int, plan: Plan) {
     @bank_row("amended,{ours},,,{dollars}00,USD,25100,VND")
   }
 
-  if plan.fate is :refunded | :both { @bank_row("refunded,{ours},,,{dollars}00,USD,,") }
-  if plan.fate is :refunded | :neither { @partner_row("cancelled,{theirs},,,,") }
-  if plan.fate is :delivered | :both | :paid_twice { @pay(theirs, dong) }
+  if plan.fate is :refunded | :both | :left_ready {
+    @bank_row("refunded,{ours},,,{dollars}00,USD,,")
+  }
+
+  if plan.fate is :refunded_short { @bank_row("refunded,{ours},,,{dollars * 100 - 1},USD,,") }
+  if plan.fate is :refunded | :neither | :refunded_short { @partner_row("cancelled,{theirs},,,,") }
+  if plan.fate is :delivered | :both | :paid_twice | :cancelled_unaware | :amended_late {
+    @pay(theirs, dong)
+  }
+
   if plan.fate is :paid_twice { @pay("{number + 1}-0", dong) }
   if plan.fate is :paid_short { @pay(theirs, dong - 1) }
+  if plan.fate is :paid_over { @pay(theirs, dong + 1) }
+  if plan.fate is :paid_in_dollars { @pay(theirs, dong, "USD") }
+  if plan.fate is :cancelled_unaware | :just_cancelled { @late_bank_row("cancelled,{ours},,,,,,") }
+  if plan.fate is :amended_late { @late_bank_row("amended,{ours},,,{dollars}00,USD,26000,VND") }
 
   @dong_owed += match plan.fate {
-    :delivered | :paid_twice => dong
+    :delivered | :paid_twice | :paid_over | :cancelled_unaware => dong
     :paid_short => dong - 1
-    :refunded | :both | :neither | :waiting => 0
+    :refunded | :both | :neither | :waiting | :just_cancelled => 0
+    :paid_in_dollars | :refunded_short | :left_ready | :amended_late => 0
   }
 
   if not plan.fate.heading.is_empty() { @listed.push((plan.fate.heading, "family{number}")) }
