@@ -72,6 +72,22 @@ test "input that can't be used exits with 2, and prints no report" with scenario
   })
 }
 
+test "each firm's records are held to its own cutoff, to the second" with scenarios {
+  (option, header, row) = each(
+    ("--bank", bank_header, "2027-01-07T22:00:0S,cancelled,B1,,,,,,"),
+    ("--partner", partner_header, "2027-01-07T12:00:0S,cancelled,P1,,,,"),
+  )
+  with_samples(() => {
+    write_file("last.csv", "{header}\nlast,{row.replace("S", "0Z")}")
+    expect run("{option} last.csv").exit_code == 1
+
+    write_file("last.csv", "{header}\nlast,{row.replace("S", "1Z")}")
+    refused = run("{option} last.csv")
+    expect refused.exit_code == 2 and refused.stdout.is_empty()
+    expect refused.stderr.contains("is after this file's cutoff")
+  })
+}
+
 test "netting needs rates, and a balance that fits" with scenarios {
   with_samples(() => {
     expect run_command("--bank bank.csv --partner partner.csv {cutoff_options} --net-in USD")
@@ -115,6 +131,81 @@ test "a history ends with its verdict" with scenarios {
     expect run("--history B1")
       == CommandResult { exit_code: 2, stderr: "arrived: neither firm has a record of B1\n" }
   })
+}
+
+test "a reference that's only quoted, or that both firms used, finds every history" with scenarios {
+  with_samples(() => {
+    write_file("more.csv", "{partner_header}\nmore,2027-01-05T00:00:00Z,paid,B102,,B9,500,PHP")
+    stray = """
+      Unnamed recipient (bank none; partner B102)
+        2027-01-05T00:00:00Z  partner  B102  paid PHP 5.00, for B9
+        Unknown to the bank: PHP 5.00 was collected, and the bank has no record of B9.
+
+      """
+    expect run("--partner more.csv --history B9") == CommandResult { exit_code: 1, stdout: stray }
+    expect run("--partner more.csv --history B102")
+      == CommandResult { exit_code: 1, stdout: "{run("--history B102").stdout}\n{stray}" }
+  })
+}
+
+// Dollars are wired as they are, or credited in dong at 24,000, which is 240 for a cent.
+type Credit = dong | dollars | dollars_as_dong
+type Units = Int where 1 <= it <= 400
+data Wire { is_from_bank: Bool, units: Units, credit: Credit }
+
+// The bank owes VND 25,000 for a payout, and balances are netted at 250 dong for a cent.
+fn expect_true_net_amount(wires: [Wire]) {
+  var rows = List<Text>(), dong = 25_000, cents = 0
+  for id, wire in wires {
+    start = "{id},{if wire.is_from_bank { "bank" } else { "partner" }},{wire.units}"
+    change = if wire.is_from_bank { -wire.units } else { wire.units }
+    match wire.credit {
+      :dong => {
+        rows.push("{start},VND,,")
+        dong += change
+      }
+      :dollars => {
+        rows.push("{start},USD,,")
+        cents += change
+      }
+      :dollars_as_dong => {
+        rows.push("{start},USD,24000,VND")
+        dong += change * 240
+      }
+    }
+  }
+
+  is_up = dong.floor_mod(250) > 125 or dong.floor_mod(500) == 375
+  cents += dong.floor_div(250) + if is_up { 1 } else { 0 }
+  amount = "USD {(cents.abs() / 100).with_commas()}.{(cents.abs() % 100).zero_pad(2)}"
+  debt: Text = match cents.sign() {
+    0 => "Neither firm owes the other anything"
+    1 => "The bank owes the partner {amount}"
+    else => "The partner owes the bank {amount}"
+  }
+
+  truth = World.of([Plan { dollars: 1, fate: :delivered, reissues: [], amended_to: none }])
+  header = "id,payer,amount,currency,rate,pay_currency"
+  with_samples(() => {
+    write_file("bank.csv", "{bank_header}\n{truth.bank.join("\n")}")
+    write_file("partner.csv", "{partner_header}\n{truth.partner.join("\n")}")
+    write_file("rates.csv", "currency,rate,pay_currency\nUSD,25000,VND")
+
+    // The two files overlap.
+    write_file("settlements.csv", "{header}\n{rows[..rows.size * 2 / 3].join("\n")}")
+    write_file("later.csv", "{header}\n{rows[rows.size / 3..].join("\n")}")
+    expect run("--settlements later.csv").stdout.ends_with("\n  {debt}.\n")
+  })
+}
+
+test "the net amount counts every wire once, at its recorded rate" (wires: List<Wire>)
+    with scenarios {
+  expect_true_net_amount(wires)
+}
+
+test "a single cent is owed in either direction" with scenarios {
+  wire = Wire { is_from_bank: true, units: 33, credit: :dollars }
+  expect_true_net_amount([wire, wire, Wire { ..wire, units: each(33, 34, 35) }])
 }
 
 fn expect_true_report(plans: [Plan], is_reversed: Bool) {
