@@ -78,6 +78,10 @@ pub proof fn promise_is_fixed_once_money_moves(chain: Chain, amended: Chain, lat
   require amended.bank == chain.bank + [late], amended.partner == chain.partner
   require had_money_moved(chain, before: late.at), late.event is not :sent(_)
   claim promise(amended) == promise(chain)
+
+  late_record_changes_no_promise(chain, amended, late)
+  if promise(chain) is some(terms) { prove was_promised(amended, terms) }
+  if promise(amended) is some(terms) { prove was_promised(chain, terms) }
 }
 
 // A chain with no bank records has none: it's unknown to the bank, which is another matter.

@@ -1,4 +1,4 @@
-// What holds in the loops that check a chain's references.
+// The steps behind the claims on a chain's terms and references.
 part of terms
 
 spec fn are_first_issues(times: Map<Text, Moment>, records: [BankRecord]) -> Bool {
@@ -79,4 +79,21 @@ proof fn line_ends_at_current(records: [BankRecord], line: List<Text>) {
   require was_sent_once(records), is_line(records, line)
   claim reissues_line_up(records)
   claim every ref: Text { is_current(records, ref) == (line.last() == ref) }
+}
+
+proof fn late_record_changes_no_promise(chain: Chain, amended: Chain, late: BankRecord) {
+  require amended.bank == chain.bank + [late], amended.partner == chain.partner
+  require had_money_moved(chain, before: late.at), late.event is not :sent(_)
+  claim every terms: Promise { was_promised(amended, terms) == was_promised(chain, terms) }
+
+  prove was_sent_once(amended.bank) == was_sent_once(chain.bank)
+  prove every at: Moment {
+    had_money_moved(amended, before: at) == had_money_moved(chain, before: at)
+  }
+
+  prove every record: BankRecord {
+    is_timely_change(record, amended) == is_timely_change(record, chain)
+  }
+
+  prove not is_timely_change(late, amended)
 }
