@@ -70,6 +70,7 @@ pub fn Accounts.of(obligations: [Obligation], settlements: [Settlement]) -> Acco
 
   var paid_out = Totals(), owed = Totals(), wired = Totals()
   for obligation in obligations {
+    // Each charge is part of the cash that's added with it.
     invariant every currency: Currency { 0 <= owed.get(currency) <= paid_out.get(currency) }
 
     prove every currency: Currency {

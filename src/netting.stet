@@ -12,7 +12,6 @@ pub fn read_rates(text: Str) -> List<Rate> {
   var sheet = Sheet.open(text, ["currency", "rate", "pay_currency"])
   var rates = List<Rate>(), pairs = Set<(Currency, Currency)>()
   while sheet.next() {
-    invariant agree(rates)
     invariant every rate in rates {
       pairs.has((min(rate.from, rate.to), max(rate.from, rate.to)))
     }

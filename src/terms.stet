@@ -80,8 +80,6 @@ pub proof fn promise_is_fixed_once_money_moves(chain: Chain, amended: Chain, lat
   claim promise(amended) == promise(chain)
 
   late_record_changes_no_promise(chain, amended, late)
-  if promise(chain) is some(terms) { prove was_promised(amended, terms) }
-  if promise(amended) is some(terms) { prove was_promised(chain, terms) }
 }
 
 // A chain with no bank records has none: it's unknown to the bank, which is another matter.
@@ -196,9 +194,7 @@ fn replacements(records: [BankRecord]) -> Map<Text, Text> {
   claim are_replacements(result, records)
 
   var found = Map<Text, Text>()
-  for at, record in records {
-    invariant are_replacements(found, records[..at])
-
+  for record in records {
     if record.event is :reissued(replaced, _) { found[replaced] = record.ref }
   }
 

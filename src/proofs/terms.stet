@@ -65,9 +65,9 @@ proof fn full_path_is_a_line(
   require records.any(record => record.event is :sent(_) and path.first() == record.ref)
   claim was_sent_once(records) and is_line(records, path)
 
+  // The path used up every replacement, and no reference had two.
   issues_add_up(records)
-  prove was_sent_once(records)
-  prove unfollowed.size == 0
+  prove was_sent_once(records) and unfollowed.size == 0
   prove every record in records {
     if record.event is :reissued(replaced, _) {
       all.get(replaced) == record.ref and path.has(replaced) and path.last() != replaced
@@ -86,14 +86,7 @@ proof fn late_record_changes_no_promise(chain: Chain, amended: Chain, late: Bank
   require had_money_moved(chain, before: late.at), late.event is not :sent(_)
   claim every terms: Promise { was_promised(amended, terms) == was_promised(chain, terms) }
 
-  prove was_sent_once(amended.bank) == was_sent_once(chain.bank)
-  prove every at: Moment {
-    had_money_moved(amended, before: at) == had_money_moved(chain, before: at)
-  }
-
   prove every record: BankRecord {
     is_timely_change(record, amended) == is_timely_change(record, chain)
   }
-
-  prove not is_timely_change(late, amended)
 }
