@@ -115,6 +115,19 @@ pub fn judge(take chain: Chain, cutoffs: Cutoffs) -> Obligation {
       and is_over == is_too_much(paid, promise)
   }
 
+  // Cash in another currency is never called short, and is too much on top of a full payout.
+  claim if result.endings.promise is some(promise)
+      and not was_paid_only_in(partner, promise.rate.to) {
+    paid = cash_paid(partner, promise.rate.to)
+    not result.findings.has(:short_payout)
+      and not result.findings.has(:overpaid)
+      and result.findings.has(:paid_twice) == (paid > 0 and not is_too_little(paid, promise))
+  }
+
+  claim if result.endings.promise is none {
+    not result.findings.any(finding => finding is :short_payout | :overpaid | :paid_twice)
+  }
+
   // Nobody is led to refund or reissue money that has already moved.
   claim if result.findings.has(:waiting) or result.findings.has(:neither) {
     not was_collected(partner) and not was_refunded(bank)
@@ -163,6 +176,17 @@ pub fn judge(take chain: Chain, cutoffs: Cutoffs) -> Obligation {
       or (is_ready(partner)
         and (was_collected(partner)
           or (was_refunded(bank) and not bank_ended_late(bank, cutoffs)))))
+
+  claim if was_collected(partner) {
+    result.findings.has(:too_early) == (bank.is_empty() and partner_started_late(partner, cutoffs))
+  } else if was_refunded(bank) {
+    result.findings.has(:too_early)
+      == if is_ready(partner) {
+        not is_ready_twice(partner) and bank_ended_late(bank, cutoffs)
+      } else {
+        bank_issued_late(bank, cutoffs)
+      }
+  }
 
   endings = Endings.of(chain, cutoffs)
   proof evidence.payouts_match(partner)
