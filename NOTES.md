@@ -8,6 +8,7 @@ The spec is a short brief, so these were decided here. Each is the owner's to ch
 3. **May an amendment or a reissue change the promised rate?** Yes. The bank's latest terms are taken as what the sender agreed to. A change made after money has moved is reported, so it can't hide a short payout.
 4. **How is a promise rounded?** If the exact amount falls between two smallest units, either one keeps the promise.
 5. **Can a partial refund make up for a short payout?** No. Any refund beside any payout is reported. Money handed back because an amendment lowered the amount is part of that amendment, and not a `refunded` record.
+6. **Which came first, when a change of terms and a payout have the same time?** The change. If the firms' files give only dates, then an amendment on the day of a short payout could make it look right, so they need real times.
 
 ## What must always hold
 1. Nothing is called delivered without the partner's payout record, for the amount that the sender's rate promised.
@@ -28,7 +29,8 @@ The spec is a short brief, so these were decided here. Each is the owner's to ch
 - A full payout on a remittance that the bank has cancelled, or has reissued since, is reported until the bank marks it completed.
 - Cancelling a reference that a reissue has replaced doesn't cancel the remittance. Nor does any cancellation count in a chain whose reissues don't run in one line from one `sent`, which is reported as contradictory.
 - A chain's records contradict each other if it hasn't exactly one `sent`, if the bank uses a reference before issuing it, if its reissues fork or loop or follow a refund, if it has two sets of terms at one moment (even if later ones replace both), or if it's paid before it's sent.
-- A change of terms at the very moment of sending counts as after it, and one at the very moment that money first moved counts as before that.
+- A change of terms at the very moment of sending counts as after it, and one at the very moment that money first moved counts as before that. So does a reissue at the very moment of a refund.
 - The partner's amounts are read only on `paid` records.
+- Two settlement rows with one id are a repeat only if their rates are the same too.
 - A currency that ISO 4217 doesn't list has two decimal places.
 - A rates file has one rate for a pair of currencies, which is used both ways and never through a third. Balances and settlements are converted to the nearest unit, with halves going to the even one.

@@ -57,15 +57,30 @@ All are UTF-8 CSV with a header. Columns may be in any order, and others are ign
 
 ## How sure it is
 
-**Proved,** for every chain of records and any cutoffs:
-- A chain is called delivered only if it has no refund, and has the partner's payout records, all in the promised currency and adding up to less than a unit away from what the promised rate gives. The promise is one that the bank recorded.
-- A chain is found "refunded and collected" exactly when it has both a refund and a payout.
-- A chain with no finding was either delivered, or refunded in full and never collected.
-- Payouts in the promised currency are found short, or too much, exactly when they're a whole unit or more away from the promise.
-- No chain with a payout or a refund is found "waiting" or "neither".
-- For one chain, the bank is charged no more than one promise, no more than was paid, and nothing if it refunded the sender. With no refund or contradiction, it's charged all that was paid up to the promise.
-- Each currency's balance is its charges less its settlements, with nothing from another currency. Netting in one currency leaves another's balance as it is, unless a rate between them is recorded.
+The proofs start at the records that were read, and stop at the findings and amounts that are handed to the report. They hold for any records and any cutoffs. The words that they use, such as "promised" and "consistent", are defined in src/evidence.stet, apart from the code.
 
-**Only tested:** reading the files and rates, linking records into chains (against a slow search), choosing which of the bank's terms are the promise, which references can still be collected on, the other findings and how cutoffs affect them, that a sound remittance gets no finding, converting balances and settlements, and the printed report. The whole command is also tested against a model that writes both firms' files from what really happened.
+**Proved of linking:**
+- Every record is in exactly one chain, and each chain is judged once.
+- No reference is in two chains, whether a record was made under it, replaces it or quotes it. So a reissued remittance is one obligation. Records that no references link are never in one chain.
 
-**Checked on every run:** each cell that's used, that no id has two meanings, and that no record is after its file's cutoff. It can't tell if whole rows are missing from a file.
+**Proved of each chain:**
+- Its promise is the bank's latest terms as of the first payout or refund, and no later amendment or reissue changes it. It has none if it hasn't exactly one `sent`, or if those latest terms clash.
+- It's found contradictory exactly when its records contradict each other as NOTES.md lists, or its terms were changed after money had moved. Which reason is given is only tested.
+- It's called delivered exactly when it's consistent and has no refund, the partner's payout records are all in the promised currency and add up to less than a unit away from what the promised rate gives, nothing is left to collect, and the bank hasn't overlooked the payout by cancelling or reissuing it.
+- It's called refunded exactly when it's consistent, the sender got back just what they sent, nothing was collected or is left to collect, and it wasn't issued after the partner's cutoff. Any other chain has a finding.
+- It's found "refunded and collected" exactly when it has both a refund and a payout.
+- With no payout and no refund, it's under just one of "waiting", "neither", "too early to tell" and "unknown to the bank", and the one that its records call for. With a payout or a refund, it's never "waiting" or "neither".
+- Payouts in the promised currency are found short, or too much, exactly when they're a whole unit or more away from the promise. Each of the other findings is also made just when the records show it, and all but "waiting" and "too early to tell" need action.
+- If the bank has a record of it and the partner has paid, the cutoffs change none of its findings. If no record is after the other firm's cutoff, it isn't "too early to tell".
+
+**Proved of the money:**
+- For one chain, the bank is charged no more than one promise, no more than was paid, and nothing if it refunded the sender or the records contradict each other. Otherwise it's charged all that was paid in the promised currency, up to the promise.
+- In each currency, all the cash in the partner's records is either owed to it or held back, and neither sum is ever below zero.
+- A settlement is credited as what was wired or, if it has a rate, as what that buys.
+- Each currency's balance is its charges less its settlements, with nothing from another currency.
+- The netted balance is the target currency's own, plus each balance that has a recorded rate into it, once and at that rate. The others stay as they are. The rate from one currency to another is always the exact inverse of the rate back.
+- Settlements and balances are converted to the nearest unit, with halves going to the even one.
+
+**Only tested:** reading the files' rows and cells, including what a quoted rate means and each currency's decimal places; passing the right files, cutoffs and rates from the command line; the printed report and history; and the exit code. Of reading, it's only proved that a later file never loses or changes a firm's earlier record, and adds none that's after the cutoff. The whole command is tested against a model that writes both firms' files from what really happened, and the net amount against a plain sum of generated settlements.
+
+**Checked on every run:** each cell that's used, that no id has two meanings, and that no record is after its file's cutoff. It can't tell if whole rows are missing from a file, or that two remittances are one if no record links them.
