@@ -28,7 +28,7 @@ The spec is a short brief, so these were decided here. Each is the owner's to ch
 - A partner's reference can be collected on until the partner pays, cancels or replaces it. One that's left after money has moved, or a second one, is reported.
 - A full payout on a remittance that the bank has cancelled, or has reissued since, is reported until the bank marks it completed.
 - Cancelling a reference that a reissue has replaced doesn't cancel the remittance. Nor does any cancellation count in a chain whose reissues don't run in one line from one `sent`, which is reported as contradictory.
-- A chain's records contradict each other if it hasn't exactly one `sent`, if the bank uses a reference before issuing it, if its reissues fork or loop or follow a refund, if it has two sets of terms at one moment (even if later ones replace both), or if it's paid before it's sent.
+- A chain's records contradict each other if it hasn't exactly one `sent`, if the bank uses a reference before issuing it, if its reissues fork, loop, reuse a reference or follow a refund, if it has two sets of terms at one moment (even if later ones replace both), or if it's paid before it's sent.
 - A change of terms at the very moment of sending counts as after it, and one at the very moment that money first moved counts as before that. So does a reissue at the very moment of a refund.
 - The partner's amounts are read only on `paid` records.
 - Two settlement rows with one id are a repeat only if their rates are the same too.

@@ -65,7 +65,7 @@ The proofs start at the records that were read, and stop at the findings and amo
 
 **Proved of each chain:**
 - Its promise is the bank's latest terms as of the first payout or refund, and no later amendment or reissue changes it. It has none if it hasn't exactly one `sent`, or if those latest terms clash.
-- It's found contradictory exactly when its records contradict each other as NOTES.md lists, or its terms were changed after money had moved. Which reason is given is only tested.
+- It's found contradictory exactly when the bank has a record of it, and either its records contradict each other as NOTES.md lists or its terms were changed after money had moved. Which reason is given is only tested.
 - It's called delivered exactly when it's consistent and has no refund, the partner's payout records are all in the promised currency and add up to less than a unit away from what the promised rate gives, nothing is left to collect, and the bank hasn't overlooked the payout by cancelling or reissuing it.
 - It's called refunded exactly when it's consistent, the sender got back just what they sent, nothing was collected or is left to collect, and it wasn't issued after the partner's cutoff. Any other chain has a finding.
 - It's found "refunded and collected" exactly when it has both a refund and a payout.

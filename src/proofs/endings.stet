@@ -24,4 +24,10 @@ proof fn count_collectable(refs: [Text], records: [PartnerRecord]) {
   require refs.all_distinct(ref => ref)
   require every ref: Text { refs.has(ref) == is_collectable(records, ref) }
   claim lists_collectable(refs, records)
+
+  // The first two in the list are the references that "ready" and "ready twice" ask for.
+  if refs.size > 0 { prove is_collectable(records, refs[0]) }
+  if refs.size > 1 {
+    prove is_collectable(records, refs[1]) and refs[0] != refs[1]
+  }
 }
