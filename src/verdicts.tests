@@ -85,6 +85,14 @@ test "an answer that may be in the other firm's next file isn't missing yet" {
   expect judged([], [received(), paid(5000, 11)]).findings == [:unknown_to_bank]
 }
 
+test "a late cancellation of a dead reference doesn't excuse a missing refund" {
+  expect found([], [received(), stopped(4), stopped(11)]) == [:neither]
+
+  replaced = by_partner(3, "P2", :reissued("P1"))
+  expect found([], [received(), replaced, by_partner(4, "P2", :cancelled), stopped(11)])
+    == [:neither]
+}
+
 test "a refund isn't final before the partner has had a chance to report the remittance" {
   bank = [by_bank(11, "B1", :sent(terms(100))), refunded(100, 12)]
   expect judged(bank, []).findings == [:too_early]
