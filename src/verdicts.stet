@@ -226,6 +226,22 @@ pub proof fn cutoffs_excuse_no_payout(
   claim judge(chain, one).findings.has(finding) == judge(chain, other).findings.has(finding)
 }
 
+// The partner had stopped it in time for the bank to refund it. Whatever else the partner writes
+// about those references, short of paying or opening one, the sender's money is still stranded.
+pub proof fn stranded_money_stays_listed(chain: Chain, cutoffs: Cutoffs) {
+  spec in_time = chain.partner.filter(record => record.at <= cutoffs.bank)
+
+  require not chain.bank.is_empty(), not bank_issued_late(chain.bank, cutoffs)
+  require not was_refunded(chain.bank), not was_collected(chain.partner), not is_ready(in_time)
+  require every record in chain.partner {
+    if record.at > cutoffs.bank {
+      record.event is :cancelled | :amended and in_time.any(earlier => earlier.ref == record.ref)
+    }
+  }
+
+  claim judge(chain, cutoffs).findings.has(:neither)
+}
+
 // The plainest remittance, written out, so that no slip in what "sound" means can rule them all
 // out.
 pub proof fn plain_payout_is_delivered(chain: Chain, cutoffs: Cutoffs, promise: Promise) {
