@@ -1,8 +1,8 @@
 // How each firm's side of a chain ends.
 import ./chains { Chain }
 import ./evidence {
-  bank_ended_late, bank_issued_late, cancels, closes, is_collectable, is_consistent, is_ready,
-  is_ready_twice, opens, partner_cancelled_late, partner_started_late, stands_cancelled,
+  bank_ended_late, bank_issued_late, cancels, closes_for_good, is_collectable, is_consistent,
+  is_ready, is_ready_twice, opens, partner_cancelled_late, partner_started_late, stands_cancelled,
   stands_open, was_promised, was_reissued_since_payout,
 }
 import ./money { Money, Promise }
@@ -16,10 +16,10 @@ pub type Standing = unknown | open | cancelled | completed
 
 // What one firm did after the other's cutoff, which the other's files can't answer yet.
 pub data Unanswered {
-  issue: Bool,          // the bank sent or reissued it
-  bank_ending: Bool,    // the bank first cancelled, refunded or completed it
-  partner_start: Bool,  // the partner first recorded it
-  partner_cancellation: Bool,
+  issue: Bool,                 // the bank sent or reissued it
+  bank_ending: Bool,           // the bank first cancelled, refunded or completed it
+  partner_start: Bool,         // the partner first recorded it
+  partner_cancellation: Bool,  // the partner cancelled a reference that wasn't closed yet
 }
 
 pub data Endings {
@@ -60,15 +60,16 @@ pub fn Endings.of(chain: Chain, cutoffs: Cutoffs) -> Endings {
   claim is_unanswered_in(result.unanswered, chain, cutoffs)
 
   current = terms.current_reference(chain.bank)
+  closed = closed_since(chain.partner)
   Endings {
     promise: terms.promise(chain),
     contradictions: terms.contradictions(chain),
     standing: standing(chain.bank, current),
     refunds: chain.bank.filter_map(record => record.refund()),
     payouts: chain.partner.filter_map(record => record.payout()),
-    collectable: collectable(chain),
+    collectable: collectable(chain, closed),
     is_reissued_since_payout: is_reissued_since_payout(chain),
-    unanswered: unanswered(chain, current, cutoffs),
+    unanswered: unanswered(chain, current, closed, cutoffs),
   }
 }
 
@@ -119,41 +120,57 @@ fn is_since(event: Moment?, other: Moment?) -> Bool {
   at >= (other else at)
 }
 
-// A reference stays collectable until the partner itself pays, cancels or replaces it, and becomes
-// so again if the partner takes it in afresh.
-fn collectable(chain: Chain) -> List<Text> {
+fn collectable(chain: Chain, closed: Map<Text, Moment>) -> List<Text> {
+  proved require are_closings(closed, chain.partner, chain.partner)
   claim lists_collectable(result, chain.partner)
 
-  var opened = Map<Text, Moment>(), closed = Map<Text, Moment>()
-  for done, record in chain.partner {
-    invariant are_last_times(opened, chain.partner[..done], opens)
-    invariant are_last_times(closed, chain.partner[..done], closes)
-
-    match record.event {
-      :received => keep_latest(edit opened, record.ref, record.at)
-      :reissued(replaced) => {
-        keep_latest(edit opened, record.ref, record.at)
-        keep_latest(edit closed, replaced, record.at)
-      }
-      :cancelled | :paid(_) => keep_latest(edit closed, record.ref, record.at)
-      :amended => {}
-    }
-  }
-
-  refs = chain.partner_refs().filter(ref => not is_since(closed.get(ref), opened.get(ref)))
+  refs = chain.partner_refs().filter(ref => not closed.has(ref))
   prove every ref: Text {
     is_collectable(chain.partner, ref)
-      == (chain.partner.any(record => record.ref == ref)
-        and not is_since(closed.get(ref), opened.get(ref)))
+      == (chain.partner.any(record => record.ref == ref) and not closed.has(ref))
   }
 
   proof count_collectable(refs, chain.partner)
   refs
 }
 
-fn keep_latest(edit times: Map<Text, Moment>, ref: Str, at: Moment) {
-  edit latest = times.get_or_insert(ref, at)
-  latest = max(latest, at)
+// The partner's closed references, and since when. One stays collectable until the partner itself
+// pays, cancels or replaces it, and becomes so again if the partner takes it in afresh.
+fn closed_since(records: [PartnerRecord]) -> Map<Text, Moment> {
+  claim are_closings(result, records, records)
+
+  opened = last_opened(records)
+  var closed = Map<Text, Moment>()
+  for done, record in records {
+    invariant are_closings(closed, records[..done], records)
+
+    ref = match record.event {
+      :reissued(replaced) => replaced
+      :cancelled | :paid(_) => record.ref
+      :received | :amended => continue
+    }
+
+    if not is_since(record.at, opened.get(ref)) { continue }
+    edit first = closed.get_or_insert(ref, record.at)
+    first = min(first, record.at)
+  }
+
+  closed
+}
+
+fn last_opened(records: [PartnerRecord]) -> Map<Text, Moment> {
+  claim are_last_openings(result, records)
+
+  var opened = Map<Text, Moment>()
+  for done, record in records {
+    invariant are_last_openings(opened, records[..done])
+
+    if record.event is not :received | :reissued(_) { continue }
+    edit latest = opened.get_or_insert(record.ref, record.at)
+    latest = max(latest, record.at)
+  }
+
+  opened
 }
 
 fn is_reissued_since_payout(chain: Chain) -> Bool {
@@ -164,8 +181,14 @@ fn is_reissued_since_payout(chain: Chain) -> Bool {
   chain.bank.any(record => record.event is :reissued(_, _) and record.at >= paid)
 }
 
-fn unanswered(chain: Chain, current: Text?, cutoffs: Cutoffs) -> Unanswered {
+fn unanswered(
+  chain: Chain,
+  current: Text?,
+  closed: Map<Text, Moment>,
+  cutoffs: Cutoffs,
+) -> Unanswered {
   proved require tells_cancellations(current, chain.bank)
+  proved require are_closings(closed, chain.partner, chain.partner)
   claim is_unanswered_in(result, chain, cutoffs)
 
   endings = chain.bank.filter(record => {
@@ -178,7 +201,9 @@ fn unanswered(chain: Chain, current: Text?, cutoffs: Cutoffs) -> Unanswered {
     partner_start: not chain.partner.is_empty()
       and chain.partner.all(record => record.at > cutoffs.bank),
     partner_cancellation: chain.partner.any(record => {
-      record.event is :cancelled and record.at > cutoffs.bank
+      record.event is :cancelled
+        and record.at > cutoffs.bank
+        and not (closed.get(record.ref) is some(since) and since <= cutoffs.bank)
     }),
   }
 }

@@ -195,6 +195,11 @@ pub spec fn closes(record: PartnerRecord, ref: Text) -> Bool {
   (record.ref == ref and record.event is :cancelled | :paid(_)) or record.event == :reissued(ref)
 }
 
+// The record closes the reference, and the partner hasn't opened it since.
+pub spec fn closes_for_good(record: PartnerRecord, ref: Text, records: [PartnerRecord]) -> Bool {
+  closes(record, ref) and records.all(other => not opens(other, ref) or other.at <= record.at)
+}
+
 // The partner has used the reference, and has opened it again after each time that it closed it.
 pub spec fn is_collectable(records: [PartnerRecord], ref: Text) -> Bool {
   records.any(record => record.ref == ref) and every record in records {
@@ -232,8 +237,13 @@ pub spec fn partner_started_late(records: [PartnerRecord], cutoffs: Cutoffs) -> 
   not records.is_empty() and records.all(record => record.at > cutoffs.bank)
 }
 
+// Cancelling a reference that was already closed at the cutoff tells the bank nothing new.
 pub spec fn partner_cancelled_late(records: [PartnerRecord], cutoffs: Cutoffs) -> Bool {
-  records.any(record => record.event is :cancelled and record.at > cutoffs.bank)
+  any record in records {
+    record.event is :cancelled and record.at > cutoffs.bank and every other in records {
+      if closes_for_good(other, record.ref, records) { other.at > cutoffs.bank }
+    }
+  }
 }
 
 spec fn ends(record: BankRecord, records: [BankRecord]) -> Bool {

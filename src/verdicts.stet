@@ -240,6 +240,18 @@ pub proof fn stranded_money_stays_listed(chain: Chain, cutoffs: Cutoffs) {
   }
 
   claim judge(chain, cutoffs).findings.has(:neither)
+
+  // Each of the partner's references was closed for good by the bank's cutoff.
+  prove every record in chain.partner {
+    in_time.any(stop => evidence.closes_for_good(stop, record.ref, chain.partner))
+  } by {
+    prove in_time.any(earlier => earlier.ref == record.ref)
+    prove not evidence.is_collectable(in_time, record.ref)
+    prove in_time.any(stop => evidence.closes_for_good(stop, record.ref, in_time))
+  }
+
+  prove not is_ready(chain.partner)
+  prove not partner_cancelled_late(chain.partner, cutoffs)
 }
 
 // The plainest remittance, written out, so that no slip in what "sound" means can rule them all

@@ -79,6 +79,7 @@ test "a family is waiting only if the partner has the money ready, or may have" 
 
 test "an answer that may be in the other firm's next file isn't missing yet" {
   expect found([], [received(), stopped(11)]) == [:too_early]
+  expect found([], [stopped(4), received(each(5, 11)), stopped(12)]) == [:too_early]
   expect found([cancelled(11)], [received()]) == [:too_early]
   expect found([refunded(100, 11)], [received()]) == [:too_early]
   expect judged([], [paid(5000, 11)]).findings == [:too_early]

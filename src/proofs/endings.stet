@@ -5,17 +5,27 @@ spec fn tells_cancellations(current: Text?, records: [BankRecord]) -> Bool {
   every record in records { is_cancellation(record, current) == cancels(record, records) }
 }
 
-spec fn are_last_times(
-  times: Map<Text, Moment>,
-  records: [PartnerRecord],
-  acts_on: fn(PartnerRecord, Text) -> Bool,
-) -> Bool {
+spec fn are_last_openings(times: Map<Text, Moment>, records: [PartnerRecord]) -> Bool {
   (every ref, at in times {
-    records.any(record => acts_on(record, ref) and record.at == at)
+    records.any(record => opens(record, ref) and record.at == at)
   })
     and every record in records {
+      if opens(record, record.ref) { times.get(record.ref) is some(at) and record.at <= at }
+    }
+}
+
+// The first time that each reference was closed for good, by those of the records that are `done`.
+spec fn are_closings(
+  times: Map<Text, Moment>,
+  done: [PartnerRecord],
+  records: [PartnerRecord],
+) -> Bool {
+  (every ref, at in times {
+    done.any(record => closes_for_good(record, ref, records) and record.at == at)
+  })
+    and every record in done {
       every ref: Text {
-        if acts_on(record, ref) { times.get(ref) is some(at) and record.at <= at }
+        if closes_for_good(record, ref, records) { times.get(ref) is some(at) and at <= record.at }
       }
     }
 }
