@@ -94,6 +94,12 @@ test "a late cancellation of a dead reference doesn't excuse a missing refund" {
     == [:neither]
 }
 
+test "a completion that a reissue has undone doesn't make a late ending overdue" {
+  ending = by_bank(11, "B2", each(:completed, :cancelled, :refunded(usd(100))))
+  bank = [by_bank(3, "B1", :completed), by_bank(4, "B2", :reissued("B1", none)), ending]
+  expect found(bank, [received(), by_partner(5, "P2", :reissued("P1"), "B2")]) == [:too_early]
+}
+
 test "a refund isn't final before the partner has had a chance to report the remittance" {
   bank = [by_bank(11, "B1", :sent(terms(100))), refunded(100, 12)]
   expect judged(bank, []).findings == [:too_early]
