@@ -254,6 +254,22 @@ pub proof fn stranded_money_stays_listed(chain: Chain, cutoffs: Cutoffs) {
   prove not partner_cancelled_late(chain.partner, cutoffs)
 }
 
+// A family was simply waiting when the partner's files ended, and may have collected since. However
+// the bank then ends the remittance, nobody is told to act on the partner's silence.
+pub proof fn late_ending_raises_no_alarm(
+  chain: Chain,
+  ended: Chain,
+  ending: BankRecord,
+  cutoffs: Cutoffs,
+) {
+  require chain.bank.all(record => record.at <= cutoffs.partner)
+  require judge(chain, cutoffs).findings == [:waiting]
+  require ended.bank == chain.bank + [ending], ended.partner == chain.partner
+  require ending.event is :completed | :cancelled | :refunded(_), ending.at > cutoffs.partner
+  claim not judge(ended, cutoffs).findings.has(:neither)
+  claim not judge(ended, cutoffs).findings.has(:still_collectable)
+}
+
 // The plainest remittance, written out, so that no slip in what "sound" means can rule them all
 // out.
 pub proof fn plain_payout_is_delivered(chain: Chain, cutoffs: Cutoffs, promise: Promise) {
