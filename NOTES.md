@@ -23,6 +23,7 @@ The spec is a short brief, so these were decided here. Each is the owner's to ch
 - A record after its own file's cutoff stops the run. Skipping it could hide a payout.
 - A cutoff only explains a missing record. It never excuses a wrong payout, or one that's beside a refund. There's no grace period before it.
 - A cancellation after the bank's cutoff doesn't excuse a missing refund if the partner had already closed that reference by the cutoff.
+- The partner is given time to answer the bank's ending only if the first ending that still stands is after its cutoff. A reissue undoes an earlier completion or cancellation.
 - A payout after the bank's cutoff counts as delivered if the bank's records so far agree with it.
 - A remittance with no payout and no refund is "waiting" if the bank wants it paid and the partner has it ready, or if it was issued after the partner's cutoff. Otherwise it's "neither", even if the bank marked it completed. The wait is counted from the first sending.
 - Payouts add up, so a top-up cures a short payout. Too much in one payout is "overpaid", and in several it's a double payment.

@@ -191,10 +191,13 @@ fn unanswered(
   proved require are_closings(closed, chain.partner, chain.partner)
   claim is_unanswered_in(result, chain, cutoffs)
 
+  issued = last_time(chain.bank, record => record.is_issue())
   endings = chain.bank.filter(record => {
-    record.event is :refunded(_) | :completed or is_cancellation(record, current)
+    is_closing = record.event is :completed or is_cancellation(record, current)
+    record.event is :refunded(_) or (is_closing and is_since(record.at, issued))
   })
 
+  prove every record in chain.bank { endings.has(record) == evidence.ends(record, chain.bank) }
   Unanswered {
     issue: chain.bank.any(record => record.is_issue() and record.at > cutoffs.partner),
     bank_ending: not endings.is_empty() and endings.all(record => record.at > cutoffs.partner),

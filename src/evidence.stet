@@ -246,8 +246,11 @@ pub spec fn partner_cancelled_late(records: [PartnerRecord], cutoffs: Cutoffs) -
   }
 }
 
-spec fn ends(record: BankRecord, records: [BankRecord]) -> Bool {
-  record.event is :refunded(_) | :completed or cancels(record, records)
+// A reissue undoes an earlier completion or cancellation, but never a refund.
+pub spec fn ends(record: BankRecord, records: [BankRecord]) -> Bool {
+  is_undone = records.any(other => is_issue(other) and other.at > record.at)
+  record.event is :refunded(_)
+    or ((record.event is :completed or cancels(record, records)) and not is_undone)
 }
 
 // `paid` is a whole unit or more below what the sender's money buys at the promised rate.
@@ -307,4 +310,28 @@ pub proof fn refunds_add_up(records: [BankRecord], currency: Currency) {
   claim refunds.all(cash => cash.currency == currency) == was_refunded_only_in(records, currency)
 
   if records.size > 0 { refunds_add_up(records[..records.size - 1], currency) }
+}
+
+// An open remittance has no ending yet, so one that's added after the cutoff is its first.
+pub proof fn first_ending_is_late(
+  records: [BankRecord],
+  ended: [BankRecord],
+  ending: BankRecord,
+  cutoffs: Cutoffs,
+) {
+  require stands_open(records), not was_refunded(records), ended == records + [ending]
+  require records.all(record => record.at <= cutoffs.partner)
+  require not is_issue(ending), ending.at > cutoffs.partner
+  claim bank_ended_late(ended, cutoffs) or (stands_open(ended) and not was_refunded(ended))
+
+  prove was_sent_once(ended) == was_sent_once(records)
+  prove every line: List<Text> {
+    if is_line(ended, line) { is_line(records, line) }
+  }
+
+  prove if reissues_line_up(ended) { reissues_line_up(records) }
+  prove every ref: Text { is_current(ended, ref) == is_current(records, ref) }
+  prove every record in records { not ends(record, ended) }
+  prove if ends(ending, ended) { bank_ended_late(ended, cutoffs) }
+  prove if not ends(ending, ended) { not cancels(ending, ended) and not stands_cancelled(ended) }
 }

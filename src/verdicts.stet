@@ -268,6 +268,13 @@ pub proof fn late_ending_raises_no_alarm(
   require ending.event is :completed | :cancelled | :refunded(_), ending.at > cutoffs.partner
   claim not judge(ended, cutoffs).findings.has(:neither)
   claim not judge(ended, cutoffs).findings.has(:still_collectable)
+
+  prove judge(chain, cutoffs).findings.has(:waiting)
+  prove not judge(chain, cutoffs).findings.has(:still_collectable)
+  prove stands_open(chain.bank) and not was_refunded(chain.bank)
+  prove bank_issued_late(ended.bank, cutoffs) == bank_issued_late(chain.bank, cutoffs)
+
+  evidence.first_ending_is_late(chain.bank, ended.bank, ending, cutoffs)
 }
 
 // The plainest remittance, written out, so that no slip in what "sound" means can rule them all
