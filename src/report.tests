@@ -57,6 +57,17 @@ test "a reissue doesn't restart a family's wait" {
   expect explained(bank, []) == ["PHP 50.00, waiting 2 days. Reissued after the partner's cutoff."]
 }
 
+fn naming(recipient: Str, record: BankRecord) -> BankRecord { BankRecord { ..record, recipient } }
+
+test "cancelling the old reference doesn't bring back the old recipient" {
+  bank: List<BankRecord> = [
+    naming("Ana", by_bank(1, "B1", :sent(terms(100)))),
+    naming("Ana", by_bank(each(2, 3), "B1", :cancelled)),
+    naming("Ben", by_bank(2, "B2", :reissued("B1", none))),
+  ]
+  expect title(Chain { bank, partner: [] }) == "Ben (bank B1, B2; partner none)"
+}
+
 // With so few hours, references and amounts, generated histories are full of ties and tangles.
 type Hour = Int where 0 <= it <= 3
 type Cents = Int where 1 <= it <= 2
