@@ -68,6 +68,42 @@ test "cancelling the old reference doesn't bring back the old recipient" {
   expect title(Chain { bank, partner: [] }) == "Ben (bank B1, B2; partner none)"
 }
 
+// A new reference starts with any letter, so that spelling doesn't tell which came first.
+type Change = reissue(initial: Name, is_renamed: Bool) | rename | cancel(which: u8) | wait
+
+test "the title names whoever the money is now for, in any order of rows" (changes: List<Change>) {
+  var at = 0, is_just_amended = false
+  var bank: List<BankRecord> = [naming("first", by_bank(at, "b", :sent(terms(100))))]
+  var issued: List<(Text, Text)> = [("b", "first")]  // each reference, and its recipient
+  for count, change in changes {
+    (ref, name) = issued[issued.size - 1]
+    new_name = "family {changes.size - count}"
+    match change {
+      :reissue(initial, is_renamed) => {
+        record = by_bank(at, "{initial}{count}", :reissued(ref, none))
+        bank.push(if is_renamed { naming(new_name, record) } else { record })
+        issued.push((record.ref, if is_renamed { new_name } else { name }))
+        is_just_amended = false
+      }
+      :rename => {
+        // Nothing could order two amendments of one reference at one moment.
+        if is_just_amended { at += 1 }
+        bank.push(naming(new_name, by_bank(at, ref, :amended(none))))
+        issued[issued.size - 1] = (ref, new_name)
+        is_just_amended = true
+      }
+      :cancel(which) => {
+        (cancelled, its_name) = issued[Int(which) % issued.size]
+        bank.push(naming(its_name, by_bank(at, cancelled, :cancelled)))
+      }
+      :wait => at += 1
+    }
+  }
+
+  chain = Chain { bank: each(bank, bank.reversed()), partner: [] }
+  expect title(chain).cut_text(" (").0 == issued[issued.size - 1].1
+}
+
 // With so few hours, references and amounts, generated histories are full of ties and tangles.
 type Hour = Int where 0 <= it <= 3
 type Cents = Int where 1 <= it <= 2
