@@ -32,6 +32,7 @@ The spec is a short brief, so these were decided here. Each is the owner's to ch
 - Cancelling a reference that a reissue has replaced doesn't cancel the remittance. Nor does any cancellation count in a chain whose reissues don't run in one line from one `sent`, which is reported as contradictory.
 - A chain's records contradict each other if it hasn't exactly one `sent`, if the bank uses a reference before issuing it, if its reissues fork, loop, reuse a reference or follow a refund, if it has two sets of terms at one moment (even if later ones replace both), or if it's paid before it's sent.
 - A change of terms at the very moment of sending counts as after it, and one at the very moment that money first moved counts as before that. So does a reissue at the very moment of a refund.
+- A remittance is listed under the latest recipient on its newest reference that names one. If its reissues don't line up, the latest on any reference is used.
 - The partner's amounts are read only on `paid` records.
 - Two settlement rows with one id are a repeat only if their rates are the same too.
 - A currency that ISO 4217 doesn't list has two decimal places.

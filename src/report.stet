@@ -5,6 +5,7 @@ import ./chains { Chain }
 import ./endings { Endings }
 import ./money { Promise }
 import ./records { Cutoffs }
+import ./terms { reissue_counts }
 import ./totals { Totals }
 import ./verdicts { Finding, Obligation }
 
@@ -52,10 +53,16 @@ fn listed(refs: [Text]) -> Text {
   if refs.is_empty() { "none" } else { refs.join(", ") }
 }
 
-// The latest name, where an amendment counts as later than the record that it amends.
+// The latest name on the newest reference that has one, where an amendment counts as later than the
+// record that it amends. The name itself settles a tie, so that the order of rows doesn't.
 fn recipient(chain: Chain) -> Text {
+  reissues = reissue_counts(chain.bank)
   named = chain.bank.filter(record => record.recipient is not none)
-  latest = named.max_by(record => (record.at, not record.is_issue()))
+  latest = named.max_by(record => {
+    is_amendment = record.event is :amended(_)
+    (reissues.get(record.ref) else 0, record.at, is_amendment, record.recipient else "")
+  })
+
   latest?.recipient else "Unnamed recipient"
 }
 

@@ -189,6 +189,22 @@ pub fn current_reference(records: [BankRecord]) -> Text? {
   current
 }
 
+// How many reissues led to each of the bank's new references. It's empty unless they line up.
+pub fn reissue_counts(records: [BankRecord]) -> Map<Text, Int> {
+  var counts = Map<Text, Int>()
+  if current_reference(records) is none { return counts }
+
+  send =
+    records.first_where(record => record.event is :sent(_)) else panic("a line starts with one")
+  var unfollowed = replacements(records), current = send.ref
+  while unfollowed.swap_remove(current) is some(next) {
+    counts[next] = counts.size + 1
+    current = next
+  }
+
+  counts
+}
+
 // Each reference that was reissued, and the one that took its place.
 fn replacements(records: [BankRecord]) -> Map<Text, Text> {
   claim are_replacements(result, records)
