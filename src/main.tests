@@ -44,6 +44,16 @@ test "overlapping files, in any order, give the same report" with scenarios {
   })
 }
 
+test "no kind of space around a cell or a reference changes the report" with scenarios {
+  space = each(" ", "\u{a0}", "\u{3000}")
+  with_samples(() => {
+    rows = partner_sample.utf8_lossy().lines()[1..].map(row => row.replace(",", "{space},{space}"))
+    write_file("partner.csv", "{partner_header}\n{rows.join("\n")}")
+    expect run() == CommandResult { exit_code: 1, stdout: sample_report.utf8_lossy() }
+    expect run("--history '{space}B103{space}'") == run("--history B103")
+  })
+}
+
 test "a waiting family alone exits with 0, and a name can't forge a line" with scenarios {
   with_samples(() => {
     write_file("bank.csv", "{bank_header}\n1,2027-01-07T20:00:00Z,sent,B1,,\"A\nB\",1,USD,56,PHP")

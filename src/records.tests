@@ -113,6 +113,12 @@ test "a link of the partner's is never dropped" {
   expect partner("1,2027-01-07T12:00:00Z,{row}") fails Invalid { line: 2, message }
 }
 
+test "a no-break space isn't part of a reference, and a blank cell isn't one" {
+  start = "1,2027-01-07T12:00:00Z,paid,P1,"
+  expect partner("{start},B1\u{a0},500,PHP")[0].bank_ref == "B1"
+  expect partner("{start},{each("\u{a0}", "\u{200b}")},500,PHP")[0].bank_ref is none
+}
+
 test "a time needs its offset" {
   expect bank_error("1,2027-01-07T09:00:00,cancelled,B1,,,,,,").starts_with("2: at must be a time")
 }
