@@ -19,7 +19,7 @@ The spec is a short brief, so these were decided here. Each is the owner's to ch
 6. Amounts stay in whole smallest units, and two currencies are never netted without a recorded rate.
 
 ## Other rules
-- Only references link records, and they're compared exactly, apart from spaces around them. A like name, amount or date never does.
+- Only references link records, and they're compared exactly, apart from spaces around them, including no-break ones. A like name, amount or date never does.
 - A record after its own file's cutoff stops the run. Skipping it could hide a payout.
 - A cutoff only explains a missing record. It never excuses a wrong payout, or one that's beside a refund. There's no grace period before it.
 - A cancellation after the bank's cutoff doesn't excuse a missing refund if the partner had already closed that reference by the cutoff.

@@ -3,6 +3,7 @@ import cli
 import io
 import system
 import time
+import unicode
 import ./accounts { Accounts }
 import ./history
 import ./money { Currency }
@@ -91,7 +92,7 @@ fn look_up(ref: Str, obligations: [Obligation], cutoffs: Cutoffs) -> Outcome {
 fn reconcile(options: Options) -> Outcome {
   cutoffs = Cutoffs { bank: options.bank_cutoff.moment(), partner: options.partner_cutoff.moment() }
   obligations = read_obligations(options, cutoffs)
-  if options.history is some(ref) { return look_up(ref, obligations, cutoffs) }
+  if options.history is some(ref) { return look_up(unicode.trim(ref), obligations, cutoffs) }
 
   owed = statement.statement(
     read_accounts(options, obligations),

@@ -1,6 +1,7 @@
 // Reads the cells of a CSV file as checked values, and says where a bad one is.
 import csv
 import time
+import unicode
 import ./money { Currency, Money, Promise, Rate }
 
 pub data Invalid { line: Int, message: Text }
@@ -40,12 +41,12 @@ pub fn Sheet.expected(self, column: Str, what: Str) -> Invalid {
 }
 
 fn Sheet.cell(self, column: Str) -> Str {
-  (@reader.get(column) else panic("the column was named when the sheet was opened")).trim()
+  unicode.trim(@reader.get(column) else panic("the column was named when the sheet was opened"))
 }
 
 pub fn Sheet.optional(self, column: Str) -> Text? {
   cell = @cell(column)
-  if cell.is_empty() { none } else { cell }
+  if cell.is_blank() { none } else { cell }
 }
 
 pub fn Sheet.required(self, column: Str) -> Text {
