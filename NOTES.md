@@ -5,10 +5,16 @@ The spec is a short brief, so these were decided here. Each is the owner's to ch
 
 1. **Who bears a transfer that was both refunded and collected?** Neither firm, until they agree: its cash is held out of the net amount and shown beside it. So is cash paid beyond the promise, in the wrong currency, without a bank record, or on records that contradict each other.
 2. **When does the bank owe the partner?** When the cash is paid out, in the currency that it was paid in. Money wired ahead is a settlement, and counts in the bank's favor. Fees and commissions are left out.
-3. **May an amendment or a reissue change the promised rate?** Yes. The bank's latest terms are taken as what the sender agreed to. A change made after money has moved is reported, so it can't hide a short payout.
-4. **How is a promise rounded?** If the exact amount falls between two smallest units, either one keeps the promise.
+3. **May an amendment or a reissue change the promised rate?** Yes. The bank's latest terms are taken as what the sender agreed to. So a reissue that the bank's system reprices from 56 to 50 is delivered at 50, and the alternative is to report any lowered rate. A change made after money has moved is reported, so it can't hide a short payout.
+4. **How is a promise rounded?** If the exact amount falls between two smallest units, either one keeps the promise. The report shows the lower as promised. If too much was paid, the bank is charged the higher, and the excess is counted from that.
 5. **Can a partial refund make up for a short payout?** No. Any refund beside any payout is reported. Money handed back because an amendment lowered the amount is part of that amendment, and not a `refunded` record.
-6. **Which came first, when a change of terms and a payout have the same time?** The change. If the firms' files give only dates, then an amendment on the day of a short payout could make it look right, so they need real times.
+6. **Which came first, when a change of terms and a payout have the same time?** The change. If the firms' files give only dates, then an amendment on the day of a short payout could make it look right, so they need real times. The same goes for a short refund. The alternative is to report every such tie.
+7. **Does a partner's cancellation after its payout reverse the payout?** No. The remittance is still delivered, and the bank is charged. If the partner voids mistaken payouts that way, these should be reported instead.
+8. **Is it delivered if the old reference is paid after a reissue to someone else?** Yes, and under the new recipient's name, since the partner's files don't say who collected. The alternative is to report a payout on a replaced reference whenever the name has changed.
+9. **May the partner quote a reference that the bank never issued, beside one that it did?** Yes. If P1 was received for B1 and paid for an unknown B999, then B1 is delivered. The alternative is to call that a contradiction.
+10. **Can an amendment under a replaced reference change the terms?** Yes, though a cancellation there cancels nothing. The alternative is to call that a contradiction.
+11. **Which came last, when the partner opens and closes a reference at the same time?** The closing. So one that it cancels and takes in again at one moment, or reissues in a loop, isn't reported as payable after a refund.
+12. **Is it urgent if the bank marked it completed, and the partner cancels it after the bank's cutoff?** Not until the bank's next file, which may have the refund. The alternative is to keep it under "neither".
 
 ## What must always hold
 1. Nothing is called delivered without the partner's payout record, for the amount that the sender's rate promised.
@@ -28,11 +34,12 @@ The spec is a short brief, so these were decided here. Each is the owner's to ch
 - A remittance with no payout and no refund is "waiting" if the bank wants it paid and the partner has it ready, or if it was issued after the partner's cutoff. Otherwise it's "neither", even if the bank marked it completed. The wait is counted from the first sending.
 - Payouts add up, so a top-up cures a short payout. Too much in one payout is "overpaid", and in several it's a double payment.
 - A partner's reference can be collected on until the partner pays, cancels or replaces it. One that's left after money has moved, or a second one, is reported.
-- A full payout on a remittance that the bank has cancelled, or has reissued since, is reported until the bank marks it completed.
+- A payout on a remittance that the bank has cancelled, or has reissued at that moment or since, is reported until the bank marks it completed.
 - Cancelling a reference that a reissue has replaced doesn't cancel the remittance. Nor does any cancellation count in a chain whose reissues don't run in one line from one `sent`, which is reported as contradictory.
-- A chain's records contradict each other if it hasn't exactly one `sent`, if the bank uses a reference before issuing it, if its reissues fork, loop, reuse a reference or follow a refund, if it has two sets of terms at one moment (even if later ones replace both), or if it's paid before it's sent.
+- A chain's records contradict each other if it hasn't exactly one `sent`, if the bank uses a reference before issuing it, if the bank's reissues fork, loop, reuse a reference or follow a refund, if it has two sets of terms at one moment (even if later ones replace both), or if it's paid before it's sent.
 - A change of terms at the very moment of sending counts as after it, and one at the very moment that money first moved counts as before that. So does a reissue at the very moment of a refund.
 - A remittance is listed under the latest recipient on its newest reference that names one. If its reissues don't line up, the latest on any reference is used.
+- A history shows the records of one moment with the bank's first, and then by reference, which may not be the order they happened in.
 - The partner's amounts are read only on `paid` records.
 - Two settlement rows with one id are a repeat only if their rates are the same too.
 - A currency that ISO 4217 doesn't list has two decimal places.

@@ -24,11 +24,11 @@ That prints [sample/report.txt](sample/report.txt), which begins:
 - Repeat `--bank`, `--partner` or `--settlements` for daily files, which may overlap. Give the whole history every time, as nothing is saved between runs.
 - A cutoff is the moment up to which that firm's files are complete. If one firm acted after the other's cutoff, the missing answer is "too early to tell" and not an error.
 
-It exits with 0 if nothing needs action (a waiting family, or a case that's too early to tell, doesn't), 1 if something does, 2 if the input can't be used, and 3 if the report couldn't be written. A million remittances take about 4 seconds and 1.2 GB.
+It exits with 0 if nothing needs action (a waiting family, or a case that's too early to tell, doesn't), 1 if something does, 2 if the input can't be used, and 3 if the report couldn't be written. A million remittances take 1.2 GB and 4 to 10 seconds, depending on the machine.
 
 ## The files
 
-All are UTF-8 CSV with a header. Columns may be in any order, and others are ignored.
+All are UTF-8 CSV with a header. Columns may be in any order, and others are ignored, but no two may have the same name.
 
 | File | Columns |
 |-|-|
@@ -70,8 +70,10 @@ The proofs start at the records that were read, and stop at the findings and amo
 - It's called refunded exactly when it's consistent, the sender got back just what they sent, nothing was collected or is left to collect, and it wasn't issued after the partner's cutoff. Any other chain has a finding.
 - It's found "refunded and collected" exactly when it has both a refund and a payout.
 - With no payout and no refund, it's under just one of "waiting", "neither", "too early to tell" and "unknown to the bank", and the one that its records call for. With a payout or a refund, it's never "waiting" or "neither".
-- Payouts in the promised currency are found short, or too much, exactly when they're a whole unit or more away from the promise. Each of the other findings is also made just when the records show it, and all but "waiting" and "too early to tell" need action.
+- If its payouts are all in the promised currency, they're found short, or too much, exactly when their sum is a whole unit or more away from the promise. Each of the other findings is also made just when the records show it, and all but "waiting" and "too early to tell" need action.
 - If the bank has a record of it and the partner has paid, the cutoffs change none of its findings. If no record is after the other firm's cutoff, it isn't "too early to tell".
+- If the partner had closed all its references by the bank's cutoff, an unpaid and unrefunded remittance stays under "neither" however often they're cancelled or amended later, unless the bank issued it after the partner's cutoff.
+- If a family was only waiting at the partner's cutoff, then the bank's next completion, cancellation or refund doesn't put it under "neither" or "could still be paid again".
 
 **Proved of the money:**
 - For one chain, the bank is charged no more than one promise, no more than was paid, and nothing if it refunded the sender or the records contradict each other. Otherwise it's charged all that was paid in the promised currency, up to the promise.
@@ -81,6 +83,6 @@ The proofs start at the records that were read, and stop at the findings and amo
 - The netted balance is the target currency's own, plus each balance that has a recorded rate into it, once and at that rate. The others stay as they are. The rate from one currency to another is always the exact inverse of the rate back.
 - Settlements and balances are converted to the nearest unit, with halves going to the even one.
 
-**Only tested:** reading the files' rows and cells, including what a quoted rate means and each currency's decimal places; passing the right files, cutoffs and rates from the command line; the printed report and history; and the exit code. Of reading, it's only proved that a later file never loses or changes a firm's earlier record, and adds none that's after the cutoff. The whole command is tested against a model that writes both firms' files from what really happened, and the net amount against a plain sum of generated settlements.
+**Only tested:** reading the files' rows and cells, including what a quoted rate means and each currency's decimal places; passing the right files, cutoffs and rates from the command line; the printed report and history, including the recipient's name; and the exit code. Of reading, it's only proved that a later file never loses or changes a firm's earlier record, and adds none that's after the cutoff. The whole command is tested against a model that writes both firms' files from what really happened, and the net amount against a plain sum of generated settlements.
 
-**Checked on every run:** each cell that's used, that no id has two meanings, and that no record is after its file's cutoff. It can't tell if whole rows are missing from a file, or that two remittances are one if no record links them.
+**Checked on every run:** each cell that's used, that no id has two meanings, and that no record is after its file's cutoff. It can't tell if whole rows are missing from a file, if a file was cut off inside its last cell (which could shorten an amount or a rate), or that two remittances are one if no record links them.
