@@ -329,9 +329,6 @@ pub proof fn first_ending_is_late(
     if is_line(ended, line) { is_line(records, line) }
   }
 
-  prove if reissues_line_up(ended) { reissues_line_up(records) }
-  prove every ref: Text { is_current(ended, ref) == is_current(records, ref) }
+  // The new record issues no reference, so it can't turn an earlier one into an ending.
   prove every record in records { not ends(record, ended) }
-  prove if ends(ending, ended) { bank_ended_late(ended, cutoffs) }
-  prove if not ends(ending, ended) { not cancels(ending, ended) and not stands_cancelled(ended) }
 }

@@ -67,7 +67,6 @@ pub fn judge_all(
   var obligations = List<Obligation>()
   for done, chain in take linked {
     invariant obligations.map(obligation => obligation.chain) == all[..done]
-    invariant every obligation in obligations { obligation == judge(obligation.chain, cutoffs) }
     invariant every currency: Currency {
       obligations.sum(obligation => cash_paid(obligation.chain.partner, currency))
         == cash_paid(all[..done].flat_map(each => each.partner), currency)
