@@ -1,5 +1,8 @@
 // What the two firms owe each other, in each currency.
-import ./evidence { cash_paid, is_consistent, is_too_much, was_promised, was_refunded }
+import ./chains { Chain }
+import ./evidence {
+  cash_paid, is_consistent, is_too_much, was_payout_cancelled, was_promised, was_refunded,
+}
 import ./money { Currency, Money }
 import ./records { BankRecord, Cutoffs, PartnerRecord }
 import ./settlements { Settlement }
@@ -109,6 +112,16 @@ pub proof fn all_cash_is_accounted_for(
 ) {
   spec accounts = Accounts.of(verdicts.judge_all(bank, partner, cutoffs), settlements)
   claim accounts.owed.get(currency) + accounts.held_back(currency) == cash_paid(partner, currency)
+}
+
+// Cash that may never have left the till isn't said to have arrived, and the bank doesn't pay for
+// it.
+pub proof fn cancelled_payout_is_not_believed(chain: Chain, cutoffs: Cutoffs) {
+  require was_payout_cancelled(chain.partner)
+
+  spec judged = verdicts.judge(chain, cutoffs)
+  claim not judged.is_delivered() and judged.needs_action()
+  claim charge(judged) is none
 }
 
 // What the bank still owes the partner. It's negative where the partner owes the bank.

@@ -1,4 +1,3 @@
-import ./chains { Chain }
 import ./samples { by_bank, by_partner, hour, php, rate, terms, usd }
 
 // A promise of 5,000 centavos, and these payouts.

@@ -138,6 +138,14 @@ pub spec fn was_paid_before_sent(chain: Chain) -> Bool {
   }
 }
 
+pub spec fn was_payout_cancelled(records: [PartnerRecord]) -> Bool {
+  any payout in records {
+    payout.event is :paid(_) and any record in records {
+      record.event is :cancelled and record.ref == payout.ref and record.at >= payout.at
+    }
+  }
+}
+
 pub spec fn was_changed_late(chain: Chain, promise: Promise) -> Bool {
   any record in chain.bank {
     new_terms(record) is some(terms)
