@@ -9,7 +9,6 @@ The spec is a short brief, so these were decided here. Each is the owner's to ch
 4. **How is a promise rounded?** If the exact amount falls between two smallest units, either one keeps the promise. The report shows the lower as promised. If too much was paid, the bank is charged the higher, and the excess is counted from that.
 5. **Can a partial refund make up for a short payout?** No. Any refund beside any payout is reported. Money handed back because an amendment lowered the amount is part of that amendment, and not a `refunded` record.
 6. **Which came first, when a change of terms and a payout have the same time?** The change. If the firms' files give only dates, then an amendment on the day of a short payout could make it look right, so they need real times. The same goes for a short refund. The alternative is to report every such tie.
-7. **Does a partner's cancellation after its payout reverse the payout?** No. The remittance is still delivered, and the bank is charged. If the partner voids mistaken payouts that way, these should be reported instead.
 8. **Is it delivered if the old reference is paid after a reissue to someone else?** Yes, and under the new recipient's name, since the partner's files don't say who collected. The alternative is to report a payout on a replaced reference whenever the name has changed.
 9. **May the partner quote a reference that the bank never issued, beside one that it did?** Yes. If P1 was received for B1 and paid for an unknown B999, then B1 is delivered. The alternative is to call that a contradiction.
 10. **Can an amendment under a replaced reference change the terms?** Yes, though a cancellation there cancels nothing. The alternative is to call that a contradiction.
@@ -23,6 +22,7 @@ The spec is a short brief, so these were decided here. Each is the owner's to ch
 4. A reissued remittance is one obligation, however many references it has had.
 5. The bank is never charged twice for one remittance, and all the cash that the partner paid is either owed to it or shown as held back.
 6. Amounts stay in whole smallest units, and two currencies are never netted without a recorded rate.
+7. A remittance whose payout the partner has cancelled is never called delivered, or charged to the bank.
 
 ## Other rules
 - Only references link records, and they're compared exactly, apart from spaces around them, including no-break ones. A like name, amount or date never does.
@@ -37,6 +37,7 @@ The spec is a short brief, so these were decided here. Each is the owner's to ch
 - A payout on a remittance that the bank has cancelled, or has reissued at that moment or since, is reported until the bank marks it completed.
 - Cancelling a reference that a reissue has replaced doesn't cancel the remittance. Nor does any cancellation count in a chain whose reissues don't run in one line from one `sent`, which is reported as contradictory.
 - A chain's records contradict each other if it hasn't exactly one `sent`, if the bank uses a reference before issuing it, if the bank's reissues fork, loop, reuse a reference or follow a refund, if it has two sets of terms at one moment (even if later ones replace both), or if it's paid before it's sent.
+- They also contradict each other if the partner cancels a reference at or after a payout on it, even if the bank has no record of the chain. That reason is given last, and the payout still counts for every other finding.
 - A change of terms at the very moment of sending counts as after it, and one at the very moment that money first moved counts as before that. So does a reissue at the very moment of a refund.
 - A remittance is listed under the latest recipient on its newest reference that names one. If its reissues don't line up, the latest on any reference is used.
 - A history shows the records of one moment with the bank's first, and then by reference, which may not be the order they happened in.

@@ -2,8 +2,8 @@
 import ./chains { Chain }
 import ./evidence {
   bank_ended_late, bank_issued_late, cancels, closes_for_good, is_collectable, is_consistent,
-  is_ready, is_ready_twice, opens, partner_cancelled_late, partner_started_late, stands_cancelled,
-  stands_open, was_promised, was_reissued_since_payout,
+  is_contradictory, is_ready, is_ready_twice, opens, partner_cancelled_late, partner_started_late,
+  stands_cancelled, stands_open, was_promised, was_reissued_since_payout,
 }
 import ./money { Money, Promise }
 import ./records { BankRecord, Cutoffs, PartnerRecord }
@@ -39,7 +39,7 @@ pub spec fn Endings.describe(self, chain: Chain) -> Bool {
     and @refunds == chain.bank.filter_map(record => record.refund())
     and (every promise: Promise { (@promise == promise) == was_promised(chain, promise) })
     and (@promise is not none or not is_consistent(chain))
-    and @contradictions.is_empty() == (chain.bank.is_empty() or is_consistent(chain))
+    and @contradictions.is_empty() != is_contradictory(chain)
     and is_standing_of(@standing, chain.bank)
     and lists_collectable(@collectable, chain.partner)
     and @is_reissued_since_payout == was_reissued_since_payout(chain)

@@ -161,9 +161,15 @@ pub spec fn is_consistent(chain: Chain) -> Bool {
     and not was_reissued_after_refund(chain.bank)
     and not was_paid_before_sent(chain)
     and not terms_clash(chain.bank)
+    and not was_payout_cancelled(chain.partner)
     and every promise: Promise {
       not (was_promised(chain, promise) and was_changed_late(chain, promise))
     }
+}
+
+// With no bank record, only the partner's own records can contradict each other.
+pub spec fn is_contradictory(chain: Chain) -> Bool {
+  if chain.bank.is_empty() { was_payout_cancelled(chain.partner) } else { not is_consistent(chain) }
 }
 
 // The record cancels the remittance, and not just a reference that it used to have.

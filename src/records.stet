@@ -37,6 +37,26 @@ pub fn PartnerRecord.payout(self) -> Money? {
   if @event is :paid(money) { money } else { none }
 }
 
+// The time of the earliest record under each reference.
+pub fn first_times(records: [PartnerRecord]) -> Map<Text, Moment> {
+  claim are_first_times(result, records)
+
+  var times = Map<Text, Moment>()
+  for done, record in records {
+    invariant are_first_times(times, records[..done])
+
+    edit first = times.get_or_insert(record.ref, record.at)
+    first = min(first, record.at)
+  }
+
+  times
+}
+
+spec fn are_first_times(times: Map<Text, Moment>, records: [PartnerRecord]) -> Bool {
+  (every ref, at in times { records.any(record => record.ref == ref and record.at == at) })
+    and every record in records { times.get(record.ref) is some(at) and at <= record.at }
+}
+
 // Each firm's files hold everything that it recorded up to its own cutoff, and nothing later.
 pub data Cutoffs { bank: Moment, partner: Moment }
 

@@ -1,12 +1,12 @@
-// What a chain's sender was promised, and whether the bank's history can be believed.
+// What a chain's sender was promised, and whether its records can be believed.
 import ./chains { Chain }
 import ./evidence {
-  had_money_moved, is_consistent, is_current, is_issue, is_line, is_timely_change, reissues_line_up,
-  replaces, terms_clash, uses_only_issued, was_changed_late, was_paid_before_sent, was_promised,
-  was_reissued_after_refund, was_sent_once,
+  had_money_moved, is_contradictory, is_current, is_issue, is_line, is_timely_change,
+  reissues_line_up, replaces, terms_clash, uses_only_issued, was_changed_late, was_paid_before_sent,
+  was_payout_cancelled, was_promised, was_reissued_after_refund, was_sent_once,
 }
 import ./money { Promise }
-import ./records { BankRecord }
+import ./records { BankRecord, PartnerRecord, first_times }
 
 part proofs/terms
 
@@ -19,6 +19,7 @@ pub table Contradiction | message: Str {
   late_terms            | "its terms were changed after money had moved"
   reissued_after_refund | "the bank reissued it after refunding it"
   paid_before_sent      | "it was paid out before it was sent"
+  cancelled_payout      | "the partner cancelled a reference that it had paid"
 }
 
 // The bank's latest terms as of the first payout or refund, so that a later amendment can't make a
@@ -82,32 +83,45 @@ pub proof fn promise_is_fixed_once_money_moves(chain: Chain, amended: Chain, lat
   late_record_changes_no_promise(chain, amended, late)
 }
 
-// A chain with no bank records has none: it's unknown to the bank, which is another matter.
+// Having no bank records isn't one: the chain is unknown to the bank, which is another matter.
 pub fn contradictions(chain: Chain) -> List<Contradiction> {
   // A remittance whose promise can't be told never passes as sound.
   claim if not chain.bank.is_empty() and promise(chain) is none { not result.is_empty() }
 
   // A sound chain has none, and any other has one.
-  claim result.is_empty() == (chain.bank.is_empty() or is_consistent(chain))
-
-  if chain.bank.is_empty() { return [] }
-  sends = chain.bank.filter(record => record.event is :sent(_))
-  [send] = sends[..] else return [if sends.is_empty() { :never_sent } else { :sent_repeatedly }]
+  claim result.is_empty() != is_contradictory(chain)
 
   var found = List<Contradiction>()
-  if uses_unissued_reference(chain.bank) { found.push(:not_issued) }
-  if current_reference(chain.bank) is none { found.push(:tangled_reissues) }
-  if is_reissued_after_refund(chain.bank) { found.push(:reissued_after_refund) }
-  if is_paid_before(chain, send.at) { found.push(:paid_before_sent) }
-  if has_clashing_terms(chain.bank) { found.push(:unclear_terms) }
-  if promise(chain) is some(agreed) and has_late_terms(chain, agreed) { found.push(:late_terms) }
+  sends = chain.bank.filter(record => record.event is :sent(_))
+  if sends[..] is [send] {
+    if uses_unissued_reference(chain.bank) { found.push(:not_issued) }
+    if current_reference(chain.bank) is none { found.push(:tangled_reissues) }
+    if is_reissued_after_refund(chain.bank) { found.push(:reissued_after_refund) }
+    if is_paid_before(chain, send.at) { found.push(:paid_before_sent) }
+    if has_clashing_terms(chain.bank) { found.push(:unclear_terms) }
+    if promise(chain) is some(agreed) and has_late_terms(chain, agreed) { found.push(:late_terms) }
 
-  prove every record in chain.bank {
-    if record.event is :sent(_) { record == send }
+    prove every record in chain.bank {
+      if record.event is :sent(_) { record == send }
+    }
+
+    prove is_paid_before(chain, send.at) == was_paid_before_sent(chain)
+  } else if not chain.bank.is_empty() {
+    found.push(if sends.is_empty() { :never_sent } else { :sent_repeatedly })
   }
 
-  prove is_paid_before(chain, send.at) == was_paid_before_sent(chain)
+  if is_payout_cancelled(chain.partner) { found.push(:cancelled_payout) }
   found
+}
+
+fn is_payout_cancelled(records: [PartnerRecord]) -> Bool {
+  claim result == was_payout_cancelled(records)
+
+  if not records.any(record => record.event is :cancelled) { return false }
+  paid = first_times(records.filter(record => record.event is :paid(_)))
+  records.any(record => {
+    record.event is :cancelled and paid.get(record.ref) is some(at) and at <= record.at
+  })
 }
 
 fn is_paid_before(chain: Chain, at: Moment) -> Bool {

@@ -100,3 +100,18 @@ test "a reference can't be used before it's issued" {
 }
 
 expect contradictions(sent_then([], paid_at: 0)) == [:paid_before_sent]
+
+test "a cancelled payout is the last reason, whatever the bank has recorded" {
+  send = by_bank(3, "B1", :sent(terms(100)))
+  partner: List<PartnerRecord> = [
+    by_partner(5, "P1", :paid(php(1000))),
+    by_partner(4, "P1", :cancelled),
+    by_partner(2, "P1", :paid(php(4000)), "B1"),
+  ]
+  expect contradictions(Chain { bank: [send], partner }) == [:paid_before_sent, :cancelled_payout]
+  expect contradictions(Chain { bank: [send, send], partner })
+    == [:sent_repeatedly, :cancelled_payout]
+  expect contradictions(Chain { bank: [by_bank(3, "B1", :cancelled)], partner })
+    == [:never_sent, :cancelled_payout]
+  expect contradictions(Chain { bank: [], partner }) == [:cancelled_payout]
+}

@@ -3,7 +3,7 @@ import ./chains { Chain }
 import ./endings { Endings }
 import ./evidence {
   bank_ended_late, bank_issued_late, bank_missed_payout, cash_paid, cash_refunded, is_consistent,
-  is_ready, is_ready_twice, is_too_little, is_too_much, partner_cancelled_late,
+  is_contradictory, is_ready, is_ready_twice, is_too_little, is_too_much, partner_cancelled_late,
   partner_started_late, stands_open, was_collected, was_paid_in_full, was_paid_only_in,
   was_refunded, was_refunded_in_full,
 }
@@ -146,7 +146,7 @@ pub fn judge(take chain: Chain, cutoffs: Cutoffs) -> Obligation {
       and was_refunded_in_full(bank, promise)
       and not was_collected(partner)
       and not bank_issued_late(bank, cutoffs))
-  claim result.findings.has(:contradictory) == not (bank.is_empty() or is_consistent(old chain))
+  claim result.findings.has(:contradictory) == is_contradictory(old chain)
 
   // With no payout and no refund, it's under just one of these headings, and the right one.
   claim if not was_collected(partner) and not was_refunded(bank) {

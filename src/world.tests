@@ -14,6 +14,7 @@ pub table Fate      | heading: Str {
   left_ready        | "Could still be paid again"
   cancelled_unaware | "Collected, but cancelled or reissued by the bank"
   amended_late      | "Records that contradict each other"
+  payout_cancelled  | "Records that contradict each other"
   just_cancelled    | "Too early to tell"
 }
 
@@ -43,6 +44,10 @@ fn World.partner_row(edit self, row: Str) {
 // Payouts come a day later.
 fn World.pay(edit self, ref: Str, units: Int, currency: Str = "VND") {
   @partner.push("{@partner.size},2027-01-06T11:00:00+08:00,paid,{ref},,,{units},{currency}")
+}
+
+fn World.cancel_payout(edit self, ref: Str) {
+  @partner.push("{@partner.size},2027-01-06T12:00:00+08:00,cancelled,{ref},,,,")
 }
 
 // This is after any payout, and a second after the partner's cutoff.
@@ -88,6 +93,11 @@ fn World.add(edit self, number: Int, plan: Plan) {
     @pay(theirs, dong)
   }
 
+  if plan.fate is :payout_cancelled {
+    @pay(theirs, dong)
+    @cancel_payout(theirs)
+  }
+
   if plan.fate is :paid_twice { @pay("{number + 1}-0", dong) }
   if plan.fate is :paid_short { @pay(theirs, dong - 1) }
   if plan.fate is :paid_over { @pay(theirs, dong + 1) }
@@ -99,7 +109,7 @@ fn World.add(edit self, number: Int, plan: Plan) {
     :delivered | :paid_twice | :paid_over | :cancelled_unaware => dong
     :paid_short => dong - 1
     :refunded | :both | :neither | :waiting | :just_cancelled => 0
-    :paid_in_dollars | :refunded_short | :left_ready | :amended_late => 0
+    :paid_in_dollars | :refunded_short | :left_ready | :amended_late | :payout_cancelled => 0
   }
 
   if not plan.fate.heading.is_empty() { @listed.push((plan.fate.heading, "family{number}")) }
