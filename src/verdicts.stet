@@ -276,6 +276,31 @@ pub proof fn late_ending_raises_no_alarm(
   evidence.first_ending_is_late(chain.bank, ended.bank, ending, cutoffs)
 }
 
+// The money was meant for one person and then another. It's only said to have arrived if the bank
+// has confirmed that, or if each paying reference that named an order had named one that stands.
+pub proof fn wrong_recipient_is_not_vouched_for(
+  chain: Chain,
+  cutoffs: Cutoffs,
+  payout: PartnerRecord,
+  reissue: BankRecord,
+) {
+  spec orders = chain.partner.filter(record => {
+    record.ref == payout.ref and record.at <= payout.at and record.bank_ref is not none
+  })
+
+  require chain.partner.has(payout), payout.event is :paid(_), not orders.is_empty()
+  require chain.bank.has(reissue), reissue.event is :reissued(_, _)
+  require reissue.recipient is not none
+  require chain.bank.any(record => record.recipient is some(name) and name != reissue.recipient)
+
+  claim if judge(chain, cutoffs).is_delivered() {
+    chain.bank.any(record => record.event is :completed and record.at >= reissue.at)
+      or orders.any(order => {
+        not chain.bank.any(record => record.event is :reissued(ref, _) and ref == order.bank_ref)
+      })
+  }
+}
+
 // The plainest remittance, written out, so that no slip in what "sound" means can rule them all
 // out.
 pub proof fn plain_payout_is_delivered(chain: Chain, cutoffs: Cutoffs, promise: Promise) {
