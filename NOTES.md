@@ -9,7 +9,6 @@ The spec is a short brief, so these were decided here. Each is the owner's to ch
 4. **How is a promise rounded?** If the exact amount falls between two smallest units, either one keeps the promise. The report shows the lower as promised. If too much was paid, the bank is charged the higher, and the excess is counted from that.
 5. **Can a partial refund make up for a short payout?** No. Any refund beside any payout is reported. Money handed back because an amendment lowered the amount is part of that amendment, and not a `refunded` record.
 6. **Which came first, when a change of terms and a payout have the same time?** The change. If the firms' files give only dates, then an amendment on the day of a short payout could make it look right, so they need real times. The same goes for a short refund. The alternative is to report every such tie.
-8. **Is it delivered if the old reference is paid after a reissue to someone else?** Yes, and under the new recipient's name, since the partner's files don't say who collected. The alternative is to report a payout on a replaced reference whenever the name has changed.
 9. **May the partner quote a reference that the bank never issued, beside one that it did?** Yes. If P1 was received for B1 and paid for an unknown B999, then B1 is delivered. The alternative is to call that a contradiction.
 10. **Can an amendment under a replaced reference change the terms?** Yes, though a cancellation there cancels nothing. The alternative is to call that a contradiction.
 11. **Which came last, when the partner opens and closes a reference at the same time?** The closing. So one that it cancels and takes in again at one moment, or reissues in a loop, isn't reported as payable after a refund.
@@ -35,6 +34,7 @@ The spec is a short brief, so these were decided here. Each is the owner's to ch
 - Payouts add up, so a top-up cures a short payout. Too much in one payout is "overpaid", and in several it's a double payment.
 - A partner's reference can be collected on until the partner pays, cancels or replaces it. One that's left after money has moved, or a second one, is reported.
 - A payout on a remittance that the bank has cancelled, or has reissued at that moment or since, is reported until the bank marks it completed.
+- So is a payout on a replaced order, if the chain's bank rows hold more than one recipient name, compared exactly. It's on one if the rows under its own partner reference, up to and including its moment, quote at least one bank reference, and the bank has replaced every one that they quote, before the payout or after. A refund, or a completion since the last reissue, takes it off that heading. The charge doesn't change.
 - Cancelling a reference that a reissue has replaced doesn't cancel the remittance. Nor does any cancellation count in a chain whose reissues don't run in one line from one `sent`, which is reported as contradictory.
 - A chain's records contradict each other if it hasn't exactly one `sent`, if the bank uses a reference before issuing it, if the bank's reissues fork, loop, reuse a reference or follow a refund, if it has two sets of terms at one moment (even if later ones replace both), or if it's paid before it's sent.
 - They also contradict each other if the partner cancels a reference at or after a payout on it, even if the bank has no record of the chain. That reason is given last, and the payout still counts for every other finding.

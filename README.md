@@ -86,3 +86,5 @@ The proofs start at the records that were read, and stop at the findings and amo
 **Only tested:** reading the files' rows and cells, including what a quoted rate means and each currency's decimal places; passing the right files, cutoffs and rates from the command line; the printed report and history, including the recipient's name; and the exit code. Of reading, it's only proved that a later file never loses or changes a firm's earlier record, and adds none that's after the cutoff. The whole command is tested against a model that writes both firms' files from what really happened, and the net amount against a plain sum of generated settlements.
 
 **Checked on every run:** each cell that's used, that no id has two meanings, and that no record is after its file's cutoff. It can't tell if whole rows are missing from a file, if a file was cut off inside its last cell (which could shorten an amount or a rate), or that two remittances are one if no record links them.
+
+The partner's files don't say who collected. So a payout to a former recipient is only noticed by the bank references that were quoted under the paying reference. If that reference quotes nothing, as when the partner reissues it without a `bank_ref`, the payout isn't reported.

@@ -2,11 +2,12 @@
 import ./chains { Chain }
 import ./evidence {
   bank_ended_late, bank_issued_late, cancels, closes_for_good, is_collectable, is_consistent,
-  is_contradictory, is_ready, is_ready_twice, opens, partner_cancelled_late, partner_started_late,
-  stands_cancelled, stands_open, was_promised, was_reissued_since_payout,
+  is_contradictory, is_ready, is_ready_twice, may_have_paid_wrong_person, opens,
+  partner_cancelled_late, partner_started_late, stands_cancelled, stands_open,
+  was_paid_on_replaced_order, was_promised, was_reissued_since_payout, was_renamed,
 }
 import ./money { Money, Promise }
-import ./records { BankRecord, Cutoffs, PartnerRecord }
+import ./records { BankRecord, Cutoffs, PartnerRecord, first_times }
 import ./terms { Contradiction }
 
 part proofs/endings
@@ -30,6 +31,7 @@ pub data Endings {
   payouts: List<Money>,
   collectable: List<Text>,  // the partner's references that a family could still collect on
   is_reissued_since_payout: Bool,
+  is_collector_in_doubt: Bool,  // it was paid on a replaced order, and the recipient has changed
   unanswered: Unanswered,
 }
 
@@ -43,6 +45,7 @@ pub spec fn Endings.describe(self, chain: Chain) -> Bool {
     and is_standing_of(@standing, chain.bank)
     and lists_collectable(@collectable, chain.partner)
     and @is_reissued_since_payout == was_reissued_since_payout(chain)
+    and @is_collector_in_doubt == may_have_paid_wrong_person(chain)
 }
 
 pub fn Endings.of(chain: Chain, cutoffs: Cutoffs) -> Endings {
@@ -69,6 +72,7 @@ pub fn Endings.of(chain: Chain, cutoffs: Cutoffs) -> Endings {
     payouts: chain.partner.filter_map(record => record.payout()),
     collectable: collectable(chain, closed),
     is_reissued_since_payout: is_reissued_since_payout(chain),
+    is_collector_in_doubt: is_renamed(chain.bank) and is_paid_on_replaced_order(chain),
     unanswered: unanswered(chain, current, closed, cutoffs),
   }
 }
@@ -179,6 +183,29 @@ fn is_reissued_since_payout(chain: Chain) -> Bool {
   payouts = chain.partner.filter(record => record.event is :paid(_))
   paid = payouts.map(record => record.at).max() else return false
   chain.bank.any(record => record.event is :reissued(_, _) and record.at >= paid)
+}
+
+fn is_renamed(records: [BankRecord]) -> Bool {
+  claim result == was_renamed(records)
+
+  named = records.first_where(record => record.recipient is not none) else return false
+  records.any(record => record.recipient is not none and record.recipient != named.recipient)
+}
+
+// By the time of a payout, its reference had quoted the bank's orders, but only replaced ones.
+fn is_paid_on_replaced_order(chain: Chain) -> Bool {
+  claim result == was_paid_on_replaced_order(chain)
+
+  replaced = terms.replacements(chain.bank)
+  quotes = chain.partner.filter(record => record.bank_ref is not none)
+  quoted_any = first_times(quotes)
+  quoted_unreplaced =
+    first_times(quotes.filter(record => record.bank_ref is some(order) and not replaced.has(order)))
+  chain.partner.any(record => {
+    record.event is :paid(_)
+      and record.follows(quoted_any)
+      and not record.follows(quoted_unreplaced)
+  })
 }
 
 fn unanswered(

@@ -201,6 +201,39 @@ pub spec fn was_reissued_since_payout(chain: Chain) -> Bool {
   }
 }
 
+pub spec fn was_replaced(records: [BankRecord], ref: Text) -> Bool {
+  records.any(record => replaces(record, ref))
+}
+
+// The record names one of the bank's orders under the payout's own reference, and isn't after it.
+pub spec fn quotes_for(record: PartnerRecord, payout: PartnerRecord) -> Bool {
+  record.bank_ref is not none and record.ref == payout.ref and record.at <= payout.at
+}
+
+pub spec fn was_paid_on_replaced_order(chain: Chain) -> Bool {
+  any payout in chain.partner {
+    payout.event is :paid(_)
+      and chain.partner.any(record => quotes_for(record, payout))
+      and every record in chain.partner {
+        if quotes_for(record, payout) and record.bank_ref is some(order) {
+          was_replaced(chain.bank, order)
+        }
+      }
+  }
+}
+
+pub spec fn was_renamed(records: [BankRecord]) -> Bool {
+  any one in records {
+    any other in records {
+      one.recipient is some(this) and other.recipient is some(that) and this != that
+    }
+  }
+}
+
+pub spec fn may_have_paid_wrong_person(chain: Chain) -> Bool {
+  was_renamed(chain.bank) and was_paid_on_replaced_order(chain)
+}
+
 pub spec fn opens(record: PartnerRecord, ref: Text) -> Bool {
   record.ref == ref and record.event is :received | :reissued(_)
 }
@@ -289,9 +322,12 @@ pub spec fn was_refunded_in_full(records: [BankRecord], promise: Promise) -> Boo
     and was_refunded_only_in(records, promise.sent.currency)
 }
 
-// The bank has cancelled it, or has reissued it since it was paid and not yet marked it completed.
+// The bank has cancelled it. Or it hasn't yet marked it completed, and has reissued it since it was
+// paid, or the wrong person may have collected.
 pub spec fn bank_missed_payout(chain: Chain) -> Bool {
-  stands_cancelled(chain.bank) or (stands_open(chain.bank) and was_reissued_since_payout(chain))
+  stands_cancelled(chain.bank)
+    or (stands_open(chain.bank)
+      and (was_reissued_since_payout(chain) or may_have_paid_wrong_person(chain)))
 }
 
 pub proof fn rounding_is_exact(paid: Int, promise: Promise) {

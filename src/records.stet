@@ -52,6 +52,11 @@ pub fn first_times(records: [PartnerRecord]) -> Map<Text, Moment> {
   times
 }
 
+// Whether the record's reference has one of the times, and the record is no earlier than that.
+pub fn PartnerRecord.follows(self, times: Map<Text, Moment>) -> Bool {
+  times.get(@ref) is some(first) and first <= @at
+}
+
 spec fn are_first_times(times: Map<Text, Moment>, records: [PartnerRecord]) -> Bool {
   (every ref, at in times { records.any(record => record.ref == ref and record.at == at) })
     and every record in records { times.get(record.ref) is some(at) and at <= record.at }

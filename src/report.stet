@@ -79,7 +79,11 @@ pub fn explanation(finding: Finding, obligation: Obligation, cutoffs: Cutoffs) -
     :still_collectable => "{money_moved(endings)}, and {partner_position(obligation)}."
     :payout_overlooked if endings.standing is :cancelled =>
       "{paid} was collected, but the bank has cancelled it. Don't refund it."
-    :payout_overlooked => "{paid} was collected, but the bank has reissued it since."
+    :payout_overlooked if endings.is_reissued_since_payout =>
+      "{paid} was collected, but the bank has reissued it since."
+    :payout_overlooked =>
+      "{paid} was collected on a replaced order, and the recipient has changed. "
+        + "Check who collected it."
     :unknown_to_bank => "{money_moved(endings)}, and {quoted_refs(obligation.chain)}."
     :contradictory => "{money_moved(endings)}, and {endings.contradictions.map(reason => reason.message).join(", and ")}."
     :waiting => waiting(obligation, cutoffs)

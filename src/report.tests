@@ -68,6 +68,27 @@ test "cancelling the old reference doesn't bring back the old recipient" {
   expect title(Chain { bank, partner: [] }) == "Ben (bank B1, B2; partner none)"
 }
 
+test "a payout on a replaced order gives way to the heading's other sentences, and to a refund" {
+  bank: List<BankRecord> = [
+    naming("Ana", by_bank(1, "B1", :sent(terms(100)))),
+    naming("ana", by_bank(3, "B2", :reissued("B1", none))),
+  ]
+  payout = by_partner(4, "P1", :paid(php(5000)), "B1")
+  expect explained(bank + [by_bank(5, "B2", :cancelled)], [payout])
+    == ["PHP 50.00 was collected, but the bank has cancelled it. Don't refund it."]
+  expect explained(bank + [by_bank(4, "B3", :reissued("B2", none))], [payout])
+    == ["PHP 50.00 was collected, but the bank has reissued it since."]
+  expect explained(bank + [by_bank(5, "B2", :refunded(usd(100)))], [payout])
+    == ["The sender got USD 1.00 back, and the family collected PHP 50.00."]
+
+  // The order may be replaced after a part of it was paid, and a completion before that is undone.
+  parts = [by_partner(2, "P1", :paid(php(1000)), "B1"), by_partner(4, "P2", :paid(php(4000)), "B2")]
+  expect explained(bank + [by_bank(2, "B1", :completed)], parts) == [
+    "PHP 50.00 was collected on a replaced order, and the recipient has changed. "
+      + "Check who collected it.",
+  ]
+}
+
 // A new reference starts with any letter, so that spelling doesn't tell which came first.
 type Change = reissue(initial: Name, is_renamed: Bool) | rename | cancel(which: u8) | wait
 

@@ -119,9 +119,7 @@ fn is_payout_cancelled(records: [PartnerRecord]) -> Bool {
 
   if not records.any(record => record.event is :cancelled) { return false }
   paid = first_times(records.filter(record => record.event is :paid(_)))
-  records.any(record => {
-    record.event is :cancelled and paid.get(record.ref) is some(at) and at <= record.at
-  })
+  records.any(record => record.event is :cancelled and record.follows(paid))
 }
 
 fn is_paid_before(chain: Chain, at: Moment) -> Bool {
@@ -220,7 +218,7 @@ pub fn reissue_counts(records: [BankRecord]) -> Map<Text, Int> {
 }
 
 // Each reference that was reissued, and the one that took its place.
-fn replacements(records: [BankRecord]) -> Map<Text, Text> {
+pub fn replacements(records: [BankRecord]) -> Map<Text, Text> {
   claim are_replacements(result, records)
 
   var found = Map<Text, Text>()

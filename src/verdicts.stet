@@ -380,9 +380,12 @@ fn is_refund_wrong(endings: Endings) -> Bool {
     or money.total(endings.refunds, promise.sent.currency) != promise.sent.units
 }
 
-// The bank's next step would be to refund the sender, or the partner's to pay again.
+// The bank's next step would be to refund the sender or tell them that the wrong person has the
+// money, or the partner's to pay again.
 fn is_payout_overlooked(endings: Endings) -> Bool {
-  endings.standing is :cancelled or (endings.standing is :open and endings.is_reissued_since_payout)
+  endings.standing is :cancelled
+    or (endings.standing is :open
+      and (endings.is_reissued_since_payout or endings.is_collector_in_doubt))
 }
 
 fn has_money_moved(endings: Endings) -> Bool {

@@ -13,6 +13,7 @@ pub table Fate      | heading: Str {
   refunded_short    | "Refunded the wrong amount"
   left_ready        | "Could still be paid again"
   cancelled_unaware | "Collected, but cancelled or reissued by the bank"
+  paid_old_order    | "Collected, but cancelled or reissued by the bank"
   amended_late      | "Records that contradict each other"
   payout_cancelled  | "Records that contradict each other"
   just_cancelled    | "Too early to tell"
@@ -98,6 +99,13 @@ fn World.add(edit self, number: Int, plan: Plan) {
     @cancel_payout(theirs)
   }
 
+  // The partner hears of the latest order, but not that it then went to someone else.
+  if plan.fate is :paid_old_order {
+    @partner_row("amended,{theirs},,{ours},,")
+    @bank_row("reissued,{number}-last,{ours},family{number}b,,,,")
+    @pay(theirs, dong)
+  }
+
   if plan.fate is :paid_twice { @pay("{number + 1}-0", dong) }
   if plan.fate is :paid_short { @pay(theirs, dong - 1) }
   if plan.fate is :paid_over { @pay(theirs, dong + 1) }
@@ -106,13 +114,14 @@ fn World.add(edit self, number: Int, plan: Plan) {
   if plan.fate is :amended_late { @late_bank_row("amended,{ours},,,{dollars}00,USD,26000,VND") }
 
   @dong_owed += match plan.fate {
-    :delivered | :paid_twice | :paid_over | :cancelled_unaware => dong
+    :delivered | :paid_twice | :paid_over | :cancelled_unaware | :paid_old_order => dong
     :paid_short => dong - 1
     :refunded | :both | :neither | :waiting | :just_cancelled => 0
     :paid_in_dollars | :refunded_short | :left_ready | :amended_late | :payout_cancelled => 0
   }
 
-  if not plan.fate.heading.is_empty() { @listed.push((plan.fate.heading, "family{number}")) }
+  recipient = if plan.fate is :paid_old_order { "family{number}b" } else { "family{number}" }
+  if not plan.fate.heading.is_empty() { @listed.push((plan.fate.heading, recipient)) }
 }
 
 pub fn World.of(plans: [Plan]) -> World {
