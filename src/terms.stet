@@ -83,6 +83,27 @@ pub proof fn promise_is_fixed_once_money_moves(chain: Chain, amended: Chain, lat
   late_record_changes_no_promise(chain, amended, late)
 }
 
+// Reissuing the same amount in the same currencies never lowers what the family is owed. It can
+// only make that unclear, by clashing with other terms at its own moment.
+pub proof fn reissue_never_lowers_promise(
+  chain: Chain,
+  reissued: Chain,
+  reissue: BankRecord,
+  owed: Promise,
+) {
+  require promise(chain) == owed
+  require reissued.bank == chain.bank + [reissue], reissued.partner == chain.partner
+  require reissue.event is :reissued(_, some(terms))
+    and terms.sent == owed.sent
+    and terms.rate.to == owed.rate.to
+  require chain.bank.all(record => record.terms() is none or record.at <= reissue.at)
+  claim if promise(reissued) is some(now) {
+    now.rate.to == owed.rate.to and now.least >= owed.least and now.most >= owed.most
+  } else {
+    chain.bank.any(record => is_revision(record) and record.at == reissue.at)
+  }
+}
+
 // Having no bank records isn't one: the chain is unknown to the bank, which is another matter.
 pub fn contradictions(chain: Chain) -> List<Contradiction> {
   // A remittance whose promise can't be told never passes as sound.
