@@ -5,7 +5,6 @@ The spec is a short brief, so these were decided here. Each is the owner's to ch
 
 1. **Who bears a transfer that was both refunded and collected?** Neither firm, until they agree: its cash is held out of the net amount and shown beside it. So is cash paid beyond the promise, in the wrong currency, without a bank record, or on records that contradict each other.
 2. **When does the bank owe the partner?** When the cash is paid out, in the currency that it was paid in. Money wired ahead is a settlement, and counts in the bank's favor. Fees and commissions are left out.
-3. **May an amendment or a reissue change the promised rate?** Yes. The bank's latest terms are taken as what the sender agreed to. So a reissue that the bank's system reprices from 56 to 50 is delivered at 50, and the alternative is to report any lowered rate. A change made after money has moved is reported, so it can't hide a short payout.
 4. **How is a promise rounded?** If the exact amount falls between two smallest units, either one keeps the promise. The report shows the lower as promised. If too much was paid, the bank is charged the higher, and the excess is counted from that.
 5. **Can a partial refund make up for a short payout?** No. Any refund beside any payout is reported. Money handed back because an amendment lowered the amount is part of that amendment, and not a `refunded` record.
 6. **Which came first, when a change of terms and a payout have the same time?** The change. If the firms' files give only dates, then an amendment on the day of a short payout could make it look right, so they need real times. The same goes for a short refund. The alternative is to report every such tie.
@@ -22,6 +21,7 @@ The spec is a short brief, so these were decided here. Each is the owner's to ch
 5. The bank is never charged twice for one remittance, and all the cash that the partner paid is either owed to it or shown as held back.
 6. Amounts stay in whole smallest units, and two currencies are never netted without a recorded rate.
 7. A remittance whose payout the partner has cancelled is never called delivered, or charged to the bank.
+8. Reissuing the same amount in the same currencies never lowers what the family is owed.
 
 ## Other rules
 - Only references link records, and they're compared exactly, apart from spaces around them, including no-break ones. A like name, amount or date never does.
@@ -31,6 +31,8 @@ The spec is a short brief, so these were decided here. Each is the owner's to ch
 - The partner is given time to answer the bank's ending only if the first ending that still stands is after its cutoff. A reissue undoes an earlier completion or cancellation.
 - A payout after the bank's cutoff counts as delivered if the bank's records so far agree with it.
 - A remittance with no payout and no refund is "waiting" if the bank wants it paid and the partner has it ready, or if it was issued after the partner's cutoff. Otherwise it's "neither", even if the bank marked it completed. The wait is counted from the first sending.
+- An amendment or a reissue that gives terms sets the promise, except that a reissue with the same amount and the same two currencies as the promise until then, but a lower rate, leaves it as it was. An amendment may lower the rate, even at that reissue's moment. Waiting amounts, short payouts and the charge follow the promise, while a history shows each row's terms as recorded.
+- Different terms at one moment leave no promise until later terms are given, unless they're all such repriced reissues.
 - Payouts add up, so a top-up cures a short payout. Too much in one payout is "overpaid", and in several it's a double payment.
 - A partner's reference can be collected on until the partner pays, cancels or replaces it. One that's left after money has moved, or a second one, is reported.
 - A payout on a remittance that the bank has cancelled, or has reissued at that moment or since, is reported until the bank marks it completed.

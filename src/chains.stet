@@ -45,7 +45,7 @@ pub spec fn share_out(chains: [Chain], bank: [BankRecord], partner: [PartnerReco
     and is_permutation(chains.flat_map(chain => chain.partner), partner)
 }
 
-spec fn is_oldest_first(records: [BankRecord]) -> Bool {
+pub spec fn is_oldest_first(records: [BankRecord]) -> Bool {
   every later in 0..records.size {
     every earlier in 0..later { records[earlier].at <= records[later].at }
   }

@@ -72,14 +72,40 @@ pub spec fn is_timely_change(record: BankRecord, chain: Chain) -> Bool {
     and not had_money_moved(chain, before: record.at)
 }
 
-// The sending or a timely change gave these terms, and no timely change since gave any others.
-pub spec fn was_promised(chain: Chain, promise: Promise) -> Bool {
-  was_sent_once(chain.bank) and any record in chain.bank {
-    (record.event == :sent(promise)
-        or (is_timely_change(record, chain) and new_terms(record) == promise))
-      and every later in chain.bank {
-        if is_timely_change(later, chain) and later.at >= record.at { new_terms(later) == promise }
+// The terms are for the same amount and the same two currencies as the promise, at a lower rate.
+pub spec fn is_worse(terms: Promise, promise: Promise) -> Bool {
+  terms.sent == promise.sent
+    and terms.rate.to == promise.rate.to
+    and terms.rate.numerator * promise.rate.denominator
+      < promise.rate.numerator * terms.rate.denominator
+}
+
+pub spec fn reprices(record: BankRecord, promise: Promise) -> Bool {
+  record.event is :reissued(_, some(terms)) and is_worse(terms, promise)
+}
+
+// The sending or a timely change gave these terms. No other change at that moment gave different
+// ones, and any timely change since has only repriced them.
+pub spec fn still_stands(chain: Chain, promise: Promise) -> Bool {
+  any record in chain.bank {
+    is_sending = record.event == :sent(promise)
+    (is_sending or (is_timely_change(record, chain) and new_terms(record) == promise))
+      and every other in chain.bank {
+        if is_timely_change(other, chain) {
+          if is_sending or other.at > record.at {
+            reprices(other, promise)
+          } else {
+            other.at < record.at or new_terms(other) == promise
+          }
+        }
       }
+  }
+}
+
+// Of the terms that still stand, these have the best rate.
+pub spec fn was_promised(chain: Chain, promise: Promise) -> Bool {
+  was_sent_once(chain.bank) and still_stands(chain, promise) and every other: Promise {
+    if still_stands(chain, other) { not is_worse(promise, other) }
   }
 }
 

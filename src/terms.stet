@@ -1,9 +1,10 @@
 // What a chain's sender was promised, and whether its records can be believed.
-import ./chains { Chain }
+import ./chains { Chain, is_oldest_first }
 import ./evidence {
-  had_money_moved, is_contradictory, is_current, is_issue, is_line, is_timely_change,
-  reissues_line_up, replaces, terms_clash, uses_only_issued, was_changed_late, was_paid_before_sent,
-  was_payout_cancelled, was_promised, was_reissued_after_refund, was_sent_once,
+  had_money_moved, is_contradictory, is_current, is_issue, is_line, is_timely_change, is_worse,
+  new_terms, reissues_line_up, replaces, reprices, still_stands, terms_clash, uses_only_issued,
+  was_changed_late, was_paid_before_sent, was_payout_cancelled, was_promised,
+  was_reissued_after_refund, was_sent_once,
 }
 import ./money { Promise }
 import ./records { BankRecord, PartnerRecord, first_times }
@@ -22,8 +23,8 @@ pub table Contradiction | message: Str {
   cancelled_payout      | "the partner cancelled a reference that it had paid"
 }
 
-// The bank's latest terms as of the first payout or refund, so that a later amendment can't make a
-// short payout look right. Returns none if the records don't say what they were.
+// The terms in force at the first payout or refund, so that a later amendment can't make a short
+// payout look right. Returns none if the records don't say what they were.
 pub fn promise(chain: Chain) -> Promise? {
   // A promise always comes from the bank's records, and never from the partner's.
   claim if result is some(terms) { chain.bank.any(record => record.terms() == terms) }
@@ -34,14 +35,22 @@ pub fn promise(chain: Chain) -> Promise? {
     if was_promised(chain, terms) { result == terms }
   }
 
+  claim every terms: Promise {
+    if was_sent_once(chain.bank) and still_stands(chain, terms) {
+      result is some(best) and (terms == best or is_worse(terms, best))
+    }
+  }
+
   claim if result is none { not was_sent_once(chain.bank) or terms_clash(chain.bank) }
 
   sends = chain.bank.filter(record => record.event is :sent(_))
   [send] = sends[..] else return none
   moved = money_moved_at(chain)
-  revisions = chain.bank.filter(record => {
+  var revisions = chain.bank.filter(record => {
     is_revision(record) and record.at >= send.at and not is_after(record, moved)
   })
+
+  revisions.sort_by(record => record.at)
 
   // The revisions are just the timely changes.
   prove every record in chain.bank {
@@ -53,9 +62,35 @@ pub fn promise(chain: Chain) -> Promise? {
     if is_timely_change(record, chain) { revisions.has(record) }
   }
 
-  latest = revisions.max_by(record => record.at) else return send.terms()
-  is_unclear = revisions.any(record => record.at == latest.at and record.terms() != latest.terms())
-  if is_unclear { none } else { latest.terms() }
+  first = try send.terms()
+  proof left_is_standing(chain, first, revisions)
+  revised(first, revisions)
+}
+
+// Each revision sets the terms in turn, unless it only reissues them at a lower rate.
+fn revised(first: Promise, revisions: [BankRecord]) -> Promise? {
+  proved require is_oldest_first(revisions), revisions.all(record => is_revision(record))
+  claim is_best_left(result, first, revisions, revisions)
+
+  clashes = clashing_moments(revisions)
+  var agreed: Promise? = first
+  for done, record in revisions {
+    invariant is_best_left(agreed, first, revisions[..done], revisions)
+
+    if agreed is some(terms) and is_repricing(record, terms) { continue }
+    agreed = if clashes.has(record.at) { none } else { record.terms() }
+  }
+
+  agreed
+}
+
+fn is_repricing(record: BankRecord, agreed: Promise) -> Bool {
+  claim result == reprices(record, agreed)
+
+  :reissued(_, some(offered)) = record.event else return false
+  if offered.sent != agreed.sent or offered.rate.to != agreed.rate.to { return false }
+  i128(offered.rate.numerator) * agreed.rate.denominator
+    < i128(agreed.rate.numerator) * offered.rate.denominator
 }
 
 fn is_revision(record: BankRecord) -> Bool {
@@ -102,6 +137,28 @@ pub proof fn reissue_never_lowers_promise(
   } else {
     chain.bank.any(record => is_revision(record) and record.at == reissue.at)
   }
+
+  prove every record: BankRecord {
+    is_timely_change(record, reissued) == is_timely_change(record, chain)
+  }
+
+  prove was_sent_once(reissued.bank) and still_stands(chain, owed)
+
+  if promise(reissued) is some(now) {
+    if not still_stands(reissued, owed) {
+      reissue_sets_no_worse(chain, reissued, reissue, owed, now)
+    }
+
+    no_lower_rate_pays_no_less(owed, now)
+  } else {
+    prove not still_stands(reissued, owed)
+    prove is_timely_change(reissue, reissued)
+    prove reissue.terms() is some(offered) and not still_stands(reissued, offered)
+    prove reissued.bank[chain.bank.size] == reissue
+    prove reissued.bank.any(other => {
+      is_timely_change(other, reissued) and other.at >= reissue.at and other != reissue
+    })
+  }
 }
 
 // Having no bank records isn't one: the chain is unknown to the bank, which is another matter.
@@ -119,7 +176,7 @@ pub fn contradictions(chain: Chain) -> List<Contradiction> {
     if current_reference(chain.bank) is none { found.push(:tangled_reissues) }
     if is_reissued_after_refund(chain.bank) { found.push(:reissued_after_refund) }
     if is_paid_before(chain, send.at) { found.push(:paid_before_sent) }
-    if has_clashing_terms(chain.bank) { found.push(:unclear_terms) }
+    if not clashing_moments(chain.bank).is_empty() { found.push(:unclear_terms) }
     if promise(chain) is some(agreed) and has_late_terms(chain, agreed) { found.push(:late_terms) }
 
     prove every record in chain.bank {
@@ -157,12 +214,28 @@ fn has_late_terms(chain: Chain, agreed: Promise) -> Bool {
 }
 
 // An amendment at the moment of sending is no clash, since it can only have come second.
-fn has_clashing_terms(records: [BankRecord]) -> Bool {
-  claim result == terms_clash(records)
+fn clashing_moments(records: [BankRecord]) -> Set<Moment> {
+  claim result.is_empty() != terms_clash(records)
+  claim every record in records {
+    if is_revision(record) { result.has(record.at) != is_unopposed(record, records) }
+  }
 
   revisions = records.filter(record => is_revision(record))
   terms_at = Map.of(revisions, record => (record.at, record.terms()))
-  revisions.any(record => terms_at[record.at] != record.terms())
+  clashing = revisions.filter(record => terms_at[record.at] != record.terms())
+  prove every record in revisions {
+    clashing.any(other => other.at == record.at) != is_unopposed(record, records)
+  } by {
+    prove revisions.any(other => other.at == record.at and other.terms() == terms_at[record.at])
+  }
+
+  prove clashing.is_empty() != terms_clash(records) by {
+    if not clashing.is_empty() {
+      prove revisions.has(clashing[0]) and not is_unopposed(clashing[0], records)
+    }
+  }
+
+  Set.of(clashing.map(record => record.at))
 }
 
 // Without this, the refund would close a remittance that a family is expecting again.

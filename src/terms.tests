@@ -1,4 +1,4 @@
-import ./samples { by_bank, by_partner, php, terms, usd }
+import ./samples { by_bank, by_partner, php, rate, terms, usd }
 
 // A chain in which B1 was sent at hour 1 for 100 cents, and perhaps paid out later.
 fn sent_then(later: [BankRecord], paid_at: Int? = none) -> Chain {
@@ -25,6 +25,37 @@ test "the latest terms are the promise" {
   ])
   expect promise(chain) == terms(200, "51")
   expect contradictions(chain).is_empty()
+}
+
+test "only a reissue of the same money at a lower rate leaves the promise as it was" {
+  in_dong = Promise.of(100, rate("USD", "40", "VND")) else panic("it's small")
+  from_euros = Promise.of(100, rate("EUR", "40", "PHP")) else panic("it's small")
+  (offered, is_set) = each(
+    (terms(100, "49.999999"), false),
+    (terms(100, "50.000001"), true),
+    (terms(99, "40"), true),
+    (in_dong, true),
+    (from_euros, true),
+  )
+  chain = sent_then([by_bank(each(1, 2), "B2", :reissued("B1", offered))])
+  expect promise(chain) == if is_set { offered } else { terms(100) }
+  expect contradictions(chain).is_empty()
+}
+
+test "an amendment lowers the rate at a repriced reissue's moment, if they agree" {
+  reissue = by_bank(2, "B2", :reissued("B1", terms(100, "40")))
+  (quote, agreed) = each(("40", some(terms(100, "40"))), ("45", none))
+  amendment = by_bank(2, "B2", :amended(terms(100, quote)))
+  chain = sent_then(each([reissue, amendment], [amendment, reissue]))
+  expect promise(chain) == agreed
+  expect contradictions(chain).has(:unclear_terms) == (agreed is none)
+}
+
+test "a repriced reissue still contradicts if it clashes, or if money has moved" {
+  first = by_bank(3, "B2", :reissued("B1", terms(100, "40")))
+  clashing = sent_then([first, by_bank(3, "B3", :reissued("B2", terms(100, "45")))])
+  expect promise(clashing) == terms(100) and contradictions(clashing) == [:unclear_terms]
+  expect contradictions(sent_then([first], paid_at: 2)) == [:late_terms]
 }
 
 test "an amendment at the moment of sending replaces the first terms" {

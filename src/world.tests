@@ -24,7 +24,13 @@ pub type Habit = quotes | replaces | quotes_and_replaces
 
 pub type Dollars = Int where 1 <= it <= 5000
 
-pub data Plan { dollars: Dollars, fate: Fate, reissues: List<Habit>, amended_to: Dollars? }
+pub data Plan {
+  dollars: Dollars,
+  fate: Fate,
+  reissues: List<Habit>,
+  amended_to: Dollars?,
+  is_repriced: Bool = false,
+}
 
 pub data World {
   bank: List<Text> = [],
@@ -61,11 +67,15 @@ fn World.add(edit self, number: Int, plan: Plan) {
   var ours = "{number}-0", theirs = "{number + 1}-0"
   @bank_row("sent,{ours},,family{number},{plan.dollars}00,USD,25000,VND")
   @partner_row("received,{theirs},,{ours},,")
+
+  // The bank's system may put a lower rate on a reissue. That would clash with an amendment.
+  is_repriced = plan.is_repriced and plan.amended_to is none
+  reissue_terms: Text = if is_repriced { "{plan.dollars}00,USD,24000,VND" } else { ",,," }
   for count, habit in plan.reissues {
     new_ours = "{number}-{count + 1}"
     new_theirs = "{number + 1}-{count + 1}"
     @bank_row("cancelled,{ours},,,,,,")
-    @bank_row("reissued,{new_ours},{ours},,,,,")
+    @bank_row("reissued,{new_ours},{ours},,{reissue_terms}")
     if habit is :quotes { @partner_row("cancelled,{theirs},,,,") }
     @partner_row(match habit {
       :quotes => "received,{new_theirs},,{new_ours},,"
