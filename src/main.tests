@@ -486,3 +486,52 @@ test "a top-up, an amendment, a new amount or a higher rate follows a reissue" w
     """
   expect_report(bank, partner, report, exit_code: 0)
 }
+
+test "an amendment at the moment of a short payout or refund doesn't hide it" with scenarios {
+  bank = """
+    1,2027-01-02T01:00:00Z,sent,B1,,Ana Cruz,10000,USD,56,PHP
+    2,2027-01-04T00:00:00Z,amended,B1,,,10000,USD,50,PHP
+    3,2027-01-02T02:00:00Z,sent,B2,,Ben Reyes,10000,USD,56,PHP
+    4,2027-01-04T00:00:00Z,amended,B2,,,8000,USD,56,PHP
+    5,2027-01-04T00:00:00Z,refunded,B2,,,8000,USD,,
+    6,2027-01-02T03:00:00Z,sent,B3,,Cora Lim,10000,USD,56,PHP
+    7,2027-01-03T23:59:59Z,amended,B3,,,10000,USD,50,PHP
+    8,2027-01-02T04:00:00Z,sent,B4,,Dan Uy,10000,USD,56,PHP
+    9,2027-01-04T00:00:00Z,amended,B4,,,10000,USD,56,PHP
+    """
+  partner = """
+    1,2027-01-02T09:00:00Z,received,P1,,B1,,
+    2,2027-01-04T00:00:00Z,paid,P1,,,500000,PHP
+    3,2027-01-02T10:00:00Z,received,P2,,B2,,
+    4,2027-01-03T09:00:00Z,cancelled,P2,,,,
+    5,2027-01-02T11:00:00Z,received,P3,,B3,,
+    6,2027-01-04T00:00:00Z,paid,P3,,,500000,PHP
+    7,2027-01-02T12:00:00Z,received,P4,,B4,,
+    8,2027-01-04T00:00:00Z,paid,P4,,,560000,PHP
+    """
+  report = """
+    4 remittances: 2 delivered, 0 refunded, 0 pending, 2 to act on
+
+    Short payouts (1)
+      Ana Cruz (bank B1; partner P1)
+        Promised PHP 5,600.00 for USD 100.00, paid PHP 5,000.00: PHP 600.00 short.
+
+    Refunded the wrong amount (1)
+      Ben Reyes (bank B2; partner P2)
+        USD 100.00 was sent, but USD 80.00 was refunded.
+
+    Records that contradict each other (2)
+      Ana Cruz (bank B1; partner P1)
+        PHP 5,000.00 was collected, and its terms were changed after money had moved.
+      Ben Reyes (bank B2; partner P2)
+        USD 80.00 was refunded, and its terms were changed after money had moved.
+
+    Between the firms
+           Paid out     Held back  Wired by bank      Bank owes
+      PHP 15,600.00  PHP 5,000.00       PHP 0.00  PHP 10,600.00
+
+    Net amount owed
+      The bank owes the partner PHP 10,600.00.
+    """
+  expect_report(bank, partner, report, exit_code: 1)
+}
