@@ -109,11 +109,15 @@ fn money_moved_at(chain: Chain) -> Moment? {
   (payouts + refunds).min()
 }
 
-// A short payout can't be hidden: what the bank adds after money has moved never changes a promise.
+// A short payout or refund can't be hidden: from the very moment that money first moves, nothing
+// that the bank adds changes the promise, and any other terms are reported.
 pub proof fn promise_is_fixed_once_money_moves(chain: Chain, amended: Chain, late: BankRecord) {
   require amended.bank == chain.bank + [late], amended.partner == chain.partner
-  require had_money_moved(chain, before: late.at), late.event is not :sent(_)
+  require late.event is not :sent(_)
+  require chain.partner.any(record => record.event is :paid(_) and record.at <= late.at)
+    or chain.bank.any(record => record.event is :refunded(_) and record.at <= late.at)
   claim promise(amended) == promise(chain)
+  claim if late.terms() is some(terms) and promise(chain) != terms { is_contradictory(amended) }
 
   late_record_changes_no_promise(chain, amended, late)
 }
