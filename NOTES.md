@@ -7,7 +7,6 @@ The spec is a short brief, so these were decided here. Each is the owner's to ch
 2. **When does the bank owe the partner?** When the cash is paid out, in the currency that it was paid in. Money wired ahead is a settlement, and counts in the bank's favor. Fees and commissions are left out.
 4. **How is a promise rounded?** If the exact amount falls between two smallest units, either one keeps the promise. The report shows the lower as promised. If too much was paid, the bank is charged the higher, and the excess is counted from that.
 5. **Can a partial refund make up for a short payout?** No. Any refund beside any payout is reported. Money handed back because an amendment lowered the amount is part of that amendment, and not a `refunded` record.
-6. **Which came first, when a change of terms and a payout have the same time?** The change. If the firms' files give only dates, then an amendment on the day of a short payout could make it look right, so they need real times. The same goes for a short refund. The alternative is to report every such tie.
 9. **May the partner quote a reference that the bank never issued, beside one that it did?** Yes. If P1 was received for B1 and paid for an unknown B999, then B1 is delivered. The alternative is to call that a contradiction.
 10. **Can an amendment under a replaced reference change the terms?** Yes, though a cancellation there cancels nothing. The alternative is to call that a contradiction.
 11. **Which came last, when the partner opens and closes a reference at the same time?** The closing. So one that it cancels and takes in again at one moment, or reissues in a loop, isn't reported as payable after a refund.
@@ -22,6 +21,7 @@ The spec is a short brief, so these were decided here. Each is the owner's to ch
 6. Amounts stay in whole smallest units, and two currencies are never netted without a recorded rate.
 7. A remittance whose payout the partner has cancelled is never called delivered, or charged to the bank.
 8. Reissuing the same amount in the same currencies never lowers what the family is owed.
+9. From the moment that money first moves, no amendment or reissue changes the promise.
 
 ## Other rules
 - Only references link records, and they're compared exactly, apart from spaces around them, including no-break ones. A like name, amount or date never does.
@@ -40,7 +40,8 @@ The spec is a short brief, so these were decided here. Each is the owner's to ch
 - Cancelling a reference that a reissue has replaced doesn't cancel the remittance. Nor does any cancellation count in a chain whose reissues don't run in one line from one `sent`, which is reported as contradictory.
 - A chain's records contradict each other if it hasn't exactly one `sent`, if the bank uses a reference before issuing it, if the bank's reissues fork, loop, reuse a reference or follow a refund, if it has two sets of terms at one moment (even if later ones replace both), or if it's paid before it's sent.
 - They also contradict each other if the partner cancels a reference at or after a payout on it, even if the bank has no record of the chain. That reason is given last, and the payout still counts for every other finding.
-- A change of terms at the very moment of sending counts as after it, and one at the very moment that money first moved counts as before that. So does a reissue at the very moment of a refund.
+- Terms that differ from the promise, at or after the very moment of the first payout or refund, are reported as a contradiction. Repeating the promise is no change.
+- A change of terms at the very moment of sending counts as after it. A reissue at the very moment of a refund doesn't count as following it, though any new terms on it are late.
 - A remittance is listed under the latest recipient on its newest reference that names one. If its reissues don't line up, the latest on any reference is used.
 - A history shows the records of one moment with the bank's first, and then by reference, which may not be the order they happened in.
 - The partner's amounts are read only on `paid` records.

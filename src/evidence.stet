@@ -40,9 +40,9 @@ pub spec fn was_sent_once(records: [BankRecord]) -> Bool {
   records.count(record => record.event is :sent(_)) == 1
 }
 
-pub spec fn had_money_moved(chain: Chain, before: Moment) -> Bool {
-  chain.partner.any(record => record.event is :paid(_) and record.at < before)
-    or chain.bank.any(record => record.event is :refunded(_) and record.at < before)
+pub spec fn had_money_moved(chain: Chain, as_of: Moment) -> Bool {
+  chain.partner.any(record => record.event is :paid(_) and record.at <= as_of)
+    or chain.bank.any(record => record.event is :refunded(_) and record.at <= as_of)
 }
 
 // The terms that an amendment or a reissue gives, if it gives any.
@@ -69,7 +69,7 @@ pub spec fn terms_clash(records: [BankRecord]) -> Bool {
 pub spec fn is_timely_change(record: BankRecord, chain: Chain) -> Bool {
   new_terms(record) is not none
     and chain.bank.all(send => send.event is not :sent(_) or send.at <= record.at)
-    and not had_money_moved(chain, before: record.at)
+    and not had_money_moved(chain, as_of: record.at)
 }
 
 // The terms are for the same amount and the same two currencies as the promise, at a lower rate.
@@ -176,7 +176,7 @@ pub spec fn was_changed_late(chain: Chain, promise: Promise) -> Bool {
   any record in chain.bank {
     new_terms(record) is some(terms)
       and terms != promise
-      and had_money_moved(chain, before: record.at)
+      and had_money_moved(chain, as_of: record.at)
   }
 }
 

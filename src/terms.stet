@@ -23,8 +23,8 @@ pub table Contradiction | message: Str {
   cancelled_payout      | "the partner cancelled a reference that it had paid"
 }
 
-// The terms in force at the first payout or refund, so that a later amendment can't make a short
-// payout look right. Returns none if the records don't say what they were.
+// The terms in force just before the first payout or refund, so that an amendment can't make a
+// short payout look right. Returns none if the records don't say what they were.
 pub fn promise(chain: Chain) -> Promise? {
   // A promise always comes from the bank's records, and never from the partner's.
   claim if result is some(terms) { chain.bank.any(record => record.terms() == terms) }
@@ -47,7 +47,7 @@ pub fn promise(chain: Chain) -> Promise? {
   [send] = sends[..] else return none
   moved = money_moved_at(chain)
   var revisions = chain.bank.filter(record => {
-    is_revision(record) and record.at >= send.at and not is_after(record, moved)
+    is_revision(record) and record.at >= send.at and not is_since(record, moved)
   })
 
   revisions.sort_by(record => record.at)
@@ -97,11 +97,11 @@ fn is_revision(record: BankRecord) -> Bool {
   record.event is :amended(some(_)) | :reissued(_, some(_))
 }
 
-fn is_after(record: BankRecord, moment: Moment?) -> Bool { moment is some(at) and record.at > at }
+fn is_since(record: BankRecord, moment: Moment?) -> Bool { moment is some(at) and record.at >= at }
 
 fn money_moved_at(chain: Chain) -> Moment? {
   claim every at: Moment {
-    had_money_moved(chain, before: at) == (result is some(moved) and moved < at)
+    had_money_moved(chain, as_of: at) == (result is some(moved) and moved <= at)
   }
 
   payouts = chain.partner.filter(record => record.event is :paid(_)).map(record => record.at)
@@ -117,9 +117,13 @@ pub proof fn promise_is_fixed_once_money_moves(chain: Chain, amended: Chain, lat
   require chain.partner.any(record => record.event is :paid(_) and record.at <= late.at)
     or chain.bank.any(record => record.event is :refunded(_) and record.at <= late.at)
   claim promise(amended) == promise(chain)
-  claim if late.terms() is some(terms) and promise(chain) != terms { is_contradictory(amended) }
+  claim if late.terms() is some(terms) and promise(amended) != terms { is_contradictory(amended) }
 
   late_record_changes_no_promise(chain, amended, late)
+  prove amended.bank[chain.bank.size] == late and had_money_moved(amended, as_of: late.at)
+  if promise(amended) is some(agreed) {
+    prove if late.terms() is some(terms) and terms != agreed { was_changed_late(amended, agreed) }
+  }
 }
 
 // Reissuing the same amount in the same currencies never lowers what the family is owed. It can
@@ -213,7 +217,7 @@ fn has_late_terms(chain: Chain, agreed: Promise) -> Bool {
 
   moved = money_moved_at(chain)
   chain.bank.any(
-    record => is_revision(record) and is_after(record, moved) and record.terms() != agreed
+    record => is_revision(record) and is_since(record, moved) and record.terms() != agreed
   )
 }
 
@@ -247,8 +251,8 @@ fn is_reissued_after_refund(records: [BankRecord]) -> Bool {
   claim result == was_reissued_after_refund(records)
 
   refunds = records.filter(record => record.event is :refunded(_))
-  refunded = refunds.map(record => record.at).min()
-  records.any(record => record.event is :reissued(_, _) and is_after(record, refunded))
+  refunded = refunds.map(record => record.at).min() else return false
+  records.any(record => record.event is :reissued(_, _) and record.at > refunded)
 }
 
 fn uses_unissued_reference(records: [BankRecord]) -> Bool {

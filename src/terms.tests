@@ -80,6 +80,23 @@ test "nor does lowering the amount after a short refund" {
   expect contradictions(chain) == [:late_terms]
 }
 
+test "terms at the moment that money moves are late, even if it was sent at that moment too" {
+  at = each(1, 2)
+  lower = terms(100, "40")
+  change = each(by_bank(at, "B1", :amended(lower)), by_bank(at, "B2", :reissued("B1", lower)))
+  chain = each(
+    sent_then([change], paid_at: at),
+    sent_then([change, by_bank(at, "B1", :refunded(usd(100)))]),
+  )
+  expect promise(chain) == terms(100)
+  expect contradictions(chain) == [:late_terms]
+}
+
+test "a reissue at the moment of a refund still comes before it" {
+  reissue = by_bank(2, "B2", :reissued("B1", each(none, some(terms(100)))))
+  expect contradictions(sent_then([reissue, by_bank(2, "B2", :refunded(usd(100)))])).is_empty()
+}
+
 test "restating the same terms after a payout is no change" {
   chain = sent_then([by_bank(3, "B1", :amended(terms(100, "50.00")))], paid_at: 2)
   expect contradictions(chain).is_empty()

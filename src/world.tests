@@ -15,6 +15,7 @@ pub table Fate      | heading: Str {
   cancelled_unaware | "Collected, but cancelled or reissued by the bank"
   paid_old_order    | "Collected, but cancelled or reissued by the bank"
   amended_late      | "Records that contradict each other"
+  amended_at_payout | "Records that contradict each other"
   payout_cancelled  | "Records that contradict each other"
   just_cancelled    | "Too early to tell"
 }
@@ -51,6 +52,11 @@ fn World.partner_row(edit self, row: Str) {
 // Payouts come a day later.
 fn World.pay(edit self, ref: Str, units: Int, currency: Str = "VND") {
   @partner.push("{@partner.size},2027-01-06T11:00:00+08:00,paid,{ref},,,{units},{currency}")
+}
+
+// This is at the very moment of any payout.
+fn World.payday_bank_row(edit self, row: Str) {
+  @bank.push("{@bank.size},2027-01-05T22:00:00-05:00,{row}")
 }
 
 fn World.cancel_payout(edit self, ref: Str) {
@@ -94,14 +100,23 @@ fn World.add(edit self, number: Int, plan: Plan) {
     @bank_row("amended,{ours},,,{dollars}00,USD,25100,VND")
   }
 
-  if plan.fate is :refunded | :both | :left_ready {
-    @bank_row("refunded,{ours},,,{dollars}00,USD,,")
+  if plan.fate is :refunded | :both | :left_ready | :refunded_short {
+    cents = dollars * 100 - if plan.fate is :refunded_short { 1 } else { 0 }
+    refund = "refunded,{ours},,,{cents},USD,,"
+
+    // A change of terms has to come before the refund's moment.
+    is_changed = plan.is_repriced or plan.amended_to is not none
+    if is_changed { @payday_bank_row(refund) } else { @bank_row(refund) }
   }
 
-  if plan.fate is :refunded_short { @bank_row("refunded,{ours},,,{dollars * 100 - 1},USD,,") }
   if plan.fate is :refunded | :neither | :refunded_short { @partner_row("cancelled,{theirs},,,,") }
   if plan.fate is :delivered | :both | :paid_twice | :cancelled_unaware | :amended_late {
     @pay(theirs, dong)
+  }
+
+  if plan.fate is :amended_at_payout {
+    @pay(theirs, dong)
+    @payday_bank_row("amended,{ours},,,{dollars}00,USD,20000,VND")
   }
 
   if plan.fate is :payout_cancelled {
@@ -127,7 +142,8 @@ fn World.add(edit self, number: Int, plan: Plan) {
     :delivered | :paid_twice | :paid_over | :cancelled_unaware | :paid_old_order => dong
     :paid_short => dong - 1
     :refunded | :both | :neither | :waiting | :just_cancelled => 0
-    :paid_in_dollars | :refunded_short | :left_ready | :amended_late | :payout_cancelled => 0
+    :paid_in_dollars | :refunded_short | :left_ready => 0
+    :amended_late | :amended_at_payout | :payout_cancelled => 0
   }
 
   recipient = if plan.fate is :paid_old_order { "family{number}b" } else { "family{number}" }

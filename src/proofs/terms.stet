@@ -112,7 +112,7 @@ proof fn line_ends_at_current(records: [BankRecord], line: List<Text>) {
 
 proof fn late_record_changes_no_promise(chain: Chain, amended: Chain, late: BankRecord) {
   require amended.bank == chain.bank + [late], amended.partner == chain.partner
-  require had_money_moved(chain, before: late.at), late.event is not :sent(_)
+  require had_money_moved(chain, as_of: late.at), late.event is not :sent(_)
   claim every terms: Promise { was_promised(amended, terms) == was_promised(chain, terms) }
 
   prove every record: BankRecord {
