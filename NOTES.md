@@ -1,16 +1,10 @@
 # Notes
 
 ## Open questions
-The spec is a short brief, so these were decided here. Each is the owner's to change.
+These were decided here, and each is the owner's to change.
 
-1. **Who bears a transfer that was both refunded and collected?** Neither firm, until they agree: its cash is held out of the net amount and shown beside it. So is cash paid beyond the promise, in the wrong currency, without a bank record, or on records that contradict each other.
-2. **When does the bank owe the partner?** When the cash is paid out, in the currency that it was paid in. Money wired ahead is a settlement, and counts in the bank's favor. Fees and commissions are left out.
-4. **How is a promise rounded?** If the exact amount falls between two smallest units, either one keeps the promise. The report shows the lower as promised. If too much was paid, the bank is charged the higher, and the excess is counted from that.
-5. **Can a partial refund make up for a short payout?** No. Any refund beside any payout is reported. Money handed back because an amendment lowered the amount is part of that amendment, and not a `refunded` record.
-9. **May the partner quote a reference that the bank never issued, beside one that it did?** Yes. If P1 was received for B1 and paid for an unknown B999, then B1 is delivered. The alternative is to call that a contradiction.
-10. **Can an amendment under a replaced reference change the terms?** Yes, though a cancellation there cancels nothing. The alternative is to call that a contradiction.
-11. **Which came last, when the partner opens and closes a reference at the same time?** The closing. So one that it cancels and takes in again at one moment, or reissues in a loop, isn't reported as payable after a refund.
-12. **Is it urgent if the bank marked it completed, and the partner cancels it after the bank's cutoff?** Not until the bank's next file, which may have the refund. The alternative is to keep it under "neither".
+1. **Is a cancelled payout a contradiction if the bank has no record of the chain?** Yes, since no later bank file could explain it. It's also listed as unknown to the bank, or as too early to tell. The alternative is to wait for the bank's record, as the other contradictions do.
+2. **What is the family owed after different terms at one moment?** If they're all repriced reissues, the promise stays. Otherwise it's unclear, and with no promise to compare against, the next terms set it, even a reissue's at a lower rate than any before. The chain is reported as contradictory and its cash is held back either way. The alternative is to keep the promise unclear until an amendment.
 
 ## What must always hold
 1. Nothing is called delivered without the partner's payout record, for the amount that the sender's rate promised.
@@ -25,16 +19,21 @@ The spec is a short brief, so these were decided here. Each is the owner's to ch
 
 ## Other rules
 - Only references link records, and they're compared exactly, apart from spaces around them, including no-break ones. A like name, amount or date never does.
+- The partner may quote a reference that the bank never issued, beside one that it did. If P1 was received for B1 and paid for an unknown B999, then B1 is delivered.
 - A record after its own file's cutoff stops the run. Skipping it could hide a payout.
 - A cutoff only explains a missing record. It never excuses a wrong payout, or one that's beside a refund. There's no grace period before it.
 - A cancellation after the bank's cutoff doesn't excuse a missing refund if the partner had already closed that reference by the cutoff.
+- If the bank marked it completed and the partner cancels it unpaid after the bank's cutoff, it's too early to tell, since the bank's next file may have the refund.
 - The partner is given time to answer the bank's ending only if the first ending that still stands is after its cutoff. A reissue undoes an earlier completion or cancellation.
 - A payout after the bank's cutoff counts as delivered if the bank's records so far agree with it.
 - A remittance with no payout and no refund is "waiting" if the bank wants it paid and the partner has it ready, or if it was issued after the partner's cutoff. Otherwise it's "neither", even if the bank marked it completed. The wait is counted from the first sending.
 - An amendment or a reissue that gives terms sets the promise, except that a reissue with the same amount and the same two currencies as the promise until then, but a lower rate, leaves it as it was. An amendment may lower the rate, even at that reissue's moment. Waiting amounts, short payouts and the charge follow the promise, while a history shows each row's terms as recorded.
-- Different terms at one moment leave no promise until later terms are given, unless they're all such repriced reissues.
+- An amendment under a replaced reference can change the terms too.
+- If the exact promise falls between two smallest units, either one keeps it. The report shows the lower as promised. If too much was paid, the bank is charged the higher, and the excess is counted from that.
+- Any refund beside any payout is reported, so a partial refund can't make up for a short payout. Money handed back because an amendment lowered the amount is part of that amendment, and not a `refunded` record.
 - Payouts add up, so a top-up cures a short payout. Too much in one payout is "overpaid", and in several it's a double payment.
 - A partner's reference can be collected on until the partner pays, cancels or replaces it. One that's left after money has moved, or a second one, is reported.
+- If the partner opens and closes a reference at one moment, the closing comes last. So one that it cancels and takes in again at one moment, or reissues in a loop, isn't reported as payable after a refund.
 - A payout on a remittance that the bank has cancelled, or has reissued at that moment or since, is reported until the bank marks it completed.
 - So is a payout on a replaced order, if the chain's bank rows hold more than one recipient name, compared exactly. It's on one if the rows under its own partner reference, up to and including its moment, quote at least one bank reference, and the bank has replaced every one that they quote, before the payout or after. A refund, or a completion since the last reissue, takes it off that heading. The charge doesn't change.
 - Cancelling a reference that a reissue has replaced doesn't cancel the remittance. Nor does any cancellation count in a chain whose reissues don't run in one line from one `sent`, which is reported as contradictory.
@@ -44,6 +43,8 @@ The spec is a short brief, so these were decided here. Each is the owner's to ch
 - A change of terms at the very moment of sending counts as after it. A reissue at the very moment of a refund doesn't count as following it, though any new terms on it are late.
 - A remittance is listed under the latest recipient on its newest reference that names one. If its reissues don't line up, the latest on any reference is used.
 - A history shows the records of one moment with the bank's first, and then by reference, which may not be the order they happened in.
+- The bank owes the partner when the cash is paid out, in the currency that it was paid in. Money wired ahead is a settlement, and counts in the bank's favor. Fees and commissions are left out.
+- Neither firm bears a transfer that was both refunded and collected, until they agree: its cash is held out of the net amount and shown beside it. So is cash paid beyond the promise, in the wrong currency, without a bank record, or on records that contradict each other.
 - The partner's amounts are read only on `paid` records.
 - Two settlement rows with one id are a repeat only if their rates are the same too.
 - A currency that ISO 4217 doesn't list has two decimal places.
