@@ -1,5 +1,5 @@
 #!/bin/sh
-# Runs the built program on 100,000 remittances, and on one that was reissued 100,000 times.
+# Runs the built program on 100,000 remittances, and on some that were reissued 100,000 times.
 set -eu
 
 reconcile() {
@@ -41,3 +41,20 @@ test "$code" = 0
 grep -q '^1 remittance: 1 delivered' report.txt
 reconcile --history P7
 test "$(tail -n 1 report.txt)" = "  Delivered."
+
+# Each reissue lowers the rate a moment after the last, and names someone else. Each replaced order
+# is paid a dong, and the partner cancels the last of those.
+start_files
+echo "0,$at,sent,B0,,Family,100,USD,$count,VND" >> bank.csv
+seq "$count" | awk -v count="$count" -v later=$later '{
+  moment = sprintf("2027-01-05T01:00:%02d.%06dZ", $1 / 1000000, $1 % 1000000)
+  print $1 "," moment ",reissued,B" $1 ",B" ($1 - 1) ",Family " $1 ",100,USD," \
+    (count - $1) ".5,VND" >> "bank.csv"
+  print $1 "," later ",paid,P" $1 ",,B" ($1 - 1) ",1,VND" >> "partner.csv"
+}'
+echo "stop,$later,cancelled,P$count,,,," >> partner.csv
+reconcile
+test "$code" = 1
+test "$(grep -c '^  Family' report.txt)" = 2
+grep -q 'was collected on a replaced order' report.txt
+grep -q 'was collected, and the partner cancelled a reference that it had paid\.$' report.txt
