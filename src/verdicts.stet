@@ -299,6 +299,21 @@ pub proof fn wrong_recipient_is_not_vouched_for(
         not chain.bank.any(record => record.event is :reissued(ref, _) and ref == order.bank_ref)
       })
   }
+
+  prove evidence.was_renamed(chain.bank)
+  prove every record in chain.partner { orders.has(record) == evidence.quotes_for(record, payout) }
+  prove orders.has(orders[0]) and chain.partner.any(record => evidence.quotes_for(record, payout))
+  if judge(chain, cutoffs).is_delivered() {
+    prove not bank_missed_payout(chain)
+    if stands_open(chain.bank) {
+      prove not evidence.was_paid_on_replaced_order(chain)
+      prove orders.any(record => {
+        record.bank_ref is some(order) and not evidence.was_replaced(chain.bank, order)
+      })
+    } else {
+      prove chain.bank.any(record => record.event is :completed and record.at >= reissue.at)
+    }
+  }
 }
 
 // The plainest remittance, written out, so that no slip in what "sound" means can rule them all
