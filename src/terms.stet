@@ -29,12 +29,13 @@ pub fn promise(chain: Chain) -> Promise? {
   // A promise always comes from the bank's records, and never from the partner's.
   claim if result is some(terms) { chain.bank.any(record => record.terms() == terms) }
 
-  // It's the terms that were in force when money first moved, whenever the records settle those.
+  // It's the terms that were in force until money first moved, whenever the records settle those.
   claim if result is some(terms) { was_promised(chain, terms) }
   claim every terms: Promise {
     if was_promised(chain, terms) { result == terms }
   }
 
+  // No terms that still stand are better.
   claim every terms: Promise {
     if was_sent_once(chain.bank) and still_stands(chain, terms) {
       result is some(best) and (terms == best or is_worse(terms, best))
@@ -152,6 +153,7 @@ pub proof fn reissue_never_lowers_promise(
 
   prove was_sent_once(reissued.bank) and still_stands(chain, owed)
 
+  // Either the old promise still stands, or the reissue is timely and isn't a mere repricing.
   if promise(reissued) is some(now) {
     if not still_stands(reissued, owed) {
       reissue_sets_no_worse(chain, reissued, reissue, owed, now)
@@ -160,9 +162,7 @@ pub proof fn reissue_never_lowers_promise(
     no_lower_rate_pays_no_less(owed, now)
   } else {
     prove not still_stands(reissued, owed)
-    prove is_timely_change(reissue, reissued)
     prove reissue.terms() is some(offered) and not still_stands(reissued, offered)
-    prove reissued.bank[chain.bank.size] == reissue
     prove reissued.bank.any(other => {
       is_timely_change(other, reissued) and other.at >= reissue.at and other != reissue
     })

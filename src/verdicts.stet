@@ -310,8 +310,6 @@ pub proof fn wrong_recipient_is_not_vouched_for(
       prove orders.any(record => {
         record.bank_ref is some(order) and not evidence.was_replaced(chain.bank, order)
       })
-    } else {
-      prove chain.bank.any(record => record.event is :completed and record.at >= reissue.at)
     }
   }
 }
