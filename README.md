@@ -64,9 +64,13 @@ The proofs start at the records that were read, and stop at the findings and amo
 - No reference is in two chains, whether a record was made under it, replaces it or quotes it. So a reissued remittance is one obligation. Records that no references link are never in one chain.
 
 **Proved of each chain:**
-- Its promise is the bank's latest terms as of the first payout or refund, and no later amendment or reissue changes it. It has none if it hasn't exactly one `sent`, or if those latest terms clash.
-- It's found contradictory exactly when the bank has a record of it, and either its records contradict each other as NOTES.md lists or its terms were changed after money had moved. Which reason is given is only tested.
+- Its promise is the bank's latest terms from before the first payout or refund, passing over any reissue that only lowers the rate. It has none if it hasn't exactly one `sent`, or if those latest terms clash.
+- From the very moment of the first payout or refund, no amendment or reissue changes the promise, and one with other terms makes the chain contradictory.
+- If it has a promise, then a further reissue of the same amount in the same currencies never lowers what the family is owed. It can only make that unclear, by clashing with other terms at its own moment.
+- It's found contradictory exactly when the partner cancelled a reference at or after paying it, or when the bank has a record of it and either its records contradict each other as NOTES.md lists or its terms were changed once money had moved. Which reason is given is only tested.
 - It's called delivered exactly when it's consistent and has no refund, the partner's payout records are all in the promised currency and add up to less than a unit away from what the promised rate gives, nothing is left to collect, and the bank hasn't overlooked the payout by cancelling or reissuing it.
+- If the partner has cancelled its payout, it needs action, and is never called delivered or charged to the bank.
+- If it was paid on a replaced order and the bank's rows name more than one recipient, it isn't called delivered unless the bank has marked it completed since its last reissue. Which sentence the report gives is only tested.
 - It's called refunded exactly when it's consistent, the sender got back just what they sent, nothing was collected or is left to collect, and it wasn't issued after the partner's cutoff. Any other chain has a finding.
 - It's found "refunded and collected" exactly when it has both a refund and a payout.
 - With no payout and no refund, it's under just one of "waiting", "neither", "too early to tell" and "unknown to the bank", and the one that its records call for. With a payout or a refund, it's never "waiting" or "neither".
@@ -87,4 +91,4 @@ The proofs start at the records that were read, and stop at the findings and amo
 
 **Checked on every run:** each cell that's used, that no id has two meanings, and that no record is after its file's cutoff. It can't tell if whole rows are missing from a file, if a file was cut off inside its last cell (which could shorten an amount or a rate), or that two remittances are one if no record links them.
 
-The partner's files don't say who collected. So a payout to a former recipient is only noticed by the bank references that were quoted under the paying reference. If that reference quotes nothing, as when the partner reissues it without a `bank_ref`, the payout isn't reported.
+The partner's files don't say who collected. So a payout to a former recipient is only noticed by the bank references that were quoted under the paying reference. If that reference quotes nothing, as when the partner reissues it without a `bank_ref`, the payout isn't reported. Nor is it if that reference has also quoted one that the bank never issued.
