@@ -3,19 +3,23 @@
 ## Open questions
 These were decided here, and each is the owner's to change.
 
-1. **Is a cancelled payout a contradiction if the bank has no record of the chain?** Yes, since no later bank file could explain it. It's also listed as unknown to the bank, or as too early to tell. The alternative is to wait for the bank's record, as the other contradictions do.
-2. **What is the family owed after different terms at one moment?** If they're all repriced reissues, the promise stays. Otherwise it's unclear, and with no promise to compare against, the next terms set it, even a reissue's at a lower rate than any before. The chain is reported as contradictory and its cash is held back either way. The alternative is to keep the promise unclear until an amendment.
+1. **Can a remittance whose promise is unclear be closed?** No, unless it's unknown to the bank. With clashing terms, or without exactly one `sent`, nothing shows that the family or the sender has enough. Its agreements still count in the accounts, but it stays listed. The alternative is to measure it against the largest terms on any of its rows.
+2. **Can a remittance be closed while more was reversed than was paid or refunded?** Yes, since the ticket makes no exception. None of its reversals counts, so a payout that the partner meant to void, but mistyped, is taken as the family's. The alternative is to treat it like a cancelled payout, so that no agreement fits.
 
 ## What must always hold
+Here and below, a payout or a refund is what the reversals that count have left of it.
+
 1. Nothing is called delivered without the partner's payout record, for the amount that the sender's rate promised.
-2. A transfer that was both refunded and collected is always reported, whatever the cutoffs.
-3. No transfer drops out of sight: unless the family has all of its money or the sender has it all back, it's listed.
+2. A transfer that was both refunded and collected is always reported, whatever the cutoffs, until the firms close it.
+3. No transfer drops out of sight: unless the family has all of its money or the sender has it all back, it's listed. The one exception is a closed one that's unknown to the bank.
 4. A reissued remittance is one obligation, however many references it has had.
-5. The bank is never charged twice for one remittance, and all the cash that the partner paid is either owed to it or shown as held back.
+5. Beyond what it has agreed to bear, the bank is never charged more than one promise for a remittance, or anything for one whose refund stands.
 6. Amounts stay in whole smallest units, and two currencies are never netted without a recorded rate.
 7. A remittance whose payout the partner has cancelled is never called delivered, or charged to the bank.
 8. Reissuing the same amount in the same currencies never lowers what the family is owed.
-9. From the moment that money first moves, no amendment or reissue changes the promise.
+9. From the moment that money first moves, no amendment or reissue changes the promise, even if that money is reversed.
+10. In each currency, the cash paid, less the reversals that count, is exactly what's owed to the partner, written off and held back. None of those is below zero.
+11. No agreement makes a remittance delivered, or hides one whose family and sender are both still short.
 
 ## Other rules
 - Only references link records, and they're compared exactly, apart from spaces around them, including no-break ones. A like name, amount or date never does.
@@ -28,6 +32,7 @@ These were decided here, and each is the owner's to change.
 - A payout after the bank's cutoff counts as delivered if the bank's records so far agree with it.
 - A remittance with no payout and no refund is "waiting" if the bank wants it paid and the partner has it ready, or if it was issued after the partner's cutoff. Otherwise it's "neither", even if the bank marked it completed. The wait is counted from the first sending.
 - An amendment or a reissue that gives terms sets the promise, except that a reissue with the same amount and the same two currencies as the promise until then, but a lower rate, leaves it as it was. An amendment may lower the rate, even at that reissue's moment. Waiting amounts, short payouts and the charge follow the promise, while a history shows each row's terms as recorded.
+- Different terms at one moment leave the promise as it was if they're all repriced reissues. Otherwise it's unclear, and the next terms set it, even a reissue's at a lower rate than any before. The chain is contradictory either way.
 - An amendment under a replaced reference can change the terms too.
 - If the exact promise falls between two smallest units, either one keeps it. The report shows the lower as promised. If too much was paid, the bank is charged the higher, and the excess is counted from that.
 - Any refund beside any payout is reported, so a partial refund can't make up for a short payout. Money handed back because an amendment lowered the amount is part of that amendment, and not a `refunded` record.
@@ -38,14 +43,21 @@ These were decided here, and each is the owner's to change.
 - So is a payout on a replaced order, if the chain's bank rows hold more than one recipient name, compared exactly. It's on one if the rows under its own partner reference, up to and including its moment, quote at least one bank reference, and the bank has replaced every one that they quote, before the payout or after. A refund, or a completion since the last reissue, takes it off that heading. The charge doesn't change.
 - Cancelling a reference that a reissue has replaced doesn't cancel the remittance. Nor does any cancellation count in a chain whose reissues don't run in one line from one `sent`, which is reported as contradictory.
 - A chain's records contradict each other if it hasn't exactly one `sent`, if the bank uses a reference before issuing it, if the bank's reissues fork, loop, reuse a reference or follow a refund, if it has two sets of terms at one moment (even if later ones replace both), or if it's paid before it's sent.
-- They also contradict each other if the partner cancels a reference at or after a payout on it, even if the bank has no record of the chain. That reason is given last, and the payout still counts for every other finding.
+- They also contradict each other if the partner cancels a reference at or after a payout on it, even if the bank has no record of the chain, which is then also unknown to the bank or too early to tell. That reason is given after those above, and the payout still counts for every other finding.
 - Terms that differ from the promise, at or after the very moment of the first payout or refund, are reported as a contradiction. Repeating the promise is no change.
+- A reversal comes off its own firm's payouts or refunds under the same reference, in the same currency, at or before its moment: latest first, and smallest first within a moment. Earlier reversals go first.
+- A payout or refund with nothing left no longer counts as one, but its row still links and quotes references. A reversal doesn't reopen a reference that the partner has cancelled or replaced, and coming after the other firm's cutoff doesn't make it too early to tell.
+- If any reversal finds too little to take, neither firm's reversals count for that remittance, and its records contradict each other, even without a bank record. That reason is given last.
 - A change of terms at the very moment of sending counts as after it. A reissue at the very moment of a refund doesn't count as following it, though any new terms on it are late.
 - A remittance is listed under the latest recipient on its newest reference that names one. If its reissues don't line up, the latest on any reference is used.
 - A history shows the records of one moment with the bank's first, and then by reference, which may not be the order they happened in.
 - The bank owes the partner when the cash is paid out, in the currency that it was paid in. Money wired ahead is a settlement, and counts in the bank's favor. Fees and commissions are left out.
 - Neither firm bears a transfer that was both refunded and collected, until they agree: its cash is held out of the net amount and shown beside it. So is cash paid beyond the promise, in the wrong currency, without a bank record, or on records that contradict each other.
-- The partner's amounts are read only on `paid` records.
+- A remittance's agreements add up, under whichever of its partner references. One that the partner only names in `replaces` has no row, and stops the run.
+- None of them counts if a cancelled payout stands, or if they come to more than would be held back in any currency. The remittance then needs action, even if it would have been delivered or refunded. The cancelled payout is named first, or else the first such currency alphabetically.
+- A remittance is closed if it has agreements that count and nothing is still held back, the family has at least the promise in the promised currency or the sender has back at least what they sent (or it's unknown to the bank), and it isn't under "Could still be paid again" or "Collected, but cancelled or reissued by the bank". Any other keeps all its findings, so a later record can reopen one.
+- For closing, what the sender sent is the promise's amount, in its currency. A chain with no bank record that's still too early to tell isn't closed, though its agreements count.
+- The partner's amounts are read only on `paid` and `reversed` records.
 - Two settlement rows with one id are a repeat only if their rates are the same too.
 - A currency that ISO 4217 doesn't list has two decimal places.
 - A rates file has one rate for a pair of currencies, which is used both ways and never through a third. Balances and settlements are converted to the nearest unit, with halves going to the even one.
