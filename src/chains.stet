@@ -155,3 +155,8 @@ fn gather(
 pub fn Chain.bank_refs(self) -> List<Text> { Set.of(@bank.map(record => record.ref)).keys() }
 
 pub fn Chain.partner_refs(self) -> List<Text> { Set.of(@partner.map(record => record.ref)).keys() }
+
+pub fn Chain.has_reversals(self) -> Bool {
+  @bank.any(record => record.event is :reversed(_))
+    or @partner.any(record => record.event is :reversed(_))
+}

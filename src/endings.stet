@@ -151,7 +151,7 @@ fn closed_since(records: [PartnerRecord]) -> Map<Text, Moment> {
     ref = match record.event {
       :reissued(replaced) => replaced
       :cancelled | :paid(_) => record.ref
-      :received | :amended => continue
+      :received | :amended | :reversed(_) | :offset => continue
     }
 
     if not is_since(record.at, opened.get(ref)) { continue }

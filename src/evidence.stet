@@ -40,16 +40,17 @@ pub spec fn was_sent_once(records: [BankRecord]) -> Bool {
   records.count(record => record.event is :sent(_)) == 1
 }
 
+// Money that has been reversed since had still moved.
 pub spec fn had_money_moved(chain: Chain, as_of: Moment) -> Bool {
-  chain.partner.any(record => record.event is :paid(_) and record.at <= as_of)
-    or chain.bank.any(record => record.event is :refunded(_) and record.at <= as_of)
+  chain.partner.any(record => record.event is :paid(_) | :offset and record.at <= as_of)
+    or chain.bank.any(record => record.event is :refunded(_) | :offset and record.at <= as_of)
 }
 
 // The terms that an amendment or a reissue gives, if it gives any.
 pub spec fn new_terms(record: BankRecord) -> Promise? {
   match record.event {
     :amended(promise) | :reissued(_, promise) => promise
-    :sent(_) | :cancelled | :refunded(_) | :completed => none
+    :sent(_) | :cancelled | :refunded(_) | :completed | :reversed(_) | :offset => none
   }
 }
 
@@ -180,6 +181,13 @@ pub spec fn was_changed_late(chain: Chain, promise: Promise) -> Bool {
   }
 }
 
+// A chain is judged after the reversals that count have been taken off, so any that it still has
+// don't count.
+pub spec fn has_stray_reversal(chain: Chain) -> Bool {
+  chain.bank.any(record => record.event is :reversed(_))
+    or chain.partner.any(record => record.event is :reversed(_))
+}
+
 // The bank has a record of the remittance, and nothing in the chain contradicts anything else.
 pub spec fn is_consistent(chain: Chain) -> Bool {
   reissues_line_up(chain.bank)
@@ -188,6 +196,7 @@ pub spec fn is_consistent(chain: Chain) -> Bool {
     and not was_paid_before_sent(chain)
     and not terms_clash(chain.bank)
     and not was_payout_cancelled(chain.partner)
+    and not has_stray_reversal(chain)
     and every promise: Promise {
       not (was_promised(chain, promise) and was_changed_late(chain, promise))
     }
@@ -195,7 +204,11 @@ pub spec fn is_consistent(chain: Chain) -> Bool {
 
 // With no bank record, only the partner's own records can contradict each other.
 pub spec fn is_contradictory(chain: Chain) -> Bool {
-  if chain.bank.is_empty() { was_payout_cancelled(chain.partner) } else { not is_consistent(chain) }
+  if chain.bank.is_empty() {
+    was_payout_cancelled(chain.partner) or has_stray_reversal(chain)
+  } else {
+    not is_consistent(chain)
+  }
 }
 
 // The record cancels the remittance, and not just a reference that it used to have.

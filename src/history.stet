@@ -18,7 +18,7 @@ pub fn mentions(chain: Chain, ref: Str) -> Bool {
 }
 
 pub fn history(obligation: Obligation, cutoffs: Cutoffs) -> Text {
-  chain = obligation.chain
+  chain = obligation.recorded()
   var events = chain.bank.map(record => (record.at, "bank", record.ref, bank_event(record)))
   events.append(
     chain.partner.map(record => (record.at, "partner", record.ref, partner_event(record)))
@@ -45,6 +45,8 @@ fn bank_event(record: BankRecord) -> Text {
     :cancelled => "cancelled"
     :refunded(amount) => "refunded {amount}"
     :completed => "marked completed"
+    :reversed(amount) => "reversed {amount}"
+    :offset => panic("a history has the rows as recorded")
   }
 
   promise = record.terms() else return action
@@ -58,6 +60,8 @@ fn partner_event(record: PartnerRecord) -> Text {
     :reissued(replaced) => "reissued in place of {replaced}"
     :cancelled => "cancelled"
     :paid(amount) => "paid {amount}"
+    :reversed(amount) => "reversed {amount}"
+    :offset => panic("a history has the rows as recorded")
   }
 
   if record.bank_ref is some(quoted) { "{action}, for {quoted}" } else { action }

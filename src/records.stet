@@ -4,6 +4,9 @@ import ./sheets { Sheet }
 
 // An amendment or a reissue with no promise leaves the terms as they were. `completed` is only the
 // bank's belief that the money arrived.
+//
+// No file says `offset`. Once a chain's reversals have been taken off, it stands for each of them,
+// and for each refund or payout that they left nothing of.
 pub type BankEvent =
   | sent(Promise)
   | amended(Promise?)
@@ -11,6 +14,8 @@ pub type BankEvent =
   | cancelled
   | refunded(Money)
   | completed
+  | reversed(Money)
+  | offset
 
 pub data BankRecord { at: Moment, ref: Text, event: BankEvent, recipient: Text? = none }
 
@@ -21,7 +26,7 @@ pub fn BankRecord.terms(self) -> Promise? {
   match @event {
     :sent(promise) => promise
     :amended(promise) | :reissued(_, promise) => promise
-    :cancelled | :refunded(_) | :completed => none
+    :cancelled | :refunded(_) | :completed | :reversed(_) | :offset => none
   }
 }
 
@@ -29,7 +34,14 @@ pub fn BankRecord.refund(self) -> Money? {
   if @event is :refunded(money) { money } else { none }
 }
 
-pub type PartnerEvent = received | amended | reissued(replaces: Text) | cancelled | paid(Money)
+pub type PartnerEvent =
+  | received
+  | amended
+  | reissued(replaces: Text)
+  | cancelled
+  | paid(Money)
+  | reversed(Money)
+  | offset
 
 pub data PartnerRecord { at: Moment, ref: Text, event: PartnerEvent, bank_ref: Text? = none }
 
@@ -117,8 +129,11 @@ fn bank_event(sheet: Sheet) -> BankEvent {
     "cancelled" => :cancelled
     "refunded" => :refunded(sheet.money())
     "completed" => :completed
-    else =>
-      fail sheet.expected("event", "sent, amended, reissued, cancelled, refunded or completed")
+    "reversed" => :reversed(sheet.money())
+    else => fail sheet.expected(
+      "event",
+      "sent, amended, reissued, cancelled, refunded, completed or reversed",
+    )
   }
 }
 
@@ -129,7 +144,8 @@ fn partner_event(sheet: Sheet) -> PartnerEvent {
     "reissued" => :reissued(sheet.required("replaces"))
     "cancelled" => :cancelled
     "paid" => :paid(sheet.money())
-    else => fail sheet.expected("event", "received, amended, reissued, cancelled or paid")
+    "reversed" => :reversed(sheet.money())
+    else => fail sheet.expected("event", "received, amended, reissued, cancelled, paid or reversed")
   }
 }
 

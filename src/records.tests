@@ -79,6 +79,7 @@ test "a bad cell is named, with its line" {
     ("sent,B1,,,200.00,USD,56,PHP", "amount must be a count of smallest units"),
     ("sent,B1,,,0,USD,56,PHP", "amount must be"),
     ("refunded,B1,,,-5,USD,,", "amount must be"),
+    ("reversed,B1,,,,USD,,", "amount must be"),
     ("sent,B1,,,9223372036854775808,USD,56,PHP", "amount must be"),
     ("sent,B1,,,9223372036854775807,USD,56,PHP", "the amount is too large to convert"),
     ("sent,B1,,,100,usd,56,PHP", "currency must be three capital letters"),

@@ -141,6 +141,8 @@ type Step =
   | replace(Name)
   | stop
   | pay(Cents, is_in_pesos: Bool)
+  | take_back(Cents)
+  | void(Cents)
 
 // Every history starts from one ordinary remittance, so that the steps have something to act on.
 fn judged(steps: [(Hour, Name, Step)], cutoffs: Cutoffs) -> List<Obligation> {
@@ -161,6 +163,8 @@ fn judged(steps: [(Hour, Name, Step)], cutoffs: Cutoffs) -> List<Obligation> {
       :stop => partner.push(by_partner(at, ref, :cancelled))
       :pay(units, is_in_pesos) =>
         partner.push(by_partner(at, ref, :paid(if is_in_pesos { php(units) } else { usd(units) })))
+      :take_back(cents) => bank.push(by_bank(at, ref, :reversed(usd(cents))))
+      :void(units) => partner.push(by_partner(at, ref, :reversed(php(units))))
     }
   }
 

@@ -21,6 +21,7 @@ pub table Contradiction | message: Str {
   reissued_after_refund | "the bank reissued it after refunding it"
   paid_before_sent      | "it was paid out before it was sent"
   cancelled_payout      | "the partner cancelled a reference that it had paid"
+  excess_reversal       | "more was reversed than was paid or refunded"
 }
 
 // The terms in force just before the first payout or refund, so that an amendment can't make a
@@ -105,9 +106,9 @@ fn money_moved_at(chain: Chain) -> Moment? {
     had_money_moved(chain, as_of: at) == (result is some(moved) and moved <= at)
   }
 
-  payouts = chain.partner.filter(record => record.event is :paid(_)).map(record => record.at)
-  refunds = chain.bank.filter(record => record.event is :refunded(_)).map(record => record.at)
-  (payouts + refunds).min()
+  payouts = chain.partner.filter(record => record.event is :paid(_) | :offset)
+  refunds = chain.bank.filter(record => record.event is :refunded(_) | :offset)
+  (payouts.map(record => record.at) + refunds.map(record => record.at)).min()
 }
 
 // A short payout or refund can't be hidden: from the very moment that money first moves, nothing
@@ -197,6 +198,9 @@ pub fn contradictions(chain: Chain) -> List<Contradiction> {
   }
 
   if is_payout_cancelled(chain.partner) { found.push(:cancelled_payout) }
+
+  // If they counted, they'd have been taken off by now.
+  if chain.has_reversals() { found.push(:excess_reversal) }
   found
 }
 

@@ -9,6 +9,7 @@ import ./evidence {
 }
 import ./money { Currency, Money, Promise }
 import ./records { BankRecord, Cutoffs, PartnerRecord }
+import ./reversals
 import ./terms
 
 // The reasons to list an obligation, in the report's order. One obligation may have several.
@@ -29,11 +30,17 @@ pub table Finding        | needs_action: Bool | heading: Str {
 }
 
 pub type Obligation {
-  pub readonly chain: Chain,
+  pub readonly chain: Chain,  // what's left after the reversals that count
+  before_reversals: Frozen<Chain>? = none,
   pub readonly endings: Endings,
   pub readonly findings: List<Finding>,
 }
   claim @endings.describe(@chain)
+
+// The chain as the firms' files have it.
+pub fn Obligation.recorded(self) -> read Chain {
+  if @before_reversals is some(chain) { chain.value } else { @chain }
+}
 
 pub fn Obligation.is_delivered(self) -> Bool {
   @findings.is_empty() and not @endings.payouts.is_empty()
@@ -53,12 +60,12 @@ pub fn judge_all(
   take partner: List<PartnerRecord>,
   cutoffs: Cutoffs,
 ) -> List<Obligation> {
-  claim result.map(obligation => obligation.chain) == chains.link(old bank, old partner)
-  claim every obligation in result { obligation == judge(obligation.chain, cutoffs) }
+  claim result.map(obligation => obligation.recorded()) == chains.link(old bank, old partner)
+  claim every obligation in result { obligation == judge_recorded(obligation.recorded(), cutoffs) }
 
   // The obligations have all the cash in the partner's report, and none of it twice.
   claim every currency: Currency {
-    result.sum(obligation => cash_paid(obligation.chain.partner, currency))
+    result.sum(obligation => cash_paid(obligation.recorded().partner, currency))
       == cash_paid(old partner, currency)
   }
 
@@ -66,18 +73,27 @@ pub fn judge_all(
   spec all = linked
   var obligations = List<Obligation>()
   for done, chain in take linked {
-    invariant obligations.map(obligation => obligation.chain) == all[..done]
+    invariant obligations.map(obligation => obligation.recorded()) == all[..done]
     invariant every currency: Currency {
-      obligations.sum(obligation => cash_paid(obligation.chain.partner, currency))
+      obligations.sum(obligation => cash_paid(obligation.recorded().partner, currency))
         == cash_paid(all[..done].flat_map(each => each.partner), currency)
     }
 
-    obligations.push(judge(chain, cutoffs))
+    obligations.push(judge_recorded(chain, cutoffs))
   }
 
   obligations
 }
 
+fn judge_recorded(take chain: Chain, cutoffs: Cutoffs) -> Obligation {
+  if chain.has_reversals() and reversals.take_off(chain) is some(left) {
+    return Obligation { ..judge(left, cutoffs), before_reversals: Frozen.of(chain) }
+  }
+
+  judge(chain, cutoffs)
+}
+
+// Judges a chain whose reversals have been taken off, if they count.
 pub fn judge(take chain: Chain, cutoffs: Cutoffs) -> Obligation {
   spec bank = old chain.bank
   spec partner = old chain.partner

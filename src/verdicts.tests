@@ -3,7 +3,7 @@ import ./records { BankRecord, PartnerRecord }
 import ./samples { by_bank, by_partner, hour, php, terms, usd }
 
 fn judged(bank: [BankRecord], partner: [PartnerRecord]) -> Obligation {
-  judge(Chain { bank, partner }, Cutoffs { bank: hour(10), partner: hour(10) })
+  judge_recorded(Chain { bank, partner }, Cutoffs { bank: hour(10), partner: hour(10) })
 }
 
 // B1 is sent at hour 1, with a promise of 5,000 centavos. A record after hour 10 is past the other
@@ -127,4 +127,36 @@ test "an amendment after a short payout doesn't hide it" {
 test "a refund doesn't close a remittance that was reissued afterward" {
   expect found([refunded(100), by_bank(7, "B2", :reissued("B1", none))], []) == [:contradictory]
   expect found([by_bank(5, "B2", :reissued("B1", none)), refunded(100)], []).is_empty()
+}
+
+fn voided(centavos: Positive, at: Int = 7) -> PartnerRecord {
+  by_partner(at, "P1", :reversed(php(centavos)))
+}
+
+fn taken_back(cents: Positive) -> BankRecord { by_bank(7, "B1", :reversed(usd(cents))) }
+
+test "a payout with nothing left can be collected again, or cancelled" {
+  expect found([], [paid(5000, each(0, 5)), voided(5000)]) == [:waiting]
+  expect found([refunded(100)], [paid(5000), voided(5000, each(7, 11))]) == [:still_collectable]
+  expect found([], [paid(5000), stopped(each(6, 8)), voided(5000)]) == [:neither]
+  expect found([], [paid(5001), stopped(6), voided(1)]) == [:contradictory]
+}
+
+test "a refund with nothing left allows a reissue, but still fixes the promise" {
+  undone: List<BankRecord> = [refunded(100), taken_back(100)]
+  expect found(undone + [by_bank(8, "B2", :reissued("B1", none))], [paid(5000, 9)]).is_empty()
+  expect found(undone + [by_bank(each(6, 8), "B1", :amended(terms(80)))], [paid(4000, 9)])
+    == [:short_payout, :contradictory]
+}
+
+test "one firm's excess stops the other's reversals too" {
+  (cents, centavos) = each((101, 5000), (100, 5001))
+  expect found([refunded(100), taken_back(cents)], [paid(5000), voided(centavos)])
+    == [:refunded_and_collected, :contradictory]
+}
+
+test "an excess contradicts without a bank record, and is the last reason" {
+  expect judged([], [paid(1, 11), voided(2, 11)]).findings == [:contradictory, :too_early]
+  expect judged([], [paid(1), stopped(6), voided(2)]).endings.contradictions
+    == [:cancelled_payout, :excess_reversal]
 }
