@@ -1,0 +1,26 @@
+// What the firms have agreed to bear of the cash that's held back.
+import ./money { Money }
+import ./settlements { Firm }
+import ./sheets { Sheet }
+
+pub data Agreement { partner_ref: Text, bearer: Firm, share: Money }
+
+const columns: [Str] = ["id", "partner_ref", "bearer", "amount", "currency"]
+
+// Adds one file to `agreements`, which are kept by id. `partner_refs` are the references that the
+// partner has a row under.
+pub fn read_agreements(text: Str, partner_refs: Set<Text>, edit agreements: Map<Text, Agreement>) {
+  var sheet = Sheet.open(text, columns)
+  while sheet.next() { sheet.keep(edit agreements, agreement(sheet, partner_refs)) }
+}
+
+fn agreement(sheet: Sheet, partner_refs: Set<Text>) -> Agreement {
+  partner_ref = sheet.required("partner_ref")
+  if not partner_refs.has(partner_ref) {
+    fail sheet.invalid("the partner has no record under {partner_ref}")
+  }
+
+  bearer =
+    Firm.from_name(sheet.required("bearer")) else fail sheet.expected("bearer", "bank or partner")
+  Agreement { partner_ref, bearer, share: sheet.money() }
+}
