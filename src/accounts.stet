@@ -1,4 +1,5 @@
 // What the two firms owe each other, in each currency.
+import ./agreements { borne_by }
 import ./chains { Chain }
 import ./evidence {
   cash_paid, is_consistent, is_too_much, was_payout_cancelled, was_promised, was_refunded,
@@ -10,11 +11,18 @@ import ./totals { Totals }
 import ./verdicts { Obligation }
 
 pub type Accounts {
-  pub readonly paid_out: Totals,  // all the cash in the partner's report
-  pub readonly owed: Totals,      // the part of that which the bank has to repay
-  pub readonly wired: Totals,     // the bank's settlements, less the partner's
+  pub readonly paid_out: Totals,     // all the cash in the partner's report, less reversals
+  pub readonly owed: Totals,         // the part of that which the bank has to repay
+  pub readonly written_off: Totals,  // the part which the partner has agreed to bear
+  pub readonly wired: Totals,        // the bank's settlements, less the partner's
 }
-  claim every currency: Currency { 0 <= @owed.get(currency) <= @paid_out.get(currency) }
+  claim every currency: Currency { are_parts(@owed, @written_off, @paid_out, currency) }
+
+spec fn are_parts(one: Totals, other: Totals, whole: Totals, currency: Currency) -> Bool {
+  one.get(currency) >= 0
+    and other.get(currency) >= 0
+    and one.get(currency) + other.get(currency) <= whole.get(currency)
+}
 
 // What the bank owes the partner for one obligation: the cash that kept the sender's promise.
 pub fn charge(obligation: Obligation) -> Money? {
@@ -53,6 +61,13 @@ spec fn units_in(amount: Money?, currency: Currency) -> Int {
   if amount is some(cash) and cash.currency == currency { cash.units } else { 0 }
 }
 
+// The cash that's held back on one obligation, before any agreement.
+pub fn disputed(obligation: Obligation) -> Totals {
+  var cash = Totals.of(obligation.endings.payouts)
+  if charge(obligation) is some(owed) { cash.add(-owed.units, owed.currency) }
+  cash
+}
+
 pub fn Accounts.of(obligations: [Obligation], settlements: [Settlement]) -> Accounts {
   // Each currency's totals have everything that's in that currency, and nothing that isn't.
   claim every currency: Currency {
@@ -71,10 +86,10 @@ pub fn Accounts.of(obligations: [Obligation], settlements: [Settlement]) -> Acco
     })
   }
 
-  var paid_out = Totals(), owed = Totals(), wired = Totals()
+  var paid_out = Totals(), owed = Totals(), written_off = Totals(), wired = Totals()
   for obligation in obligations {
-    // Each charge is part of the cash that's added with it.
-    invariant every currency: Currency { 0 <= owed.get(currency) <= paid_out.get(currency) }
+    // Each charge or share is part of the cash that's added with it.
+    invariant every currency: Currency { are_parts(owed, written_off, paid_out, currency) }
 
     prove every currency: Currency {
       money.exact_total(obligation.endings.payouts, currency)
@@ -85,6 +100,8 @@ pub fn Accounts.of(obligations: [Obligation], settlements: [Settlement]) -> Acco
 
     paid_out.add_all(obligation.endings.payouts)
     if charge(obligation) is some(amount) { owed.add(amount.units, amount.currency) }
+    owed.add_all(borne_by(:bank, obligation.shares()))
+    written_off.add_all(borne_by(:partner, obligation.shares()))
   }
 
   for wire in settlements {
@@ -92,14 +109,15 @@ pub fn Accounts.of(obligations: [Obligation], settlements: [Settlement]) -> Acco
     wired.add(units, wire.credited.currency)
   }
 
-  Accounts { paid_out, owed, wired }
+  Accounts { paid_out, owed, written_off, wired }
 }
 
 // Cash that the partner paid and isn't being repaid for, until the firms agree who bears it.
 pub fn Accounts.held_back(self, currency: Currency) -> i128 {
-  claim result >= 0 and @owed.get(currency) + result == @paid_out.get(currency)
+  claim result >= 0
+    and @owed.get(currency) + @written_off.get(currency) + result == @paid_out.get(currency)
 
-  @paid_out.get(currency) - @owed.get(currency)
+  @paid_out.get(currency) - @owed.get(currency) - @written_off.get(currency)
 }
 
 // From the records to the accounts, every unit that the partner paid is owed to it or held back.

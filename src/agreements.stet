@@ -2,8 +2,15 @@
 import ./money { Money }
 import ./settlements { Firm }
 import ./sheets { Sheet }
+import ./totals { Totals }
 
 pub data Agreement { partner_ref: Text, bearer: Firm, share: Money }
+
+pub fn total(rows: [Agreement]) -> Totals { Totals.of(rows.map(row => row.share)) }
+
+pub fn borne_by(bearer: Firm, rows: [Agreement]) -> List<Money> {
+  rows.filter(row => row.bearer == bearer).map(row => row.share)
+}
 
 const columns: [Str] = ["id", "partner_ref", "bearer", "amount", "currency"]
 

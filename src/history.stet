@@ -1,8 +1,11 @@
 // One remittance's whole story, for someone who asks whether their money arrived.
 import unicode
+import ./agreements { borne_by }
 import ./chains { Chain }
 import ./records { BankRecord, Cutoffs, PartnerRecord }
 import ./report
+import ./settlements { Firm }
+import ./totals { Totals }
 import ./verdicts { Obligation }
 
 // Whether either firm mentions the reference anywhere in the chain.
@@ -28,6 +31,11 @@ pub fn history(obligation: Obligation, cutoffs: Cutoffs) -> Text {
 
   var text = report.line(report.title(chain))
   for row in unicode.format_table(rows, []).lines() { text.add("  {row}\n") }
+  for firm in Firm.all {
+    shares = borne_by(firm, obligation.shares())
+    if not shares.is_empty() { text.add("  The {firm.name} bears {Totals.of(shares)}.\n") }
+  }
+
   if obligation.is_delivered() { text.add("  Delivered.\n") }
   if obligation.is_refunded() { text.add("  Refunded.\n") }
   for finding in obligation.findings {

@@ -5,6 +5,8 @@ import system
 import time
 import unicode
 import ./accounts { Accounts }
+import ./agreements { Agreement }
+import ./closing
 import ./history
 import ./money { Currency }
 import ./netting
@@ -23,6 +25,7 @@ data Options {
   bank_cutoff: time.Timestamp,  // when the bank's records end, like 2027-01-07T17:00:00-05:00
   partner_cutoff: time.Timestamp,  // when the partner's report ends
   settlements: List<cli.File>,  // money already wired between the firms, as CSV
+  agreements: List<cli.File>,  // who bears the cash that's held back, as CSV
   net_in: Currency?,  // net the balances in this currency
   rates: cli.File?,  // the rates to net them at, as CSV
   history: Text?,  // in place of the report, show the remittance that has had this reference
@@ -59,6 +62,16 @@ fn read_obligations(options: Options, cutoffs: Cutoffs) -> List<Obligation> {
   verdicts.judge_all(bank.values(), partner.values(), cutoffs)
 }
 
+fn apply_agreements(files: [cli.File], edit obligations: List<Obligation>) {
+  refs = Set.of(obligations.flat_map(obligation => obligation.chain.partner_refs()))
+  var rows = Map<Text, Agreement>()
+  for file in files {
+    read_sheet(file, text => agreements.read_agreements(text, refs, edit rows))
+  }
+
+  closing.apply(edit obligations, rows.values())
+}
+
 fn read_accounts(options: Options, obligations: [Obligation]) -> Accounts {
   var wires = Map<Text, Settlement>()
   for file in options.settlements {
@@ -91,12 +104,15 @@ fn look_up(ref: Str, obligations: [Obligation], cutoffs: Cutoffs) -> Outcome {
 
 fn reconcile(options: Options) -> Outcome {
   cutoffs = Cutoffs { bank: options.bank_cutoff.moment(), partner: options.partner_cutoff.moment() }
-  obligations = read_obligations(options, cutoffs)
+  var obligations = read_obligations(options, cutoffs)
+  has_agreements = not options.agreements.is_empty()
+  if has_agreements { apply_agreements(options.agreements, edit obligations) }
   if options.history is some(ref) { return look_up(unicode.trim(ref), obligations, cutoffs) }
 
   owed = statement.statement(
     read_accounts(options, obligations),
     read_netting(options),
+    has_agreements,
   ) catch netting.TooLarge(e) {
     fail BadInput { message: "the {e.currency} balance is too large to convert at its rate" }
   }

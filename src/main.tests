@@ -10,6 +10,7 @@ const sample_report: [u8] = embed "../sample/report.txt"
 
 const bank_header = "id,at,event,ref,replaces,recipient,amount,currency,rate,pay_currency"
 const partner_header = "id,at,event,ref,replaces,bank_ref,amount,currency"
+const agreements_header = "id,partner_ref,bearer,amount,currency"
 
 const cutoff_options =
   "--bank-cutoff 2027-01-07T17:00:00-05:00 --partner-cutoff 2027-01-07T20:00:00+08:00"
@@ -254,14 +255,25 @@ test "each fate alone has its heading, count, exit code and charge" with scenari
   expect_true_report([plan], is_reversed: false)
 }
 
-// The firms' rows have no header here, and `report` starts after the line that gives the cutoffs.
-fn expect_report(bank: Str, partner: Str, report: Str, exit_code: u8) {
+// The rows have no header here.
+fn run_on(bank: Str, partner: Str, agreed: Str?, more_options: Str = "") -> CommandResult {
   cutoffs = "--bank-cutoff 2027-01-07T12:00:00Z --partner-cutoff 2027-01-07T18:00:00Z"
+  var files = "--bank bank.csv --partner partner.csv"
+  write_file("bank.csv", "{bank_header}\n{bank}\n")
+  write_file("partner.csv", "{partner_header}\n{partner}\n")
+  if agreed is some(rows) {
+    files.add(" --agreements agreed.csv")
+    write_file("agreed.csv", "{agreements_header}\n{rows}\n")
+  }
+
+  run_command("{files} {cutoffs} {more_options}")
+}
+
+// `report` starts after the line that gives the cutoffs.
+fn expect_report(bank: Str, partner: Str, report: Str, exit_code: u8, agreed: Str? = none) {
   first_line = "Bank's records to 2027-01-07T12:00:00Z, partner's to 2027-01-07T18:00:00Z"
   with_samples(() => {
-    write_file("bank.csv", "{bank_header}\n{bank}\n")
-    write_file("partner.csv", "{partner_header}\n{partner}\n")
-    expect run_command("--bank bank.csv --partner partner.csv {cutoffs}")
+    expect run_on(bank, partner, agreed)
       == CommandResult { exit_code, stdout: "{first_line}\n{report}\n" }
   })
 }
@@ -705,4 +717,24 @@ test "no reversal counts if one finds too little to take" with scenarios {
       Neither firm owes the other anything.
     """
   expect_report(bank, partner, report, exit_code: 1)
+}
+
+test "an agreement needs a row of the partner's under its reference" with scenarios {
+  bank = """
+    1,2027-01-02T01:00:00Z,sent,B1,,Ana Cruz,10000,USD,56,PHP
+    """
+  partner = """
+    1,2027-01-02T09:00:00Z,received,P1,,B1,,
+    2,2027-01-03T09:00:00Z,paid,P1,,,560000,PHP
+    3,2027-01-04T09:00:00Z,paid,P1,,,560000,PHP
+    """
+  (more_rows, ref) = each(("", "B1"), ("\n4,2027-01-02T09:00:00Z,reissued,P1,P0,,,", "P0"))
+  agreed = "1,P1,bank,280000,PHP\n2,{ref},partner,280000,PHP"
+  options = each("", "--history B1")
+  with_samples(() => {
+    expect run_on(bank, partner + more_rows, agreed, options) == CommandResult {
+      exit_code: 2,
+      stderr: "arrived: agreed.csv, line 3: the partner has no record under {ref}\n",
+    }
+  })
 }

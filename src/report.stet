@@ -2,6 +2,7 @@
 import printf
 import time
 import ./chains { Chain }
+import ./closing
 import ./endings { Endings }
 import ./money { Promise }
 import ./records { Cutoffs }
@@ -86,6 +87,7 @@ pub fn explanation(finding: Finding, obligation: Obligation, cutoffs: Cutoffs) -
         + "Check who collected it."
     :unknown_to_bank => "{money_moved(endings)}, and {quoted_refs(obligation.chain)}."
     :contradictory => "{money_moved(endings)}, and {endings.contradictions.map(reason => reason.message).join(", and ")}."
+    :agreement_misfit => misfit(obligation)
     :waiting => waiting(obligation, cutoffs)
     :too_early => too_early(obligation)
   }
@@ -138,6 +140,16 @@ fn quoted_refs(chain: Chain) -> Text {
   quoted = Set.of(chain.partner.filter_map(record => record.bank_ref)).keys()
   if quoted.is_empty() { return "the partner quotes no bank reference" }
   "the bank has no record of {quoted.join(" or ")}"
+}
+
+fn misfit(obligation: Obligation) -> Text {
+  reason = closing.misfit(obligation, obligation.agreements) else panic("it was found not to fit")
+  match reason {
+    :cancelled_payout => "The partner has cancelled a payout, and must reverse it first."
+    :too_much(currency, agreed, held_back) =>
+      "The firms agreed on {money.format(agreed, currency)}, "
+        + "but {money.format(held_back, currency)} is held back."
+  }
 }
 
 // A reissue doesn't restart the family's wait.

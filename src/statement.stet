@@ -8,10 +8,10 @@ import ./totals { Totals }
 // The currency to net the balances in, and the rates that the firms recorded.
 pub data Netting { target: Currency, rates: List<money.Rate> }
 
-pub fn statement(accounts: Accounts, request: Netting?) -> Text {
+pub fn statement(accounts: Accounts, request: Netting?, has_agreements: Bool = false) -> Text {
   balances = accounts.balances()
   var text = "\nBetween the firms\n"
-  for row in table_of(accounts, balances).lines() { text.add("  {row}\n") }
+  for row in table_of(accounts, balances, has_agreements).lines() { text.add("  {row}\n") }
   text.add("\nNet amount owed\n")
   Netting { target, rates } = request else return text + debts(balances)
 
@@ -28,21 +28,29 @@ pub fn statement(accounts: Accounts, request: Netting?) -> Text {
   text + debts(netting.net(balances, target, rates))
 }
 
-fn table_of(accounts: Accounts, balances: Totals) -> Text {
+fn table_of(accounts: Accounts, balances: Totals, has_agreements: Bool) -> Text {
   currencies = (accounts.paid_out.currencies() + balances.currencies()).sorted()
   if currencies.is_empty() { return "Nothing has been paid out or wired." }
-  var rows: List<List<Text>> = [["Paid out", "Held back", "Wired by bank", "Bank owes"]]
+  var rows: List<List<Text>> = [
+    ["Paid out", "Held back", "Written off", "Wired by bank", "Bank owes"],
+  ]
   for currency in Set.of(currencies) {
     columns = [
       accounts.paid_out.get(currency),
       accounts.held_back(currency),
+      accounts.written_off.get(currency),
       accounts.wired.get(currency),
       balances.get(currency),
     ]
     rows.push(columns.map(units => money.format(units, currency)))
   }
 
-  unicode.format_table(rows, [:right, :right, :right, :right])
+  // Only an agreement writes anything off.
+  if not has_agreements {
+    for edit row in rows { _ = row.remove(2) }
+  }
+
+  unicode.format_table(rows, [:right; 5])
 }
 
 fn debts(balances: Totals) -> Text {

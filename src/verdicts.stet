@@ -1,5 +1,7 @@
 // Judges whether the two firms' endings of a chain are compatible.
+import ./agreements { Agreement }
 import ./chains { Chain }
+import ./closing
 import ./endings { Endings }
 import ./evidence {
   bank_ended_late, bank_issued_late, bank_missed_payout, cash_paid, cash_refunded, is_consistent,
@@ -25,6 +27,7 @@ pub table Finding        | needs_action: Bool | heading: Str {
   payout_overlooked      | true               | "Collected, but cancelled or reissued by the bank"
   unknown_to_bank        | true               | "Unknown to the bank"
   contradictory          | true               | "Records that contradict each other"
+  agreement_misfit       | true               | "Agreements that don't fit"
   waiting                | false              | "Families still waiting"
   too_early              | false              | "Too early to tell"
 }
@@ -34,6 +37,7 @@ pub type Obligation {
   before_reversals: Frozen<Chain>? = none,
   pub readonly endings: Endings,
   pub readonly findings: List<Finding>,
+  pub readonly agreements: List<Agreement> = [],
 }
   claim @endings.describe(@chain)
 
@@ -52,6 +56,23 @@ pub fn Obligation.needs_action(self) -> Bool {
   claim result == @findings.any(finding => finding is not :waiting | :too_early)
 
   @findings.any(finding => finding.needs_action)
+}
+
+// The agreements that count, which are all of them or none.
+pub fn Obligation.shares(self) -> [Agreement] {
+  if @findings.has(:agreement_misfit) { [] } else { @agreements }
+}
+
+// `rows` are all of the remittance's agreements, since they only count together.
+pub fn Obligation.agree(edit self, take rows: List<Agreement>) {
+  require @agreements.is_empty(), not rows.is_empty()
+
+  if closing.misfit(self, rows) is not none {
+    @findings =
+      Finding.all.filter(finding => finding is :agreement_misfit or @findings.has(finding))
+  }
+
+  @agreements = rows
 }
 
 // Links both firms' records, and judges each chain once.
@@ -382,6 +403,7 @@ fn applies(finding: Finding, endings: Endings) -> Bool {
     :payout_overlooked => is_paid and not is_refunded and is_payout_overlooked(endings)
     :unknown_to_bank => endings.standing is :unknown and not endings.unanswered.partner_start
     :contradictory => not endings.contradictions.is_empty()
+    :agreement_misfit => false  // Agreements come after the judging.
     :waiting => is_waiting(endings)
     :too_early => is_too_early(endings)
   }
