@@ -1,6 +1,7 @@
 // What the firms' agreements do to a remittance that has been judged.
 import ./accounts
 import ./agreements { Agreement }
+import ./endings { Endings }
 import ./money { Currency }
 import ./verdicts { Obligation }
 
@@ -31,4 +32,21 @@ pub fn misfit(obligation: Obligation, rows: [Agreement]) -> Misfit? {
   }
 
   none
+}
+
+// Whether agreements that fit leave nothing more to do.
+pub fn can_close(obligation: Obligation, rows: [Agreement]) -> Bool {
+  agreed = agreements.total(rows)
+  findings = obligation.findings
+  accounts.disputed(obligation).by_currency.all((currency, units) => agreed.get(currency) == units)
+    and (is_anyone_made_whole(obligation.endings) or findings.has(:unknown_to_bank))
+    and not findings.has(:still_collectable)
+    and not findings.has(:payout_overlooked)
+}
+
+// With no clear promise, nothing shows that the family or the sender has enough.
+fn is_anyone_made_whole(endings: Endings) -> Bool {
+  promise = endings.promise else return false
+  money.total(endings.payouts, promise.rate.to) >= promise.least
+    or money.total(endings.refunds, promise.sent.currency) >= promise.sent.units
 }

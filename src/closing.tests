@@ -59,3 +59,51 @@ test "a history gives only the shares that count, before the findings" {
   expect not story.contains("bears")
   expect story.ends_with("don't fit: The firms agreed on USD 0.08, but USD 0.07 is held back.\n")
 }
+
+test "a case closes only if the family has the promise, or the sender all that they sent" {
+  (payout, refund, is_closed) = each(
+    (php(5000), usd(1), true),
+    (php(4999), usd(99), false),
+    (php(1), usd(100), true),
+    (php(1), usd(101), true),
+    (usd(5000), php(100), false),
+  )
+  obligation = agreed_on([sent(), refunded(refund)], [paid(payout)], [bears(:partner, payout)])
+  expect obligation.is_closed() == is_closed and obligation.needs_action() != is_closed
+  expect not obligation.is_delivered() and not obligation.is_refunded()
+}
+
+test "cash that's held back in any currency keeps a case open" {
+  partner = [paid(php(5001)), paid(usd(7))]
+  rows = [bears(:bank, php(1)), bears(:bank, usd(7))]
+  expect agreed_on([sent()], partner, rows).is_closed()
+  expect agreed_on([sent()], partner, [rows[each(0, 1)]]).findings == [:paid_twice, :wrong_currency]
+}
+
+test "a later record reopens a case, with all its findings" {
+  rows = [bears(:bank, php(1))]
+  payout = paid(php(5001))
+  expect agreed_on([sent()], [payout], rows).is_closed()
+  expect agreed_on([sent()], [payout, paid(php(1), 7)], rows).findings == [:paid_twice]
+  expect agreed_on([sent(), by_bank(7, "B1", :cancelled)], [payout], rows).findings
+    == [:overpaid, :payout_overlooked]
+  expect agreed_on([sent()], [payout, by_partner(7, "P1", :received)], rows).findings
+    == [:overpaid, :still_collectable]
+  expect agreed_on([sent()], [payout, by_partner(7, "P1", :reversed(php(1)))], rows).findings
+    == [:agreement_misfit]
+}
+
+test "a contradiction can be closed, unless it leaves the promise unclear" {
+  rows = [bears(:bank, php(5000))]
+  late = each(by_bank(7, "B1", :amended(terms(200))), by_bank(7, "B1", :reversed(usd(1))))
+  expect agreed_on([sent(), late], [paid(php(5000))], rows).is_closed()
+
+  unclear = agreed_on([sent(), sent()], [paid(php(5000))], rows)
+  expect unclear.findings == [:contradictory] and unclear.shares() == rows
+}
+
+test "a payout that the bank may yet record isn't closed" {
+  rows = [bears(:bank, php(9))]
+  early = agreed_on([], [paid(php(9), 11)], rows)
+  expect early.findings == [:too_early] and early.shares() == rows
+}

@@ -36,6 +36,7 @@ pub fn history(obligation: Obligation, cutoffs: Cutoffs) -> Text {
     if not shares.is_empty() { text.add("  The {firm.name} bears {Totals.of(shares)}.\n") }
   }
 
+  if obligation.is_closed() { text.add("  Closed by agreement.\n") }
   if obligation.is_delivered() { text.add("  Delivered.\n") }
   if obligation.is_refunded() { text.add("  Refunded.\n") }
   for finding in obligation.findings {

@@ -118,7 +118,9 @@ fn reconcile(options: Options) -> Outcome {
   }
 
   Outcome {
-    text: report.summary(obligations, cutoffs) + report.sections(obligations, cutoffs) + owed,
+    text: report.summary(obligations, cutoffs, has_agreements)
+      + report.sections(obligations, cutoffs)
+      + owed,
     needs_action: obligations.any(obligation => obligation.needs_action()),
   }
 }

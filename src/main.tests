@@ -738,3 +738,196 @@ test "an agreement needs a row of the partner's under its reference" with scenar
     }
   })
 }
+
+test "agreements in overlapping files close cases, and reach the net amount" with scenarios {
+  bank = """
+    1,2027-01-02T01:00:00Z,sent,B1,,Ana Cruz,10000,USD,56,PHP
+    2,2027-01-02T02:00:00Z,sent,B2,,Ben Reyes,10000,USD,56,PHP
+    3,2027-01-02T03:00:00Z,sent,B3,,Cora Lim,10000,USD,56,PHP
+    4,2027-01-03T12:00:00Z,refunded,B2,,,10000,USD,,
+    """
+  partner = """
+    1,2027-01-02T09:00:00Z,received,P1,,B1,,
+    2,2027-01-02T10:00:00Z,received,P2,,B2,,
+    3,2027-01-02T11:00:00Z,received,P3,,B3,,
+    4,2027-01-03T09:00:00Z,paid,P1,,,560000,PHP
+    5,2027-01-04T09:00:00Z,paid,P1,,,560000,PHP
+    6,2027-01-03T09:00:00Z,paid,P2,,,560000,PHP
+    7,2027-01-03T09:00:00Z,paid,P3,,,560000,PHP
+    8,2027-01-03T09:00:00Z,paid,P9,,,100000,PHP
+    """
+  agreed = """
+    1,P1,bank,280000,PHP
+    2,P1,partner,280000,PHP
+    """
+  more = """
+    2,P1,partner,280000,PHP
+    3,P2,bank,560000,PHP
+    4,P9,partner,100000,PHP
+    """
+  report = """
+    Bank's records to 2027-01-07T12:00:00Z, partner's to 2027-01-07T18:00:00Z
+    4 remittances: 1 delivered, 0 refunded, 3 closed, 0 pending, 0 to act on
+
+    Between the firms
+           Paid out  Held back   Written off  Wired by bank      Bank owes
+      PHP 23,400.00   PHP 0.00  PHP 3,800.00   PHP 5,600.00  PHP 14,000.00
+
+    Net amount owed
+      PHP 14,000.00 is USD 250.00 at the recorded rate.
+      The bank owes the partner USD 250.00.
+    """
+  with_samples(() => {
+    write_file("more.csv", "{agreements_header}\n{more}\n")
+    write_file("wires.csv", "id,payer,amount,currency,rate,pay_currency\n1,bank,560000,PHP,,\n")
+    write_file("rates.csv", "currency,rate,pay_currency\nUSD,56,PHP\n")
+    options = "--agreements more.csv --settlements wires.csv --net-in USD --rates rates.csv"
+    expect run_on(bank, partner, agreed, options) == CommandResult { stdout: "{report}\n" }
+  })
+}
+
+test "cash held back, a shortfall or a spare reference keeps a case open" with scenarios {
+  bank = """
+    1,2027-01-02T01:00:00Z,sent,B1,,Ana Cruz,10000,USD,56,PHP
+    2,2027-01-02T02:00:00Z,sent,B2,,Ben Reyes,10000,USD,56,PHP
+    3,2027-01-02T03:00:00Z,sent,B3,,Cora Lim,10000,USD,56,PHP
+    4,2027-01-03T12:00:00Z,refunded,B2,,,2000,USD,,
+    5,2027-01-03T12:00:00Z,refunded,B3,,,10000,USD,,
+    """
+  partner = """
+    1,2027-01-02T09:00:00Z,received,P1,,B1,,
+    2,2027-01-02T10:00:00Z,received,P2,,B2,,
+    3,2027-01-02T11:00:00Z,received,P3,,B3,,
+    4,2027-01-03T09:00:00Z,paid,P1,,,560000,PHP
+    5,2027-01-04T09:00:00Z,paid,P1,,,560000,PHP
+    6,2027-01-06T09:00:00Z,paid,P1,,,560000,PHP
+    7,2027-01-03T09:00:00Z,paid,P2,,,300000,PHP
+    8,2027-01-03T09:00:00Z,paid,P3,,,560000,PHP
+    9,2027-01-03T10:00:00Z,received,P3X,,B3,,
+    """
+  agreed = """
+    1,P1,partner,560000,PHP
+    2,P2,bank,300000,PHP
+    3,P3X,partner,560000,PHP
+    """
+  report = """
+    3 remittances: 0 delivered, 0 refunded, 0 closed, 0 pending, 3 to act on
+
+    Refunded and collected (2)
+      Ben Reyes (bank B2; partner P2)
+        The sender got USD 20.00 back, and the family collected PHP 3,000.00.
+      Cora Lim (bank B3; partner P3, P3X)
+        The sender got USD 100.00 back, and the family collected PHP 5,600.00.
+
+    Double payments (1)
+      Ana Cruz (bank B1; partner P1)
+        Paid 3 times. Promised PHP 5,600.00 for USD 100.00, paid PHP 16,800.00: PHP 11,200.00 too much.
+
+    Short payouts (1)
+      Ben Reyes (bank B2; partner P2)
+        Promised PHP 5,600.00 for USD 100.00, paid PHP 3,000.00: PHP 2,600.00 short.
+
+    Could still be paid again (1)
+      Cora Lim (bank B3; partner P3, P3X)
+        PHP 5,600.00 was collected, and the partner would still pay on P3X.
+
+    Between the firms
+           Paid out     Held back    Written off  Wired by bank     Bank owes
+      PHP 25,400.00  PHP 5,600.00  PHP 11,200.00       PHP 0.00  PHP 8,600.00
+
+    Net amount owed
+      The bank owes the partner PHP 8,600.00.
+    """
+  expect_report(bank, partner, report, exit_code: 1, agreed: agreed)
+}
+
+test "agreements that don't fit count for nothing, and need action" with scenarios {
+  bank = """
+    1,2027-01-02T01:00:00Z,sent,B1,,Ana Cruz,10000,USD,56,PHP
+    2,2027-01-02T02:00:00Z,sent,B2,,Ben Reyes,10000,USD,56,PHP
+    3,2027-01-02T03:00:00Z,sent,B3,,Cora Lim,10000,USD,56,PHP
+    """
+  partner = """
+    1,2027-01-02T09:00:00Z,received,P1,,B1,,
+    2,2027-01-02T10:00:00Z,received,P2,,B2,,
+    3,2027-01-02T11:00:00Z,received,P3,,B3,,
+    4,2027-01-03T09:00:00Z,paid,P1,,,560000,PHP
+    5,2027-01-04T09:00:00Z,paid,P1,,,560000,PHP
+    6,2027-01-06T09:00:00Z,reversed,P1,,,400000,PHP
+    7,2027-01-03T09:00:00Z,paid,P2,,,560000,PHP
+    8,2027-01-03T10:00:00Z,cancelled,P2,,,,
+    9,2027-01-03T09:00:00Z,paid,P3,,,560000,PHP
+    """
+  agreed = """
+    1,P1,bank,100000,PHP
+    2,P1,partner,460000,PHP
+    3,P2,bank,560000,PHP
+    4,P3,bank,100,USD
+    """
+  report = """
+    3 remittances: 0 delivered, 0 refunded, 0 closed, 0 pending, 3 to act on
+
+    Double payments (1)
+      Ana Cruz (bank B1; partner P1)
+        Paid 2 times. Promised PHP 5,600.00 for USD 100.00, paid PHP 7,200.00: PHP 1,600.00 too much.
+
+    Records that contradict each other (1)
+      Ben Reyes (bank B2; partner P2)
+        PHP 5,600.00 was collected, and the partner cancelled a reference that it had paid.
+
+    Agreements that don't fit (3)
+      Ana Cruz (bank B1; partner P1)
+        The firms agreed on PHP 5,600.00, but PHP 1,600.00 is held back.
+      Ben Reyes (bank B2; partner P2)
+        The partner has cancelled a payout, and must reverse it first.
+      Cora Lim (bank B3; partner P3)
+        The firms agreed on USD 1.00, but USD 0.00 is held back.
+
+    Between the firms
+           Paid out     Held back  Written off  Wired by bank      Bank owes
+      PHP 18,400.00  PHP 7,200.00     PHP 0.00       PHP 0.00  PHP 11,200.00
+
+    Net amount owed
+      The bank owes the partner PHP 11,200.00.
+    """
+  expect_report(bank, partner, report, exit_code: 1, agreed: agreed)
+}
+
+test "a history has the rows as recorded, and then each firm's share" with scenarios {
+  bank = """
+    1,2027-01-02T01:00:00Z,sent,B1,,Ana Cruz,10000,USD,56,PHP
+    """
+  partner = """
+    1,2027-01-02T09:00:00Z,received,P1,,B1,,
+    2,2027-01-03T09:00:00Z,paid,P1,,,560000,PHP
+    3,2027-01-04T09:00:00Z,paid,P1,,,560000,PHP
+    4,2027-01-05T09:00:00Z,reversed,P1,,,60000,PHP
+    """
+  agreed = """
+    1,P1,partner,300000,PHP
+    2,P1,bank,150000,PHP
+    3,P1,bank,50000,PHP
+    """
+  story = """
+    Ana Cruz (bank B1; partner P1)
+      2027-01-02T01:00:00Z  bank     B1  sent: USD 100.00 to pay PHP 5,600.00
+      2027-01-02T09:00:00Z  partner  P1  received, for B1
+      2027-01-03T09:00:00Z  partner  P1  paid PHP 5,600.00
+      2027-01-04T09:00:00Z  partner  P1  paid PHP 5,600.00
+      2027-01-05T09:00:00Z  partner  P1  reversed PHP 600.00
+      The bank bears PHP 2,000.00.
+      The partner bears PHP 3,000.00.
+      Closed by agreement.
+    """
+  with_samples(() => {
+    expect run_on(bank, partner, agreed, "--history B1") == CommandResult { stdout: "{story}\n" }
+  })
+}
+
+test "an agreements file with no rows still adds the count and the column" with scenarios {
+  with_samples(() => {
+    write_file("agreed.csv", agreements_header)
+    printed = run("--agreements agreed.csv").stdout
+    expect printed.contains("1 refunded, 0 closed, 3 pending") and printed.contains("Written off")
+  })
+}

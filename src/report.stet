@@ -10,16 +10,18 @@ import ./terms { reissue_counts }
 import ./totals { Totals }
 import ./verdicts { Finding, Obligation }
 
-pub fn summary(obligations: [Obligation], cutoffs: Cutoffs) -> Text {
+pub fn summary(obligations: [Obligation], cutoffs: Cutoffs, has_agreements: Bool) -> Text {
   delivered = obligations.count(obligation => obligation.is_delivered())
   refunded = obligations.count(obligation => obligation.is_refunded())
+  closed = obligations.count(obligation => obligation.is_closed())
   troubled = obligations.count(obligation => obligation.needs_action())
-  counts = [
+  var counts: List<Text> = [
     "{delivered.with_commas()} delivered",
     "{refunded.with_commas()} refunded",
-    "{(obligations.size - delivered - refunded - troubled).with_commas()} pending",
+    "{(obligations.size - delivered - refunded - closed - troubled).with_commas()} pending",
     "{troubled.with_commas()} to act on",
   ]
+  if has_agreements { counts.insert(2, "{closed.with_commas()} closed") }
 
   line("Bank's records to {utc(cutoffs.bank)}, partner's to {utc(cutoffs.partner)}")
     + line("{obligations.size.with_noun("remittance")}: {counts.join(", ")}")

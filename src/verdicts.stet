@@ -47,10 +47,14 @@ pub fn Obligation.recorded(self) -> read Chain {
 }
 
 pub fn Obligation.is_delivered(self) -> Bool {
-  @findings.is_empty() and not @endings.payouts.is_empty()
+  @findings.is_empty() and not @is_closed() and not @endings.payouts.is_empty()
 }
 
-pub fn Obligation.is_refunded(self) -> Bool { @findings.is_empty() and @endings.payouts.is_empty() }
+pub fn Obligation.is_refunded(self) -> Bool {
+  @findings.is_empty() and not @is_closed() and @endings.payouts.is_empty()
+}
+
+pub fn Obligation.is_closed(self) -> Bool { @findings.is_empty() and not @agreements.is_empty() }
 
 pub fn Obligation.needs_action(self) -> Bool {
   claim result == @findings.any(finding => finding is not :waiting | :too_early)
@@ -70,6 +74,8 @@ pub fn Obligation.agree(edit self, take rows: List<Agreement>) {
   if closing.misfit(self, rows) is not none {
     @findings =
       Finding.all.filter(finding => finding is :agreement_misfit or @findings.has(finding))
+  } else if closing.can_close(self, rows) {
+    @findings.clear()
   }
 
   @agreements = rows
