@@ -1,6 +1,6 @@
 // These tests run the real main on a simulated machine.
 import server/scenarios { CommandResult, run_command, write_file }
-import ./world { Fate, Plan, World }
+import ./world { Deal, Fate, Plan, World }
 
 const bank_sample: [u8] = embed "../sample/bank.csv"
 const partner_sample: [u8] = embed "../sample/partner.csv"
@@ -164,6 +164,10 @@ type Credit = dong | dollars | dollars_as_dong
 type Units = Int where 1 <= it <= 400
 data Wire { is_from_bank: Bool, units: Units, credit: Credit }
 
+fn in_dollars(cents: Int) -> Text {
+  "USD {(cents / 100).with_commas()}.{(cents % 100).zero_pad(2)}"
+}
+
 // The bank owes VND 25,000 for a payout, and balances are netted at 250 dong for a cent.
 fn expect_true_net_amount(wires: [Wire]) {
   var rows = List<Text>(), dong = 25_000, cents = 0
@@ -188,7 +192,7 @@ fn expect_true_net_amount(wires: [Wire]) {
 
   is_up = dong.floor_mod(250) > 125 or dong.floor_mod(500) == 375
   cents += dong.floor_div(250) + if is_up { 1 } else { 0 }
-  amount = "USD {(cents.abs() / 100).with_commas()}.{(cents.abs() % 100).zero_pad(2)}"
+  amount = in_dollars(cents.abs())
   debt: Text = match cents.sign() {
     0 => "Neither firm owes the other anything"
     1 => "The bank owes the partner {amount}"
@@ -223,26 +227,26 @@ fn expect_true_report(plans: [Plan], is_reversed: Bool) {
   truth = World.of(plans)
   bank = if is_reversed { truth.bank.reversed() } else { truth.bank }
   partner = if is_reversed { truth.partner.reversed() } else { truth.partner }
-  delivered = plans.count(plan => plan.fate is :delivered)
-  refunded = plans.count(plan => plan.fate is :refunded)
-  pending = plans.count(plan => plan.fate is :waiting | :just_cancelled)
-  troubled = plans.size - delivered - refunded - pending
+  var debts = ""
+  owes = "  The bank owes the partner"
+  if truth.cents_owed > 0 { debts.add("{owes} {in_dollars(truth.cents_owed)}.\n") }
+  if truth.dong_owed > 0 { debts.add("{owes} VND {truth.dong_owed.with_commas()}.\n") }
+  if debts.is_empty() { debts = "  Neither firm owes the other anything.\n" }
+
+  has_agreements = not truth.agreements.is_empty()
+  options = if has_agreements { "--agreements agreed.csv" } else { "" }
+  counts = ["delivered", "refunded", "closed", "pending", "to act on"]
+    .filter(verdict => verdict != "closed" or has_agreements)
+    .map(verdict => "{truth.verdicts.count(each => each == verdict)} {verdict}")
   with_samples(() => {
     write_file("bank.csv", "{bank_header}\n{bank.join("\n")}")
     write_file("partner.csv", "{partner_header}\n{partner.join("\n")}")
-    outcome = run_command("--bank bank.csv --partner partner.csv {cutoff_options}")
-    expect outcome.exit_code == if troubled > 0 { 1 } else { 0 }
-    expect outcome.stdout.contains(
-      ": {delivered} delivered, {refunded} refunded, {pending} pending, {troubled} to act on"
-    )
+    write_file("agreed.csv", "{agreements_header}\n{truth.agreements.join("\n")}")
+    outcome = run_command("--bank bank.csv --partner partner.csv {cutoff_options} {options}")
+    expect outcome.exit_code == if truth.verdicts.has("to act on") { 1 } else { 0 }
+    expect outcome.stdout.contains(": {counts.join(", ")}\n")
     expect world.listed_in(outcome.stdout).sorted() == truth.listed.sorted()
-    expect outcome.stdout.ends_with(
-      if truth.dong_owed == 0 {
-        "Net amount owed\n  Neither firm owes the other anything.\n"
-      } else {
-        "Net amount owed\n  The bank owes the partner VND {truth.dong_owed.with_commas()}.\n"
-      }
-    )
+    expect outcome.stdout.ends_with("Net amount owed\n{debts}")
   })
 }
 
@@ -253,6 +257,12 @@ test "the report shows what really happened" (plans: List<Plan>, is_reversed: Bo
 test "each fate alone has its heading, count, exit code and charge" with scenarios {
   plan = Plan { dollars: 2, fate: each(Fate.all), reissues: [:replaces, :quotes], amended_to: 3 }
   expect_true_report([plan], is_reversed: false)
+}
+
+test "each fate is the same after a reversed mistake, and follows each deal" with scenarios {
+  deal: Deal? = each(none, Deal.part, Deal.whole, Deal.too_much)
+  plan = Plan { dollars: 2, fate: each(Fate.all), reissues: [:replaces], amended_to: 3 }
+  expect_true_report([Plan { ..plan, is_miskeyed: true, deal }], is_reversed: false)
 }
 
 // The rows have no header here.

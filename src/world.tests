@@ -17,6 +17,7 @@ pub table Fate      | heading: Str {
   amended_late      | "Records that contradict each other"
   amended_at_payout | "Records that contradict each other"
   payout_cancelled  | "Records that contradict each other"
+  reversed_too_much | "Records that contradict each other"
   just_cancelled    | "Too early to tell"
 }
 
@@ -25,19 +26,27 @@ pub type Habit = quotes | replaces | quotes_and_replaces
 
 pub type Dollars = Int where 1 <= it <= 5000
 
+// What the firms agree of the cash that's held back. The bank bears a third.
+pub type Deal = part | whole | too_much
+
 pub data Plan {
   dollars: Dollars,
   fate: Fate,
   reissues: List<Habit>,
   amended_to: Dollars?,
   is_repriced: Bool = false,
+  is_miskeyed: Bool = false,  // each firm keys a payment by mistake, and reverses it
+  deal: Deal? = none,
 }
 
 pub data World {
   bank: List<Text> = [],
   partner: List<Text> = [],
+  agreements: List<Text> = [],
+  verdicts: List<Text> = [],        // what the summary counts each remittance as
   listed: List<(Text, Text)> = [],  // each heading, with a recipient under it
   dong_owed: Int = 0,
+  cents_owed: Int = 0,
 }
 
 // All of these rows are at one moment, in two time zones, so only references can order them.
@@ -61,6 +70,16 @@ fn World.payday_bank_row(edit self, row: Str) {
 
 fn World.cancel_payout(edit self, ref: Str) {
   @partner.push("{@partner.size},2027-01-06T12:00:00+08:00,cancelled,{ref},,,,")
+}
+
+fn World.reverse_payout(edit self, ref: Str, dong: Int) {
+  @partner.push("{@partner.size},2027-01-06T12:00:00+08:00,reversed,{ref},,,{dong},VND")
+}
+
+fn World.agree(edit self, ref: Str, bearer: Str, units: Int, currency: Str) {
+  if units > 0 {
+    @agreements.push("{@agreements.size},{ref},{bearer},{units},{currency}")
+  }
 }
 
 // This is after any payout, and a second after the partner's cutoff.
@@ -124,6 +143,18 @@ fn World.add(edit self, number: Int, plan: Plan) {
     @cancel_payout(theirs)
   }
 
+  if plan.fate is :reversed_too_much {
+    @pay(theirs, dong)
+    @reverse_payout(theirs, dong + 1)
+  }
+
+  if plan.is_miskeyed and plan.fate is not :reversed_too_much {
+    @pay(theirs, 7)
+    @reverse_payout(theirs, 7)
+    @payday_bank_row("refunded,{ours},,,7,USD,,")
+    @late_bank_row("reversed,{ours},,,7,USD,,")
+  }
+
   // The partner hears of the latest order, but not that it then went to someone else.
   if plan.fate is :paid_old_order {
     @partner_row("amended,{theirs},,{ours},,")
@@ -143,11 +174,44 @@ fn World.add(edit self, number: Int, plan: Plan) {
     :paid_short => dong - 1
     :refunded | :both | :neither | :waiting | :just_cancelled => 0
     :paid_in_dollars | :refunded_short | :left_ready => 0
-    :amended_late | :amended_at_payout | :payout_cancelled => 0
+    :amended_late | :amended_at_payout | :payout_cancelled | :reversed_too_much => 0
   }
+
+  held_back = match plan.fate {
+    :both | :paid_twice | :paid_in_dollars => dong
+    :amended_late | :amended_at_payout | :payout_cancelled | :reversed_too_much => dong
+    :paid_over => 1
+    :delivered | :paid_short | :cancelled_unaware | :paid_old_order => 0
+    :refunded | :neither | :waiting | :just_cancelled | :refunded_short | :left_ready => 0
+  }
+
+  agreed = match plan.deal {
+    none => 0
+    some(:part) => max(held_back - 1, 0)
+    some(:whole) => held_back
+    some(:too_much) => held_back + 1
+  }
+
+  currency = if plan.fate is :paid_in_dollars { "USD" } else { "VND" }
+  @agree("{number + 1}-0", "bank", agreed / 3, currency)
+  @agree(theirs, "partner", agreed - agreed / 3, currency)
+  is_misfit = agreed > if plan.fate is :payout_cancelled { 0 } else { held_back }
+  if not is_misfit and currency == "VND" { @dong_owed += agreed / 3 }
+  if not is_misfit and currency == "USD" { @cents_owed += agreed / 3 }
+  if not is_misfit and 0 < agreed and agreed == held_back and currency == "VND" {
+    @verdicts.push("closed")
+    return
+  }
+
+  @verdicts.push(match plan.fate {
+    :delivered | :refunded if not is_misfit => plan.fate.name
+    :waiting | :just_cancelled if not is_misfit => "pending"
+    else => "to act on"
+  })
 
   recipient = if plan.fate is :paid_old_order { "family{number}b" } else { "family{number}" }
   if not plan.fate.heading.is_empty() { @listed.push((plan.fate.heading, recipient)) }
+  if is_misfit { @listed.push(("Agreements that don't fit", recipient)) }
 }
 
 pub fn World.of(plans: [Plan]) -> World {

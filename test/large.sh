@@ -1,5 +1,6 @@
 #!/bin/sh
-# Runs the built program on 100,000 remittances, and on some that were reissued 100,000 times.
+# Runs the built program on 100,000 remittances, and on some that were reissued, reversed or agreed
+# on 100,000 times.
 set -eu
 
 reconcile() {
@@ -11,6 +12,7 @@ reconcile() {
 start_files() {
   echo id,at,event,ref,replaces,recipient,amount,currency,rate,pay_currency > bank.csv
   echo id,at,event,ref,replaces,bank_ref,amount,currency > partner.csv
+  echo id,partner_ref,bearer,amount,currency > agreed.csv
 }
 
 count=${COUNT:-100000}
@@ -58,3 +60,31 @@ test "$code" = 1
 test "$(grep -c '^  Family' report.txt)" = 2
 grep -q 'was collected on a replaced order' report.txt
 grep -q 'was collected, and the partner cancelled a reference that it had paid\.$' report.txt
+
+# Each remittance is paid twice. The partner recovers a part, and the firms share the rest.
+start_files
+seq "$count" | awk -v at=$at -v later=$later '{
+  print $1 "," at ",sent,B" $1 ",,Family " $1 ",100,USD,25000,VND" >> "bank.csv"
+  print "p" $1 "," at ",paid,P" $1 ",,B" $1 ",25000,VND" >> "partner.csv"
+  print "q" $1 "," later ",paid,P" $1 ",,,25000,VND" >> "partner.csv"
+  print "r" $1 "," later ",reversed,P" $1 ",,,20000,VND" >> "partner.csv"
+  print "b" $1 ",P" $1 ",bank,1000,VND\np" $1 ",P" $1 ",partner,4000,VND" >> "agreed.csv"
+}'
+reconcile --agreements agreed.csv
+test "$code" = 0
+tr -d , < report.txt | grep -q " 0 refunded $count closed 0 pending"
+tail -n 1 report.txt | tr -d , | grep -q "owes the partner VND $((count * 26000))\.$"
+
+# One remittance has many small payouts too many, each with a reversal and an agreement.
+start_files
+echo "0,$at,sent,B0,,Family,100,USD,25000,VND" >> bank.csv
+echo "0,$at,paid,P0,,B0,25000,VND" >> partner.csv
+seq "$count" | awk -v at=$at -v later=$later '{
+  print "p" $1 "," at ",paid,P0,,,3,VND\nr" $1 "," later ",reversed,P0,,,2,VND" >> "partner.csv"
+  print $1 ",P0,bank,1,VND" >> "agreed.csv"
+}'
+reconcile --agreements agreed.csv
+test "$code" = 0
+tail -n 1 report.txt | tr -d , | grep -q "owes the partner VND $((25000 + count))\.$"
+reconcile --agreements agreed.csv --history B0
+test "$(tail -n 1 report.txt)" = "  Closed by agreement."
