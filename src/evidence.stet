@@ -24,6 +24,46 @@ pub spec fn cash_refunded(records: [BankRecord], currency: Currency) -> Int {
   })
 }
 
+pub spec fn refunds_reversed(records: [BankRecord], currency: Currency) -> Int {
+  records.sum(record => {
+    if record.event is :reversed(cash) and cash.currency == currency { cash.units } else { 0 }
+  })
+}
+
+pub spec fn payouts_reversed(records: [PartnerRecord], currency: Currency) -> Int {
+  records.sum(record => {
+    if record.event is :reversed(cash) and cash.currency == currency { cash.units } else { 0 }
+  })
+}
+
+// In these two, no reference ever has more reversed than had been paid under it by that moment.
+pub spec fn refunds_cover_reversals(records: [BankRecord]) -> Bool {
+  every reversal in records {
+    so_far = records.filter(record => record.ref == reversal.ref and record.at <= reversal.at)
+    if reversal.event is :reversed(cash) {
+      refunds_reversed(so_far, cash.currency) <= cash_refunded(so_far, cash.currency)
+    }
+  }
+}
+
+pub spec fn payouts_cover_reversals(records: [PartnerRecord]) -> Bool {
+  every reversal in records {
+    so_far = records.filter(record => record.ref == reversal.ref and record.at <= reversal.at)
+    if reversal.event is :reversed(cash) {
+      payouts_reversed(so_far, cash.currency) <= cash_paid(so_far, cash.currency)
+    }
+  }
+}
+
+pub spec fn reversals_count(chain: Chain) -> Bool {
+  refunds_cover_reversals(chain.bank) and payouts_cover_reversals(chain.partner)
+}
+
+// The partner's reversals, if they count.
+pub spec fn cash_recovered(chain: Chain, currency: Currency) -> Int {
+  if reversals_count(chain) { payouts_reversed(chain.partner, currency) } else { 0 }
+}
+
 pub spec fn was_paid_only_in(records: [PartnerRecord], currency: Currency) -> Bool {
   every record in records {
     if record.event is :paid(cash) { cash.currency == currency }

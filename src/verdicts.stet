@@ -4,10 +4,10 @@ import ./chains { Chain }
 import ./closing
 import ./endings { Endings }
 import ./evidence {
-  bank_ended_late, bank_issued_late, bank_missed_payout, cash_paid, cash_refunded, is_consistent,
-  is_contradictory, is_ready, is_ready_twice, is_too_little, is_too_much, partner_cancelled_late,
-  partner_started_late, stands_open, was_collected, was_paid_in_full, was_paid_only_in,
-  was_refunded, was_refunded_in_full,
+  bank_ended_late, bank_issued_late, bank_missed_payout, cash_paid, cash_recovered, cash_refunded,
+  is_consistent, is_contradictory, is_ready, is_ready_twice, is_too_little, is_too_much,
+  partner_cancelled_late, partner_started_late, reversals_count, stands_open, was_collected,
+  was_paid_in_full, was_paid_only_in, was_refunded, was_refunded_in_full,
 }
 import ./money { Currency, Money, Promise }
 import ./records { BankRecord, Cutoffs, PartnerRecord }
@@ -96,6 +96,14 @@ pub fn judge_all(
       == cash_paid(old partner, currency)
   }
 
+  claim every obligation in result {
+    every currency: Currency {
+      cash_paid(obligation.chain.partner, currency)
+        == cash_paid(obligation.recorded().partner, currency)
+          - cash_recovered(obligation.recorded(), currency)
+    }
+  }
+
   linked = chains.link(bank, partner)
   spec all = linked
   var obligations = List<Obligation>()
@@ -113,6 +121,23 @@ pub fn judge_all(
 }
 
 fn judge_recorded(take chain: Chain, cutoffs: Cutoffs) -> Obligation {
+  claim result.recorded() == old chain
+
+  // The verdict is on what the reversals leave, or on the records as they are if none counts.
+  claim if reversals_count(old chain) {
+    reversals.is_left_of(result.chain, old chain)
+  } else {
+    result.chain == old chain and result.findings.has(:contradictory)
+  }
+
+  claim every currency: Currency {
+    cash_paid(result.chain.partner, currency)
+      == cash_paid(old chain.partner, currency) - cash_recovered(old chain, currency)
+  }
+
+  claim result.endings == judge(result.chain, cutoffs).endings
+  claim result.findings == judge(result.chain, cutoffs).findings and result.agreements.is_empty()
+
   if chain.has_reversals() and reversals.take_off(chain) is some(left) {
     return Obligation { ..judge(left, cutoffs), before_reversals: Frozen.of(chain) }
   }
@@ -125,6 +150,7 @@ pub fn judge(take chain: Chain, cutoffs: Cutoffs) -> Obligation {
   spec bank = old chain.bank
   spec partner = old chain.partner
   claim result.chain == old chain and result.endings.promise == terms.promise(old chain)
+  claim result.before_reversals is none and result.agreements.is_empty()
 
   // Nothing is delivered without payout records for what was promised, or if it was refunded.
   claim if result.is_delivered() {

@@ -1,0 +1,190 @@
+// Ties each firm's records to its ledger.
+part of reversals
+
+spec fn has_bank_amounts(entries: [Entry], records: [BankRecord]) -> Bool {
+  entries.size == records.size and every row, each in entries {
+    match records[row].event {
+      :refunded(cash) => each.account.currency == cash.currency and each.units == cash.units
+      :reversed(cash) => each.account.currency == cash.currency and each.units == -cash.units
+      else => each.units == 0
+    }
+  }
+}
+
+proof fn bank_totals_match(records: [BankRecord], entries: [Entry]) {
+  require has_bank_amounts(entries, records)
+  claim every currency: Currency {
+    ledger.total(entries, currency)
+      == cash_refunded(records, currency) - refunds_reversed(records, currency)
+  }
+
+  if records.size > 0 {
+    bank_totals_match(records[..records.size - 1], entries[..records.size - 1])
+  }
+}
+
+proof fn bank_balance_matches(
+  records: [BankRecord],
+  entries: [Entry],
+  ref: Text,
+  currency: Currency,
+  as_of: Moment,
+) {
+  spec so_far = records.filter(record => record.ref == ref and record.at <= as_of)
+
+  require has_bank_amounts(entries, records)
+  require every row, record in records {
+    entries[row].at == record.at and entries[row].account.ref == record.ref
+  }
+
+  claim ledger.balance(entries, Account { ref, currency }, as_of)
+    == cash_refunded(so_far, currency) - refunds_reversed(so_far, currency)
+
+  spec last = records.size - 1
+  if last >= 0 {
+    bank_balance_matches(records[..last], entries[..last], ref, currency, as_of)
+  }
+}
+
+proof fn bank_cover_matches(records: [BankRecord], entries: [Entry]) {
+  require has_bank_amounts(entries, records)
+  require every row, record in records {
+    entries[row].at == record.at and entries[row].account.ref == record.ref
+  }
+
+  claim ledger.is_covered(entries) == refunds_cover_reversals(records)
+
+  prove every row, reversal in records {
+    so_far = records.filter(record => record.ref == reversal.ref and record.at <= reversal.at)
+    if reversal.event is :reversed(cash) {
+      ledger.balance(entries, entries[row].account, entries[row].at)
+        == cash_refunded(so_far, cash.currency) - refunds_reversed(so_far, cash.currency)
+    }
+  } by {
+    if reversal.event is :reversed(amount) {
+      bank_balance_matches(records, entries, reversal.ref, amount.currency, reversal.at)
+    }
+  }
+}
+
+// A reversal that counts is never the first time that money moves.
+proof fn bank_still_moved(left: [BankRecord], records: [BankRecord], as_of: Moment) {
+  require is_bank_left(left, records), refunds_cover_reversals(records)
+  claim left.any(record => record.event is :refunded(_) | :offset and record.at <= as_of)
+    == records.any(record => record.event is :refunded(_) | :offset and record.at <= as_of)
+
+  if records.first_where(record => record.event is :reversed(_) and record.at <= as_of)
+        is some(reversal)
+      and reversal.event is :reversed(cash) {
+    spec so_far = records.filter(record => record.ref == reversal.ref and record.at <= reversal.at)
+    prove so_far.has(reversal)
+    prove refunds_reversed(so_far, cash.currency) > 0
+    prove cash_refunded(so_far, cash.currency) > 0
+    prove so_far.any(record => record.event is :refunded(_))
+  }
+}
+
+spec fn has_partner_amounts(entries: [Entry], records: [PartnerRecord]) -> Bool {
+  entries.size == records.size and every row, each in entries {
+    match records[row].event {
+      :paid(cash) => each.account.currency == cash.currency and each.units == cash.units
+      :reversed(cash) => each.account.currency == cash.currency and each.units == -cash.units
+      else => each.units == 0
+    }
+  }
+}
+
+proof fn partner_totals_match(records: [PartnerRecord], entries: [Entry]) {
+  require has_partner_amounts(entries, records)
+  claim every currency: Currency {
+    ledger.total(entries, currency)
+      == cash_paid(records, currency) - payouts_reversed(records, currency)
+  }
+
+  if records.size > 0 {
+    partner_totals_match(records[..records.size - 1], entries[..records.size - 1])
+  }
+}
+
+proof fn partner_balance_matches(
+  records: [PartnerRecord],
+  entries: [Entry],
+  ref: Text,
+  currency: Currency,
+  as_of: Moment,
+) {
+  spec so_far = records.filter(record => record.ref == ref and record.at <= as_of)
+
+  require has_partner_amounts(entries, records)
+  require every row, record in records {
+    entries[row].at == record.at and entries[row].account.ref == record.ref
+  }
+
+  claim ledger.balance(entries, Account { ref, currency }, as_of)
+    == cash_paid(so_far, currency) - payouts_reversed(so_far, currency)
+
+  spec last = records.size - 1
+  if last >= 0 {
+    partner_balance_matches(records[..last], entries[..last], ref, currency, as_of)
+  }
+}
+
+proof fn partner_cover_matches(records: [PartnerRecord], entries: [Entry]) {
+  require has_partner_amounts(entries, records)
+  require every row, record in records {
+    entries[row].at == record.at and entries[row].account.ref == record.ref
+  }
+
+  claim ledger.is_covered(entries) == payouts_cover_reversals(records)
+
+  prove every row, reversal in records {
+    so_far = records.filter(record => record.ref == reversal.ref and record.at <= reversal.at)
+    if reversal.event is :reversed(cash) {
+      ledger.balance(entries, entries[row].account, entries[row].at)
+        == cash_paid(so_far, cash.currency) - payouts_reversed(so_far, cash.currency)
+    }
+  } by {
+    if reversal.event is :reversed(amount) {
+      partner_balance_matches(records, entries, reversal.ref, amount.currency, reversal.at)
+    }
+  }
+}
+
+// A reversal that counts is never the first time that money moves.
+proof fn partner_still_moved(left: [PartnerRecord], records: [PartnerRecord], as_of: Moment) {
+  require is_partner_left(left, records), payouts_cover_reversals(records)
+  claim left.any(record => record.event is :paid(_) | :offset and record.at <= as_of)
+    == records.any(record => record.event is :paid(_) | :offset and record.at <= as_of)
+
+  if records.first_where(record => record.event is :reversed(_) and record.at <= as_of)
+        is some(reversal)
+      and reversal.event is :reversed(cash) {
+    spec so_far = records.filter(record => record.ref == reversal.ref and record.at <= reversal.at)
+    prove so_far.has(reversal)
+    prove payouts_reversed(so_far, cash.currency) > 0
+    prove cash_paid(so_far, cash.currency) > 0
+    prove so_far.any(record => record.event is :paid(_))
+  }
+}
+
+proof fn same_terms_make_same_promise(chain: Chain, left: Chain, promise: Promise) {
+  require is_bank_left(left.bank, chain.bank)
+  require every as_of: Moment {
+    had_money_moved(left, as_of) == had_money_moved(chain, as_of)
+  }
+
+  claim was_promised(left, promise) == was_promised(chain, promise)
+
+  prove every row, record in chain.bank {
+    left.bank[row] == record or (record.terms() is none and left.bank[row].terms() is none)
+  }
+
+  prove evidence.was_sent_once(left.bank) == evidence.was_sent_once(chain.bank)
+  prove every record: BankRecord {
+    evidence.is_timely_change(record, left) == evidence.is_timely_change(record, chain)
+  }
+
+  prove every terms: Promise {
+    evidence.still_stands(left, terms) == evidence.still_stands(chain, terms)
+  }
+}
