@@ -1,8 +1,11 @@
 // What the two firms owe each other, in each currency.
-import ./agreements { borne_by }
+import ./agreements { Agreement, borne_by, cash_borne }
 import ./chains { Chain }
+import ./closing
+import ./endings { Endings }
 import ./evidence {
-  cash_paid, is_consistent, is_too_much, was_payout_cancelled, was_promised, was_refunded,
+  cash_paid, cash_recovered, is_consistent, is_too_much, was_payout_cancelled, was_promised,
+  was_refunded,
 }
 import ./money { Currency, Money }
 import ./records { BankRecord, Cutoffs, PartnerRecord }
@@ -48,6 +51,12 @@ pub fn charge(obligation: Obligation) -> Money? {
         == min(cash_paid(chain.partner, promise.rate.to), promise.most)
   }
 
+  // The rest is in dispute.
+  claim every currency: Currency {
+    units_in(result, currency) + in_dispute(obligation.endings, currency)
+      == money.exact_total(obligation.endings.payouts, currency)
+  }
+
   proof evidence.refunds_match(chain.bank)
   promise = try obligation.endings.promise
   if not obligation.endings.refunds.is_empty() { return none }
@@ -61,8 +70,22 @@ spec fn units_in(amount: Money?, currency: Currency) -> Int {
   if amount is some(cash) and cash.currency == currency { cash.units } else { 0 }
 }
 
+pub spec fn in_dispute(endings: Endings, currency: Currency) -> Int {
+  paid = money.exact_total(endings.payouts, currency)
+  is_chargeable = endings.refunds.is_empty() and endings.contradictions.is_empty()
+  if is_chargeable and endings.promise is some(promise) and promise.rate.to == currency {
+    max(paid - promise.most, 0)
+  } else {
+    paid
+  }
+}
+
 // The cash that's held back on one obligation, before any agreement.
 pub fn disputed(obligation: Obligation) -> Totals {
+  claim every currency: Currency {
+    result.get(currency) == in_dispute(obligation.endings, currency)
+  }
+
   var cash = Totals.of(obligation.endings.payouts)
   if charge(obligation) is some(owed) { cash.add(-owed.units, owed.currency) }
   cash
@@ -76,8 +99,15 @@ pub fn Accounts.of(obligations: [Obligation], settlements: [Settlement]) -> Acco
   }
 
   claim every currency: Currency {
-    result.owed.get(currency)
-      == obligations.sum(obligation => units_in(charge(obligation), currency))
+    result.owed.get(currency) == obligations.sum(
+      obligation => units_in(charge(obligation), currency)
+        + cash_borne(:bank, obligation.shares(), currency)
+    )
+  }
+
+  claim every currency: Currency {
+    result.written_off.get(currency)
+      == obligations.sum(obligation => cash_borne(:partner, obligation.shares(), currency))
   }
 
   claim every currency: Currency {
@@ -98,6 +128,7 @@ pub fn Accounts.of(obligations: [Obligation], settlements: [Settlement]) -> Acco
       evidence.payouts_add_up(obligation.chain.partner, currency)
     }
 
+    proof agreements.shares_add_up(obligation.shares())
     paid_out.add_all(obligation.endings.payouts)
     if charge(obligation) is some(amount) { owed.add(amount.units, amount.currency) }
     owed.add_all(borne_by(:bank, obligation.shares()))
@@ -120,16 +151,57 @@ pub fn Accounts.held_back(self, currency: Currency) -> i128 {
   @paid_out.get(currency) - @owed.get(currency) - @written_off.get(currency)
 }
 
-// From the records to the accounts, every unit that the partner paid is owed to it or held back.
+// From the records to the accounts, every unit that the partner paid and hasn't recovered is owed
+// to it, written off or held back. `agreed` is the obligations with any agreements, or with none.
 pub proof fn all_cash_is_accounted_for(
   bank: List<BankRecord>,
   partner: List<PartnerRecord>,
   cutoffs: Cutoffs,
+  agreed: [Obligation],
   settlements: [Settlement],
   currency: Currency,
 ) {
-  spec accounts = Accounts.of(verdicts.judge_all(bank, partner, cutoffs), settlements)
-  claim accounts.owed.get(currency) + accounts.held_back(currency) == cash_paid(partner, currency)
+  spec judged = verdicts.judge_all(bank, partner, cutoffs)
+  spec accounts = Accounts.of(agreed, settlements)
+  spec recovered = judged.sum(obligation => cash_recovered(obligation.recorded(), currency))
+  claim if closing.have_same_chains(agreed, judged) {
+    accounts.owed.get(currency) + accounts.written_off.get(currency) + accounts.held_back(currency)
+      == cash_paid(partner, currency) - recovered
+  }
+
+  if closing.have_same_chains(agreed, judged) { cash_left_adds_up(judged, agreed, currency) }
+}
+
+proof fn cash_left_adds_up(judged: [Obligation], agreed: [Obligation], currency: Currency) {
+  require closing.have_same_chains(agreed, judged)
+  require every each in judged {
+    cash_paid(each.chain.partner, currency)
+      == cash_paid(each.recorded().partner, currency) - cash_recovered(each.recorded(), currency)
+  }
+
+  claim agreed.sum(each => cash_paid(each.chain.partner, currency))
+    == judged.sum(each => cash_paid(each.recorded().partner, currency))
+      - judged.sum(each => cash_recovered(each.recorded(), currency))
+
+  spec last = judged.size - 1
+  if last >= 0 { cash_left_adds_up(judged[..last], agreed[..last], currency) }
+}
+
+// Beyond what it has agreed to bear, the bank pays for no more than one promise, and for nothing
+// that it has refunded. Not even an agreement makes it pay for a payout that was cancelled.
+pub proof fn bank_is_never_overcharged(obligation: Obligation, currency: Currency) {
+  spec owed = Accounts.of([obligation], []).owed.get(currency)
+  spec unagreed = owed - cash_borne(:bank, obligation.agreements, currency)
+  claim if unagreed > 0 {
+    not was_refunded(obligation.chain.bank)
+      and obligation.endings.promise is some(promise)
+      and promise.rate.to == currency
+      and unagreed <= promise.most
+  }
+
+  claim if was_payout_cancelled(obligation.chain.partner) { owed == 0 }
+
+  agreements.shares_add_up(obligation.agreements)
 }
 
 // Cash that may never have left the till isn't said to have arrived, and the bank doesn't pay for

@@ -1,14 +1,42 @@
 // What the firms have agreed to bear of the cash that's held back.
-import ./money { Money }
+import ./money { Currency, Money }
 import ./settlements { Firm }
 import ./sheets { Sheet }
 import ./totals { Totals }
 
 pub data Agreement { partner_ref: Text, bearer: Firm, share: Money }
 
-pub fn total(rows: [Agreement]) -> Totals { Totals.of(rows.map(row => row.share)) }
+pub spec fn cash_agreed(rows: [Agreement], currency: Currency) -> Int {
+  rows.sum(row => if row.share.currency == currency { row.share.units } else { 0 })
+}
+
+pub spec fn cash_borne(bearer: Firm, rows: [Agreement], currency: Currency) -> Int {
+  rows.sum(row => if row.bearer == bearer and row.share.currency == currency {
+    row.share.units
+  } else {
+    0
+  })
+}
+
+pub proof fn shares_add_up(rows: [Agreement]) {
+  claim every currency: Currency {
+    bank = cash_borne(:bank, rows, currency)
+    partner = cash_borne(:partner, rows, currency)
+    bank >= 0 and partner >= 0 and bank + partner == cash_agreed(rows, currency)
+  }
+}
+
+pub fn total(rows: [Agreement]) -> Totals {
+  claim every currency: Currency { result.get(currency) == cash_agreed(rows, currency) }
+
+  Totals.of(rows.map(row => row.share))
+}
 
 pub fn borne_by(bearer: Firm, rows: [Agreement]) -> List<Money> {
+  claim every currency: Currency {
+    money.exact_total(result, currency) == cash_borne(bearer, rows, currency)
+  }
+
   rows.filter(row => row.bearer == bearer).map(row => row.share)
 }
 

@@ -1,14 +1,27 @@
 // What the firms' agreements do to a remittance that has been judged.
-import ./accounts
-import ./agreements { Agreement }
+import ./accounts { in_dispute }
+import ./agreements { Agreement, cash_agreed }
 import ./endings { Endings }
+import ./evidence { cash_paid, cash_refunded, is_too_little }
 import ./money { Currency }
 import ./verdicts { Obligation }
 
 // Gives each obligation the agreements under any of its partner references.
 pub fn apply(edit obligations: List<Obligation>, rows: [Agreement]) {
+  claim have_same_chains(obligations, old obligations)
+  claim every at, obligation in obligations { hides_nothing(obligation, (old obligations)[at]) }
+
   by_ref = rows.group_by(row => row.partner_ref)
-  for edit obligation in obligations {
+  for done, edit obligation in obligations {
+    invariant have_same_chains(obligations, old obligations)
+    invariant every at, each in obligations {
+      if at < done {
+        hides_nothing(each, (old obligations)[at])
+      } else {
+        each == (old obligations)[at]
+      }
+    }
+
     var its_rows = List<Agreement>()
     for ref in obligation.chain.partner_refs() {
       if by_ref.get(ref) is some(found) { its_rows.extend(found) }
@@ -18,10 +31,46 @@ pub fn apply(edit obligations: List<Obligation>, rows: [Agreement]) {
   }
 }
 
+pub spec fn have_same_chains(agreed: [Obligation], judged: [Obligation]) -> Bool {
+  agreed.size == judged.size and every at, each in agreed { each.chain == judged[at].chain }
+}
+
+// No agreement makes a remittance delivered or refunded. If the bank has a record of it, and its
+// family and its sender are both still short, then it keeps every finding.
+pub spec fn hides_nothing(agreed: Obligation, judged: Obligation) -> Bool {
+  (judged.is_delivered() or not agreed.is_delivered())
+    and (judged.is_refunded() or not agreed.is_refunded())
+    and (judged.findings.has(:unknown_to_bank)
+      or is_someone_whole(judged)
+      or judged.findings.all(finding => agreed.findings.has(finding)))
+}
+
+// The family has at least the promise, or the sender has back at least what they sent.
+pub spec fn is_someone_whole(obligation: Obligation) -> Bool {
+  obligation.endings.promise is some(promise)
+    and (not is_too_little(cash_paid(obligation.chain.partner, promise.rate.to), promise)
+      or cash_refunded(obligation.chain.bank, promise.sent.currency) >= promise.sent.units)
+}
+
+pub spec fn fit(rows: [Agreement], endings: Endings) -> Bool {
+  not endings.contradictions.has(:cancelled_payout)
+    and every currency: Currency { cash_agreed(rows, currency) <= in_dispute(endings, currency) }
+}
+
+pub spec fn leave_nothing_to_do(rows: [Agreement], obligation: Obligation) -> Bool {
+  (every currency: Currency {
+    cash_agreed(rows, currency) == in_dispute(obligation.endings, currency)
+  })
+    and (is_someone_whole(obligation) or obligation.findings.has(:unknown_to_bank))
+    and not obligation.findings.any(finding => finding is :still_collectable | :payout_overlooked)
+}
+
 pub type Misfit = cancelled_payout | too_much(Currency, agreed: i128, held_back: i128)
 
 // Why none of an obligation's agreements counts, if none does.
 pub fn misfit(obligation: Obligation, rows: [Agreement]) -> Misfit? {
+  claim (result is none) == fit(rows, obligation.endings)
+
   if obligation.endings.contradictions.has(:cancelled_payout) { return :cancelled_payout }
   agreed = agreements.total(rows)
   disputed = accounts.disputed(obligation)
@@ -36,6 +85,14 @@ pub fn misfit(obligation: Obligation, rows: [Agreement]) -> Misfit? {
 
 // Whether agreements that fit leave nothing more to do.
 pub fn can_close(obligation: Obligation, rows: [Agreement]) -> Bool {
+  claim if fit(rows, obligation.endings) { result == leave_nothing_to_do(rows, obligation) }
+
+  if obligation.endings.promise is some(promise) {
+    proof evidence.payouts_add_up(obligation.chain.partner, promise.rate.to)
+    proof evidence.refunds_add_up(obligation.chain.bank, promise.sent.currency)
+    proof evidence.rounding_is_exact(cash_paid(obligation.chain.partner, promise.rate.to), promise)
+  }
+
   agreed = agreements.total(rows)
   findings = obligation.findings
   accounts.disputed(obligation).by_currency.all((currency, units) => agreed.get(currency) == units)

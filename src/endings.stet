@@ -4,7 +4,8 @@ import ./evidence {
   bank_ended_late, bank_issued_late, cancels, closes_for_good, is_collectable, is_consistent,
   is_contradictory, is_ready, is_ready_twice, may_have_paid_wrong_person, opens,
   partner_cancelled_late, partner_started_late, stands_cancelled, stands_open,
-  was_paid_on_replaced_order, was_promised, was_reissued_since_payout, was_renamed,
+  was_paid_on_replaced_order, was_payout_cancelled, was_promised, was_reissued_since_payout,
+  was_renamed,
 }
 import ./money { Money, Promise }
 import ./records { BankRecord, Cutoffs, PartnerRecord, first_times }
@@ -42,6 +43,7 @@ pub spec fn Endings.describe(self, chain: Chain) -> Bool {
     and (every promise: Promise { (@promise == promise) == was_promised(chain, promise) })
     and (@promise is not none or not is_consistent(chain))
     and @contradictions.is_empty() != is_contradictory(chain)
+    and @contradictions.has(:cancelled_payout) == was_payout_cancelled(chain.partner)
     and is_standing_of(@standing, chain.bank)
     and lists_collectable(@collectable, chain.partner)
     and @is_reissued_since_payout == was_reissued_since_payout(chain)

@@ -6,6 +6,8 @@ pub type Totals { pub readonly by_currency: Map<Currency, i128> = Map() }
 pub fn Totals.new() -> Totals { Totals {} }
 
 pub fn Totals.of(amounts: [Money]) -> Totals {
+  claim every currency: Currency { result.get(currency) == money.exact_total(amounts, currency) }
+
   var totals = Totals {}
   totals.add_all(amounts)
   totals

@@ -1,4 +1,5 @@
 // Judges whether the two firms' endings of a chain are compatible.
+import ./accounts
 import ./agreements { Agreement }
 import ./chains { Chain }
 import ./closing
@@ -40,6 +41,11 @@ pub type Obligation {
   pub readonly agreements: List<Agreement> = [],
 }
   claim @endings.describe(@chain)
+  claim if @findings.is_empty() and @agreements.is_empty() {
+    every currency: Currency { accounts.in_dispute(@endings, currency) == 0 }
+  }
+  claim @findings.has(:agreement_misfit)
+    == (not @agreements.is_empty() and not closing.fit(@agreements, @endings))
 
 // The chain as the firms' files have it.
 pub fn Obligation.recorded(self) -> read Chain {
@@ -70,6 +76,17 @@ pub fn Obligation.shares(self) -> [Agreement] {
 // `rows` are all of the remittance's agreements, since they only count together.
 pub fn Obligation.agree(edit self, take rows: List<Agreement>) {
   require @agreements.is_empty(), not rows.is_empty()
+  claim self == Obligation { ..old self, findings: @findings, agreements: old rows }
+  claim @is_closed()
+    == (closing.fit(old rows, @endings) and closing.leave_nothing_to_do(old rows, old self))
+  claim closing.hides_nothing(self, old self)
+
+  // Unless it's closed, it keeps all its findings, and a misfit is the only one that it can gain.
+  claim every finding: Finding {
+    if not @is_closed() and finding is not :agreement_misfit {
+      @findings.has(finding) == (old @findings).has(finding)
+    }
+  }
 
   if closing.misfit(self, rows) is not none {
     @findings =
