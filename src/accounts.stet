@@ -200,8 +200,6 @@ pub proof fn bank_is_never_overcharged(obligation: Obligation, currency: Currenc
   }
 
   claim if was_payout_cancelled(obligation.chain.partner) { owed == 0 }
-
-  agreements.shares_add_up(obligation.agreements)
 }
 
 // Cash that may never have left the till isn't said to have arrived, and the bank doesn't pay for

@@ -13,7 +13,6 @@ pub fn apply(edit obligations: List<Obligation>, rows: [Agreement]) {
 
   by_ref = rows.group_by(row => row.partner_ref)
   for done, edit obligation in obligations {
-    invariant have_same_chains(obligations, old obligations)
     invariant every at, each in obligations {
       if at < done {
         hides_nothing(each, (old obligations)[at])

@@ -65,6 +65,7 @@ pub proof fn reversals_change_no_promise(chain: Chain, left: Chain, promise: Pro
   require take_off(chain) == left
   claim was_promised(left, promise) == was_promised(chain, promise)
 
+  // Each firm's money first moved when it did before.
   prove every as_of: Moment {
     had_money_moved(left, as_of) == had_money_moved(chain, as_of)
   } by {

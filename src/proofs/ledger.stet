@@ -41,13 +41,6 @@ proof fn order_keeps_cover(entries: [Entry], order: [Int], sorted: [Entry]) {
     prove range_list(0, entries.size).map(row => entries.get(row) else entries[0]) == entries
     prove order.map(row => entries.get(row) else entries[0]) == sorted
   }
-
-  prove is_permutation(sorted, entries)
-  prove every account: Account {
-    every as_of: Moment {
-      balance(sorted, account, as_of) == balance(entries, account, as_of)
-    }
-  }
 }
 
 // Only reversals follow a reversal within its moment, so the account isn't overdrawn part way.
@@ -55,14 +48,6 @@ proof fn reversal_is_covered_so_far(sorted: [Entry], at: Int) {
   require is_in_order(sorted), 0 <= at < sorted.size
   claim if is_covered(sorted) and sorted[at].units < 0 {
     account_total(sorted[..at + 1], sorted[at].account) >= 0
-  }
-
-  spec entry = sorted[at]
-  if entry.units < 0 {
-    prove balance(sorted[..at + 1], entry.account, entry.at)
-      == account_total(sorted[..at + 1], entry.account)
-    prove balance(sorted[at + 1..], entry.account, entry.at) <= 0
-    prove sorted == sorted[..at + 1] + sorted[at + 1..]
   }
 }
 

@@ -23,29 +23,6 @@ proof fn bank_totals_match(records: [BankRecord], entries: [Entry]) {
   }
 }
 
-proof fn bank_balance_matches(
-  records: [BankRecord],
-  entries: [Entry],
-  ref: Text,
-  currency: Currency,
-  as_of: Moment,
-) {
-  spec so_far = records.filter(record => record.ref == ref and record.at <= as_of)
-
-  require has_bank_amounts(entries, records)
-  require every row, record in records {
-    entries[row].at == record.at and entries[row].account.ref == record.ref
-  }
-
-  claim ledger.balance(entries, Account { ref, currency }, as_of)
-    == cash_refunded(so_far, currency) - refunds_reversed(so_far, currency)
-
-  spec last = records.size - 1
-  if last >= 0 {
-    bank_balance_matches(records[..last], entries[..last], ref, currency, as_of)
-  }
-}
-
 proof fn bank_cover_matches(records: [BankRecord], entries: [Entry]) {
   require has_bank_amounts(entries, records)
   require every row, record in records {
@@ -60,10 +37,6 @@ proof fn bank_cover_matches(records: [BankRecord], entries: [Entry]) {
       ledger.balance(entries, entries[row].account, entries[row].at)
         == cash_refunded(so_far, cash.currency) - refunds_reversed(so_far, cash.currency)
     }
-  } by {
-    if reversal.event is :reversed(amount) {
-      bank_balance_matches(records, entries, reversal.ref, amount.currency, reversal.at)
-    }
   }
 }
 
@@ -77,10 +50,7 @@ proof fn bank_still_moved(left: [BankRecord], records: [BankRecord], as_of: Mome
         is some(reversal)
       and reversal.event is :reversed(cash) {
     spec so_far = records.filter(record => record.ref == reversal.ref and record.at <= reversal.at)
-    prove so_far.has(reversal)
-    prove refunds_reversed(so_far, cash.currency) > 0
     prove cash_refunded(so_far, cash.currency) > 0
-    prove so_far.any(record => record.event is :refunded(_))
   }
 }
 
@@ -106,29 +76,6 @@ proof fn partner_totals_match(records: [PartnerRecord], entries: [Entry]) {
   }
 }
 
-proof fn partner_balance_matches(
-  records: [PartnerRecord],
-  entries: [Entry],
-  ref: Text,
-  currency: Currency,
-  as_of: Moment,
-) {
-  spec so_far = records.filter(record => record.ref == ref and record.at <= as_of)
-
-  require has_partner_amounts(entries, records)
-  require every row, record in records {
-    entries[row].at == record.at and entries[row].account.ref == record.ref
-  }
-
-  claim ledger.balance(entries, Account { ref, currency }, as_of)
-    == cash_paid(so_far, currency) - payouts_reversed(so_far, currency)
-
-  spec last = records.size - 1
-  if last >= 0 {
-    partner_balance_matches(records[..last], entries[..last], ref, currency, as_of)
-  }
-}
-
 proof fn partner_cover_matches(records: [PartnerRecord], entries: [Entry]) {
   require has_partner_amounts(entries, records)
   require every row, record in records {
@@ -143,14 +90,10 @@ proof fn partner_cover_matches(records: [PartnerRecord], entries: [Entry]) {
       ledger.balance(entries, entries[row].account, entries[row].at)
         == cash_paid(so_far, cash.currency) - payouts_reversed(so_far, cash.currency)
     }
-  } by {
-    if reversal.event is :reversed(amount) {
-      partner_balance_matches(records, entries, reversal.ref, amount.currency, reversal.at)
-    }
   }
 }
 
-// A reversal that counts is never the first time that money moves.
+// The same holds of the partner's.
 proof fn partner_still_moved(left: [PartnerRecord], records: [PartnerRecord], as_of: Moment) {
   require is_partner_left(left, records), payouts_cover_reversals(records)
   claim left.any(record => record.event is :paid(_) | :offset and record.at <= as_of)
@@ -160,10 +103,7 @@ proof fn partner_still_moved(left: [PartnerRecord], records: [PartnerRecord], as
         is some(reversal)
       and reversal.event is :reversed(cash) {
     spec so_far = records.filter(record => record.ref == reversal.ref and record.at <= reversal.at)
-    prove so_far.has(reversal)
-    prove payouts_reversed(so_far, cash.currency) > 0
     prove cash_paid(so_far, cash.currency) > 0
-    prove so_far.any(record => record.event is :paid(_))
   }
 }
 
@@ -174,10 +114,6 @@ proof fn same_terms_make_same_promise(chain: Chain, left: Chain, promise: Promis
   }
 
   claim was_promised(left, promise) == was_promised(chain, promise)
-
-  prove every row, record in chain.bank {
-    left.bank[row] == record or (record.terms() is none and left.bank[row].terms() is none)
-  }
 
   prove evidence.was_sent_once(left.bank) == evidence.was_sent_once(chain.bank)
   prove every record: BankRecord {
