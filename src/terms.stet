@@ -116,8 +116,8 @@ fn money_moved_at(chain: Chain) -> Moment? {
 pub proof fn promise_is_fixed_once_money_moves(chain: Chain, amended: Chain, late: BankRecord) {
   require amended.bank == chain.bank + [late], amended.partner == chain.partner
   require late.event is not :sent(_)
-  require chain.partner.any(record => record.event is :paid(_) and record.at <= late.at)
-    or chain.bank.any(record => record.event is :refunded(_) and record.at <= late.at)
+  require chain.partner.any(record => record.event is :paid(_) | :offset and record.at <= late.at)
+    or chain.bank.any(record => record.event is :refunded(_) | :offset and record.at <= late.at)
   claim promise(amended) == promise(chain)
   claim if late.terms() is some(terms) and promise(amended) != terms { is_contradictory(amended) }
 
