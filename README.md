@@ -21,10 +21,11 @@ That prints [sample/report.txt](sample/report.txt), which begins:
 
 - The options on the command's last line can be left out. Each currency then has its own balance.
 - Add `--history B104` to see one remittance's whole story, by any reference that it has had.
-- Repeat `--bank`, `--partner` or `--settlements` for daily files, which may overlap. Give the whole history every time, as nothing is saved between runs.
+- Add `--agreements FILE` to share out cash that's held back, and [close cases](#closing-a-case).
+- Repeat `--bank`, `--partner`, `--settlements` or `--agreements` for daily files, which may overlap. Give the whole history every time, as nothing is saved between runs.
 - A cutoff is the moment up to which that firm's files are complete. If one firm acted after the other's cutoff, the missing answer is "too early to tell" and not an error.
 
-It exits with 0 if nothing needs action (a waiting family, or a case that's too early to tell, doesn't), 1 if something does, 2 if the input can't be used, and 3 if the report couldn't be written. A million remittances take 1.2 GB and 4 to 10 seconds, depending on the machine.
+It exits with 0 if nothing needs action (a waiting family, or a case that's too early to tell, doesn't), 1 if something does, 2 if the input can't be used, and 3 if the report couldn't be written. A million remittances take 1.2 GB and 4 to 10 seconds, depending on the machine, or about twice that if each was paid twice and has a reversal and agreements.
 
 ## The files
 
@@ -35,6 +36,7 @@ All are UTF-8 CSV with a header. Columns may be in any order, and others are ign
 | bank | `id,at,event,ref,replaces,recipient,amount,currency,rate,pay_currency` |
 | partner | `id,at,event,ref,replaces,bank_ref,amount,currency` |
 | settlements | `id,payer,amount,currency,rate,pay_currency` |
+| agreements | `id,partner_ref,bearer,amount,currency` |
 | rates | `currency,rate,pay_currency` |
 
 - `id` names one record across all the files of its kind. An exact repeat counts once.
@@ -42,7 +44,8 @@ All are UTF-8 CSV with a header. Columns may be in any order, and others are ign
 - `amount` is in the currency's smallest units: `20000` is USD 200.00, or VND 20,000.
 - `rate` is as people quote it: `56.10` means that 1 of `currency` buys 56.10 of `pay_currency`.
 - `bank_ref` is the bank's reference, which the partner has to quote at least once in a chain.
-- `payer` is `bank` or `partner`. A settlement with a rate is credited in its `pay_currency`.
+- `payer` and `bearer` are `bank` or `partner`. A settlement with a rate is credited in its `pay_currency`.
+- `partner_ref` is any of the remittance's references that the partner has a row under.
 
 | `event` | Recorded by | It needs |
 |-|-|-|
@@ -53,21 +56,40 @@ All are UTF-8 CSV with a header. Columns may be in any order, and others are ign
 | `cancelled` | either | |
 | `refunded` | the bank | the `amount` and `currency` that the sender got back |
 | `paid` | the partner | the `amount` and `currency` that the family collected |
+| `reversed` | either | the `amount` and `currency` of a payout that was voided or recovered, or of a refund that was taken back |
 | `completed` | the bank | nothing. It's optional, and is never taken as proof of delivery |
+
+## Closing a case
+
+A **reversal** comes off its firm's payouts or refunds under the same reference and in the same currency, at or before its moment, latest first. Findings and the accounts use what's left. If one finds too little to take, none of that remittance's reversals counts, and its records contradict each other.
+
+An **agreement** says that one firm bears some of a remittance's held-back cash. The bank's share is added to what it owes, and the partner's is written off. If the rows come to more than is held back, or a payout that the partner cancelled hasn't been reversed, none of them counts, and the remittance is listed under "Agreements that don't fit".
+
+A remittance is **closed**, and under no heading, once all of these are true:
+- It has agreements that count, and none of its cash is still held back.
+- The family has at least the promise, or the sender has back at least what they sent, or it's "Unknown to the bank". The first two need a clear promise.
+- It isn't under "Could still be paid again" or "Collected, but cancelled or reissued by the bank".
+
+A later record can reopen it. With `--agreements`, the summary counts closed remittances, the table shows what's written off, and a history gives each firm's share.
 
 ## How sure it is
 
-The proofs start at the records that were read, and stop at the findings and amounts that are handed to the report. They hold for any records and any cutoffs. The words that they use, such as "promised" and "consistent", are defined in src/evidence.stet, apart from the code.
+The proofs start at the records that were read, and stop at the findings and amounts that are handed to the report. They hold for any records and any cutoffs. The words that they use, such as "promised" and "consistent", are defined in src/evidence.stet, apart from the code. Those for agreements are in src/closing.stet and src/accounts.stet.
 
 **Proved of linking:**
 - Every record is in exactly one chain, and each chain is judged once.
 - No reference is in two chains, whether a record was made under it, replaces it or quotes it. So a reissued remittance is one obligation. Records that no references link are never in one chain.
 
-**Proved of each chain:**
+**Proved of reversals:**
+- A chain's reversals count exactly when neither firm, at any moment, has reversed more under a reference, in a currency, than it had paid or refunded there. Otherwise the chain is judged as recorded, and found contradictory.
+- If they count, just their amount comes off each firm's total in each currency, no payout or refund grows, and nothing else in any row changes. Which payout or refund they come off is only tested.
+- Taking them off never changes the promise.
+
+**Proved of each chain,** after its reversals and before any agreement. A payout or refund with nothing left counts only as the first one that fixes the promise:
 - Its promise is the bank's latest terms from before the first payout or refund, passing over any reissue that only lowers the rate. It has none if it hasn't exactly one `sent`, or if those latest terms clash.
 - From the very moment of the first payout or refund, no amendment or reissue changes the promise, and one with other terms makes the chain contradictory.
 - If it has a promise, then a further reissue of the same amount in the same currencies never lowers what the family is owed. It can only make that unclear, by clashing with other terms at its own moment.
-- It's found contradictory exactly when the partner cancelled a reference at or after paying it, or when the bank has a record of it and either its records contradict each other as NOTES.md lists or its terms were changed once money had moved. Which reason is given is only tested.
+- It's found contradictory exactly when its reversals don't count, when the partner cancelled a reference at or after paying it, or when the bank has a record of it and either its records contradict each other as NOTES.md lists or its terms were changed once money had moved. Which reason is given is only tested.
 - It's called delivered exactly when it's consistent and has no refund, the partner's payout records are all in the promised currency and add up to less than a unit away from what the promised rate gives, nothing is left to collect, and the bank hasn't overlooked the payout by cancelling or reissuing it.
 - If the partner has cancelled its payout, it needs action, and is never called delivered or charged to the bank.
 - If it was paid on a replaced order and the bank's rows name more than one recipient, it isn't called delivered unless the bank has marked it completed since its last reissue. Which sentence the report gives is only tested.
@@ -79,9 +101,15 @@ The proofs start at the records that were read, and stop at the findings and amo
 - If the partner had closed all its references by the bank's cutoff, an unpaid and unrefunded remittance stays under "neither" however often they're cancelled or amended later, unless the bank issued it after the partner's cutoff.
 - If a family was only waiting at the partner's cutoff, then the bank's next completion, cancellation or refund doesn't put it under "neither" or "could still be paid again".
 
+**Proved of a remittance's agreements.** Finding the rows that belong to it is only tested:
+- They all count, unless a cancelled payout stands or they come to more than is held back in some currency. Exactly then, none counts, and it's found not to fit. Which sentence the report gives is only tested.
+- It's closed exactly when the three conditions above hold. Otherwise it keeps all its findings.
+- No agreement makes a remittance delivered or refunded, or takes a finding off one whose family and sender are both still short, unless it's unknown to the bank.
+
 **Proved of the money:**
-- For one chain, the bank is charged no more than one promise, no more than was paid, and nothing if it refunded the sender or the records contradict each other. Otherwise it's charged all that was paid in the promised currency, up to the promise.
-- In each currency, all the cash in the partner's records is either owed to it or held back, and neither sum is ever below zero.
+- For one chain, apart from its agreed share, the bank is charged no more than one promise, no more than was paid, and nothing if it refunded the sender or the records contradict each other. Otherwise it's charged all that was paid in the promised currency, up to the promise.
+- The bank's shares that count are added to its charges, and just the partner's are written off. Not even an agreement charges the bank while a cancelled payout stands.
+- In each currency, the cash in the partner's records, less the reversals that count, is exactly what's owed to it, written off and held back. None of those is ever below zero.
 - A settlement is credited as what was wired or, if it has a rate, as what that buys.
 - Each currency's balance is its charges less its settlements, with nothing from another currency.
 - The netted balance is the target currency's own, plus each balance that has a recorded rate into it, once and at that rate. The others stay as they are. The rate from one currency to another is always the exact inverse of the rate back.
