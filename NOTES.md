@@ -3,8 +3,7 @@
 ## Open questions
 These were decided here, and each is the owner's to change.
 
-1. **Can a remittance whose promise is unclear be closed?** No, unless it's unknown to the bank. With clashing terms, or without exactly one `sent`, nothing shows that the family or the sender has enough. Its agreements still count in the accounts, but it stays listed. The alternative is to measure it against the largest terms on any of its rows.
-2. **Can a remittance be closed while more was reversed than was paid or refunded?** Yes, since the ticket makes no exception. None of its reversals counts, so a payout that the partner meant to void, but mistyped, is taken as the family's. The alternative is to treat it like a cancelled payout, so that no agreement fits.
+1. **Should grace put off a remittance that was both refunded and collected?** No: it keeps all its headings, and needs action. The ticket for `--grace` doesn't list it among its two exceptions, but nor does it lift rule 2 below, and "Still settling" would hide the double loss until the cutoffs had moved on. The alternative is to put it off like the others, and to add "once its grace has ended" to rule 2.
 
 ## What must always hold
 Here and below, a payout or a refund is what the reversals that count have left of it.
@@ -20,12 +19,14 @@ Here and below, a payout or a refund is what the reversals that count have left 
 9. From the moment that money first moves, no amendment or reissue changes the promise, even if that money is reversed.
 10. In each currency, the cash paid, less the reversals that count, is exactly what's owed to the partner, written off and held back. None of those is below zero.
 11. No agreement makes a remittance delivered, or hides one whose family and sender are both still short.
+12. Grace never makes a remittance delivered, refunded or closed, and changes no amount between the firms.
+13. Once both cutoffs have reached the end of its grace, a remittance is reported exactly as it is without `--grace`.
 
 ## Other rules
 - Only references link records, and they're compared exactly, apart from spaces around them, including no-break ones. A like name, amount or date never does.
 - The partner may quote a reference that the bank never issued, beside one that it did. If P1 was received for B1 and paid for an unknown B999, then B1 is delivered.
 - A record after its own file's cutoff stops the run. Skipping it could hide a payout.
-- A cutoff only explains a missing record. It never excuses a wrong payout, or one that's beside a refund. There's no grace period before it.
+- A cutoff only explains a missing record. It never excuses a wrong payout, or one that's beside a refund. There's no grace period before it without `--grace`.
 - A cancellation after the bank's cutoff doesn't excuse a missing refund if the partner had already closed that reference by the cutoff.
 - If the bank marked it completed and the partner cancels it unpaid after the bank's cutoff, it's too early to tell, since the bank's next file may have the refund.
 - The partner is given time to answer the bank's ending only if the first ending that still stands is after its cutoff. A reissue undoes an earlier completion or cancellation.
@@ -56,7 +57,10 @@ Here and below, a payout or a refund is what the reversals that count have left 
 - A remittance's agreements add up, under whichever of its partner references. One that the partner only names in `replaces` has no row, and stops the run.
 - None of them counts if a cancelled payout stands, or if they come to more than would be held back in any currency. The remittance then needs action, even if it would have been delivered or refunded. The cancelled payout is named first, or else the first such currency alphabetically.
 - A remittance is closed if it has agreements that count and nothing is still held back, the family has at least the promise in the promised currency or the sender has back at least what they sent (or it's unknown to the bank), and it isn't under "Could still be paid again" or "Collected, but cancelled or reissued by the bank". Any other keeps all its findings, so a later record can reopen one.
+- A remittance whose promise is unclear isn't closed, unless it's unknown to the bank. One on which more was reversed than was paid or refunded is never closed, even then. Either's agreements still count if they fit.
 - For closing, what the sender sent is the promise's amount, in its currency. A chain with no bank record that's still too early to tell isn't closed, though its agreements count.
+- A remittance's grace ends `--grace` hours after its latest record from either firm, even a reversal or one that changes nothing. Agreements have no time, so they don't extend it.
+- Until both cutoffs have reached that moment, one that would need action after its agreements is put off: it's pending, and listed only under "Still settling", even if it's also waiting or too early to tell. One under "Could still be paid again", "Collected, but cancelled or reissued by the bank" or "Refunded and collected" is never put off.
 - The partner's amounts are read only on `paid` and `reversed` records.
 - Two settlement rows with one id are a repeat only if their rates are the same too.
 - A currency that ISO 4217 doesn't list has two decimal places.
