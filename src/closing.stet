@@ -2,7 +2,7 @@
 import ./accounts { in_dispute }
 import ./agreements { Agreement, cash_agreed }
 import ./endings { Endings }
-import ./evidence { cash_paid, cash_refunded, is_too_little }
+import ./evidence { cash_paid, cash_refunded, has_stray_reversal, is_too_little }
 import ./money { Currency }
 import ./verdicts { Obligation }
 
@@ -62,6 +62,7 @@ pub spec fn leave_nothing_to_do(rows: [Agreement], obligation: Obligation) -> Bo
   })
     and (is_someone_whole(obligation) or obligation.findings.has(:unknown_to_bank))
     and not obligation.findings.any(finding => finding is :still_collectable | :payout_overlooked)
+    and not has_stray_reversal(obligation.chain)
 }
 
 pub type Misfit = cancelled_payout | too_much(Currency, agreed: i128, held_back: i128)
@@ -98,6 +99,7 @@ pub fn can_close(obligation: Obligation, rows: [Agreement]) -> Bool {
     and (is_anyone_made_whole(obligation.endings) or findings.has(:unknown_to_bank))
     and not findings.has(:still_collectable)
     and not findings.has(:payout_overlooked)
+    and not obligation.endings.contradictions.has(:excess_reversal)
 }
 
 // With no clear promise, nothing shows that the family or the sender has enough.

@@ -93,13 +93,25 @@ test "a later record reopens a case, with all its findings" {
     == [:agreement_misfit]
 }
 
-test "a contradiction can be closed, unless it leaves the promise unclear" {
+test "late terms can be closed, but an unclear promise can't" {
   rows = [bears(:bank, php(5000))]
-  late = each(by_bank(7, "B1", :amended(terms(200))), by_bank(7, "B1", :reversed(usd(1))))
+  late = by_bank(7, "B1", :amended(terms(200)))
   expect agreed_on([sent(), late], [paid(php(5000))], rows).is_closed()
 
   unclear = agreed_on([sent(), sent()], [paid(php(5000))], rows)
   expect unclear.findings == [:contradictory] and unclear.shares() == rows
+}
+
+test "a case stays open if either firm reversed too much, though its agreements count" {
+  rows = [bears(:bank, php(5000))]
+  payout = paid(php(5000))
+  void = by_partner(7, "P1", :reversed(php(5001)))
+  obligation = each(
+    agreed_on([sent(), by_bank(7, "B1", :reversed(usd(1)))], [payout], rows),
+    agreed_on([sent()], [payout, void], rows),
+    agreed_on([], [payout, void], rows),
+  )
+  expect obligation.findings.has(:contradictory) and obligation.shares() == rows
 }
 
 test "a payout that the bank may yet record isn't closed" {

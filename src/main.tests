@@ -941,3 +941,31 @@ test "an agreements file with no rows still adds the count and the column" with 
     expect printed.contains("1 refunded, 0 closed, 3 pending") and printed.contains("Written off")
   })
 }
+
+test "a mistyped void keeps a case open, with all its cash agreed on" with scenarios {
+  bank = """
+    1,2027-01-02T09:00:00Z,sent,B1,,Ana Cruz,10000,USD,56,PHP
+    """
+  partner = """
+    1,2027-01-02T10:00:00Z,paid,P1,,B1,560000,PHP
+    2,2027-01-02T11:00:00Z,reversed,P1,,,5600000,PHP
+    """
+  agreed = """
+    1,P1,partner,560000,PHP
+    """
+  report = """
+    1 remittance: 0 delivered, 0 refunded, 0 closed, 0 pending, 1 to act on
+
+    Records that contradict each other (1)
+      Ana Cruz (bank B1; partner P1)
+        PHP 5,600.00 was collected, and more was reversed than was paid or refunded.
+
+    Between the firms
+          Paid out  Held back   Written off  Wired by bank  Bank owes
+      PHP 5,600.00   PHP 0.00  PHP 5,600.00       PHP 0.00   PHP 0.00
+
+    Net amount owed
+      Neither firm owes the other anything.
+    """
+  expect_report(bank, partner, report, exit_code: 1, agreed: agreed)
+}

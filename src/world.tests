@@ -198,7 +198,8 @@ fn World.add(edit self, number: Int, plan: Plan) {
   is_misfit = agreed > if plan.fate is :payout_cancelled { 0 } else { held_back }
   if not is_misfit and currency == "VND" { @dong_owed += agreed / 3 }
   if not is_misfit and currency == "USD" { @cents_owed += agreed / 3 }
-  if not is_misfit and 0 < agreed and agreed == held_back and currency == "VND" {
+  may_have_too_little = plan.fate is :paid_in_dollars | :reversed_too_much
+  if not is_misfit and 0 < agreed and agreed == held_back and not may_have_too_little {
     @verdicts.push("closed")
     return
   }
