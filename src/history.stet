@@ -43,6 +43,10 @@ pub fn history(obligation: Obligation, cutoffs: Cutoffs) -> Text {
     text.add(report.line("  {finding.heading}: {report.explanation(finding, obligation, cutoffs)}"))
   }
 
+  if report.settling(obligation) is some(advice) {
+    text.add("  {report.settling_heading}: {advice}\n")
+  }
+
   text
 }
 

@@ -7,6 +7,7 @@ import unicode
 import ./accounts { Accounts }
 import ./agreements { Agreement }
 import ./closing
+import ./grace
 import ./history
 import ./money { Currency }
 import ./netting
@@ -26,6 +27,7 @@ data Options {
   partner_cutoff: time.Timestamp,  // when the partner's report ends
   settlements: List<cli.File>,  // money already wired between the firms, as CSV
   agreements: List<cli.File>,  // who bears the cash that's held back, as CSV
+  grace: grace.Hours?,  // give a remittance this long after its latest record to settle
   net_in: Currency?,  // net the balances in this currency
   rates: cli.File?,  // the rates to net them at, as CSV
   history: Text?,  // in place of the report, show the remittance that has had this reference
@@ -34,6 +36,7 @@ data Options {
 Options is cli.Cli {
   bank_cutoff as "--bank-cutoff TIME",
   partner_cutoff as "--partner-cutoff TIME",
+  grace as "--grace HOURS",
   net_in as "--net-in CURRENCY",
   history as "--history REF"
 }
@@ -107,6 +110,7 @@ fn reconcile(options: Options) -> Outcome {
   var obligations = read_obligations(options, cutoffs)
   has_agreements = not options.agreements.is_empty()
   if has_agreements { apply_agreements(options.agreements, edit obligations) }
+  if options.grace is some(hours) { grace.apply(edit obligations, hours, cutoffs) }
   if options.history is some(ref) { return look_up(unicode.trim(ref), obligations, cutoffs) }
 
   owed = statement.statement(

@@ -29,20 +29,42 @@ pub fn summary(obligations: [Obligation], cutoffs: Cutoffs, has_agreements: Bool
 
 pub fn utc(moment: Moment) -> Text { "{time.Timestamp.of(moment)}" }
 
-// A section for each finding that anything has, in the order of `obligations`.
+// A section for each finding that anything is under, and then one for what's put off. Each is in
+// the order of `obligations`.
 pub fn sections(obligations: [Obligation], cutoffs: Cutoffs) -> Text {
   var text = ""
   for finding in Finding.all {
-    count = obligations.count(obligation => obligation.findings.has(finding))
-    if count > 0 { text.add("\n{finding.heading} ({count.with_commas()})\n") }
-    for obligation in obligations {
-      if not obligation.findings.has(finding) { continue }
-      text.add(line("  {title(obligation.chain)}"))
-      text.add(line("    {explanation(finding, obligation, cutoffs)}"))
-    }
+    add_section(edit text, finding.heading, obligations, obligation => {
+      if obligation.is_under(finding) { explanation(finding, obligation, cutoffs) } else { none }
+    })
   }
 
+  add_section(edit text, settling_heading, obligations, obligation => settling(obligation))
   text
+}
+
+// Lists the obligations that `explain` has a sentence for.
+fn add_section(
+  edit text: Text,
+  heading: Str,
+  obligations: [Obligation],
+  explain: fn(Obligation) -> Text?,
+) {
+  var entries = "", count = 0
+  for obligation in obligations {
+    sentence = explain(obligation) else continue
+    entries.add(line("  {title(obligation.chain)}"))
+    entries.add(line("    {sentence}"))
+    count += 1
+  }
+
+  if count > 0 { text.add("\n{heading} ({count.with_commas()})\n{entries}") }
+}
+
+pub const settling_heading = "Still settling"
+
+pub fn settling(obligation: Obligation) -> Text? {
+  obligation.put_off_until.map(end => "Give it until {utc(end)}.")
 }
 
 // Names and references come from outside, and mustn't be able to forge a line of the report.

@@ -16,21 +16,22 @@ import ./reversals
 import ./terms
 
 // The reasons to list an obligation, in the report's order. One obligation may have several.
-pub table Finding        | needs_action: Bool | heading: Str {
-  refunded_and_collected | true               | "Refunded and collected"
-  neither                | true               | "Neither refunded nor collected"
-  paid_twice             | true               | "Double payments"
-  short_payout           | true               | "Short payouts"
-  overpaid               | true               | "Overpaid"
-  wrong_currency         | true               | "Paid in the wrong currency"
-  wrong_refund           | true               | "Refunded the wrong amount"
-  still_collectable      | true               | "Could still be paid again"
-  payout_overlooked      | true               | "Collected, but cancelled or reissued by the bank"
-  unknown_to_bank        | true               | "Unknown to the bank"
-  contradictory          | true               | "Records that contradict each other"
-  agreement_misfit       | true               | "Agreements that don't fit"
-  waiting                | false              | "Families still waiting"
-  too_early              | false              | "Too early to tell"
+// Grace doesn't put off an urgent one, where the money has gone out twice or is about to.
+pub table Finding        | needs_action: Bool | is_urgent: Bool | heading: Str {
+  refunded_and_collected | true               | true            | "Refunded and collected"
+  neither                | true               | false           | "Neither refunded nor collected"
+  paid_twice             | true               | false           | "Double payments"
+  short_payout           | true               | false           | "Short payouts"
+  overpaid               | true               | false           | "Overpaid"
+  wrong_currency         | true               | false           | "Paid in the wrong currency"
+  wrong_refund           | true               | false           | "Refunded the wrong amount"
+  still_collectable      | true               | true            | "Could still be paid again"
+  payout_overlooked      | true               | true            | "Collected, but cancelled or reissued by the bank"
+  unknown_to_bank        | true               | false           | "Unknown to the bank"
+  contradictory          | true               | false           | "Records that contradict each other"
+  agreement_misfit       | true               | false           | "Agreements that don't fit"
+  waiting                | false              | false           | "Families still waiting"
+  too_early              | false              | false           | "Too early to tell"
 }
 
 pub type Obligation {
@@ -39,6 +40,7 @@ pub type Obligation {
   pub readonly endings: Endings,
   pub readonly findings: List<Finding>,
   pub readonly agreements: List<Agreement> = [],
+  pub readonly put_off_until: Moment? = none,
 }
   claim @endings.describe(@chain)
   claim if @findings.is_empty() and @agreements.is_empty() {
@@ -63,9 +65,19 @@ pub fn Obligation.is_refunded(self) -> Bool {
 pub fn Obligation.is_closed(self) -> Bool { @findings.is_empty() and not @agreements.is_empty() }
 
 pub fn Obligation.needs_action(self) -> Bool {
-  claim result == @findings.any(finding => finding is not :waiting | :too_early)
+  claim result
+    == (@put_off_until is none and @findings.any(finding => finding is not :waiting | :too_early))
 
-  @findings.any(finding => finding.needs_action)
+  @put_off_until is none and @findings.any(finding => finding.needs_action)
+}
+
+pub fn Obligation.is_urgent(self) -> Bool { @findings.any(finding => finding.is_urgent) }
+
+// It keeps its findings for its history, but the report doesn't list it under them.
+pub fn Obligation.put_off(edit self, until: Moment) { @put_off_until = until }
+
+pub fn Obligation.is_under(self, finding: Finding) -> Bool {
+  @put_off_until is none and @findings.has(finding)
 }
 
 // The agreements that count, which are all of them or none.
