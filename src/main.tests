@@ -223,8 +223,8 @@ test "a single cent is owed in either direction" with scenarios {
   expect_true_net_amount([wire, wire, Wire { ..wire, units: each(33, 34, 35) }])
 }
 
-fn expect_true_report(plans: [Plan], is_reversed: Bool) {
-  truth = World.of(plans)
+fn expect_true_report(plans: [Plan], is_reversed: Bool, hours: Int? = none) {
+  truth = World.of(plans, hours)
   bank = if is_reversed { truth.bank.reversed() } else { truth.bank }
   partner = if is_reversed { truth.partner.reversed() } else { truth.partner }
   var debts = ""
@@ -234,7 +234,8 @@ fn expect_true_report(plans: [Plan], is_reversed: Bool) {
   if debts.is_empty() { debts = "  Neither firm owes the other anything.\n" }
 
   has_agreements = not truth.agreements.is_empty()
-  options = if has_agreements { "--agreements agreed.csv" } else { "" }
+  var options: Text = if has_agreements { "--agreements agreed.csv" } else { "" }
+  if hours is some(count) { options.add(" --grace {count}") }
   counts = ["delivered", "refunded", "closed", "pending", "to act on"]
     .filter(verdict => verdict != "closed" or has_agreements)
     .map(verdict => "{truth.verdicts.count(each => each == verdict)} {verdict}")
@@ -263,6 +264,18 @@ test "each fate is the same after a reversed mistake, and follows each deal" wit
   deal: Deal? = each(none, Deal.part, Deal.whole, Deal.too_much)
   plan = Plan { dollars: 2, fate: each(Fate.all), reissues: [:replaces], amended_to: 3 }
   expect_true_report([Plan { ..plan, is_miskeyed: true, deal }], is_reversed: false)
+}
+
+test "grace puts off what it should, and changes no debt" (plans: List<Plan>, hours: grace.Hours)
+    with scenarios {
+  expect_true_report(plans, is_reversed: false, hours: hours)
+}
+
+test "each fate and deal is put off until the hour that its grace ends" with scenarios {
+  deal: Deal? = each(none, Deal.part, Deal.whole, Deal.too_much)
+  plans =
+    Fate.all.map(fate => Plan { dollars: 2, fate, reissues: [:replaces], amended_to: 3, deal })
+  expect_true_report(plans, is_reversed: true, hours: each(1, 32, 33, 34, 57, 58, 720))
 }
 
 // The rows have no header here.

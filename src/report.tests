@@ -1,4 +1,5 @@
 import ./accounts { Accounts }
+import ./grace
 import ./history
 import ./records { BankRecord, PartnerRecord }
 import ./samples { by_bank, by_partner, hour, php, terms, usd }
@@ -198,4 +199,28 @@ test "any history can be reported, and neither row order nor a cutoff hides a pr
   entries = sections(obligations, cutoffs).lines().count(text => text.starts_with("    "))
   expect entries == obligations.sum(obligation => obligation.findings.size)
   expect Accounts.of(obligations, []).held_back(each("PHP", "USD")) >= 0
+}
+
+test "grace adds at most a line to a history, and once it's over it changes nothing" (
+  steps: List<(Hour, Name, Step)>,
+  bank_cutoff: Hour,
+  partner_cutoff: Hour,
+) {
+  cutoffs = Cutoffs { bank: hour(3 + bank_cutoff), partner: hour(3 + partner_cutoff) }
+  plain = judged(steps, cutoffs)
+  var eased = copy plain
+  grace.apply(edit eased, 2, cutoffs)
+  if min(bank_cutoff, partner_cutoff) >= 2 {
+    expect summary(eased, cutoffs, false) == summary(plain, cutoffs, false)
+    expect sections(eased, cutoffs) == sections(plain, cutoffs)
+  }
+
+  for at, obligation in eased {
+    var story = history.history(plain[at], cutoffs)
+    if obligation.put_off_until is some(end) {
+      story.add("  Still settling: Give it until {utc(end)}.\n")
+    }
+
+    expect history.history(obligation, cutoffs) == story
+  }
 }

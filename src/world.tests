@@ -47,6 +47,7 @@ pub data World {
   listed: List<(Text, Text)> = [],  // each heading, with a recipient under it
   dong_owed: Int = 0,
   cents_owed: Int = 0,
+  quiet_hours: Int = 0,  // whole hours from the last remittance's latest row to the earlier cutoff
 }
 
 // All of these rows are at one moment, in two time zones, so only references can order them.
@@ -61,19 +62,23 @@ fn World.partner_row(edit self, row: Str) {
 // Payouts come a day later.
 fn World.pay(edit self, ref: Str, units: Int, currency: Str = "VND") {
   @partner.push("{@partner.size},2027-01-06T11:00:00+08:00,paid,{ref},,,{units},{currency}")
+  @quiet_hours = min(@quiet_hours, 33)
 }
 
 // This is at the very moment of any payout.
 fn World.payday_bank_row(edit self, row: Str) {
   @bank.push("{@bank.size},2027-01-05T22:00:00-05:00,{row}")
+  @quiet_hours = min(@quiet_hours, 33)
 }
 
 fn World.cancel_payout(edit self, ref: Str) {
   @partner.push("{@partner.size},2027-01-06T12:00:00+08:00,cancelled,{ref},,,,")
+  @quiet_hours = min(@quiet_hours, 32)
 }
 
 fn World.reverse_payout(edit self, ref: Str, dong: Int) {
   @partner.push("{@partner.size},2027-01-06T12:00:00+08:00,reversed,{ref},,,{dong},VND")
+  @quiet_hours = min(@quiet_hours, 32)
 }
 
 fn World.agree(edit self, ref: Str, bearer: Str, units: Int, currency: Str) {
@@ -85,10 +90,12 @@ fn World.agree(edit self, ref: Str, bearer: Str, units: Int, currency: Str) {
 // This is after any payout, and a second after the partner's cutoff.
 fn World.late_bank_row(edit self, row: Str) {
   @bank.push("{@bank.size},2027-01-07T07:00:01-05:00,{row}")
+  @quiet_hours = 0
 }
 
 // The firms use the same texts for references, but for different remittances.
-fn World.add(edit self, number: Int, plan: Plan) {
+fn World.add(edit self, number: Int, plan: Plan, grace: Int?) {
+  @quiet_hours = 57
   var ours = "{number}-0", theirs = "{number + 1}-0"
   @bank_row("sent,{ours},,family{number},{plan.dollars}00,USD,25000,VND")
   @partner_row("received,{theirs},,{ours},,")
@@ -204,20 +211,28 @@ fn World.add(edit self, number: Int, plan: Plan) {
     return
   }
 
-  @verdicts.push(match plan.fate {
+  verdict = match plan.fate {
     :delivered | :refunded if not is_misfit => plan.fate.name
     :waiting | :just_cancelled if not is_misfit => "pending"
     else => "to act on"
-  })
+  }
 
   recipient = if plan.fate is :paid_old_order { "family{number}b" } else { "family{number}" }
+  can_wait = plan.fate is not :both | :left_ready | :cancelled_unaware | :paid_old_order
+  if verdict == "to act on" and can_wait and grace is some(hours) and hours > @quiet_hours {
+    @verdicts.push("pending")
+    @listed.push(("Still settling", recipient))
+    return
+  }
+
+  @verdicts.push(verdict)
   if not plan.fate.heading.is_empty() { @listed.push((plan.fate.heading, recipient)) }
   if is_misfit { @listed.push(("Agreements that don't fit", recipient)) }
 }
 
-pub fn World.of(plans: [Plan]) -> World {
+pub fn World.of(plans: [Plan], grace: Int? = none) -> World {
   var world = World {}
-  for number, plan in plans { world.add(number, plan) }
+  for number, plan in plans { world.add(number, plan, grace) }
   world
 }
 

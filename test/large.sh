@@ -30,6 +30,9 @@ reconcile
 test "$code" = 1
 test "$(grep -c 'VND 1 short' report.txt)" = $((count / 10))
 tail -n 1 report.txt | tr -d , | grep -q "owes the partner VND $((count * 25000 - count / 10))\.$"
+reconcile --grace 720
+test "$code" = 0
+test "$(grep -c 'Give it until 2027-02-05T00:00:00Z\.$' report.txt)" = $((count / 10))
 
 start_files
 echo "0,$at,sent,B0,,Family,100,USD,25000,VND" >> bank.csv
@@ -88,3 +91,6 @@ test "$code" = 0
 tail -n 1 report.txt | tr -d , | grep -q "owes the partner VND $((25000 + count))\.$"
 reconcile --agreements agreed.csv --history B0
 test "$(tail -n 1 report.txt)" = "  Closed by agreement."
+reconcile --grace 25 --history B0
+test "$code" = 0
+test "$(tail -n 1 report.txt)" = "  Still settling: Give it until 2027-01-07T01:00:00Z."
