@@ -7,6 +7,7 @@ import ./evidence {
   cash_paid, cash_recovered, is_consistent, is_too_much, was_payout_cancelled, was_promised,
   was_refunded,
 }
+import ./grace
 import ./money { Currency, Money }
 import ./records { BankRecord, Cutoffs, PartnerRecord }
 import ./settlements { Settlement }
@@ -210,6 +211,22 @@ pub proof fn cancelled_payout_is_not_believed(chain: Chain, cutoffs: Cutoffs) {
   spec judged = verdicts.judge(chain, cutoffs)
   claim not judged.is_delivered() and judged.needs_action()
   claim charge(judged) is none
+}
+
+pub proof fn grace_changes_no_amount(
+  eased: [Obligation],
+  plain: [Obligation],
+  settlements: [Settlement],
+  currency: Currency,
+) {
+  require grace.are_at_most_put_off(eased, plain)
+
+  spec with_grace = Accounts.of(eased, settlements)
+  spec without = Accounts.of(plain, settlements)
+  claim with_grace.paid_out.get(currency) == without.paid_out.get(currency)
+  claim with_grace.owed.get(currency) == without.owed.get(currency)
+  claim with_grace.written_off.get(currency) == without.written_off.get(currency)
+  claim with_grace.wired.get(currency) == without.wired.get(currency)
 }
 
 // What the bank still owes the partner. It's negative where the partner owes the bank.

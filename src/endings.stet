@@ -44,6 +44,7 @@ pub spec fn Endings.describe(self, chain: Chain) -> Bool {
     and (@promise is not none or not is_consistent(chain))
     and @contradictions.is_empty() != is_contradictory(chain)
     and @contradictions.has(:cancelled_payout) == was_payout_cancelled(chain.partner)
+    and @contradictions.has(:excess_reversal) == evidence.has_stray_reversal(chain)
     and is_standing_of(@standing, chain.bank)
     and lists_collectable(@collectable, chain.partner)
     and @is_reissued_since_payout == was_reissued_since_payout(chain)

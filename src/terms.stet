@@ -178,6 +178,7 @@ pub fn contradictions(chain: Chain) -> List<Contradiction> {
   // A sound chain has none, and any other has one.
   claim result.is_empty() != is_contradictory(chain)
   claim result.has(:cancelled_payout) == was_payout_cancelled(chain.partner)
+  claim result.has(:excess_reversal) == evidence.has_stray_reversal(chain)
 
   var found = List<Contradiction>()
   sends = chain.bank.filter(record => record.event is :sent(_))

@@ -6,9 +6,9 @@ import ./closing
 import ./endings { Endings }
 import ./evidence {
   bank_ended_late, bank_issued_late, bank_missed_payout, cash_paid, cash_recovered, cash_refunded,
-  is_consistent, is_contradictory, is_ready, is_ready_twice, is_too_little, is_too_much,
-  partner_cancelled_late, partner_started_late, reversals_count, stands_open, was_collected,
-  was_paid_in_full, was_paid_only_in, was_refunded, was_refunded_in_full,
+  has_stray_reversal, is_consistent, is_contradictory, is_ready, is_ready_twice, is_too_little,
+  is_too_much, partner_cancelled_late, partner_started_late, reversals_count, stands_open,
+  was_collected, was_paid_in_full, was_paid_only_in, was_refunded, was_refunded_in_full,
 }
 import ./money { Currency, Money, Promise }
 import ./records { BankRecord, Cutoffs, PartnerRecord }
@@ -76,6 +76,10 @@ pub fn Obligation.is_urgent(self) -> Bool { @findings.any(finding => finding.is_
 // It keeps its findings for its history, but the report doesn't list it under them.
 pub fn Obligation.put_off(edit self, until: Moment) { @put_off_until = until }
 
+pub spec fn Obligation.is_at_most_put_off(self, plain: Obligation) -> Bool {
+  self == Obligation { ..plain, put_off_until: @put_off_until }
+}
+
 pub fn Obligation.is_under(self, finding: Finding) -> Bool {
   @put_off_until is none and @findings.has(finding)
 }
@@ -92,6 +96,9 @@ pub fn Obligation.agree(edit self, take rows: List<Agreement>) {
   claim @is_closed()
     == (closing.fit(old rows, @endings) and closing.leave_nothing_to_do(old rows, old self))
   claim closing.hides_nothing(self, old self)
+
+  // A payout that someone tried and failed to void is never taken as the family's.
+  claim if has_stray_reversal(@chain) { not @is_closed() }
 
   // Unless it's closed, it keeps all its findings, and a misfit is the only one that it can gain.
   claim every finding: Finding {
@@ -166,6 +173,8 @@ fn judge_recorded(take chain: Chain, cutoffs: Cutoffs) -> Obligation {
 
   claim result.endings == judge(result.chain, cutoffs).endings
   claim result.findings == judge(result.chain, cutoffs).findings and result.agreements.is_empty()
+  claim result.put_off_until is none
+  claim has_stray_reversal(result.chain) != reversals_count(old chain)
 
   if chain.has_reversals() and reversals.take_off(chain) is some(left) {
     return Obligation { ..judge(left, cutoffs), before_reversals: Frozen.of(chain) }
@@ -180,6 +189,7 @@ pub fn judge(take chain: Chain, cutoffs: Cutoffs) -> Obligation {
   spec partner = old chain.partner
   claim result.chain == old chain and result.endings.promise == terms.promise(old chain)
   claim result.before_reversals is none and result.agreements.is_empty()
+  claim result.put_off_until is none
 
   // Nothing is delivered without payout records for what was promised, or if it was refunded.
   claim if result.is_delivered() {
