@@ -59,7 +59,7 @@ Here and below, a payout or a refund is what the reversals that count have left 
 - A remittance is closed if it has agreements that count and nothing is still held back, the family has at least the promise in the promised currency or the sender has back at least what they sent (or it's unknown to the bank), and it isn't under "Could still be paid again" or "Collected, but cancelled or reissued by the bank". Any other keeps all its findings, so a later record can reopen one.
 - A remittance whose promise is unclear isn't closed, unless it's unknown to the bank. One on which more was reversed than was paid or refunded is never closed, even then. Either's agreements still count if they fit.
 - For closing, what the sender sent is the promise's amount, in its currency. A chain with no bank record that's still too early to tell isn't closed, though its agreements count.
-- A remittance's grace ends `--grace` hours after its latest record from either firm, even a reversal or one that changes nothing. Agreements have no time, so they don't extend it.
+- A remittance's grace ends `--grace` hours after its latest record from either firm, even a reversal or one that changes nothing. Agreements have no time, so they don't extend it. An end after the year 9999 is written as that year's last moment.
 - Until both cutoffs have reached that moment, one that would need action after its agreements is put off: it's pending, and listed only under "Still settling", even if it's also waiting or too early to tell. One under "Could still be paid again", "Collected, but cancelled or reissued by the bank" or "Refunded and collected" is never put off.
 - The partner's amounts are read only on `paid` and `reversed` records.
 - Two settlement rows with one id are a repeat only if their rates are the same too.

@@ -22,10 +22,11 @@ That prints [sample/report.txt](sample/report.txt), which begins:
 - The options on the command's last line can be left out. Each currency then has its own balance.
 - Add `--history B104` to see one remittance's whole story, by any reference that it has had.
 - Add `--agreements FILE` to share out cash that's held back, and [close cases](#closing-a-case).
+- Add `--grace 72` to [give the firms time](#giving-the-firms-time) to catch up.
 - Repeat `--bank`, `--partner`, `--settlements` or `--agreements` for daily files, which may overlap. Give the whole history every time, as nothing is saved between runs.
 - A cutoff is the moment up to which that firm's files are complete. If one firm acted after the other's cutoff, the missing answer is "too early to tell" and not an error.
 
-It exits with 0 if nothing needs action (a waiting family, or a case that's too early to tell, doesn't), 1 if something does, 2 if the input can't be used, and 3 if the report couldn't be written. A million remittances take 1.2 GB and 4 to 10 seconds, depending on the machine, or about twice that if each was paid twice and has a reversal and agreements.
+It exits with 0 if nothing needs action (a waiting family, or a case that's too early to tell or still settling, doesn't), 1 if something does, 2 if the input can't be used, and 3 if the report couldn't be written. A million remittances take 1.2 GB and 4 to 10 seconds, depending on the machine, or about twice that if each was paid twice and has a reversal and agreements.
 
 ## The files
 
@@ -69,12 +70,23 @@ A remittance is **closed**, and under no heading, once all of these are true:
 - It has agreements that count, and none of its cash is still held back.
 - The family has at least the promise, or the sender has back at least what they sent, or it's "Unknown to the bank". The first two need a clear promise.
 - It isn't under "Could still be paid again" or "Collected, but cancelled or reissued by the bank".
+- No more was reversed than was paid or refunded.
 
 A later record can reopen it. With `--agreements`, the summary counts closed remittances, the table shows what's written off, and a history gives each firm's share.
 
+## Giving the firms time
+
+With `--grace HOURS`, from 1 to 720, a remittance's grace ends that many hours after its latest record from either firm. Until both cutoffs have reached that moment, one that would need action is **put off**. It counts as pending, and in place of its headings it's listed under a last one:
+
+    Still settling (1)
+      Ana Cruz (bank B1; partner none)
+        Give it until 2027-01-07T13:00:00Z.
+
+Its history still gives its findings, and then that time. One under "Could still be paid again" or "Collected, but cancelled or reissued by the bank" isn't put off, since acting today can prevent a loss. Nor is one under "Refunded and collected", which is always reported.
+
 ## How sure it is
 
-The proofs start at the records that were read, and stop at the findings and amounts that are handed to the report. They hold for any records and any cutoffs. The words that they use, such as "promised" and "consistent", are defined in src/evidence.stet, apart from the code. Those for agreements are in src/closing.stet and src/accounts.stet.
+The proofs start at the records that were read, and stop at the findings and amounts that are handed to the report. They hold for any records and any cutoffs. The words that they use, such as "promised" and "consistent", are defined in src/evidence.stet, apart from the code. Those for agreements are in src/closing.stet and src/accounts.stet, and those for grace in src/grace.stet.
 
 **Proved of linking:**
 - Every record is in exactly one chain, and each chain is judged once.
@@ -85,7 +97,7 @@ The proofs start at the records that were read, and stop at the findings and amo
 - If they count, just their amount comes off each firm's total in each currency, no payout or refund grows, and nothing else in any row changes. Which payout or refund they come off is only tested.
 - Taking them off never changes the promise.
 
-**Proved of each chain,** after its reversals and before any agreement. A payout or refund with nothing left counts only as the first one that fixes the promise:
+**Proved of each chain,** after its reversals and before any agreement or grace. A payout or refund with nothing left counts only as the first one that fixes the promise:
 - Its promise is the bank's latest terms from before the first payout or refund, passing over any reissue that only lowers the rate. It has none if it hasn't exactly one `sent`, or if those latest terms clash.
 - From the very moment of the first payout or refund, no amendment or reissue changes the promise, and one with other terms makes the chain contradictory.
 - If it has a promise, then a further reissue of the same amount in the same currencies never lowers what the family is owed. It can only make that unclear, by clashing with other terms at its own moment.
@@ -103,8 +115,13 @@ The proofs start at the records that were read, and stop at the findings and amo
 
 **Proved of a remittance's agreements.** Finding the rows that belong to it is only tested:
 - They all count, unless a cancelled payout stands or they come to more than is held back in some currency. Exactly then, none counts, and it's found not to fit. Which sentence the report gives is only tested.
-- It's closed exactly when the three conditions above hold. Otherwise it keeps all its findings.
+- It's closed exactly when the four conditions above hold. Otherwise it keeps all its findings.
 - No agreement makes a remittance delivered or refunded, or takes a finding off one whose family and sender are both still short, unless it's unknown to the bank.
+
+**Proved of grace.** The "Still settling" section and the summary's counts are only tested:
+- A remittance is put off exactly when it would need action, is under none of the three headings above, and its grace ends after either cutoff. It's put off until that end, and nothing else about it changes.
+- Any other is just as it would be without the option, including every one whose grace both cutoffs have reached.
+- Grace never changes whether a remittance is delivered, refunded or closed, or what's paid out, owed, written off or wired in any currency.
 
 **Proved of the money:**
 - For one chain, apart from its agreed share, the bank is charged no more than one promise, no more than was paid, and nothing if it refunded the sender or the records contradict each other. Otherwise it's charged all that was paid in the promised currency, up to the promise.
@@ -115,7 +132,7 @@ The proofs start at the records that were read, and stop at the findings and amo
 - The netted balance is the target currency's own, plus each balance that has a recorded rate into it, once and at that rate. The others stay as they are. The rate from one currency to another is always the exact inverse of the rate back.
 - Settlements and balances are converted to the nearest unit, with halves going to the even one.
 
-**Only tested:** reading the files' rows and cells, including what a quoted rate means and each currency's decimal places; passing the right files, cutoffs and rates from the command line; the printed report and history, including the recipient's name; and the exit code. Of reading, it's only proved that a later file never loses or changes a firm's earlier record, and adds none that's after the cutoff. The whole command is tested against a model that writes both firms' files from what really happened, and the net amount against a plain sum of generated settlements.
+**Only tested:** reading the files' rows and cells, including what a quoted rate means and each currency's decimal places; passing the right files, cutoffs, grace and rates from the command line; the printed report and history, including the recipient's name; and the exit code. Of reading, it's only proved that a later file never loses or changes a firm's earlier record, and adds none that's after the cutoff. The whole command is tested against a model that writes both firms' files from what really happened, and the net amount against a plain sum of generated settlements.
 
 **Checked on every run:** each cell that's used, that no id has two meanings, and that no record is after its file's cutoff. It can't tell if whole rows are missing from a file, if a file was cut off inside its last cell (which could shorten an amount or a rate), or that two remittances are one if no record links them.
 
