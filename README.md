@@ -88,6 +88,8 @@ Its history still gives its findings, and then that time. One under "Could still
 
 The proofs start at the records that were read, and stop at the findings and amounts that are handed to the report. They hold for any records and any cutoffs. The words that they use, such as "promised" and "consistent", are defined in src/evidence.stet, apart from the code. Those for agreements are in src/closing.stet and src/accounts.stet, and those for grace in src/grace.stet.
 
+A *chain* is all of one remittance's records, and a *finding* is a heading that applies to it. A chain is *consistent* if the bank has a record of it and none of its records contradict each other. *What the sender sent* is the amount after any amendments and reissues. So if USD 200.00 is reissued as USD 100.00, a refund of USD 100.00 counts as full, and nothing checks that the rest was handed back.
+
 **Proved of linking:**
 - Every record is in exactly one chain, and each chain is judged once.
 - No reference is in two chains, whether a record was made under it, replaces it or quotes it. So a reissued remittance is one obligation. Records that no references link are never in one chain.
@@ -97,24 +99,28 @@ The proofs start at the records that were read, and stop at the findings and amo
 - If they count, just their amount comes off each firm's total in each currency, no payout or refund grows, and nothing else in any row changes. Which payout or refund they come off is only tested.
 - Taking them off never changes the promise.
 
-**Proved of each chain,** after its reversals and before any agreement or grace. A payout or refund with nothing left counts only as the first one that fixes the promise:
-- Its promise is the bank's latest terms from before the first payout or refund, passing over any reissue that only lowers the rate. It has none if it hasn't exactly one `sent`, or if those latest terms clash.
+**Proved of each chain,** after its reversals and before any agreement or grace. A payout or refund that was wholly reversed no longer counts, except that it still fixes the promise:
+- Its promise is the bank's latest terms from before the first payout or refund, passing over any reissue that only lowers the rate. The promise is unclear if there isn't exactly one `sent`, or if those latest terms clash with others at the same moment.
 - From the very moment of the first payout or refund, no amendment or reissue changes the promise, and one with other terms makes the chain contradictory.
 - If it has a promise, then a further reissue of the same amount in the same currencies never lowers what the family is owed. It can only make that unclear, by clashing with other terms at its own moment.
 - It's found contradictory exactly when its reversals don't count, when the partner cancelled a reference at or after paying it, or when the bank has a record of it and either its records contradict each other as NOTES.md lists or its terms were changed once money had moved. Which reason is given is only tested.
-- It's called delivered exactly when it's consistent and has no refund, the partner's payout records are all in the promised currency and add up to less than a unit away from what the promised rate gives, nothing is left to collect, and the bank hasn't overlooked the payout by cancelling or reissuing it.
+- It's called delivered exactly when all of these are true:
+  - It's consistent, it has no refund, and nothing is left to collect.
+  - The partner has recorded payouts, all in the promised currency, whose sum is less than one smallest unit away from the promise.
+  - The bank hasn't cancelled it, or reissued it at or after its *last* payout, and it wasn't paid on a replaced order with a changed recipient. The bank clears any of these by then marking it completed.
 - If the partner has cancelled its payout, it needs action, and is never called delivered or charged to the bank.
 - If it was paid on a replaced order and the bank's rows name more than one recipient, it isn't called delivered unless the bank has marked it completed since its last reissue. Which sentence the report gives is only tested.
 - It's called refunded exactly when it's consistent, the sender got back just what they sent, nothing was collected or is left to collect, and it wasn't issued after the partner's cutoff. Any other chain has a finding.
 - It's found "refunded and collected" exactly when it has both a refund and a payout.
 - With no payout and no refund, it's under just one of "waiting", "neither", "too early to tell" and "unknown to the bank", and the one that its records call for. With a payout or a refund, it's never "waiting" or "neither".
-- If its payouts are all in the promised currency, they're found short, or too much, exactly when their sum is a whole unit or more away from the promise. Each of the other findings is also made just when the records show it, and all but "waiting" and "too early to tell" need action.
+- If its payouts are all in the promised currency, they're found short, or too much, exactly when their sum is a whole unit or more away from the promise.
+- Each of the other findings is made just when the records show it. All findings but "waiting" and "too early to tell" need action.
 - If the bank has a record of it and the partner has paid, the cutoffs change none of its findings. If no record is after the other firm's cutoff, it isn't "too early to tell".
 - If the partner had closed all its references by the bank's cutoff, an unpaid and unrefunded remittance stays under "neither" however often they're cancelled or amended later, unless the bank issued it after the partner's cutoff.
 - If a family was only waiting at the partner's cutoff, then the bank's next completion, cancellation or refund doesn't put it under "neither" or "could still be paid again".
 
 **Proved of a remittance's agreements.** Finding the rows that belong to it is only tested:
-- They all count, unless a cancelled payout stands or they come to more than is held back in some currency. Exactly then, none counts, and it's found not to fit. Which sentence the report gives is only tested.
+- They're found not to fit exactly when a cancelled payout stands, or they come to more than is held back in some currency. Which sentence the report gives is only tested.
 - It's closed exactly when the four conditions above hold. Otherwise it keeps all its findings.
 - No agreement makes a remittance delivered or refunded, or takes a finding off one whose family and sender are both still short, unless it's unknown to the bank.
 
@@ -124,8 +130,9 @@ The proofs start at the records that were read, and stop at the findings and amo
 - Grace never changes whether a remittance is delivered, refunded or closed, or what's paid out, owed, written off or wired in any currency.
 
 **Proved of the money:**
-- For one chain, apart from its agreed share, the bank is charged no more than one promise, no more than was paid, and nothing if it refunded the sender or the records contradict each other. Otherwise it's charged all that was paid in the promised currency, up to the promise.
-- The bank's shares that count are added to its charges, and just the partner's are written off. Not even an agreement charges the bank while a cancelled payout stands.
+- For one chain, apart from its agreed share, the bank is charged no more than one promise, no more than was paid, and nothing if it refunded the sender or the chain isn't consistent. Otherwise it's charged all that was paid in the promised currency, up to the promise.
+- Of the agreements that are counted, the bank's shares are added to its charges, and just the partner's are written off. It's only tested that a remittance's agreements are all counted if they fit, and none if they don't.
+- Not even an agreement charges the bank while a cancelled payout stands.
 - In each currency, the cash in the partner's records, less the reversals that count, is exactly what's owed to it, written off and held back. None of those is ever below zero.
 - A settlement is credited as what was wired or, if it has a rate, as what that buys.
 - Each currency's balance is its charges less its settlements, with nothing from another currency.
@@ -136,4 +143,6 @@ The proofs start at the records that were read, and stop at the findings and amo
 
 **Checked on every run:** each cell that's used, that no id has two meanings, and that no record is after its file's cutoff. It can't tell if whole rows are missing from a file, if a file was cut off inside its last cell (which could shorten an amount or a rate), or that two remittances are one if no record links them.
 
-The partner's files don't say who collected. So a payout to a former recipient is only noticed by the bank references that were quoted under the paying reference. If that reference quotes nothing, as when the partner reissues it without a `bank_ref`, the payout isn't reported. Nor is it if that reference has also quoted one that the bank never issued.
+The partner's files don't say who collected. So a payout to a former recipient is only noticed by the bank references that were quoted under the paying reference. If that reference quotes nothing, as when the partner reissues it without a `bank_ref`, the payout isn't reported. Nor is it if that reference has also quoted one that the bank never issued, or if the bank changed the recipient without a reissue.
+
+A reissue after a payout stops being reported once there's a later payout, even a top-up on the old order. So a delivered remittance may still have a new order on its way to the partner (see [REVIEWS.md](REVIEWS.md)).
