@@ -48,3 +48,47 @@ Each of these was seen, follows the rules as they're written, and could hurt som
 9. **Should there be a way to close these?** An unpaid order that's unknown to the bank still needs action after the partner cancels it. One wrong `bank_ref`, or a placeholder such as `N/A`, joins remittances into one contradictory chain, under one family's name and with all their cash held back.
 10. **Should a file have to end with a line break?** With `rate` as the last column, `56.10` cut to `56` makes a payout that's PHP 20.00 short delivered.
 11. **Should a tie leave a reference open?** If the partner cancels P1 and receives it again at one moment, and the bank refunds it, it's "refunded", though P1 may still be payable. An earlier ticket settled this as it stands.
+
+## 2027-01-08, a second look, at a9d4123
+
+The code is the same as above, so those bugs and questions still stand. Tried on the built program:
+- 167,000 histories of up to four events after the sending, with and without ties, under nine pairs of cutoffs. The report's words about cancellations, completions, reissues and waits were checked against the rows. Swapping the references' names changed no finding.
+- What later records do to a closed case, and a changed recipient meeting completions, refunds and agreements.
+- Columns that are ignored, ids that start again in each file, joined files, and mistaken options.
+- 7,300 overlapping daily files, 300 extra columns, a 2.3 GB file, 17,576 currencies, and one remittance with reversals under 300,000 references. Each took under 3 seconds.
+
+Nothing panicked, and both bugs are small. **Questions 12 to 14 matter more:** each follows the tickets, and lets a real loss pass with exit code 0.
+
+The cases start as above, with B1 sent to Ana and received as P1.
+
+### Bugs
+
+**3. Taking in a cancelled order and cancelling it again excuses an overdue refund.** The bank has only its `sent` row. Its cutoff is 2027-01-10T00:00:00Z, and the partner's is a day later.
+
+    id,at,event,ref,replaces,bank_ref,amount,currency
+    1,2027-01-01T01:00:00Z,received,P1,,B1,,
+    2,2027-01-02T00:00:00Z,cancelled,P1,,,,
+    3,2027-01-10T01:00:00Z,received,P1,,B1,,
+    4,2027-01-10T02:00:00Z,cancelled,P1,,,,
+
+It should be under "Neither refunded nor collected", and exit with 1. The bank had eight days to refund it, and NOTES.md says that a cancellation after its cutoff "doesn't excuse a missing refund if the partner had already closed that reference by the cutoff".
+
+The program says "Too early to tell" and exits with 0, even if rows 3 and 4 have the same time. It's right without row 3, or once the bank's cutoff has reached row 4.
+
+**4. A missing column is blamed on the wrong line.** Put two empty lines before the partner's header, and misspell `amount`. It should name line 3, and says "line 1: there's no column named amount".
+
+### For the owner to decide
+
+Each of these was seen, and follows the rules as they're written.
+
+12. **Should a refund reopen a closed case?** It doesn't, so a transfer can be refunded and collected and never be listed as that. P1 is paid in full on January 2, and the bank amends the rate to 56.20 on the 3rd. The firms close that contradiction with the agreement `1,P1,bank,1122000,PHP`. The bank cancels B1 on the 8th, and the report says "Don't refund it". It refunds USD 200.00 on the 9th, and the report goes back to "1 closed", listing nothing. Likewise, a case that was closed as refunded and collected stays closed after a second USD 200.00 is refunded.
+13. **Should completing the old order vouch for the new recipient?** B1 is reissued as B2 to Ben, Ana's P1 is paid, and the bank marks *B1* completed. It's delivered under Ben's name. So it is if P1 is paid first, and B1's completion and the reissue have one midnight stamp.
+14. **Should a small refund settle who collected?** After the same reissue and payout, the bank refunds USD 5.00, and the partner agrees to bear the whole payout. It's closed, and the bank owes nothing. If Ana collected, Ben has nothing and the bank keeps the sender's USD 195.00.
+15. **Should an order that's ready for the former recipient need action?** B1 is cancelled and reissued to Ben, and nine days later the partner still has only Ana's P1. The report lists Ben as "waiting 10 days. Ready on P1", and exits with 0. The warning only comes after the payout.
+16. **Should a history show who each order was for?** It says "the recipient has changed. Check who collected it", and names only Ben. Ana appears nowhere.
+17. **Should a refund be final while the order may be on its way?** B1 is sent an hour before the partner's cutoff and refunded eight hours after it, with no partner rows. It's "refunded" and not "too early to tell", though orders reach the partner in batches.
+18. **Should repeating a reissue's lower rate lower the promise?** B1 is reissued as B2 at 50, and an amendment of the name repeats B2's terms. A payout of PHP 10,000.00 for B2 is then delivered, PHP 1,220.00 short of the first promise.
+19. **Should there be a way to close these too?** A payout of USD 200.00 in place of pesos, and one of half the promise with the other half refunded, still need action after the bank agrees to bear all the cash. No agreement fits a refund of USD 205.00 that includes the fee.
+20. **Should these rows be dropped without a word?**
+    - If an extra `note` column has a ditto mark (`"`) on two rows, CSV makes one cell of all that's between them. With one on P1's cancellation and one on its later payout, a refunded and collected transfer is just "refunded".
+    - Two rows with one id count once if they differ only in an ignored column, such as `branch`. So do two equal wires, in daily files that each number their rows from 1.
