@@ -278,9 +278,19 @@ test "each fate and deal is put off until the hour that its grace ends" with sce
   expect_true_report(plans, is_reversed: true, hours: each(1, 32, 33, 34, 57, 58, 720))
 }
 
+data CutoffTimes { bank: Text, partner: Text }
+
+const january_7 = CutoffTimes { bank: "2027-01-07T12:00:00Z", partner: "2027-01-07T18:00:00Z" }
+const january_11 = CutoffTimes { bank: "2027-01-11T00:00:00Z", partner: "2027-01-11T00:00:00Z" }
+
 // The rows have no header here.
-fn run_on(bank: Str, partner: Str, agreed: Str?, more_options: Str = "") -> CommandResult {
-  cutoffs = "--bank-cutoff 2027-01-07T12:00:00Z --partner-cutoff 2027-01-07T18:00:00Z"
+fn run_on(
+  bank: Str,
+  partner: Str,
+  agreed: Str?,
+  more_options: Str = "",
+  cutoffs: CutoffTimes = january_7,
+) -> CommandResult {
   var files = "--bank bank.csv --partner partner.csv"
   write_file("bank.csv", "{bank_header}\n{bank}\n")
   write_file("partner.csv", "{partner_header}\n{partner}\n")
@@ -289,7 +299,8 @@ fn run_on(bank: Str, partner: Str, agreed: Str?, more_options: Str = "") -> Comm
     write_file("agreed.csv", "{agreements_header}\n{rows}\n")
   }
 
-  run_command("{files} {cutoffs} {more_options}")
+  ends = "--bank-cutoff {cutoffs.bank} --partner-cutoff {cutoffs.partner}"
+  run_command("{files} {ends} {more_options}")
 }
 
 // `report` starts after the line that gives the cutoffs.
@@ -300,10 +311,11 @@ fn expect_report(
   exit_code: u8,
   agreed: Str? = none,
   options: Str = "",
+  cutoffs: CutoffTimes = january_7,
 ) {
-  first_line = "Bank's records to 2027-01-07T12:00:00Z, partner's to 2027-01-07T18:00:00Z"
+  first_line = "Bank's records to {cutoffs.bank}, partner's to {cutoffs.partner}"
   with_samples(() => {
-    expect run_on(bank, partner, agreed, options)
+    expect run_on(bank, partner, agreed, options, cutoffs)
       == CommandResult { exit_code, stdout: "{first_line}\n{report}\n" }
   })
 }
@@ -1200,4 +1212,102 @@ test "grace is a whole number of hours from 1 to 720" with scenarios {
     expect refused.exit_code == 2 and refused.stdout.is_empty()
     expect refused.stderr.contains("--grace")
   })
+}
+
+test "a refund reopens a case that's contradictory or paid in the wrong currency" with scenarios {
+  bank = """
+    1,2027-01-01T00:00:00Z,sent,B1,,Ana Cruz,20000,USD,56.10,PHP
+    2,2027-01-03T00:00:00Z,amended,B1,,,20000,USD,56.20,PHP
+    3,2027-01-08T00:00:00Z,cancelled,B1,,,,,,
+    4,2027-01-09T00:00:00Z,refunded,B1,,,20000,USD,,
+    5,2027-01-01T00:00:00Z,sent,B2,,Cora Lim,20000,USD,56.10,PHP
+    6,2027-01-09T00:00:00Z,refunded,B2,,,20000,USD,,
+    7,2027-01-01T00:00:00Z,sent,B3,,Elena Ramos,20000,USD,56.10,PHP
+    8,2027-01-03T00:00:00Z,amended,B3,,,20000,USD,56.20,PHP
+    """
+  partner = """
+    1,2027-01-01T01:00:00Z,received,P1,,B1,,
+    2,2027-01-02T00:00:00Z,paid,P1,,,1122000,PHP
+    3,2027-01-01T01:00:00Z,received,P2,,B2,,
+    4,2027-01-02T00:00:00Z,paid,P2,,,20000,USD
+    5,2027-01-01T01:00:00Z,received,P3,,B3,,
+    6,2027-01-02T00:00:00Z,paid,P3,,,1122000,PHP
+    """
+  agreed = """
+    1,P1,bank,1122000,PHP
+    2,P2,bank,20000,USD
+    3,P3,bank,1122000,PHP
+    """
+  report = """
+    3 remittances: 0 delivered, 0 refunded, 1 closed, 0 pending, 2 to act on
+
+    Refunded and collected (2)
+      Ana Cruz (bank B1; partner P1)
+        The sender got USD 200.00 back, and the family collected PHP 11,220.00.
+      Cora Lim (bank B2; partner P2)
+        The sender got USD 200.00 back, and the family collected USD 200.00.
+
+    Paid in the wrong currency (1)
+      Cora Lim (bank B2; partner P2)
+        Promised PHP 11,220.00 for USD 200.00, paid USD 200.00.
+
+    Records that contradict each other (1)
+      Ana Cruz (bank B1; partner P1)
+        PHP 11,220.00 was collected, and its terms were changed after money had moved.
+
+    Between the firms
+           Paid out  Held back  Written off  Wired by bank      Bank owes
+      PHP 22,440.00   PHP 0.00     PHP 0.00       PHP 0.00  PHP 22,440.00
+         USD 200.00   USD 0.00     USD 0.00       USD 0.00     USD 200.00
+
+    Net amount owed
+      The bank owes the partner PHP 22,440.00.
+      The bank owes the partner USD 200.00.
+    """
+  expect_report(bank, partner, report, exit_code: 1, agreed: agreed, cutoffs: january_11)
+}
+
+test "a case stays open if more was refunded than was sent, or in another currency" with scenarios {
+  bank = """
+    1,2027-01-01T00:00:00Z,sent,B1,,Ana Cruz,20000,USD,56.10,PHP
+    2,2027-01-03T00:00:00Z,refunded,B1,,,20000,USD,,
+    3,2027-01-09T00:00:00Z,refunded,B1,,,20000,USD,,
+    4,2027-01-01T00:00:00Z,sent,B2,,Cora Lim,20000,USD,56.10,PHP
+    5,2027-01-03T00:00:00Z,refunded,B2,,,20000,USD,,
+    6,2027-01-08T00:00:00Z,refunded,B2,,,20000,USD,,
+    7,2027-01-09T00:00:00Z,reversed,B2,,,20000,USD,,
+    8,2027-01-01T00:00:00Z,sent,B3,,Elena Ramos,20000,USD,56.10,PHP
+    9,2027-01-03T00:00:00Z,refunded,B3,,,20000,USD,,
+    10,2027-01-09T00:00:00Z,refunded,B3,,,18000,EUR,,
+    """
+  partner = """
+    1,2027-01-01T01:00:00Z,received,P1,,B1,,
+    2,2027-01-02T00:00:00Z,paid,P1,,,1122000,PHP
+    3,2027-01-01T01:00:00Z,received,P2,,B2,,
+    4,2027-01-02T00:00:00Z,paid,P2,,,1122000,PHP
+    5,2027-01-01T01:00:00Z,received,P3,,B3,,
+    6,2027-01-02T00:00:00Z,paid,P3,,,1122000,PHP
+    """
+  agreed = """
+    1,P1,bank,1122000,PHP
+    2,P2,bank,1122000,PHP
+    3,P3,partner,1122000,PHP
+    """
+  report = """
+    3 remittances: 0 delivered, 0 refunded, 1 closed, 0 pending, 2 to act on
+
+    Refunded and collected (2)
+      Ana Cruz (bank B1; partner P1)
+        The sender got USD 400.00 back, and the family collected PHP 11,220.00.
+      Elena Ramos (bank B3; partner P3)
+        The sender got EUR 180.00 and USD 200.00 back, and the family collected PHP 11,220.00.
+
+    Between the firms
+           Paid out  Held back    Written off  Wired by bank      Bank owes
+      PHP 33,660.00   PHP 0.00  PHP 11,220.00       PHP 0.00  PHP 22,440.00
+
+    Net amount owed
+      The bank owes the partner PHP 22,440.00.
+    """
+  expect_report(bank, partner, report, exit_code: 1, agreed: agreed, cutoffs: january_11)
 }
