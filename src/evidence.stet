@@ -12,6 +12,10 @@ pub spec fn was_refunded(records: [BankRecord]) -> Bool {
   records.any(record => record.event is :refunded(_))
 }
 
+pub spec fn was_refunded_and_collected(chain: Chain) -> Bool {
+  was_refunded(chain.bank) and was_collected(chain.partner)
+}
+
 pub spec fn cash_paid(records: [PartnerRecord], currency: Currency) -> Int {
   records.sum(record => {
     if record.event is :paid(cash) and cash.currency == currency { cash.units } else { 0 }

@@ -8,7 +8,8 @@ import ./evidence {
   bank_ended_late, bank_issued_late, bank_missed_payout, cash_paid, cash_recovered, cash_refunded,
   has_stray_reversal, is_consistent, is_contradictory, is_ready, is_ready_twice, is_too_little,
   is_too_much, partner_cancelled_late, partner_started_late, reversals_count, stands_open,
-  was_collected, was_paid_in_full, was_paid_only_in, was_refunded, was_refunded_in_full,
+  was_collected, was_paid_in_full, was_paid_only_in, was_refunded, was_refunded_and_collected,
+  was_refunded_in_full, was_refunded_only_in,
 }
 import ./money { Currency, Money, Promise }
 import ./records { BankRecord, Cutoffs, PartnerRecord }
@@ -48,6 +49,16 @@ pub type Obligation {
   }
   claim @findings.has(:agreement_misfit)
     == (not @agreements.is_empty() and not closing.fit(@agreements, @endings))
+
+  // Money that went out at both ends is reported as that. It can only leave the heading if the
+  // records agree, the cash is in the right currencies, and the sender has no more than they sent.
+  claim if was_refunded_and_collected(@chain) and not @findings.has(:refunded_and_collected) {
+    is_consistent(@chain)
+      and @endings.promise is some(promise)
+      and was_paid_only_in(@chain.partner, promise.rate.to)
+      and was_refunded_only_in(@chain.bank, promise.sent.currency)
+      and cash_refunded(@chain.bank, promise.sent.currency) <= promise.sent.units
+  }
 
 // The chain as the firms' files have it.
 pub fn Obligation.recorded(self) -> read Chain {
