@@ -71,8 +71,11 @@ A remittance is **closed**, and under no heading, once all of these are true:
 - The family has at least the promise, or the sender has back at least what they sent, or it's "Unknown to the bank". The first two need a clear promise.
 - It isn't under "Could still be paid again" or "Collected, but cancelled or reissued by the bank".
 - No more was reversed than was paid or refunded.
+- If it's under "Refunded and collected", it isn't also under "Records that contradict each other" or "Paid in the wrong currency", and its refunds are all in the currency that was sent, and come to no more than was sent.
 
 A later record can reopen it. With `--agreements`, the summary counts closed remittances, the table shows what's written off, and a history gives each firm's share.
+
+Agreements have no time, so a refund that came after one looks just like a refund that it was made for. A later refund goes unnoticed whenever the agreements cover all the cash that was paid, and the conditions above hold with it. So a case that was closed with USD 5.00 of USD 200.00 refunded stays closed when the other USD 195.00 is refunded. So does one whose refund is reversed and made again, and one that was closed as unknown to the bank, if the bank's rows then turn up with a refund among them. And an agreement that didn't fit can come to fit, and close the case, once a refund holds all the cash back.
 
 ## Giving the firms time
 
@@ -121,7 +124,8 @@ A *chain* is all of one remittance's records, and a *finding* is a heading that 
 
 **Proved of a remittance's agreements.** Finding the rows that belong to it is only tested:
 - They're found not to fit exactly when a cancelled payout stands, or they come to more than is held back in some currency. Which sentence the report gives is only tested.
-- It's closed exactly when the four conditions above hold. Otherwise it keeps all its findings.
+- It's closed exactly when the five conditions above hold. Otherwise it keeps all its findings.
+- One that was refunded and collected keeps that finding if it isn't consistent, if any of its cash is in the wrong currency, or if more was refunded than was sent.
 - No agreement makes a remittance delivered or refunded, or takes a finding off one whose family and sender are both still short, unless it's unknown to the bank.
 
 **Proved of grace.** The "Still settling" section and the summary's counts are only tested:

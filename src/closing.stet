@@ -2,8 +2,11 @@
 import ./accounts { in_dispute }
 import ./agreements { Agreement, cash_agreed }
 import ./endings { Endings }
-import ./evidence { cash_paid, cash_refunded, has_stray_reversal, is_too_little }
-import ./money { Currency }
+import ./evidence {
+  cash_paid, cash_refunded, has_stray_reversal, is_plain_double_loss, is_too_little,
+  was_refunded_and_collected,
+}
+import ./money { Currency, is_all_in }
 import ./verdicts { Obligation }
 
 // Gives each obligation the agreements under any of its partner references.
@@ -63,6 +66,9 @@ pub spec fn leave_nothing_to_do(rows: [Agreement], obligation: Obligation) -> Bo
     and (is_someone_whole(obligation) or obligation.findings.has(:unknown_to_bank))
     and not obligation.findings.any(finding => finding is :still_collectable | :payout_overlooked)
     and not has_stray_reversal(obligation.chain)
+    and (not was_refunded_and_collected(obligation.chain)
+      or (obligation.endings.promise is some(promise)
+        and is_plain_double_loss(obligation.chain, promise)))
 }
 
 pub type Misfit = cancelled_payout | too_much(Currency, agreed: i128, held_back: i128)
@@ -87,6 +93,8 @@ pub fn misfit(obligation: Obligation, rows: [Agreement]) -> Misfit? {
 pub fn can_close(obligation: Obligation, rows: [Agreement]) -> Bool {
   claim if fit(rows, obligation.endings) { result == leave_nothing_to_do(rows, obligation) }
 
+  proof evidence.payouts_match(obligation.chain.partner)
+  proof evidence.refunds_match(obligation.chain.bank)
   if obligation.endings.promise is some(promise) {
     proof evidence.payouts_add_up(obligation.chain.partner, promise.rate.to)
     proof evidence.refunds_add_up(obligation.chain.bank, promise.sent.currency)
@@ -100,6 +108,18 @@ pub fn can_close(obligation: Obligation, rows: [Agreement]) -> Bool {
     and not findings.has(:still_collectable)
     and not findings.has(:payout_overlooked)
     and not obligation.endings.contradictions.has(:excess_reversal)
+    and not may_hide_refund(obligation.endings)
+}
+
+// Agreements have no time. If more is wrong than one refund beside a payout, they may have been
+// made about the rest, before the latest refund.
+fn may_hide_refund(endings: Endings) -> Bool {
+  if endings.refunds.is_empty() or endings.payouts.is_empty() { return false }
+  promise = endings.promise else return true
+  not endings.contradictions.is_empty()
+    or not is_all_in(endings.payouts, promise.rate.to)
+    or not is_all_in(endings.refunds, promise.sent.currency)
+    or money.total(endings.refunds, promise.sent.currency) > promise.sent.units
 }
 
 // With no clear promise, nothing shows that the family or the sender has enough.

@@ -65,12 +65,20 @@ test "a case closes only if the family has the promise, or the sender all that t
     (php(5000), usd(1), true),
     (php(4999), usd(99), false),
     (php(1), usd(100), true),
-    (php(1), usd(101), true),
+    (php(1), usd(101), false),
     (usd(5000), php(100), false),
   )
   obligation = agreed_on([sent(), refunded(refund)], [paid(payout)], [bears(:partner, payout)])
   expect obligation.is_closed() == is_closed and obligation.needs_action() != is_closed
   expect not obligation.is_delivered() and not obligation.is_refunded()
+}
+
+test "refunds add up, and a cent too many or any other currency keeps a case open" {
+  (second, is_closed) = each((usd(40), true), (usd(41), false), (php(1), false))
+  bank = [sent(), refunded(usd(60)), refunded(second)]
+  obligation = agreed_on(bank, [paid(php(5000))], [bears(:bank, php(5000))])
+  expect obligation.is_under(:refunded_and_collected) != is_closed
+  expect obligation.is_closed() == is_closed and obligation.shares().size == 1
 }
 
 test "cash that's held back in any currency keeps a case open" {

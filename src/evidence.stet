@@ -405,6 +405,15 @@ pub spec fn was_refunded_in_full(records: [BankRecord], promise: Promise) -> Boo
     and was_refunded_only_in(records, promise.sent.currency)
 }
 
+// Of a chain that was refunded and collected: its records agree, its cash is all in the right
+// currencies, and the sender got back no more than they sent.
+pub spec fn is_plain_double_loss(chain: Chain, promise: Promise) -> Bool {
+  is_consistent(chain)
+    and was_paid_only_in(chain.partner, promise.rate.to)
+    and was_refunded_only_in(chain.bank, promise.sent.currency)
+    and cash_refunded(chain.bank, promise.sent.currency) <= promise.sent.units
+}
+
 // The bank has cancelled it. Or it hasn't yet marked it completed, and has reissued it since it was
 // paid, or the wrong person may have collected.
 pub spec fn bank_missed_payout(chain: Chain) -> Bool {

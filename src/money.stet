@@ -25,6 +25,10 @@ pub spec fn exact_total(amounts: [Money], currency: Currency) -> Int {
   amounts.sum(amount => if amount.currency == currency { amount.units } else { 0 })
 }
 
+pub fn is_all_in(amounts: [Money], currency: Currency) -> Bool {
+  amounts.all(amount => amount.currency == currency)
+}
+
 // `denominator` smallest units of `from` buy exactly `numerator` smallest units of `to`.
 pub data Rate { from: Currency, to: Currency, numerator: Positive, denominator: Positive }
 

@@ -9,9 +9,9 @@ import ./evidence {
   has_stray_reversal, is_consistent, is_contradictory, is_ready, is_ready_twice, is_too_little,
   is_too_much, partner_cancelled_late, partner_started_late, reversals_count, stands_open,
   was_collected, was_paid_in_full, was_paid_only_in, was_refunded, was_refunded_and_collected,
-  was_refunded_in_full, was_refunded_only_in,
+  was_refunded_in_full,
 }
-import ./money { Currency, Money, Promise }
+import ./money { Currency, Promise, is_all_in }
 import ./records { BankRecord, Cutoffs, PartnerRecord }
 import ./reversals
 import ./terms
@@ -50,14 +50,9 @@ pub type Obligation {
   claim @findings.has(:agreement_misfit)
     == (not @agreements.is_empty() and not closing.fit(@agreements, @endings))
 
-  // Money that went out at both ends is reported as that. It can only leave the heading if the
-  // records agree, the cash is in the right currencies, and the sender has no more than they sent.
+  // Money that went out at both ends is reported as that, unless it's a plain double loss.
   claim if was_refunded_and_collected(@chain) and not @findings.has(:refunded_and_collected) {
-    is_consistent(@chain)
-      and @endings.promise is some(promise)
-      and was_paid_only_in(@chain.partner, promise.rate.to)
-      and was_refunded_only_in(@chain.bank, promise.sent.currency)
-      and cash_refunded(@chain.bank, promise.sent.currency) <= promise.sent.units
+    @endings.promise is some(promise) and evidence.is_plain_double_loss(@chain, promise)
   }
 
 // The chain as the firms' files have it.
@@ -489,10 +484,6 @@ fn applies(finding: Finding, endings: Endings) -> Bool {
     :waiting => is_waiting(endings)
     :too_early => is_too_early(endings)
   }
-}
-
-fn is_all_in(amounts: [Money], currency: Currency) -> Bool {
-  amounts.all(amount => amount.currency == currency)
 }
 
 // Cash in another currency can't be called short or enough, as there's no rate for it.
