@@ -1311,3 +1311,65 @@ test "a case stays open if more was refunded than was sent, or in another curren
     """
   expect_report(bank, partner, report, exit_code: 1, agreed: agreed, cutoffs: january_11)
 }
+
+test "completing a replaced order doesn't vouch for a new recipient" with scenarios {
+  bank = """
+    1,2027-01-01T00:00:00Z,sent,B1,,Ana Cruz,20000,USD,56.10,PHP
+    2,2027-01-02T00:00:00Z,reissued,B1R,B1,Ben Reyes,,,,
+    3,2027-01-04T00:00:00Z,completed,B1,,,,,,
+    4,2027-01-01T00:00:00Z,sent,B2,,Cora Lim,20000,USD,56.10,PHP
+    5,2027-01-02T00:00:00Z,reissued,B2R,B2,Dan Uy,,,,
+    6,2027-01-04T00:00:00Z,completed,B2R,,,,,,
+    7,2027-01-01T00:00:00Z,sent,B3,,Elena Ramos,20000,USD,56.10,PHP
+    8,2027-01-03T12:00:00Z,reissued,B3R,B3,,,,,
+    9,2027-01-04T00:00:00Z,completed,B3,,,,,,
+    """
+  partner = """
+    1,2027-01-01T01:00:00Z,received,P1,,B1,,
+    2,2027-01-03T00:00:00Z,paid,P1,,,1122000,PHP
+    3,2027-01-01T01:00:00Z,received,P2,,B2,,
+    4,2027-01-03T00:00:00Z,paid,P2,,,1122000,PHP
+    5,2027-01-01T01:00:00Z,received,P3,,B3,,
+    6,2027-01-03T00:00:00Z,paid,P3,,,1122000,PHP
+    """
+  report = """
+    3 remittances: 2 delivered, 0 refunded, 0 pending, 1 to act on
+
+    Collected, but cancelled or reissued by the bank (1)
+      Ben Reyes (bank B1, B1R; partner P1)
+        PHP 11,220.00 was collected on a replaced order, and the recipient has changed. Check who collected it.
+
+    Between the firms
+           Paid out  Held back  Wired by bank      Bank owes
+      PHP 33,660.00   PHP 0.00       PHP 0.00  PHP 33,660.00
+
+    Net amount owed
+      The bank owes the partner PHP 33,660.00.
+    """
+  expect_report(bank, partner, report, exit_code: 1, cutoffs: january_11)
+}
+
+test "completing an order as it's reissued to someone else doesn't deliver it" with scenarios {
+  bank = """
+    1,2027-01-01T00:00:00Z,sent,B1,,Ana Cruz,20000,USD,56.10,PHP
+    2,2027-01-02T00:00:00Z,completed,B1,,,,,,
+    3,2027-01-02T00:00:00Z,reissued,B1R,B1,Ben Reyes,,,,
+    """
+  partner = """
+    1,2027-01-01T01:00:00Z,received,P1,,B1,,
+    2,2027-01-01T03:00:00Z,paid,P1,,,1122000,PHP
+    """
+  story = """
+    Ben Reyes (bank B1, B1R; partner P1)
+      2027-01-01T00:00:00Z  bank     B1   sent: USD 200.00 to pay PHP 11,220.00
+      2027-01-01T01:00:00Z  partner  P1   received, for B1
+      2027-01-01T03:00:00Z  partner  P1   paid PHP 11,220.00
+      2027-01-02T00:00:00Z  bank     B1   marked completed
+      2027-01-02T00:00:00Z  bank     B1R  reissued in place of B1
+      Collected, but cancelled or reissued by the bank: PHP 11,220.00 was collected, but the bank has reissued it since.
+    """
+  with_samples(() => {
+    expect run_on(bank, partner, none, "--history B1", january_11)
+      == CommandResult { exit_code: 1, stdout: "{story}\n" }
+  })
+}
