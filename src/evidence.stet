@@ -288,6 +288,11 @@ pub spec fn was_replaced(records: [BankRecord], ref: Text) -> Bool {
   records.any(record => replaces(record, ref))
 }
 
+// The record marks an order completed that no reissue has replaced, before it or after.
+pub spec fn confirms(record: BankRecord, records: [BankRecord]) -> Bool {
+  record.event is :completed and not was_replaced(records, record.ref)
+}
+
 // The record names one of the bank's orders under the payout's own reference, and isn't after it.
 pub spec fn quotes_for(record: PartnerRecord, payout: PartnerRecord) -> Bool {
   record.bank_ref is not none and record.ref == payout.ref and record.at <= payout.at

@@ -391,7 +391,8 @@ pub proof fn late_ending_raises_no_alarm(
 }
 
 // The money was meant for one person and then another. It's only said to have arrived if the bank
-// has confirmed that, or if each paying reference that named an order had named one that stands.
+// has completed an order that stands, or if each paying reference that named an order had named one
+// that stands.
 pub proof fn wrong_recipient_is_not_vouched_for(
   chain: Chain,
   cutoffs: Cutoffs,
@@ -408,7 +409,7 @@ pub proof fn wrong_recipient_is_not_vouched_for(
   require chain.bank.any(record => record.recipient is some(name) and name != reissue.recipient)
 
   claim if judge(chain, cutoffs).is_delivered() {
-    chain.bank.any(record => record.event is :completed and record.at >= reissue.at)
+    chain.bank.any(record => evidence.confirms(record, chain.bank) and record.at >= reissue.at)
       or orders.any(order => {
         not chain.bank.any(record => record.event is :reissued(ref, _) and ref == order.bank_ref)
       })
