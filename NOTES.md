@@ -42,7 +42,8 @@ Here and below, a payout or a refund is what the reversals that count have left 
 - A partner's reference can be collected on until the partner pays, cancels or replaces it. One that's left after money has moved, or a second one, is reported.
 - If the partner opens and closes a reference at one moment, the closing comes last. So one that it cancels and takes in again at one moment, or reissues in a loop, isn't reported as payable after a refund.
 - A payout on a remittance that the bank has cancelled, or has reissued at that moment or since, is reported until the bank marks it completed.
-- So is a payout on a replaced order, if the chain's bank rows hold more than one recipient name, compared exactly. It's on one if the rows under its own partner reference, up to and including its moment, quote at least one bank reference, and the bank has replaced every one that they quote, before the payout or after. A refund, or a completion since the last reissue, takes it off that heading. The charge doesn't change.
+- So is a payout on a replaced order, if the chain's bank rows hold more than one recipient name, compared exactly. It's on one if the rows under its own partner reference, up to and including its moment, quote at least one bank reference, and the bank has replaced every one that they quote, before the payout or after. A refund, or a completion that counts since the last reissue, takes it off that heading. The charge doesn't change.
+- Where a payout was on a replaced order and the recipient has changed, a completion under a reference that a reissue has replaced doesn't count, even against a cancellation.
 - Cancelling a reference that a reissue has replaced doesn't cancel the remittance. Nor does any cancellation count in a chain whose reissues don't run in one line from one `sent`, which is reported as contradictory.
 - A chain's records contradict each other if it hasn't exactly one `sent`, if the bank uses a reference before issuing it, if the bank's reissues fork, loop, reuse a reference or follow a refund, if it has two sets of terms at one moment (even if later ones replace both), or if it's paid before it's sent.
 - They also contradict each other if the partner cancels a reference at or after a payout on it, even if the bank has no record of the chain, which is then also unknown to the bank or too early to tell. That reason is given after those above, and the payout still counts for every other finding.

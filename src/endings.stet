@@ -45,7 +45,7 @@ pub spec fn Endings.describe(self, chain: Chain) -> Bool {
     and @contradictions.is_empty() != is_contradictory(chain)
     and @contradictions.has(:cancelled_payout) == was_payout_cancelled(chain.partner)
     and @contradictions.has(:excess_reversal) == evidence.has_stray_reversal(chain)
-    and is_standing_of(@standing, chain.bank)
+    and is_standing_of(@standing, chain)
     and lists_collectable(@collectable, chain.partner)
     and @is_reissued_since_payout == was_reissued_since_payout(chain)
     and @is_collector_in_doubt == may_have_paid_wrong_person(chain)
@@ -67,23 +67,24 @@ pub fn Endings.of(chain: Chain, cutoffs: Cutoffs) -> Endings {
 
   current = terms.current_reference(chain.bank)
   closed = closed_since(chain.partner)
+  is_collector_in_doubt = is_renamed(chain.bank) and is_paid_on_replaced_order(chain)
   Endings {
     promise: terms.promise(chain),
     contradictions: terms.contradictions(chain),
-    standing: standing(chain.bank, current),
+    standing: standing(chain, current, is_collector_in_doubt),
     refunds: chain.bank.filter_map(record => record.refund()),
     payouts: chain.partner.filter_map(record => record.payout()),
     collectable: collectable(chain, closed),
     is_reissued_since_payout: is_reissued_since_payout(chain),
-    is_collector_in_doubt: is_renamed(chain.bank) and is_paid_on_replaced_order(chain),
+    is_collector_in_doubt,
     unanswered: unanswered(chain, current, closed, cutoffs),
   }
 }
 
-spec fn is_standing_of(standing: Standing, records: [BankRecord]) -> Bool {
-  (standing is :unknown) == records.is_empty()
-    and (standing is :cancelled) == stands_cancelled(records)
-    and (standing is :open) == stands_open(records)
+spec fn is_standing_of(standing: Standing, chain: Chain) -> Bool {
+  (standing is :unknown) == chain.bank.is_empty()
+    and (standing is :cancelled) == stands_cancelled(chain)
+    and (standing is :open) == stands_open(chain)
 }
 
 spec fn lists_collectable(refs: [Text], records: [PartnerRecord]) -> Bool {
@@ -105,13 +106,19 @@ fn is_cancellation(record: BankRecord, current: Text?) -> Bool {
 }
 
 // Of records at one moment, a cancellation is taken as the last, and an issue as the first.
-fn standing(records: [BankRecord], current: Text?) -> Standing {
-  proved require tells_cancellations(current, records)
-  claim is_standing_of(result, records)
+fn standing(chain: Chain, current: Text?, is_collector_in_doubt: Bool) -> Standing {
+  proved require tells_cancellations(current, chain.bank)
+  proved require is_collector_in_doubt == may_have_paid_wrong_person(chain)
+  claim is_standing_of(result, chain)
 
+  records = chain.bank
   if records.is_empty() { return :unknown }
+
+  // Completing a former recipient's order doesn't say that the new one has anything.
+  doubted = if is_collector_in_doubt { terms.replacements(records) } else { Map<Text, Text>() }
   issued = last_time(records, record => record.is_issue())
-  completed = last_time(records, record => record.event is :completed)
+  completed =
+    last_time(records, record => record.event is :completed and not doubted.has(record.ref))
   cancelled = last_time(records, record => is_cancellation(record, current))
   if is_since(cancelled, completed) { return :cancelled }
   if is_since(completed, issued) { :completed } else { :open }

@@ -22,6 +22,21 @@ test "the bank's last word stands, and a cancellation wins a tie" {
   expect endings([completion, by_bank(4, "B2", :reissued("B1", none))]).standing == :open
 }
 
+test "completing a replaced order counts, unless the wrong person may have collected" {
+  (name, order, completed) = (each("Ana", "Ben"), each("B1", "B2"), each("B1", "B2"))
+  (last_word, standing) =
+    each((records.BankEvent.amended(none), Standing.open), (:cancelled, :cancelled))
+  bank = [
+    BankRecord { ..by_bank(1, "B1", :amended(none)), recipient: "Ana" },
+    BankRecord { ..by_bank(2, "B2", :reissued("B1", none)), recipient: name },
+    by_bank(4, "B2", last_word),
+    by_bank(5, completed, :completed),
+  ]
+  is_ignored = name == "Ben" and order == "B1" and completed == "B1"
+  expect endings(bank, [by_partner(3, "P1", :paid(php(5000)), order)]).standing
+    == if is_ignored { standing } else { :completed }
+}
+
 test "a reference is collectable until the partner pays, cancels or replaces it" {
   receipt = by_partner(2, "P1", :received, "B1")
   expect endings([by_bank(3, "B1", :cancelled)], [receipt]).collectable == ["P1"]

@@ -260,19 +260,25 @@ pub spec fn cancels(record: BankRecord, records: [BankRecord]) -> Bool {
   record.event is :cancelled and reissues_line_up(records) and is_current(records, record.ref)
 }
 
-// The bank cancelled it, and hasn't marked it completed since.
-pub spec fn stands_cancelled(records: [BankRecord]) -> Bool {
-  any record in records {
-    cancels(record, records)
-      and records.all(other => other.event is not :completed or other.at <= record.at)
+// The record is a completion that counts.
+pub spec fn completes(record: BankRecord, chain: Chain) -> Bool {
+  confirms(record, chain.bank)
+    or (record.event is :completed and not may_have_paid_wrong_person(chain))
+}
+
+// The bank cancelled it, and hasn't completed it since.
+pub spec fn stands_cancelled(chain: Chain) -> Bool {
+  any record in chain.bank {
+    cancels(record, chain.bank)
+      and chain.bank.all(other => not completes(other, chain) or other.at <= record.at)
   }
 }
 
-// The bank has neither cancelled it, nor marked it completed since it last issued it.
-pub spec fn stands_open(records: [BankRecord]) -> Bool {
-  not records.is_empty() and not stands_cancelled(records) and every record in records {
-    if record.event is :completed {
-      records.any(other => is_issue(other) and other.at > record.at)
+// The bank has neither cancelled it, nor completed it since it last issued it.
+pub spec fn stands_open(chain: Chain) -> Bool {
+  not chain.bank.is_empty() and not stands_cancelled(chain) and every record in chain.bank {
+    if completes(record, chain) {
+      chain.bank.any(other => is_issue(other) and other.at > record.at)
     }
   }
 }
@@ -419,11 +425,11 @@ pub spec fn is_plain_double_loss(chain: Chain, promise: Promise) -> Bool {
     and cash_refunded(chain.bank, promise.sent.currency) <= promise.sent.units
 }
 
-// The bank has cancelled it. Or it hasn't yet marked it completed, and has reissued it since it was
+// The bank has cancelled it. Or it hasn't yet completed it, and has reissued it since it was
 // paid, or the wrong person may have collected.
 pub spec fn bank_missed_payout(chain: Chain) -> Bool {
-  stands_cancelled(chain.bank)
-    or (stands_open(chain.bank)
+  stands_cancelled(chain)
+    or (stands_open(chain)
       and (was_reissued_since_payout(chain) or may_have_paid_wrong_person(chain)))
 }
 
@@ -461,21 +467,23 @@ pub proof fn refunds_add_up(records: [BankRecord], currency: Currency) {
 
 // An open remittance has no ending yet, so one that's added after the cutoff is its first.
 pub proof fn first_ending_is_late(
-  records: [BankRecord],
-  ended: [BankRecord],
+  chain: Chain,
+  ended: Chain,
   ending: BankRecord,
   cutoffs: Cutoffs,
 ) {
-  require stands_open(records), not was_refunded(records), ended == records + [ending]
-  require records.all(record => record.at <= cutoffs.partner)
+  require stands_open(chain), not was_refunded(chain.bank), not was_collected(chain.partner)
+  require ended.bank == chain.bank + [ending], ended.partner == chain.partner
+  require chain.bank.all(record => record.at <= cutoffs.partner)
   require not is_issue(ending), ending.at > cutoffs.partner
-  claim bank_ended_late(ended, cutoffs) or (stands_open(ended) and not was_refunded(ended))
+  claim bank_ended_late(ended.bank, cutoffs)
+    or (stands_open(ended) and not was_refunded(ended.bank))
 
-  prove was_sent_once(ended) == was_sent_once(records)
+  prove was_sent_once(ended.bank) == was_sent_once(chain.bank)
   prove every line: List<Text> {
-    if is_line(ended, line) { is_line(records, line) }
+    if is_line(ended.bank, line) { is_line(chain.bank, line) }
   }
 
   // The new record issues no reference, so it can't turn an earlier one into an ending.
-  prove every record in records { not ends(record, ended) }
+  prove every record in chain.bank { not ends(record, ended.bank) }
 }

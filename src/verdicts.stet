@@ -384,10 +384,10 @@ pub proof fn late_ending_raises_no_alarm(
 
   prove judge(chain, cutoffs).findings.has(:waiting)
   prove not judge(chain, cutoffs).findings.has(:still_collectable)
-  prove stands_open(chain.bank) and not was_refunded(chain.bank)
+  prove stands_open(chain) and not was_refunded(chain.bank)
   prove bank_issued_late(ended.bank, cutoffs) == bank_issued_late(chain.bank, cutoffs)
 
-  evidence.first_ending_is_late(chain.bank, ended.bank, ending, cutoffs)
+  evidence.first_ending_is_late(chain, ended, ending, cutoffs)
 }
 
 // The money was meant for one person and then another. It's only said to have arrived if the bank
@@ -420,8 +420,10 @@ pub proof fn wrong_recipient_is_not_vouched_for(
   prove orders.has(orders[0]) and chain.partner.any(record => evidence.quotes_for(record, payout))
   if judge(chain, cutoffs).is_delivered() {
     prove not bank_missed_payout(chain)
-    if stands_open(chain.bank) {
-      prove not evidence.was_paid_on_replaced_order(chain)
+    if evidence.was_paid_on_replaced_order(chain) {
+      prove not stands_open(chain) and not evidence.stands_cancelled(chain)
+      prove chain.bank.any(record => evidence.completes(record, chain) and record.at >= reissue.at)
+    } else {
       prove orders.any(record => {
         record.bank_ref is some(order) and not evidence.was_replaced(chain.bank, order)
       })
@@ -453,7 +455,7 @@ spec fn heading_if_unpaid(chain: Chain, cutoffs: Cutoffs) -> Finding {
   if chain.bank.is_empty() {
     if partner_started_late(chain.partner, cutoffs) { :too_early } else { :unknown_to_bank }
   } else if is_ready(chain.partner) or bank_issued_late(chain.bank, cutoffs) {
-    if stands_open(chain.bank) {
+    if stands_open(chain) {
       :waiting
     } else if bank_ended_late(chain.bank, cutoffs) {
       :too_early
