@@ -1373,3 +1373,55 @@ test "completing an order as it's reissued to someone else doesn't deliver it" w
       == CommandResult { exit_code: 1, stdout: "{story}\n" }
   })
 }
+
+test "a small refund doesn't settle who collected" with scenarios {
+  bank = """
+    1,2027-01-01T00:00:00Z,sent,B1,,Ana Cruz,20000,USD,56.10,PHP
+    2,2027-01-02T00:00:00Z,reissued,B1R,B1,Ben Reyes,,,,
+    3,2027-01-05T00:00:00Z,refunded,B1R,,,500,USD,,
+    4,2027-01-01T00:00:00Z,sent,B2,,Cora Lim,20000,USD,56.10,PHP
+    5,2027-01-02T00:00:00Z,reissued,B2R,B2,Dan Uy,,,,
+    6,2027-01-05T00:00:00Z,refunded,B2R,,,20000,USD,,
+    7,2027-01-01T00:00:00Z,sent,B3,,Elena Ramos,20000,USD,56.10,PHP
+    8,2027-01-02T00:00:00Z,reissued,B3R,B3,Fe Santos,,,,
+    9,2027-01-04T00:00:00Z,completed,B3R,,,,,,
+    10,2027-01-05T00:00:00Z,refunded,B3R,,,500,USD,,
+    11,2027-01-01T00:00:00Z,sent,B4,,Gina Tan,20000,USD,56.10,PHP
+    12,2027-01-02T00:00:00Z,reissued,B4R,B4,Hugo Diaz,,,,
+    13,2027-01-04T00:00:00Z,completed,B4,,,,,,
+    14,2027-01-05T00:00:00Z,refunded,B4R,,,500,USD,,
+    """
+  partner = """
+    1,2027-01-01T01:00:00Z,received,P1,,B1,,
+    2,2027-01-03T00:00:00Z,paid,P1,,,1122000,PHP
+    3,2027-01-01T01:00:00Z,received,P2,,B2,,
+    4,2027-01-03T00:00:00Z,paid,P2,,,1122000,PHP
+    5,2027-01-01T01:00:00Z,received,P3,,B3,,
+    6,2027-01-03T00:00:00Z,paid,P3,,,1122000,PHP
+    7,2027-01-01T01:00:00Z,received,P4,,B4,,
+    8,2027-01-03T00:00:00Z,paid,P4,,,1122000,PHP
+    """
+  agreed = """
+    1,P1,partner,1122000,PHP
+    2,P2,partner,1122000,PHP
+    3,P3,bank,1122000,PHP
+    4,P4,partner,1122000,PHP
+    """
+  report = """
+    4 remittances: 0 delivered, 0 refunded, 2 closed, 0 pending, 2 to act on
+
+    Refunded and collected (2)
+      Ben Reyes (bank B1, B1R; partner P1)
+        The sender got USD 5.00 back, and the family collected PHP 11,220.00.
+      Hugo Diaz (bank B4, B4R; partner P4)
+        The sender got USD 5.00 back, and the family collected PHP 11,220.00.
+
+    Between the firms
+           Paid out  Held back    Written off  Wired by bank      Bank owes
+      PHP 44,880.00   PHP 0.00  PHP 33,660.00       PHP 0.00  PHP 11,220.00
+
+    Net amount owed
+      The bank owes the partner PHP 11,220.00.
+    """
+  expect_report(bank, partner, report, exit_code: 1, agreed: agreed, cutoffs: january_11)
+}
