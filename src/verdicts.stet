@@ -55,6 +55,14 @@ pub type Obligation {
     @endings.promise is some(promise) and evidence.is_plain_double_loss(@chain, promise)
   }
 
+  // If the wrong person may have the cash, it stays listed until the bank has completed an order
+  // that stands, or the sender has it all back.
+  claim if evidence.may_have_paid_wrong_person(@chain) and @findings.is_empty() {
+    @chain.bank.any(record => evidence.confirms(record, @chain.bank))
+      or (@endings.promise is some(promise)
+        and cash_refunded(@chain.bank, promise.sent.currency) >= promise.sent.units)
+  }
+
 // The chain as the firms' files have it.
 pub fn Obligation.recorded(self) -> read Chain {
   if @before_reversals is some(chain) { chain.value } else { @chain }
