@@ -22,6 +22,7 @@ Here and below, a payout or a refund is what the reversals that count have left 
 12. Grace never makes a remittance delivered, refunded or closed, and changes no amount between the firms.
 13. Once both cutoffs have reached the end of its grace, a remittance is reported exactly as it is without `--grace`.
 14. No agreement hides a transfer that was collected, and refunded more than was sent.
+15. One paid on a replaced order, whose recipient has changed, is never delivered or closed, unless the bank has completed an unreplaced order or the sender has it all back.
 
 ## Other rules
 - Only references link records, and they're compared exactly, apart from spaces around them, including no-break ones. A like name, amount or date never does.
@@ -60,6 +61,7 @@ Here and below, a payout or a refund is what the reversals that count have left 
 - None of them counts if a cancelled payout stands, or if they come to more than would be held back in any currency. The remittance then needs action, even if it would have been delivered or refunded. The cancelled payout is named first, or else the first such currency alphabetically.
 - A remittance is closed if it has agreements that count and nothing is still held back, the family has at least the promise in the promised currency or the sender has back at least what they sent (or it's unknown to the bank), and it isn't under "Could still be paid again" or "Collected, but cancelled or reissued by the bank". Any other keeps all its findings, so a later record can reopen one.
 - A remittance whose promise is unclear isn't closed, unless it's unknown to the bank. One on which more was reversed than was paid or refunded is never closed, even then. Either's agreements still count if they fit.
+- Where a payout was on a replaced order and the recipient has changed, the cash paid doesn't show that the family has the promise, unless the bank's last word, apart from refunds, is a completion that counts. Without one, it's closed only if the sender has it all back.
 - One under "Refunded and collected" is never closed if it's also contradictory or paid in the wrong currency, if its refunds come to more than was sent, or if any of them is in another currency. Its agreements still count if they fit.
 - For closing, what the sender sent is the promise's amount, in its currency. A chain with no bank record that's still too early to tell isn't closed, though its agreements count.
 - A remittance's grace ends `--grace` hours after its latest record from either firm, even a reversal or one that changes nothing. Agreements have no time, so they don't extend it. An end after the year 9999 is written as that year's last moment.

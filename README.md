@@ -68,7 +68,7 @@ An **agreement** says that one firm bears some of a remittance's held-back cash.
 
 A remittance is **closed**, and under no heading, once all of these are true:
 - It has agreements that count, and none of its cash is still held back.
-- The family has at least the promise, or the sender has back at least what they sent, or it's "Unknown to the bank". The first two need a clear promise.
+- The family has at least the promise, or the sender has back at least what they sent, or it's "Unknown to the bank". The first two need a clear promise. If a payout was on a replaced order and the recipient has changed, the family only counts as having it if the bank's last word, apart from refunds, is that an unreplaced order is completed.
 - It isn't under "Could still be paid again" or "Collected, but cancelled or reissued by the bank".
 - No more was reversed than was paid or refunded.
 - If it's under "Refunded and collected", it isn't also under "Records that contradict each other" or "Paid in the wrong currency", and its refunds are all in the currency that was sent, and come to no more than was sent.
@@ -126,6 +126,7 @@ A *chain* is all of one remittance's records, and a *finding* is a heading that 
 - They're found not to fit exactly when a cancelled payout stands, or they come to more than is held back in some currency. Which sentence the report gives is only tested.
 - It's closed exactly when the five conditions above hold. Otherwise it keeps all its findings.
 - One that was refunded and collected keeps that finding if it isn't consistent, if any of its cash is in the wrong currency, or if more was refunded than was sent.
+- One that was paid on a replaced order, and whose bank rows name more than one recipient, is never delivered or closed, unless the bank has completed an unreplaced order or the sender has back all that they sent.
 - No agreement makes a remittance delivered or refunded, or takes a finding off one whose family and sender are both still short, unless it's unknown to the bank.
 
 **Proved of grace.** The "Still settling" section and the summary's counts are only tested:

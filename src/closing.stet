@@ -4,7 +4,7 @@ import ./agreements { Agreement, cash_agreed }
 import ./endings { Endings }
 import ./evidence {
   cash_paid, cash_refunded, has_stray_reversal, is_plain_double_loss, is_too_little,
-  was_refunded_and_collected,
+  may_have_paid_wrong_person, stands_completed, was_refunded_and_collected,
 }
 import ./money { Currency, is_all_in }
 import ./verdicts { Obligation }
@@ -47,11 +47,14 @@ pub spec fn hides_nothing(agreed: Obligation, judged: Obligation) -> Bool {
       or judged.findings.all(finding => agreed.findings.has(finding)))
 }
 
-// The family has at least the promise, or the sender has back at least what they sent.
+// The family has at least the promise, or the sender has back at least what they sent. Cash that
+// the wrong person may have is only the family's on the bank's word.
 pub spec fn is_someone_whole(obligation: Obligation) -> Bool {
+  chain = obligation.chain
+  is_cash_theirs = not may_have_paid_wrong_person(chain) or stands_completed(chain)
   obligation.endings.promise is some(promise)
-    and (not is_too_little(cash_paid(obligation.chain.partner, promise.rate.to), promise)
-      or cash_refunded(obligation.chain.bank, promise.sent.currency) >= promise.sent.units)
+    and ((is_cash_theirs and not is_too_little(cash_paid(chain.partner, promise.rate.to), promise))
+      or cash_refunded(chain.bank, promise.sent.currency) >= promise.sent.units)
 }
 
 pub spec fn fit(rows: [Agreement], endings: Endings) -> Bool {
@@ -125,6 +128,7 @@ fn may_hide_refund(endings: Endings) -> Bool {
 // With no clear promise, nothing shows that the family or the sender has enough.
 fn is_anyone_made_whole(endings: Endings) -> Bool {
   promise = endings.promise else return false
-  money.total(endings.payouts, promise.rate.to) >= promise.least
+  reached_family = not endings.is_collector_in_doubt or endings.standing is :completed
+  (reached_family and money.total(endings.payouts, promise.rate.to) >= promise.least)
     or money.total(endings.refunds, promise.sent.currency) >= promise.sent.units
 }

@@ -88,6 +88,25 @@ test "cash that's held back in any currency keeps a case open" {
   expect agreed_on([sent()], partner, [rows[each(0, 1)]]).findings == [:paid_twice, :wrong_currency]
 }
 
+test "cash on a former recipient's order is only the family's while a completion stands" {
+  (last_word, cents, is_closed) = each(
+    (by_bank(8, "B2", :amended(none)), 1, true),
+    (by_bank(8, "B2", :cancelled), 99, false),
+    (by_bank(8, "B2", :cancelled), 100, true),
+    (by_bank(7, "B3", :reissued("B2", none)), 99, false),
+  )
+  bank = [
+    BankRecord { ..sent(), recipient: "Ana" },
+    BankRecord { ..by_bank(2, "B2", :reissued("B1", none)), recipient: "Ben" },
+    by_bank(7, "B2", :completed),
+    last_word,
+    by_bank(9, "B2", :refunded(usd(cents))),
+  ]
+  obligation = agreed_on(bank, [paid(php(5000))], [bears(:partner, php(5000))])
+  expect obligation.is_closed() == is_closed
+  expect is_closed or obligation.findings == [:refunded_and_collected]
+}
+
 test "a later record reopens a case, with all its findings" {
   rows = [bears(:bank, php(1))]
   payout = paid(php(5001))

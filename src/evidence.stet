@@ -283,6 +283,11 @@ pub spec fn stands_open(chain: Chain) -> Bool {
   }
 }
 
+// The bank's last word is a completion that counts.
+pub spec fn stands_completed(chain: Chain) -> Bool {
+  not chain.bank.is_empty() and not stands_cancelled(chain) and not stands_open(chain)
+}
+
 pub spec fn was_reissued_since_payout(chain: Chain) -> Bool {
   was_collected(chain.partner) and any reissue in chain.bank {
     reissue.event is :reissued(_, _)

@@ -49,6 +49,7 @@ pub type Obligation {
   }
   claim @findings.has(:agreement_misfit)
     == (not @agreements.is_empty() and not closing.fit(@agreements, @endings))
+  claim if @findings.has(:unknown_to_bank) { @chain.bank.is_empty() }
 
   // Money that went out at both ends is reported as that, unless it's a plain double loss.
   claim if was_refunded_and_collected(@chain) and not @findings.has(:refunded_and_collected) {
