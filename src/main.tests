@@ -1425,3 +1425,72 @@ test "a small refund doesn't settle who collected" with scenarios {
     """
   expect_report(bank, partner, report, exit_code: 1, agreed: agreed, cutoffs: january_11)
 }
+
+test "a top-up on the old order doesn't lift the warning about a reissue" with scenarios {
+  bank = """
+    1,2027-01-01T00:00:00Z,sent,B1,,Ana Cruz,20000,USD,56.10,PHP
+    2,2027-01-03T00:00:00Z,reissued,B1R,B1,,,,,
+    3,2027-01-01T00:00:00Z,sent,B2,,Cora Lim,20000,USD,56.10,PHP
+    4,2027-01-03T00:00:00Z,reissued,B2R,B2,,,,,
+    5,2027-01-01T00:00:00Z,sent,B3,,Elena Ramos,20000,USD,56.10,PHP
+    6,2027-01-03T00:00:00Z,reissued,B3R,B3,,,,,
+    7,2027-01-05T00:00:00Z,completed,B3R,,,,,,
+    """
+  partner = """
+    1,2027-01-01T01:00:00Z,received,P1,,B1,,
+    2,2027-01-02T00:00:00Z,paid,P1,,,1100000,PHP
+    3,2027-01-04T00:00:00Z,paid,P1,,,22000,PHP
+    4,2027-01-01T01:00:00Z,received,P2,,B2,,
+    5,2027-01-02T00:00:00Z,paid,P2,,,1100000,PHP
+    6,2027-01-04T00:00:00Z,paid,P2,,B2R,22000,PHP
+    7,2027-01-01T01:00:00Z,received,P3,,B3,,
+    8,2027-01-02T00:00:00Z,paid,P3,,,1100000,PHP
+    9,2027-01-04T00:00:00Z,paid,P3,,,22000,PHP
+    """
+  report = """
+    3 remittances: 2 delivered, 0 refunded, 0 pending, 1 to act on
+
+    Collected, but cancelled or reissued by the bank (1)
+      Ana Cruz (bank B1, B1R; partner P1)
+        PHP 11,220.00 was collected, but the bank has reissued it since.
+
+    Between the firms
+           Paid out  Held back  Wired by bank      Bank owes
+      PHP 33,660.00   PHP 0.00       PHP 0.00  PHP 33,660.00
+
+    Net amount owed
+      The bank owes the partner PHP 33,660.00.
+    """
+  expect_report(bank, partner, report, exit_code: 1, cutoffs: january_11)
+}
+
+test "a top-up on the old order doesn't let grace put off a reissue" with scenarios {
+  bank = """
+    1,2027-01-01T00:00:00Z,sent,B1,,Ana Cruz,20000,USD,56.10,PHP
+    2,2027-01-03T00:00:00Z,reissued,B1R,B1,,,,,
+    """
+  partner = """
+    1,2027-01-01T01:00:00Z,received,P1,,B1,,
+    2,2027-01-02T00:00:00Z,paid,P1,,,1100000,PHP
+    3,2027-01-04T00:00:00Z,paid,P1,,,1000,PHP
+    """
+  report = """
+    1 remittance: 0 delivered, 0 refunded, 0 pending, 1 to act on
+
+    Short payouts (1)
+      Ana Cruz (bank B1, B1R; partner P1)
+        Promised PHP 11,220.00 for USD 200.00, paid PHP 11,010.00: PHP 210.00 short.
+
+    Collected, but cancelled or reissued by the bank (1)
+      Ana Cruz (bank B1, B1R; partner P1)
+        PHP 11,010.00 was collected, but the bank has reissued it since.
+
+    Between the firms
+           Paid out  Held back  Wired by bank      Bank owes
+      PHP 11,010.00   PHP 0.00       PHP 0.00  PHP 11,010.00
+
+    Net amount owed
+      The bank owes the partner PHP 11,010.00.
+    """
+  expect_report(bank, partner, report, exit_code: 1, options: "--grace 720", cutoffs: january_11)
+}
