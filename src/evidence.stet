@@ -309,16 +309,16 @@ pub spec fn quotes_for(record: PartnerRecord, payout: PartnerRecord) -> Bool {
   record.bank_ref is not none and record.ref == payout.ref and record.at <= payout.at
 }
 
-pub spec fn was_paid_on_replaced_order(chain: Chain) -> Bool {
-  any payout in chain.partner {
-    payout.event is :paid(_)
-      and chain.partner.any(record => quotes_for(record, payout))
-      and every record in chain.partner {
-        if quotes_for(record, payout) and record.bank_ref is some(order) {
-          was_replaced(chain.bank, order)
-        }
-      }
+pub spec fn is_on_replaced_order(payout: PartnerRecord, chain: Chain) -> Bool {
+  chain.partner.any(record => quotes_for(record, payout)) and every record in chain.partner {
+    if quotes_for(record, payout) and record.bank_ref is some(order) {
+      was_replaced(chain.bank, order)
+    }
   }
+}
+
+pub spec fn was_paid_on_replaced_order(chain: Chain) -> Bool {
+  chain.partner.any(record => record.event is :paid(_) and is_on_replaced_order(record, chain))
 }
 
 pub spec fn was_renamed(records: [BankRecord]) -> Bool {

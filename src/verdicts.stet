@@ -440,6 +440,26 @@ pub proof fn wrong_recipient_is_not_vouched_for(
   }
 }
 
+// The bank put out a new order after cash had gone out, so the family could be paid again. That's
+// urgent until the bank ends the remittance, or a payout may have used the new order up.
+pub proof fn live_reissue_stays_listed(
+  chain: Chain,
+  cutoffs: Cutoffs,
+  payout: PartnerRecord,
+  reissue: BankRecord,
+) {
+  require chain.partner.has(payout), payout.event is :paid(_)
+  require chain.bank.has(reissue), reissue.event is :reissued(_, _), payout.at <= reissue.at
+  require not was_refunded(chain.bank)
+  require chain.bank.all(record => record.event is not :completed or record.at < reissue.at)
+
+  claim judge(chain, cutoffs).findings.has(:payout_overlooked) or any later in chain.partner {
+    later.event is :paid(_)
+      and later.at > reissue.at
+      and not evidence.is_on_replaced_order(later, chain)
+  }
+}
+
 // The plainest remittance, written out, so that no slip in what "sound" means can rule them all
 // out.
 pub proof fn plain_payout_is_delivered(chain: Chain, cutoffs: Cutoffs, promise: Promise) {
