@@ -42,8 +42,8 @@ Here and below, a payout or a refund is what the reversals that count have left 
 - Payouts add up, so a top-up cures a short payout. Too much in one payout is "overpaid", and in several it's a double payment.
 - A partner's reference can be collected on until the partner pays, cancels or replaces it. One that's left after money has moved, or a second one, is reported.
 - If the partner opens and closes a reference at one moment, the closing comes last. So one that it cancels and takes in again at one moment, or reissues in a loop, isn't reported as payable after a refund.
-- A payout on a remittance that the bank has cancelled, or has reissued at that moment or since, is reported until the bank marks it completed.
-- So is a payout on a replaced order, if the chain's bank rows hold more than one recipient name, compared exactly. It's on one if the rows under its own partner reference, up to and including its moment, quote at least one bank reference, and the bank has replaced every one that they quote, before the payout or after. A refund, or a completion that counts since the last reissue, takes it off that heading. The charge doesn't change.
+- A payout on a remittance that the bank has cancelled, or has reissued at that moment or since, is reported until the bank marks it completed or refunds it. A payout after the last reissue also lifts the warning about a reissue, but only if it isn't on a replaced order.
+- A payout on a replaced order is reported too, if the chain's bank rows hold more than one recipient name, compared exactly. It's on one if the rows under its own partner reference, up to and including its moment, quote at least one bank reference, and the bank has replaced every one that they quote, before the payout or after. A refund, or a completion that counts since the last reissue, takes it off that heading. The charge doesn't change.
 - Where a payout was on a replaced order and the recipient has changed, a completion under a reference that a reissue has replaced doesn't count, even against a cancellation.
 - Cancelling a reference that a reissue has replaced doesn't cancel the remittance. Nor does any cancellation count in a chain whose reissues don't run in one line from one `sent`, which is reported as contradictory.
 - A chain's records contradict each other if it hasn't exactly one `sent`, if the bank uses a reference before issuing it, if the bank's reissues fork, loop, reuse a reference or follow a refund, if it has two sets of terms at one moment (even if later ones replace both), or if it's paid before it's sent.

@@ -190,9 +190,16 @@ fn last_opened(records: [PartnerRecord]) -> Map<Text, Moment> {
 fn is_reissued_since_payout(chain: Chain) -> Bool {
   claim result == was_reissued_since_payout(chain)
 
-  payouts = chain.partner.filter(record => record.event is :paid(_))
-  paid = payouts.map(record => record.at).max() else return false
-  chain.bank.any(record => record.event is :reissued(_, _) and record.at >= paid)
+  reissued = last_time(chain.bank, record => record.event is :reissued(_, _)) else return false
+  if not chain.partner.any(record => record.event is :paid(_) and record.at <= reissued) {
+    return false
+  }
+
+  // A top-up on an old order leaves the new one to be paid in full.
+  quotes = Quotes.of(chain)
+  chain.partner.all(record => {
+    record.event is not :paid(_) or record.at <= reissued or quotes.are_all_replaced(record)
+  })
 }
 
 fn is_renamed(records: [BankRecord]) -> Bool {
@@ -202,20 +209,30 @@ fn is_renamed(records: [BankRecord]) -> Bool {
   records.any(record => record.recipient is not none and record.recipient != named.recipient)
 }
 
-// By the time of a payout, its reference had quoted the bank's orders, but only replaced ones.
 fn is_paid_on_replaced_order(chain: Chain) -> Bool {
   claim result == was_paid_on_replaced_order(chain)
 
+  quotes = Quotes.of(chain)
+  chain.partner.any(record => record.event is :paid(_) and quotes.are_all_replaced(record))
+}
+
+// When each of the partner's references first quoted an order, and first quoted an unreplaced one.
+data Quotes { of_any: Map<Text, Moment>, of_unreplaced: Map<Text, Moment> }
+
+fn Quotes.of(chain: Chain) -> Quotes {
+  claim every payout in chain.partner {
+    result.are_all_replaced(payout) == evidence.is_on_replaced_order(payout, chain)
+  }
+
   replaced = terms.replacements(chain.bank)
   quotes = chain.partner.filter(record => record.bank_ref is not none)
-  quoted_any = first_times(quotes)
-  quoted_unreplaced =
-    first_times(quotes.filter(record => record.bank_ref is some(order) and not replaced.has(order)))
-  chain.partner.any(record => {
-    record.event is :paid(_)
-      and record.follows(quoted_any)
-      and not record.follows(quoted_unreplaced)
-  })
+  unreplaced = quotes.filter(record => record.bank_ref is some(order) and not replaced.has(order))
+  Quotes { of_any: first_times(quotes), of_unreplaced: first_times(unreplaced) }
+}
+
+// By the time of the payout, its reference had quoted the bank's orders, but only replaced ones.
+fn Quotes.are_all_replaced(self, payout: PartnerRecord) -> Bool {
+  payout.follows(@of_any) and not payout.follows(@of_unreplaced)
 }
 
 fn unanswered(

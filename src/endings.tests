@@ -61,6 +61,16 @@ test "a reissue that a later payout answers isn't outstanding" {
   ).is_reissued_since_payout
 }
 
+test "only a payout after the last reissue, and not on a replaced order, answers it" {
+  reissues = [by_bank(3, "B2", :reissued("B1", none)), by_bank(6, "B3", :reissued("B2", none))]
+  (at, order) = (each(6, 7), each("B1", "B2", "B3"))
+  top_up = by_partner(at, "P2", :paid(php(500)), order)
+  partner = [by_partner(each(2, 4, 8), "P1", :paid(php(4500)), "B1"), top_up]
+  was_paid_first = partner.any(payout => payout.at <= hour(6))
+  is_answered = at == 7 and order == "B3"
+  expect endings(reissues, partner).is_reissued_since_payout == (was_paid_first and not is_answered)
+}
+
 test "a record at the other firm's cutoff should have been answered" {
   at = each(10, 11)
   late = endings(

@@ -288,10 +288,16 @@ pub spec fn stands_completed(chain: Chain) -> Bool {
   not chain.bank.is_empty() and not stands_cancelled(chain) and not stands_open(chain)
 }
 
+// The bank reissued it at or after a payout, and any payout since was on a replaced order.
 pub spec fn was_reissued_since_payout(chain: Chain) -> Bool {
-  was_collected(chain.partner) and any reissue in chain.bank {
+  any reissue in chain.bank {
     reissue.event is :reissued(_, _)
-      and chain.partner.all(record => record.event is not :paid(_) or record.at <= reissue.at)
+      and chain.partner.any(record => record.event is :paid(_) and record.at <= reissue.at)
+      and every record in chain.partner {
+        if record.event is :paid(_) and record.at > reissue.at {
+          is_on_replaced_order(record, chain)
+        }
+      }
   }
 }
 
