@@ -376,6 +376,18 @@ pub proof fn stranded_money_stays_listed(chain: Chain, cutoffs: Cutoffs) {
   prove not partner_cancelled_late(chain.partner, cutoffs)
 }
 
+// Nothing that the partner writes after the bank's cutoff makes that refund any less overdue. Only
+// having the money ready for the family again takes it off the heading.
+pub proof fn overdue_refund_is_never_excused(chain: Chain, cutoffs: Cutoffs) {
+  spec in_time = chain.partner.filter(record => record.at <= cutoffs.bank)
+
+  require not chain.bank.is_empty(), not bank_issued_late(chain.bank, cutoffs)
+  require not was_refunded(chain.bank), not was_collected(chain.partner)
+  require not in_time.is_empty(), not is_ready(in_time)
+
+  claim judge(chain, cutoffs).findings.has(:neither) or is_ready(chain.partner)
+}
+
 // A family was simply waiting when the partner's files ended, and may have collected since. However
 // the bank then ends the remittance, nobody is told to act on the partner's silence.
 pub proof fn late_ending_raises_no_alarm(
