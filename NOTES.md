@@ -29,8 +29,8 @@ Here and below, a payout or a refund is what the reversals that count have left 
 - The partner may quote a reference that the bank never issued, beside one that it did. If P1 was received for B1 and paid for an unknown B999, then B1 is delivered.
 - A record after its own file's cutoff stops the run. Skipping it could hide a payout.
 - A cutoff only explains a missing record. It never excuses a wrong payout, or one that's beside a refund. There's no grace period before it without `--grace`.
-- A cancellation after the bank's cutoff doesn't excuse a missing refund if the partner had already closed that reference by the cutoff.
-- If the bank marked it completed and the partner cancels it unpaid after the bank's cutoff, it's too early to tell, since the bank's next file may have the refund.
+- A cancellation after the bank's cutoff doesn't excuse a missing refund if the partner had closed that reference by the cutoff, and hasn't opened it since. If its rows up to the cutoff show at least one reference, and all of them closed, no later cancellation does, even under a new reference.
+- If the bank marked it completed and the partner cancels it unpaid after the bank's cutoff, it's too early to tell, since the bank's next file may have the refund. The line above applies here too.
 - The partner is given time to answer the bank's ending only if the first ending that still stands is after its cutoff. A reissue undoes an earlier completion or cancellation.
 - A payout after the bank's cutoff counts as delivered if the bank's records so far agree with it.
 - A remittance with no payout and no refund is "waiting" if the bank wants it paid and the partner has it ready, or if it was issued after the partner's cutoff. Otherwise it's "neither", even if the bank marked it completed. The wait is counted from the first sending.

@@ -120,7 +120,7 @@ A *chain* is all of one remittance's records, and a *finding* is a heading that 
 - If its payouts are all in the promised currency, they're found short, or too much, exactly when their sum is a whole unit or more away from the promise.
 - Each of the other findings is made just when the records show it. All findings but "waiting" and "too early to tell" need action.
 - If the bank has a record of it and the partner has paid, the cutoffs change none of its findings. If no record is after the other firm's cutoff, it isn't "too early to tell".
-- If the partner had closed all its references by the bank's cutoff, an unpaid and unrefunded remittance stays under "neither" however often they're cancelled or amended later, unless the bank issued it after the partner's cutoff.
+- If the partner had closed all its references by the bank's cutoff, an unpaid and unrefunded remittance stays under "neither" however often they're cancelled or amended later, unless the bank issued it after the partner's cutoff. If it had at least one by then, that holds whatever else the partner writes, under any reference, so long as nothing is left to collect.
 - If a family was only waiting at the partner's cutoff, then the bank's next completion, cancellation or refund doesn't put it under "neither" or "could still be paid again".
 
 **Proved of a remittance's agreements.** Finding the rows that belong to it is only tested:

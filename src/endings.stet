@@ -21,7 +21,7 @@ pub data Unanswered {
   issue: Bool,                 // the bank sent or reissued it
   bank_ending: Bool,           // the bank first cancelled, refunded or completed it
   partner_start: Bool,         // the partner first recorded it
-  partner_cancellation: Bool,  // the partner cancelled a reference that wasn't closed yet
+  partner_cancellation: Bool,  // the partner cancelled it, and hadn't stopped it by the cutoff
 }
 
 pub data Endings {
@@ -252,15 +252,26 @@ fn unanswered(
   })
 
   prove every record in chain.bank { endings.has(record) == evidence.ends(record, chain.bank) }
+  is_cancelled_late = chain.partner.any(record => {
+    record.event is :cancelled
+      and record.at > cutoffs.bank
+      and not (closed.get(record.ref) is some(since) and since <= cutoffs.bank)
+  })
+
   Unanswered {
     issue: chain.bank.any(record => record.is_issue() and record.at > cutoffs.partner),
     bank_ending: not endings.is_empty() and endings.all(record => record.at > cutoffs.partner),
     partner_start: not chain.partner.is_empty()
       and chain.partner.all(record => record.at > cutoffs.bank),
-    partner_cancellation: chain.partner.any(record => {
-      record.event is :cancelled
-        and record.at > cutoffs.bank
-        and not (closed.get(record.ref) is some(since) and since <= cutoffs.bank)
-    }),
+    partner_cancellation: is_cancelled_late and not is_stopped_by(cutoffs.bank, chain.partner),
   }
+}
+
+// This leaves out the later records, since one of them may have reopened a reference.
+fn is_stopped_by(moment: Moment, records: [PartnerRecord]) -> Bool {
+  claim result == evidence.was_stopped_by(moment, records)
+
+  so_far = records.filter(record => record.at <= moment)
+  closed = closed_since(so_far)
+  not so_far.is_empty() and so_far.all(record => closed.has(record.ref))
 }

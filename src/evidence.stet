@@ -375,6 +375,12 @@ pub spec fn is_ready_twice(records: [PartnerRecord]) -> Bool {
   }
 }
 
+// The rows up to that moment show at least one reference, and all of them closed.
+pub spec fn was_stopped_by(moment: Moment, records: [PartnerRecord]) -> Bool {
+  so_far = records.filter(record => record.at <= moment)
+  not so_far.is_empty() and not is_ready(so_far)
+}
+
 // In these four, "late" is after the other firm's cutoff, so that its files can't answer yet.
 pub spec fn bank_issued_late(records: [BankRecord], cutoffs: Cutoffs) -> Bool {
   records.any(record => is_issue(record) and record.at > cutoffs.partner)
@@ -389,9 +395,10 @@ pub spec fn partner_started_late(records: [PartnerRecord], cutoffs: Cutoffs) -> 
   not records.is_empty() and records.all(record => record.at > cutoffs.bank)
 }
 
-// Cancelling a reference that was already closed at the cutoff tells the bank nothing new.
+// Cancelling a reference that was already closed at the cutoff tells the bank nothing new. Nor does
+// any cancellation, if they all were.
 pub spec fn partner_cancelled_late(records: [PartnerRecord], cutoffs: Cutoffs) -> Bool {
-  any record in records {
+  not was_stopped_by(cutoffs.bank, records) and any record in records {
     record.event is :cancelled and record.at > cutoffs.bank and every other in records {
       if closes_for_good(other, record.ref, records) { other.at > cutoffs.bank }
     }

@@ -79,7 +79,7 @@ test "a family is waiting only if the partner has the money ready, or may have" 
 
 test "an answer that may be in the other firm's next file isn't missing yet" {
   expect found([], [received(), stopped(11)]) == [:too_early]
-  expect found([], [stopped(4), received(each(5, 11)), stopped(12)]) == [:too_early]
+  expect found([], [stopped(4), received(each(5, 10)), stopped(12)]) == [:too_early]
   expect found([cancelled(11)], [received()]) == [:too_early]
   expect found([refunded(100, 11)], [received()]) == [:too_early]
   expect judged([], [paid(5000, 11)]).findings == [:too_early]
@@ -92,6 +92,18 @@ test "a late cancellation of a dead reference doesn't excuse a missing refund" {
   replaced = by_partner(3, "P2", :reissued("P1"))
   expect found([], [received(), replaced, by_partner(4, "P2", :cancelled), stopped(11)])
     == [:neither]
+}
+
+test "once every reference was closed by the cutoff, no later cancellation excuses the refund" {
+  ref = each("P1", "P2")
+  again = by_partner(11, ref, :received, "B1")
+  stopped_again = by_partner(each(11, 12), ref, :cancelled)
+  expect found([], [stopped(each(4, 10)), again, stopped_again]) == [:neither]
+  expect found([], [stopped(4), again]) == [:waiting]
+  expect found(
+    [],
+    [by_partner(2, "P2", :received, "B1"), stopped(4), by_partner(11, "P2", :cancelled)],
+  ) == [:too_early]
 }
 
 test "a completion that a reissue has undone doesn't make a late ending overdue" {
