@@ -4,6 +4,9 @@ pub table Fate      | heading: Str {
   delivered         | ""
   refunded          | ""
   both              | "Refunded and collected"
+  refunded_twice    | "Refunded and collected"
+  amended_then_both | "Refunded and collected"
+  old_order_and_fee | "Refunded and collected"
   neither           | "Neither refunded nor collected"
   paid_twice        | "Double payments"
   paid_short        | "Short payouts"
@@ -14,6 +17,8 @@ pub table Fate      | heading: Str {
   left_ready        | "Could still be paid again"
   cancelled_unaware | "Collected, but cancelled or reissued by the bank"
   paid_old_order    | "Collected, but cancelled or reissued by the bank"
+  completed_old     | "Collected, but cancelled or reissued by the bank"
+  topped_up_old     | "Collected, but cancelled or reissued by the bank"
   amended_late      | "Records that contradict each other"
   amended_at_payout | "Records that contradict each other"
   payout_cancelled  | "Records that contradict each other"
@@ -71,6 +76,11 @@ fn World.payday_bank_row(edit self, row: Str) {
   @quiet_hours = min(@quiet_hours, 33)
 }
 
+fn World.top_up(edit self, ref: Str, dong: Int) {
+  @partner.push("{@partner.size},2027-01-06T13:00:00+08:00,paid,{ref},,,{dong},VND")
+  @quiet_hours = min(@quiet_hours, 31)
+}
+
 fn World.cancel_payout(edit self, ref: Str) {
   @partner.push("{@partner.size},2027-01-06T12:00:00+08:00,cancelled,{ref},,,,")
   @quiet_hours = min(@quiet_hours, 32)
@@ -126,7 +136,7 @@ fn World.add(edit self, number: Int, plan: Plan, grace: Int?) {
     @bank_row("amended,{ours},,,{dollars}00,USD,25100,VND")
   }
 
-  if plan.fate is :refunded | :both | :left_ready | :refunded_short {
+  if plan.fate is :refunded | :both | :refunded_twice | :left_ready | :refunded_short {
     cents = dollars * 100 - if plan.fate is :refunded_short { 1 } else { 0 }
     refund = "refunded,{ours},,,{cents},USD,,"
 
@@ -138,6 +148,15 @@ fn World.add(edit self, number: Int, plan: Plan, grace: Int?) {
   if plan.fate is :refunded | :neither | :refunded_short { @partner_row("cancelled,{theirs},,,,") }
   if plan.fate is :delivered | :both | :paid_twice | :cancelled_unaware | :amended_late {
     @pay(theirs, dong)
+  }
+
+  if plan.fate is :refunded_twice | :amended_then_both {
+    @pay(theirs, dong)
+    @late_bank_row("refunded,{ours},,,{dollars}00,USD,,")
+  }
+
+  if plan.fate is :amended_then_both {
+    @payday_bank_row("amended,{ours},,,{dollars}00,USD,20000,VND")
   }
 
   if plan.fate is :amended_at_payout {
@@ -163,10 +182,22 @@ fn World.add(edit self, number: Int, plan: Plan, grace: Int?) {
   }
 
   // The partner hears of the latest order, but not that it then went to someone else.
-  if plan.fate is :paid_old_order {
+  is_renamed = plan.fate is :paid_old_order | :completed_old | :old_order_and_fee
+  if is_renamed {
     @partner_row("amended,{theirs},,{ours},,")
     @bank_row("reissued,{number}-last,{ours},family{number}b,,,,")
     @pay(theirs, dong)
+  }
+
+  if plan.fate is :completed_old { @payday_bank_row("completed,{ours},,,,,,") }
+  if plan.fate is :old_order_and_fee { @payday_bank_row("refunded,{number}-last,,,5,USD,,") }
+
+  // The bank answers a short payout with a new order, and the partner with a top-up on the old one.
+  if plan.fate is :topped_up_old {
+    @partner_row("amended,{theirs},,{ours},,")
+    @pay(theirs, dong - 1)
+    @payday_bank_row("reissued,{number}-last,{ours},,,,,")
+    @top_up(theirs, 1)
   }
 
   if plan.fate is :paid_twice { @pay("{number + 1}-0", dong) }
@@ -178,7 +209,9 @@ fn World.add(edit self, number: Int, plan: Plan, grace: Int?) {
 
   @dong_owed += match plan.fate {
     :delivered | :paid_twice | :paid_over | :cancelled_unaware | :paid_old_order => dong
+    :completed_old | :topped_up_old => dong
     :paid_short => dong - 1
+    :refunded_twice | :amended_then_both | :old_order_and_fee => 0
     :refunded | :both | :neither | :waiting | :just_cancelled => 0
     :paid_in_dollars | :refunded_short | :left_ready => 0
     :amended_late | :amended_at_payout | :payout_cancelled | :reversed_too_much => 0
@@ -187,7 +220,9 @@ fn World.add(edit self, number: Int, plan: Plan, grace: Int?) {
   held_back = match plan.fate {
     :both | :paid_twice | :paid_in_dollars => dong
     :amended_late | :amended_at_payout | :payout_cancelled | :reversed_too_much => dong
+    :refunded_twice | :amended_then_both | :old_order_and_fee => dong
     :paid_over => 1
+    :completed_old | :topped_up_old => 0
     :delivered | :paid_short | :cancelled_unaware | :paid_old_order => 0
     :refunded | :neither | :waiting | :just_cancelled | :refunded_short | :left_ready => 0
   }
@@ -205,8 +240,9 @@ fn World.add(edit self, number: Int, plan: Plan, grace: Int?) {
   is_misfit = agreed > if plan.fate is :payout_cancelled { 0 } else { held_back }
   if not is_misfit and currency == "VND" { @dong_owed += agreed / 3 }
   if not is_misfit and currency == "USD" { @cents_owed += agreed / 3 }
-  may_have_too_little = plan.fate is :paid_in_dollars | :reversed_too_much
-  if not is_misfit and 0 < agreed and agreed == held_back and not may_have_too_little {
+  may_have_too_little = plan.fate is :paid_in_dollars | :reversed_too_much | :old_order_and_fee
+  may_close = not may_have_too_little and plan.fate is not :refunded_twice | :amended_then_both
+  if not is_misfit and 0 < agreed and agreed == held_back and may_close {
     @verdicts.push("closed")
     return
   }
@@ -217,8 +253,9 @@ fn World.add(edit self, number: Int, plan: Plan, grace: Int?) {
     else => "to act on"
   }
 
-  recipient = if plan.fate is :paid_old_order { "family{number}b" } else { "family{number}" }
-  can_wait = plan.fate is not :both | :left_ready | :cancelled_unaware | :paid_old_order
+  recipient = if is_renamed { "family{number}b" } else { "family{number}" }
+  can_wait = plan.fate.heading is not "Refunded and collected" | "Could still be paid again"
+    | "Collected, but cancelled or reissued by the bank"
   if verdict == "to act on" and can_wait and grace is some(hours) and hours > @quiet_hours {
     @verdicts.push("pending")
     @listed.push(("Still settling", recipient))
@@ -227,6 +264,7 @@ fn World.add(edit self, number: Int, plan: Plan, grace: Int?) {
 
   @verdicts.push(verdict)
   if not plan.fate.heading.is_empty() { @listed.push((plan.fate.heading, recipient)) }
+  if plan.fate is :amended_then_both { @listed.push((Fate.amended_late.heading, recipient)) }
   if is_misfit { @listed.push(("Agreements that don't fit", recipient)) }
 }
 

@@ -5,7 +5,7 @@ set -eu
 
 reconcile() {
   code=0
-  "$PROGRAM" --bank bank.csv --partner partner.csv --bank-cutoff 2027-01-07T00:00:00Z \
+  "$PROGRAM" --bank bank.csv --partner partner.csv --bank-cutoff "$bank_cutoff" \
     --partner-cutoff 2027-01-07T00:00:00Z "$@" > report.txt || code=$?
 }
 
@@ -18,6 +18,7 @@ start_files() {
 count=${COUNT:-100000}
 at=2027-01-05T00:00:00Z
 later=2027-01-06T00:00:00Z
+bank_cutoff=2027-01-07T00:00:00Z
 
 # Every tenth payout is a dong short.
 start_files
@@ -94,3 +95,28 @@ test "$(tail -n 1 report.txt)" = "  Closed by agreement."
 reconcile --grace 25 --history B0
 test "$code" = 0
 test "$(tail -n 1 report.txt)" = "  Still settling: Give it until 2027-01-07T01:00:00Z."
+
+# Each reissue names someone else, and each replaced order is paid a dong and marked completed. Half
+# of the payouts are top-ups, after the reissues.
+start_files
+echo "0,$at,sent,B0,,Family,100,USD,$count,VND" >> bank.csv
+seq "$count" | awk -v at=$at -v later=$later '{
+  print "r" $1 "," at ",reissued,B" $1 ",B" ($1 - 1) ",Family " $1 ",,,," >> "bank.csv"
+  print "c" $1 "," later ",completed,B" ($1 - 1) ",,,,,," >> "bank.csv"
+  print $1 "," ($1 % 2 ? at : later) ",paid,P" $1 ",,B" ($1 - 1) ",1,VND" >> "partner.csv"
+}'
+reconcile
+test "$code" = 1
+grep -q 'was collected, but the bank has reissued it since\.$' report.txt
+
+# The partner cancels many references by the bank's cutoff, and as many new ones after it.
+start_files
+echo "0,$at,sent,B0,,Family,100,USD,25000,VND" >> bank.csv
+seq "$count" | awk -v at=$at -v later=$later '{
+  print "p" $1 "," at ",cancelled,P" $1 ",,B0,," >> "partner.csv"
+  print "q" $1 "," later ",cancelled,Q" $1 ",,B0,," >> "partner.csv"
+}'
+bank_cutoff=$at
+reconcile
+test "$code" = 1
+grep -q '^Neither refunded nor collected (1)$' report.txt
