@@ -1,15 +1,13 @@
 # Notes
 
 ## Open questions
-These were decided here, and each is the owner's to change.
-
-1. **Should grace put off a remittance that was both refunded and collected?** No: it keeps all its headings, and needs action. The ticket for `--grace` doesn't list it among its two exceptions, but nor does it lift rule 2 below, and "Still settling" would hide the double loss until the cutoffs had moved on. The alternative is to put it off like the others, and to add "once its grace has ended" to rule 2.
+None.
 
 ## What must always hold
 Here and below, a payout or a refund is what the reversals that count have left of it.
 
 1. Nothing is called delivered without the partner's payout record, for the amount that the sender's rate promised.
-2. A transfer that was both refunded and collected is always reported, whatever the cutoffs, until the firms close it.
+2. A transfer that was both refunded and collected is always reported, whatever the cutoffs, until the firms close it. Grace never puts it off.
 3. No transfer drops out of sight: unless the family has all of its money or the sender has it all back, it's listed. The one exception is a closed one that's unknown to the bank.
 4. A reissued remittance is one obligation, however many references it has had.
 5. Beyond what it has agreed to bear, the bank is never charged more than one promise for a remittance, or anything for one whose refund stands.
@@ -45,6 +43,7 @@ Here and below, a payout or a refund is what the reversals that count have left 
 - A payout on a remittance that the bank has cancelled, or has reissued at that moment or since, is reported until the bank marks it completed or refunds it. A payout after the last reissue also lifts the warning about a reissue, but only if it isn't on a replaced order.
 - A payout on a replaced order is reported too, if the chain's bank rows hold more than one recipient name, compared exactly. It's on one if the rows under its own partner reference, up to and including its moment, quote at least one bank reference, and the bank has replaced every one that they quote, before the payout or after. A refund, or a completion that counts since the last reissue, takes it off that heading. The charge doesn't change.
 - Where a payout was on a replaced order and the recipient has changed, a completion under a reference that a reissue has replaced doesn't count, even against a cancellation.
+- Under "Collected, but cancelled or reissued by the bank", the sentence is about a cancellation if one stands, or else about a reissue since a payout, and only otherwise about who collected it.
 - Cancelling a reference that a reissue has replaced doesn't cancel the remittance. Nor does any cancellation count in a chain whose reissues don't run in one line from one `sent`, which is reported as contradictory.
 - A chain's records contradict each other if it hasn't exactly one `sent`, if the bank uses a reference before issuing it, if the bank's reissues fork, loop, reuse a reference or follow a refund, if it has two sets of terms at one moment (even if later ones replace both), or if it's paid before it's sent.
 - They also contradict each other if the partner cancels a reference at or after a payout on it, even if the bank has no record of the chain, which is then also unknown to the bank or too early to tell. That reason is given after those above, and the payout still counts for every other finding.

@@ -149,6 +149,16 @@ A *chain* is all of one remittance's records, and a *finding* is a heading that 
 
 **Checked on every run:** each cell that's used, that no id has two meanings, and that no record is after its file's cutoff. It can't tell if whole rows are missing from a file, if a file was cut off inside its last cell (which could shorten an amount or a rate), or that two remittances are one if no record links them.
 
+## What it can miss
+
 The partner's files don't say who collected. So a payout to a former recipient is only noticed by the bank references that were quoted under the paying reference. If that reference quotes nothing, as when the partner reissues it without a `bank_ref`, the payout isn't reported. Nor is it if that reference has also quoted one that the bank never issued, or if the bank changed the recipient without a reissue.
 
 A delivered remittance may still have a new order on its way to the partner. A reissue isn't reported if it came before every payout, or if a later payout's reference quotes nothing, or has quoted one that the bank never issued.
+
+These can pass with exit code 0 too:
+- **Grace has no overall limit.** Every new row restarts it. If the partner writes an `amended` row each day, a family that was paid PHP 1.00 stays under "Still settling" for as long as that goes on.
+- **A reissue can lower what's owed.** Only one with the same amount and currencies is held to the promised rate. USD 200.00 at 56.10 that's reissued as USD 199.99 at 28 is delivered for PHP 5,599.72, and a reissue into another currency and back can lower the rate too. Reissued as USD 100.00, it's refunded once the sender has half back.
+- **An amendment can lower the rate,** even by just repeating a reissue's lower one. If B1 is reissued at 50, and an amendment of the name repeats those terms, PHP 10,000.00 is delivered in place of PHP 11,220.00.
+- **An order that's ready for a former recipient needs no action.** After a reissue from Ana to Ben, Ben is listed as waiting even if the partner has only Ana's order. The warning comes after the payout.
+- **A file needn't end with a line break,** so one that's cut off inside its last cell is read as it is. With `rate` as the last column, `56.10` cut to `56` makes a payout that's PHP 20.00 short delivered.
+- **Rows can be dropped without a word.** If a column that's ignored has a ditto mark (`"`) on two rows, CSV makes one cell of all that's between them, which could hide a payout. And two rows with one id count once if they differ only in ignored columns, as do two equal wires in daily files that each number their rows from 1.

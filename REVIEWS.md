@@ -1,5 +1,7 @@
 # Reviews
 
+Each review describes the program as it was then. Bugs 2 and 4 are still open. The owner has settled all the questions, and NOTES.md and README.md have today's rules.
+
 ## 2027-01-08, at 521c196
 
 Tried on the built program:
