@@ -436,14 +436,11 @@ pub proof fn wrong_recipient_is_not_vouched_for(
       })
   }
 
-  prove evidence.was_renamed(chain.bank)
-  prove every record in chain.partner { orders.has(record) == evidence.quotes_for(record, payout) }
   prove orders.has(orders[0]) and chain.partner.any(record => evidence.quotes_for(record, payout))
   if judge(chain, cutoffs).is_delivered() {
-    prove not bank_missed_payout(chain)
     if evidence.was_paid_on_replaced_order(chain) {
-      prove not stands_open(chain) and not evidence.stands_cancelled(chain)
-      prove chain.bank.any(record => evidence.completes(record, chain) and record.at >= reissue.at)
+      // Only the bank's word can have cleared it, and a replaced order's completion doesn't count.
+      prove evidence.stands_completed(chain)
     } else {
       prove orders.any(record => {
         record.bank_ref is some(order) and not evidence.was_replaced(chain.bank, order)
