@@ -110,7 +110,7 @@ A *chain* is all of one remittance's records, and a *finding* is a heading that 
 - It's called delivered exactly when all of these are true:
   - It's consistent, it has no refund, and nothing is left to collect.
   - The partner has recorded payouts, all in the promised currency, whose sum is less than one smallest unit away from the promise.
-  - The bank hasn't cancelled it, or reissued it at or after a payout with none since but on replaced orders, and it wasn't paid on a replaced order with a changed recipient. The bank clears any of these by then marking it completed. In the last case, completing a replaced order clears nothing.
+  - The bank hasn't cancelled it, or reissued it at or after a payout, and it wasn't paid on a replaced order with a changed recipient. The bank clears any of these by then marking it completed, though in the last case completing a replaced order clears nothing. A payout after the last reissue clears that reissue too, unless it's on a replaced order.
 - If the partner has cancelled its payout, it needs action, and is never called delivered or charged to the bank.
 - If it was paid on a replaced order and the bank's rows name more than one recipient, it isn't called delivered unless the bank has marked an unreplaced order completed since its last reissue. Which sentence the report gives is only tested.
 - If the bank reissued it at or after a payout, it stays under "Collected, but cancelled or reissued by the bank" until there's a refund, a completion since that reissue, or a later payout that isn't on a replaced order.
@@ -153,7 +153,7 @@ A *chain* is all of one remittance's records, and a *finding* is a heading that 
 
 The partner's files don't say who collected. So a payout to a former recipient is only noticed by the bank references that were quoted under the paying reference. If that reference quotes nothing, as when the partner reissues it without a `bank_ref`, the payout isn't reported. Nor is it if that reference has also quoted one that the bank never issued, or if the bank changed the recipient without a reissue.
 
-A delivered remittance may still have a new order on its way to the partner. A reissue isn't reported if it came before every payout, or if a later payout's reference quotes nothing, or has quoted one that the bank never issued.
+A delivered remittance may still have a new order on its way to the partner. A reissue to the same recipient isn't reported if it came before every payout, or if a later payout's reference quotes nothing or has quoted one that the bank never issued.
 
 These can pass with exit code 0 too:
 - **Grace has no overall limit.** Every new row restarts it. If the partner writes an `amended` row each day, a family that was paid PHP 1.00 stays under "Still settling" for as long as that goes on.

@@ -114,8 +114,8 @@ pub fn can_close(obligation: Obligation, rows: [Agreement]) -> Bool {
     and not may_hide_refund(obligation.endings)
 }
 
-// Agreements have no time. If more is wrong than one refund beside a payout, they may have been
-// made about the rest, before the latest refund.
+// Agreements have no time. If more is wrong than that it was refunded and collected, they may have
+// been made before the latest refund, and about something else.
 fn may_hide_refund(endings: Endings) -> Bool {
   if endings.refunds.is_empty() or endings.payouts.is_empty() { return false }
   promise = endings.promise else return true
