@@ -4,11 +4,12 @@ import time
 import ./chains { Chain }
 import ./closing
 import ./endings { Endings }
+import ./findings { Finding }
 import ./money { Promise }
 import ./records { Cutoffs }
 import ./terms { reissue_counts }
 import ./totals { Totals }
-import ./verdicts { Finding, Obligation }
+import ./verdicts { Obligation }
 
 pub fn summary(obligations: [Obligation], cutoffs: Cutoffs, has_agreements: Bool) -> Text {
   delivered = obligations.count(obligation => obligation.is_delivered())
