@@ -1,5 +1,5 @@
 // What the two firms owe each other, in each currency.
-import ./agreements { Agreement, borne_by, cash_borne }
+import ./agreements { borne_by, cash_borne }
 import ./chains { Chain }
 import ./closing
 import ./endings { Endings }

@@ -1,6 +1,13 @@
 // The report's headings, and the rules that put a remittance under each.
+import ./chains { Chain }
 import ./endings { Endings }
-import ./money { is_all_in }
+import ./evidence {
+  bank_ended_late, bank_issued_late, bank_missed_payout, cash_paid, is_contradictory, is_ready,
+  is_ready_twice, is_too_little, is_too_much, partner_cancelled_late, partner_started_late,
+  stands_open, was_collected, was_paid_only_in, was_refunded, was_refunded_in_full,
+}
+import ./money { Promise, is_all_in }
+import ./records { Cutoffs, PartnerRecord }
 
 // The reasons to list an obligation, in the report's order. One obligation may have several.
 // Grace doesn't put off an urgent one: either acting today can prevent a loss, or it was refunded
@@ -120,4 +127,80 @@ fn is_too_early(endings: Endings) -> Bool {
   (endings.standing is :unknown and endings.unanswered.partner_start)
     or (is_stranded(endings) and may_be_mid_cancellation(endings))
     or may_be_mid_refund(endings)
+}
+
+// The same rules, in terms of the records themselves. `promise` is the chain's, if that's clear.
+pub spec fn is_called_for(
+  finding: Finding,
+  chain: Chain,
+  promise: Promise?,
+  cutoffs: Cutoffs,
+) -> Bool {
+  bank = chain.bank
+  partner = chain.partner
+  payouts = partner.count(record => record.event is :paid(_))
+  match finding {
+    :refunded_and_collected => was_refunded(bank) and was_collected(partner)
+    :neither | :waiting => not was_collected(partner)
+      and not was_refunded(bank)
+      and finding == heading_if_unpaid(chain, cutoffs)
+    :paid_twice => payouts > 1 and promise is some(terms) and was_paid_too_much(partner, terms)
+    :short_payout => promise is some(terms)
+      and was_collected(partner)
+      and was_paid_only_in(partner, terms.rate.to)
+      and is_too_little(cash_paid(partner, terms.rate.to), terms)
+    :overpaid => payouts == 1 and promise is some(terms) and was_paid_too_much(partner, terms)
+    :wrong_currency => promise is some(terms) and not was_paid_only_in(partner, terms.rate.to)
+    :wrong_refund => was_refunded(bank)
+      and not was_collected(partner)
+      and promise is some(terms)
+      and not was_refunded_in_full(bank, terms)
+    :still_collectable => is_ready_twice(partner)
+      or (is_ready(partner)
+        and (was_collected(partner) or (was_refunded(bank) and not bank_ended_late(bank, cutoffs))))
+    :payout_overlooked =>
+      was_collected(partner) and not was_refunded(bank) and bank_missed_payout(chain)
+    :unknown_to_bank => bank.is_empty() and not partner_started_late(partner, cutoffs)
+    :contradictory => is_contradictory(chain)
+    :agreement_misfit => false
+    :too_early => awaits_answer(chain, cutoffs)
+  }
+}
+
+spec fn was_paid_too_much(records: [PartnerRecord], promise: Promise) -> Bool {
+  paid = cash_paid(records, promise.rate.to)
+  if was_paid_only_in(records, promise.rate.to) {
+    is_too_much(paid, promise)
+  } else {
+    paid > 0 and not is_too_little(paid, promise)
+  }
+}
+
+spec fn awaits_answer(chain: Chain, cutoffs: Cutoffs) -> Bool {
+  if was_collected(chain.partner) {
+    chain.bank.is_empty() and partner_started_late(chain.partner, cutoffs)
+  } else if not was_refunded(chain.bank) {
+    heading_if_unpaid(chain, cutoffs) == :too_early
+  } else if is_ready(chain.partner) {
+    not is_ready_twice(chain.partner) and bank_ended_late(chain.bank, cutoffs)
+  } else {
+    bank_issued_late(chain.bank, cutoffs)
+  }
+}
+
+// Where a chain belongs while no money has moved.
+spec fn heading_if_unpaid(chain: Chain, cutoffs: Cutoffs) -> Finding {
+  if chain.bank.is_empty() {
+    if partner_started_late(chain.partner, cutoffs) { :too_early } else { :unknown_to_bank }
+  } else if is_ready(chain.partner) or bank_issued_late(chain.bank, cutoffs) {
+    if stands_open(chain) {
+      :waiting
+    } else if bank_ended_late(chain.bank, cutoffs) {
+      :too_early
+    } else {
+      :neither
+    }
+  } else {
+    if partner_cancelled_late(chain.partner, cutoffs) { :too_early } else { :neither }
+  }
 }

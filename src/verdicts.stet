@@ -5,13 +5,11 @@ import ./chains { Chain }
 import ./closing
 import ./endings { Endings }
 import ./evidence {
-  bank_ended_late, bank_issued_late, bank_missed_payout, cash_paid, cash_recovered, cash_refunded,
-  has_stray_reversal, is_consistent, is_contradictory, is_ready, is_ready_twice, is_too_little,
-  is_too_much, partner_cancelled_late, partner_started_late, reversals_count, stands_open,
-  was_collected, was_paid_in_full, was_paid_only_in, was_refunded, was_refunded_and_collected,
-  was_refunded_in_full,
+  bank_issued_late, bank_missed_payout, cash_paid, cash_recovered, cash_refunded,
+  has_stray_reversal, is_consistent, is_ready, reversals_count, stands_open, was_collected,
+  was_paid_in_full, was_refunded, was_refunded_and_collected, was_refunded_in_full,
 }
-import ./findings { Finding, findings_of }
+import ./findings { Finding, findings_of, is_called_for }
 import ./money { Currency, Promise }
 import ./records { BankRecord, Cutoffs, PartnerRecord }
 import ./reversals
@@ -190,53 +188,10 @@ pub fn judge(take chain: Chain, cutoffs: Cutoffs) -> Obligation {
   claim result.before_reversals is none and result.agreements.is_empty()
   claim result.put_off_until is none
 
-  // Nothing is delivered without payout records for what was promised, or if it was refunded.
-  claim if result.is_delivered() {
-    was_collected(partner)
-      and not was_refunded(bank)
-      and result.endings.promise is some(promise)
-      and was_paid_only_in(partner, promise.rate.to)
-      and not is_too_little(cash_paid(partner, promise.rate.to), promise)
-      and not is_too_much(cash_paid(partner, promise.rate.to), promise)
-  }
-
-  // Anything else that isn't listed went back to its sender in full, and was never collected.
-  claim if result.findings.is_empty() and not result.is_delivered() {
-    not was_collected(partner)
-      and result.endings.promise is some(promise)
-      and cash_refunded(bank, promise.sent.currency) == promise.sent.units
-  }
-
-  // Nothing is closed while the partner would still pay on one of its references.
-  claim if result.findings.is_empty() { result.endings.collectable.is_empty() }
-
-  claim result.findings.has(:refunded_and_collected)
-    == (was_refunded(bank) and was_collected(partner))
-
-  // Payouts are called short, or too much, exactly when the promised rate says that they are.
-  claim if result.endings.promise is some(promise) and was_paid_only_in(partner, promise.rate.to) {
-    paid = cash_paid(partner, promise.rate.to)
-    is_over = result.findings.has(:paid_twice) or result.findings.has(:overpaid)
-    result.findings.has(:short_payout) == (was_collected(partner) and is_too_little(paid, promise))
-      and is_over == is_too_much(paid, promise)
-  }
-
-  // Cash in another currency is never called short, and is too much on top of a full payout.
-  claim if result.endings.promise is some(promise)
-      and not was_paid_only_in(partner, promise.rate.to) {
-    paid = cash_paid(partner, promise.rate.to)
-    not result.findings.has(:short_payout)
-      and not result.findings.has(:overpaid)
-      and result.findings.has(:paid_twice) == (paid > 0 and not is_too_little(paid, promise))
-  }
-
-  claim if result.endings.promise is none {
-    not result.findings.any(finding => finding is :short_payout | :overpaid | :paid_twice)
-  }
-
-  // Nobody is led to refund or reissue money that has already moved.
-  claim if result.findings.has(:waiting) or result.findings.has(:neither) {
-    not was_collected(partner) and not was_refunded(bank)
+  // Each finding is made just when the records call for it.
+  claim every finding: Finding {
+    result.findings.has(finding)
+      == is_called_for(finding, old chain, result.endings.promise, cutoffs)
   }
 
   // A sound remittance is called delivered or refunded, and no other is.
@@ -253,46 +208,6 @@ pub fn judge(take chain: Chain, cutoffs: Cutoffs) -> Obligation {
       and was_refunded_in_full(bank, promise)
       and not was_collected(partner)
       and not bank_issued_late(bank, cutoffs))
-  claim result.findings.has(:contradictory) == is_contradictory(old chain)
-
-  // With no payout and no refund, it's under just one of these headings, and the right one.
-  claim if not was_collected(partner) and not was_refunded(bank) {
-    every finding in [Finding.waiting, :neither, :too_early, :unknown_to_bank] {
-      result.findings.has(finding) == (finding == heading_if_unpaid(old chain, cutoffs))
-    }
-  }
-
-  // Each of the other findings is made just when the records show it.
-  spec payouts = partner.count(record => record.event is :paid(_))
-  claim if result.findings.has(:paid_twice) { payouts > 1 }
-  claim if result.findings.has(:overpaid) { payouts == 1 }
-  claim result.findings.has(:wrong_currency)
-    == (result.endings.promise is some(promise) and not was_paid_only_in(partner, promise.rate.to))
-  claim result.findings.has(:wrong_refund)
-    == (was_refunded(bank)
-      and not was_collected(partner)
-      and result.endings.promise is some(promise)
-      and not was_refunded_in_full(bank, promise))
-  claim result.findings.has(:payout_overlooked)
-    == (was_collected(partner) and not was_refunded(bank) and bank_missed_payout(old chain))
-  claim result.findings.has(:unknown_to_bank)
-    == (bank.is_empty() and not partner_started_late(partner, cutoffs))
-  claim result.findings.has(:still_collectable)
-    == (is_ready_twice(partner)
-      or (is_ready(partner)
-        and (was_collected(partner)
-          or (was_refunded(bank) and not bank_ended_late(bank, cutoffs)))))
-
-  claim if was_collected(partner) {
-    result.findings.has(:too_early) == (bank.is_empty() and partner_started_late(partner, cutoffs))
-  } else if was_refunded(bank) {
-    result.findings.has(:too_early)
-      == if is_ready(partner) {
-        not is_ready_twice(partner) and bank_ended_late(bank, cutoffs)
-      } else {
-        bank_issued_late(bank, cutoffs)
-      }
-  }
 
   endings = Endings.of(chain, cutoffs)
   proof evidence.payouts_match(partner)
@@ -304,21 +219,4 @@ pub fn judge(take chain: Chain, cutoffs: Cutoffs) -> Obligation {
   }
 
   Obligation { findings: findings_of(endings), chain, endings }
-}
-
-// Where a chain belongs while no money has moved.
-spec fn heading_if_unpaid(chain: Chain, cutoffs: Cutoffs) -> Finding {
-  if chain.bank.is_empty() {
-    if partner_started_late(chain.partner, cutoffs) { :too_early } else { :unknown_to_bank }
-  } else if is_ready(chain.partner) or bank_issued_late(chain.bank, cutoffs) {
-    if stands_open(chain) {
-      :waiting
-    } else if bank_ended_late(chain.bank, cutoffs) {
-      :too_early
-    } else {
-      :neither
-    }
-  } else {
-    if partner_cancelled_late(chain.partner, cutoffs) { :too_early } else { :neither }
-  }
 }
