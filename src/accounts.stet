@@ -164,28 +164,25 @@ pub proof fn all_cash_is_accounted_for(
 ) {
   spec judged = verdicts.judge_all(bank, partner, cutoffs)
   spec accounts = Accounts.of(agreed, settlements)
-  spec recovered = judged.sum(obligation => cash_recovered(obligation.recorded(), currency))
+  spec recovered = chains.link(bank, partner).sum(chain => cash_recovered(chain, currency))
   claim if closing.have_same_chains(agreed, judged) {
     accounts.owed.get(currency) + accounts.written_off.get(currency) + accounts.held_back(currency)
       == cash_paid(partner, currency) - recovered
   }
 
-  if closing.have_same_chains(agreed, judged) { cash_left_adds_up(judged, agreed, currency) }
+  if closing.have_same_chains(agreed, judged) {
+    same_chains_hold_same_cash(judged, agreed, currency)
+  }
 }
 
-proof fn cash_left_adds_up(judged: [Obligation], agreed: [Obligation], currency: Currency) {
+proof fn same_chains_hold_same_cash(
+  judged: [Obligation],
+  agreed: [Obligation],
+  currency: Currency,
+) {
   require closing.have_same_chains(agreed, judged)
-  require every each in judged {
-    cash_paid(each.chain.partner, currency)
-      == cash_paid(each.recorded().partner, currency) - cash_recovered(each.recorded(), currency)
-  }
-
   claim agreed.sum(each => cash_paid(each.chain.partner, currency))
-    == judged.sum(each => cash_paid(each.recorded().partner, currency))
-      - judged.sum(each => cash_recovered(each.recorded(), currency))
-
-  spec last = judged.size - 1
-  if last >= 0 { cash_left_adds_up(judged[..last], agreed[..last], currency) }
+    == judged.sum(each => cash_paid(each.chain.partner, currency))
 }
 
 // Beyond what it has agreed to bear, the bank pays for no more than one promise, and for nothing

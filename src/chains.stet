@@ -6,7 +6,11 @@ part proofs/chains
 
 // Every record that's connected by a shared, replaced or quoted reference, oldest first. One of
 // the lists may be empty, but not both.
-pub data Chain { bank: List<BankRecord>, partner: List<PartnerRecord> }
+pub data Chain {
+  bank: List<BankRecord>,
+  partner: List<PartnerRecord>,
+  has_excess_reversal: Bool = false,  // `reversals.take_off` found one too large, and took none off
+}
 
 // Whether a record was made under the reference, replaces it or quotes it.
 spec fn bank_names(record: BankRecord, reference: Reference) -> Bool {
@@ -155,8 +159,3 @@ fn gather(
 pub fn Chain.bank_refs(self) -> List<Text> { Set.of(@bank.map(record => record.ref)).keys() }
 
 pub fn Chain.partner_refs(self) -> List<Text> { Set.of(@partner.map(record => record.ref)).keys() }
-
-pub fn Chain.has_reversals(self) -> Bool {
-  @bank.any(record => record.event is :reversed(_))
-    or @partner.any(record => record.event is :reversed(_))
-}

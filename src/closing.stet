@@ -3,8 +3,8 @@ import ./accounts { in_dispute }
 import ./agreements { Agreement, cash_agreed }
 import ./endings { Endings }
 import ./evidence {
-  cash_paid, cash_refunded, has_stray_reversal, is_plain_double_loss, is_too_little,
-  may_have_paid_wrong_person, stands_completed, was_refunded_and_collected,
+  cash_paid, cash_refunded, is_plain_double_loss, is_too_little, may_have_paid_wrong_person,
+  stands_completed, was_refunded_and_collected,
 }
 import ./money { Currency, is_all_in }
 import ./verdicts { Obligation }
@@ -68,7 +68,7 @@ pub spec fn leave_nothing_to_do(rows: [Agreement], obligation: Obligation) -> Bo
   })
     and (is_someone_whole(obligation) or obligation.findings.has(:unknown_to_bank))
     and not obligation.findings.any(finding => finding is :still_collectable | :payout_overlooked)
-    and not has_stray_reversal(obligation.chain)
+    and not obligation.chain.has_excess_reversal
     and (not was_refunded_and_collected(obligation.chain)
       or (obligation.endings.promise is some(promise)
         and is_plain_double_loss(obligation.chain, promise)))

@@ -44,7 +44,7 @@ pub spec fn Endings.describe(self, chain: Chain) -> Bool {
     and (@promise is not none or not is_consistent(chain))
     and @contradictions.is_empty() != is_contradictory(chain)
     and @contradictions.has(:cancelled_payout) == was_payout_cancelled(chain.partner)
-    and @contradictions.has(:excess_reversal) == evidence.has_stray_reversal(chain)
+    and @contradictions.has(:excess_reversal) == chain.has_excess_reversal
     and is_standing_of(@standing, chain)
     and lists_collectable(@collectable, chain.partner)
     and @is_reissued_since_payout == was_reissued_since_payout(chain)
@@ -160,8 +160,9 @@ fn closed_since(records: [PartnerRecord]) -> Map<Text, Moment> {
 
     ref = match record.event {
       :reissued(replaced) => replaced
-      :cancelled | :paid(_) => record.ref
-      :received | :amended | :reversed(_) | :offset => continue
+      :cancelled => record.ref
+      :paid(_) if record.is_payout() => record.ref
+      :received | :amended | :paid(_) | :reversed(_) => continue
     }
 
     if not is_since(record.at, opened.get(ref)) { continue }
@@ -191,14 +192,12 @@ fn is_reissued_since_payout(chain: Chain) -> Bool {
   claim result == was_reissued_since_payout(chain)
 
   reissued = last_time(chain.bank, record => record.event is :reissued(_, _)) else return false
-  if not chain.partner.any(record => record.event is :paid(_) and record.at <= reissued) {
-    return false
-  }
+  if not chain.partner.any(record => record.is_payout() and record.at <= reissued) { return false }
 
   // A top-up on an old order leaves the new one to be paid in full.
   quotes = Quotes.of(chain)
   chain.partner.all(record => {
-    record.event is not :paid(_) or record.at <= reissued or quotes.are_all_replaced(record)
+    not record.is_payout() or record.at <= reissued or quotes.are_all_replaced(record)
   })
 }
 
@@ -213,7 +212,7 @@ fn is_paid_on_replaced_order(chain: Chain) -> Bool {
   claim result == was_paid_on_replaced_order(chain)
 
   quotes = Quotes.of(chain)
-  chain.partner.any(record => record.event is :paid(_) and quotes.are_all_replaced(record))
+  chain.partner.any(record => record.is_payout() and quotes.are_all_replaced(record))
 }
 
 // When each of the partner's references first quoted an order, and first quoted an unreplaced one.
@@ -248,7 +247,7 @@ fn unanswered(
   issued = last_time(chain.bank, record => record.is_issue())
   endings = chain.bank.filter(record => {
     is_closing = record.event is :completed or is_cancellation(record, current)
-    record.event is :refunded(_) or (is_closing and is_since(record.at, issued))
+    record.is_refund() or (is_closing and is_since(record.at, issued))
   })
 
   prove every record in chain.bank { endings.has(record) == evidence.ends(record, chain.bank) }

@@ -4,13 +4,20 @@ import ./chains { Chain }
 import ./money { Currency, Promise }
 import ./records { BankRecord, Cutoffs, PartnerRecord }
 
-pub spec fn was_collected(records: [PartnerRecord]) -> Bool {
-  records.any(record => record.event is :paid(_))
+// Here and below, a payout or a refund is what reversals have left of it.
+pub spec fn is_payout(record: PartnerRecord) -> Bool {
+  record.event is :paid(cash) and record.taken_off < cash.units
 }
 
-pub spec fn was_refunded(records: [BankRecord]) -> Bool {
-  records.any(record => record.event is :refunded(_))
+pub spec fn is_refund(record: BankRecord) -> Bool {
+  record.event is :refunded(cash) and record.taken_off < cash.units
 }
+
+pub spec fn was_collected(records: [PartnerRecord]) -> Bool {
+  records.any(record => is_payout(record))
+}
+
+pub spec fn was_refunded(records: [BankRecord]) -> Bool { records.any(record => is_refund(record)) }
 
 pub spec fn was_refunded_and_collected(chain: Chain) -> Bool {
   was_refunded(chain.bank) and was_collected(chain.partner)
@@ -18,13 +25,21 @@ pub spec fn was_refunded_and_collected(chain: Chain) -> Bool {
 
 pub spec fn cash_paid(records: [PartnerRecord], currency: Currency) -> Int {
   records.sum(record => {
-    if record.event is :paid(cash) and cash.currency == currency { cash.units } else { 0 }
+    if record.event is :paid(cash) and cash.currency == currency {
+      max(cash.units - record.taken_off, 0)
+    } else {
+      0
+    }
   })
 }
 
 pub spec fn cash_refunded(records: [BankRecord], currency: Currency) -> Int {
   records.sum(record => {
-    if record.event is :refunded(cash) and cash.currency == currency { cash.units } else { 0 }
+    if record.event is :refunded(cash) and cash.currency == currency {
+      max(cash.units - record.taken_off, 0)
+    } else {
+      0
+    }
   })
 }
 
@@ -70,13 +85,13 @@ pub spec fn cash_recovered(chain: Chain, currency: Currency) -> Int {
 
 pub spec fn was_paid_only_in(records: [PartnerRecord], currency: Currency) -> Bool {
   every record in records {
-    if record.event is :paid(cash) { cash.currency == currency }
+    if is_payout(record) and record.event is :paid(cash) { cash.currency == currency }
   }
 }
 
 pub spec fn was_refunded_only_in(records: [BankRecord], currency: Currency) -> Bool {
   every record in records {
-    if record.event is :refunded(cash) { cash.currency == currency }
+    if is_refund(record) and record.event is :refunded(cash) { cash.currency == currency }
   }
 }
 
@@ -86,15 +101,15 @@ pub spec fn was_sent_once(records: [BankRecord]) -> Bool {
 
 // Money that has been reversed since had still moved.
 pub spec fn had_money_moved(chain: Chain, as_of: Moment) -> Bool {
-  chain.partner.any(record => record.event is :paid(_) | :offset and record.at <= as_of)
-    or chain.bank.any(record => record.event is :refunded(_) | :offset and record.at <= as_of)
+  chain.partner.any(record => record.event is :paid(_) and record.at <= as_of)
+    or chain.bank.any(record => record.event is :refunded(_) and record.at <= as_of)
 }
 
 // The terms that an amendment or a reissue gives, if it gives any.
 pub spec fn new_terms(record: BankRecord) -> Promise? {
   match record.event {
     :amended(promise) | :reissued(_, promise) => promise
-    :sent(_) | :cancelled | :refunded(_) | :completed | :reversed(_) | :offset => none
+    :sent(_) | :cancelled | :refunded(_) | :completed | :reversed(_) => none
   }
 }
 
@@ -197,7 +212,7 @@ pub spec fn uses_only_issued(records: [BankRecord]) -> Bool {
 
 pub spec fn was_reissued_after_refund(records: [BankRecord]) -> Bool {
   any refund in records {
-    refund.event is :refunded(_)
+    is_refund(refund)
       and records.any(record => record.event is :reissued(_, _) and record.at > refund.at)
   }
 }
@@ -205,13 +220,13 @@ pub spec fn was_reissued_after_refund(records: [BankRecord]) -> Bool {
 pub spec fn was_paid_before_sent(chain: Chain) -> Bool {
   any send in chain.bank {
     send.event is :sent(_)
-      and chain.partner.any(record => record.event is :paid(_) and record.at < send.at)
+      and chain.partner.any(record => is_payout(record) and record.at < send.at)
   }
 }
 
 pub spec fn was_payout_cancelled(records: [PartnerRecord]) -> Bool {
   any payout in records {
-    payout.event is :paid(_) and any record in records {
+    is_payout(payout) and any record in records {
       record.event is :cancelled and record.ref == payout.ref and record.at >= payout.at
     }
   }
@@ -225,13 +240,6 @@ pub spec fn was_changed_late(chain: Chain, promise: Promise) -> Bool {
   }
 }
 
-// A chain is judged after the reversals that count have been taken off, so any that it still has
-// don't count.
-pub spec fn has_stray_reversal(chain: Chain) -> Bool {
-  chain.bank.any(record => record.event is :reversed(_))
-    or chain.partner.any(record => record.event is :reversed(_))
-}
-
 // The bank has a record of the remittance, and nothing in the chain contradicts anything else.
 pub spec fn is_consistent(chain: Chain) -> Bool {
   reissues_line_up(chain.bank)
@@ -240,7 +248,7 @@ pub spec fn is_consistent(chain: Chain) -> Bool {
     and not was_paid_before_sent(chain)
     and not terms_clash(chain.bank)
     and not was_payout_cancelled(chain.partner)
-    and not has_stray_reversal(chain)
+    and not chain.has_excess_reversal
     and every promise: Promise {
       not (was_promised(chain, promise) and was_changed_late(chain, promise))
     }
@@ -249,7 +257,7 @@ pub spec fn is_consistent(chain: Chain) -> Bool {
 // With no bank record, only the partner's own records can contradict each other.
 pub spec fn is_contradictory(chain: Chain) -> Bool {
   if chain.bank.is_empty() {
-    was_payout_cancelled(chain.partner) or has_stray_reversal(chain)
+    was_payout_cancelled(chain.partner) or chain.has_excess_reversal
   } else {
     not is_consistent(chain)
   }
@@ -292,11 +300,9 @@ pub spec fn stands_completed(chain: Chain) -> Bool {
 pub spec fn was_reissued_since_payout(chain: Chain) -> Bool {
   any reissue in chain.bank {
     reissue.event is :reissued(_, _)
-      and chain.partner.any(record => record.event is :paid(_) and record.at <= reissue.at)
+      and chain.partner.any(record => is_payout(record) and record.at <= reissue.at)
       and every record in chain.partner {
-        if record.event is :paid(_) and record.at > reissue.at {
-          is_on_replaced_order(record, chain)
-        }
+        if is_payout(record) and record.at > reissue.at { is_on_replaced_order(record, chain) }
       }
   }
 }
@@ -324,7 +330,7 @@ pub spec fn is_on_replaced_order(payout: PartnerRecord, chain: Chain) -> Bool {
 }
 
 pub spec fn was_paid_on_replaced_order(chain: Chain) -> Bool {
-  chain.partner.any(record => record.event is :paid(_) and is_on_replaced_order(record, chain))
+  chain.partner.any(record => is_payout(record) and is_on_replaced_order(record, chain))
 }
 
 pub spec fn was_renamed(records: [BankRecord]) -> Bool {
@@ -344,7 +350,8 @@ pub spec fn opens(record: PartnerRecord, ref: Text) -> Bool {
 }
 
 pub spec fn closes(record: PartnerRecord, ref: Text) -> Bool {
-  (record.ref == ref and record.event is :cancelled | :paid(_)) or record.event == :reissued(ref)
+  (record.ref == ref and (record.event is :cancelled or is_payout(record)))
+    or record.event == :reissued(ref)
 }
 
 // The record closes the reference, and the partner hasn't opened it since.
@@ -408,8 +415,7 @@ pub spec fn partner_cancelled_late(records: [PartnerRecord], cutoffs: Cutoffs) -
 // A reissue undoes an earlier completion or cancellation, but never a refund.
 pub spec fn ends(record: BankRecord, records: [BankRecord]) -> Bool {
   is_undone = records.any(other => is_issue(other) and other.at > record.at)
-  record.event is :refunded(_)
-    or ((record.event is :completed or cancels(record, records)) and not is_undone)
+  is_refund(record) or ((record.event is :completed or cancels(record, records)) and not is_undone)
 }
 
 // `paid` is a whole unit or more below what the sender's money buys at the promised rate.
@@ -459,7 +465,7 @@ pub proof fn rounding_is_exact(paid: Int, promise: Promise) {
 pub proof fn payouts_match(records: [PartnerRecord]) {
   spec payouts = records.filter_map(record => record.payout())
   claim payouts.is_empty() != was_collected(records)
-  claim payouts.size == records.count(record => record.event is :paid(_))
+  claim payouts.size == records.count(record => is_payout(record))
 }
 
 pub proof fn refunds_match(records: [BankRecord]) {

@@ -2,9 +2,10 @@
 import ./chains { Chain }
 import ./endings { Endings }
 import ./evidence {
-  bank_ended_late, bank_issued_late, bank_missed_payout, cash_paid, is_contradictory, is_ready,
-  is_ready_twice, is_too_little, is_too_much, partner_cancelled_late, partner_started_late,
-  stands_open, was_collected, was_paid_only_in, was_refunded, was_refunded_in_full,
+  bank_ended_late, bank_issued_late, bank_missed_payout, cash_paid, is_contradictory, is_payout,
+  is_ready, is_ready_twice, is_too_little, is_too_much, partner_cancelled_late,
+  partner_started_late, stands_open, was_collected, was_paid_only_in, was_refunded,
+  was_refunded_in_full,
 }
 import ./money { Promise, is_all_in }
 import ./records { Cutoffs, PartnerRecord }
@@ -138,7 +139,7 @@ pub spec fn is_called_for(
 ) -> Bool {
   bank = chain.bank
   partner = chain.partner
-  payouts = partner.count(record => record.event is :paid(_))
+  payouts = partner.count(record => is_payout(record))
   match finding {
     :refunded_and_collected => was_refunded(bank) and was_collected(partner)
     :neither | :waiting => not was_collected(partner)

@@ -15,7 +15,7 @@ pub fn apply(edit obligations: List<Obligation>, hours: Hours, cutoffs: Cutoffs)
 
   // Once its grace has ended, it's as if there had been none.
   claim every at, eased in obligations {
-    if has_ended(eased.recorded(), hours, cutoffs) { eased == (old obligations)[at] }
+    if has_ended(eased.chain, hours, cutoffs) { eased == (old obligations)[at] }
   }
 
   for done, edit obligation in obligations {
@@ -28,7 +28,7 @@ pub fn apply(edit obligations: List<Obligation>, hours: Hours, cutoffs: Cutoffs)
     }
 
     if not obligation.needs_action() or obligation.is_urgent() { continue }
-    end = end_of(obligation.recorded(), hours)
+    end = end_of(obligation.chain, hours)
     if min(cutoffs.bank, cutoffs.partner) < end { obligation.put_off(end) }
   }
 }
@@ -71,10 +71,10 @@ pub spec fn follows_rule(
     finding is not :still_collectable | :payout_overlooked | :refunded_and_collected
   })
 
-  if plain.needs_action() and can_wait and not has_ended(plain.recorded(), hours, cutoffs) {
+  if plain.needs_action() and can_wait and not has_ended(plain.chain, hours, cutoffs) {
     eased.is_at_most_put_off(plain)
       and eased.put_off_until is some(end)
-      and is_end(end, plain.recorded(), hours)
+      and is_end(end, plain.chain, hours)
   } else {
     eased == plain
   }

@@ -21,7 +21,7 @@ pub fn mentions(chain: Chain, ref: Str) -> Bool {
 }
 
 pub fn history(obligation: Obligation, cutoffs: Cutoffs) -> Text {
-  chain = obligation.recorded()
+  chain = obligation.chain
   var events = chain.bank.map(record => (record.at, "bank", record.ref, bank_event(record)))
   events.append(
     chain.partner.map(record => (record.at, "partner", record.ref, partner_event(record)))
@@ -59,7 +59,6 @@ fn bank_event(record: BankRecord) -> Text {
     :refunded(amount) => "refunded {amount}"
     :completed => "marked completed"
     :reversed(amount) => "reversed {amount}"
-    :offset => panic("a history has the rows as recorded")
   }
 
   promise = record.terms() else return action
@@ -74,7 +73,6 @@ fn partner_event(record: PartnerRecord) -> Text {
     :cancelled => "cancelled"
     :paid(amount) => "paid {amount}"
     :reversed(amount) => "reversed {amount}"
-    :offset => panic("a history has the rows as recorded")
   }
 
   if record.bank_ref is some(quoted) { "{action}, for {quoted}" } else { action }

@@ -2,11 +2,10 @@
 import ./money { Money, Promise }
 import ./sheets { Sheet }
 
+type Units = Int where it >= 0
+
 // An amendment or a reissue with no promise leaves the terms as they were. `completed` is only the
 // bank's belief that the money arrived.
-//
-// No file says `offset`. Once a chain's reversals have been taken off, it stands for each of them,
-// and for each refund or payout that they left nothing of.
 pub type BankEvent =
   | sent(Promise)
   | amended(Promise?)
@@ -15,9 +14,14 @@ pub type BankEvent =
   | refunded(Money)
   | completed
   | reversed(Money)
-  | offset
 
-pub data BankRecord { at: Moment, ref: Text, event: BankEvent, recipient: Text? = none }
+pub data BankRecord {
+  at: Moment,
+  ref: Text,
+  event: BankEvent,
+  recipient: Text? = none,
+  taken_off: Units = 0,  // how many units of a refund have been reversed
+}
 
 // Whether the record brings a new reference into use.
 pub fn BankRecord.is_issue(self) -> Bool { @event is :sent(_) | :reissued(_, _) }
@@ -26,12 +30,16 @@ pub fn BankRecord.terms(self) -> Promise? {
   match @event {
     :sent(promise) => promise
     :amended(promise) | :reissued(_, promise) => promise
-    :cancelled | :refunded(_) | :completed | :reversed(_) | :offset => none
+    :cancelled | :refunded(_) | :completed | :reversed(_) => none
   }
 }
 
+// A refund that has been wholly reversed no longer counts as one.
+pub fn BankRecord.is_refund(self) -> Bool { @event is :refunded(cash) and cash.units > @taken_off }
+
+// What's left of the refund.
 pub fn BankRecord.refund(self) -> Money? {
-  if @event is :refunded(money) { money } else { none }
+  if @event is :refunded(cash) { less(cash, @taken_off) } else { none }
 }
 
 pub type PartnerEvent =
@@ -41,12 +49,25 @@ pub type PartnerEvent =
   | cancelled
   | paid(Money)
   | reversed(Money)
-  | offset
 
-pub data PartnerRecord { at: Moment, ref: Text, event: PartnerEvent, bank_ref: Text? = none }
+pub data PartnerRecord {
+  at: Moment,
+  ref: Text,
+  event: PartnerEvent,
+  bank_ref: Text? = none,
+  taken_off: Units = 0,  // how many units of a payout have been reversed
+}
 
+// A payout that has been wholly reversed no longer counts as one.
+pub fn PartnerRecord.is_payout(self) -> Bool { @event is :paid(cash) and cash.units > @taken_off }
+
+// What's left of the payout.
 pub fn PartnerRecord.payout(self) -> Money? {
-  if @event is :paid(money) { money } else { none }
+  if @event is :paid(cash) { less(cash, @taken_off) } else { none }
+}
+
+fn less(cash: Money, units: Units) -> Money? {
+  if cash.units > units { Money { ..cash, units: cash.units - units } } else { none }
 }
 
 // The time of the earliest record under each reference.

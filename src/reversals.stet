@@ -1,38 +1,49 @@
-// What's left of a chain once both firms' reversals have been taken off.
+// Takes both firms' reversals off a chain's refunds and payouts.
 import ./chains { Chain }
 import ./evidence {
-  cash_paid, cash_refunded, had_money_moved, has_stray_reversal, payouts_cover_reversals,
+  cash_paid, cash_refunded, had_money_moved, cash_recovered, payouts_cover_reversals,
   payouts_reversed, refunds_cover_reversals, refunds_reversed, reversals_count, was_promised,
 }
 import ./ledger { Account, Entry }
-import ./money { Currency, Money, Promise }
+import ./money { Currency, Promise }
 import ./records { BankRecord, PartnerRecord }
 
 part proofs/reversals
 
-// Every row stays, since it may link references or fix the promise. Returns none if any reversal
-// finds too little to take, and then neither firm's count.
-pub fn take_off(chain: Chain) -> Chain? {
-  claim (result is not none) == reversals_count(chain)
-  claim if result is some(left) { is_left_of(left, chain) and not has_stray_reversal(left) }
+// Every row stays as it was recorded, since it may link references or fix the promise, and notes
+// how much came off it. If any reversal finds too little to take, then neither firm's count.
+pub fn take_off(take chain: Chain) -> Chain {
+  claim result.has_excess_reversal != reversals_count(old chain)
+  claim if reversals_count(old chain) {
+    is_bank_left(result.bank, old chain.bank) and is_partner_left(result.partner, old chain.partner)
+  } else {
+    result.bank == old chain.bank and result.partner == old chain.partner
+  }
 
-  Chain { bank: try bank_left(chain.bank), partner: try partner_left(chain.partner) }
+  claim every currency: Currency {
+    cash_paid(result.partner, currency)
+      == cash_paid(old chain.partner, currency) - cash_recovered(old chain, currency)
+  }
+
+  if not has_reversals(chain) { return Chain { ..chain, has_excess_reversal: false } }
+  if bank_left(chain.bank) is some(bank) and partner_left(chain.partner) is some(partner) {
+    return Chain { bank, partner }
+  }
+
+  Chain { ..chain, has_excess_reversal: true }
 }
 
-// The rows are the same, except that just what was reversed has come off the payouts and refunds.
-pub spec fn is_left_of(left: Chain, chain: Chain) -> Bool {
-  is_bank_left(left.bank, chain.bank) and is_partner_left(left.partner, chain.partner)
+fn has_reversals(chain: Chain) -> Bool {
+  chain.bank.any(record => record.event is :reversed(_))
+    or chain.partner.any(record => record.event is :reversed(_))
 }
 
+// In these two, the rows are the same and none has grown, and just what was reversed has come off.
 spec fn is_bank_left(left: [BankRecord], records: [BankRecord]) -> Bool {
   left.size == records.size
     and (every row, record in records {
-      left[row] == BankRecord { ..record, event: left[row].event } and match record.event {
-        :refunded(cash) => left[row].event is :offset
-          or (left[row].event is :refunded(rest) and is_part_of(rest, cash))
-        :reversed(_) => left[row].event is :offset
-        else => left[row].event == record.event
-      }
+      left[row] == BankRecord { ..record, taken_off: left[row].taken_off }
+        and left[row].taken_off >= record.taken_off
     })
     and every currency: Currency {
       cash_refunded(left, currency)
@@ -43,12 +54,8 @@ spec fn is_bank_left(left: [BankRecord], records: [BankRecord]) -> Bool {
 spec fn is_partner_left(left: [PartnerRecord], records: [PartnerRecord]) -> Bool {
   left.size == records.size
     and (every row, record in records {
-      left[row] == PartnerRecord { ..record, event: left[row].event } and match record.event {
-        :paid(cash) =>
-          left[row].event is :offset or (left[row].event is :paid(rest) and is_part_of(rest, cash))
-        :reversed(_) => left[row].event is :offset
-        else => left[row].event == record.event
-      }
+      left[row] == PartnerRecord { ..record, taken_off: left[row].taken_off }
+        and left[row].taken_off >= record.taken_off
     })
     and every currency: Currency {
       cash_paid(left, currency)
@@ -56,24 +63,16 @@ spec fn is_partner_left(left: [PartnerRecord], records: [PartnerRecord]) -> Bool
     }
 }
 
-spec fn is_part_of(rest: Money, cash: Money) -> Bool {
-  rest.currency == cash.currency and rest.units <= cash.units
-}
-
 // Voiding a short payout doesn't let the bank lower the promise to match it.
-pub proof fn reversals_change_no_promise(chain: Chain, left: Chain, promise: Promise) {
-  require take_off(chain) == left
+pub proof fn reversals_change_no_promise(chain: Chain, promise: Promise) {
+  spec left = take_off(chain)
   claim was_promised(left, promise) == was_promised(chain, promise)
 
-  // Each firm's money first moved when it did before.
   prove every as_of: Moment {
     had_money_moved(left, as_of) == had_money_moved(chain, as_of)
-  } by {
-    bank_still_moved(left.bank, chain.bank, as_of)
-    partner_still_moved(left.partner, chain.partner, as_of)
   }
 
-  same_terms_make_same_promise(chain, left, promise)
+  if reversals_count(chain) { same_terms_make_same_promise(chain, left, promise) }
 }
 
 fn bank_left(records: [BankRecord]) -> List<BankRecord>? {
@@ -85,7 +84,7 @@ fn bank_left(records: [BankRecord]) -> List<BankRecord>? {
   left = try ledger.offset(entries)
   rows = List.filled_by(records.size, row => bank_row(records[row], left[row].units))
   proof bank_totals_match(records, entries)
-  proof bank_totals_match(rows, left)
+  proof bank_rest_matches(rows, left)
   rows
 }
 
@@ -98,24 +97,26 @@ fn partner_left(records: [PartnerRecord]) -> List<PartnerRecord>? {
   left = try ledger.offset(entries)
   rows = List.filled_by(records.size, row => partner_row(records[row], left[row].units))
   proof partner_totals_match(records, entries)
-  proof partner_totals_match(rows, left)
+  proof partner_rest_matches(rows, left)
   rows
 }
 
 fn bank_entry(record: BankRecord) -> Entry {
-  match record.event {
-    :refunded(cash) => entry(record.at, record.ref, cash.currency, cash.units)
-    :reversed(cash) => entry(record.at, record.ref, cash.currency, -cash.units)
-    else => entry(record.at, record.ref, none, 0)
+  if record.refund() is some(cash) {
+    return entry(record.at, record.ref, cash.currency, cash.units)
   }
+
+  :reversed(cash) = record.event else return entry(record.at, record.ref, none, 0)
+  entry(record.at, record.ref, cash.currency, -cash.units)
 }
 
 fn partner_entry(record: PartnerRecord) -> Entry {
-  match record.event {
-    :paid(cash) => entry(record.at, record.ref, cash.currency, cash.units)
-    :reversed(cash) => entry(record.at, record.ref, cash.currency, -cash.units)
-    else => entry(record.at, record.ref, none, 0)
+  if record.payout() is some(cash) {
+    return entry(record.at, record.ref, cash.currency, cash.units)
   }
+
+  :reversed(cash) = record.event else return entry(record.at, record.ref, none, 0)
+  entry(record.at, record.ref, cash.currency, -cash.units)
 }
 
 fn entry(at: Moment, ref: Text, currency: Currency?, units: Int) -> Entry {
@@ -124,20 +125,11 @@ fn entry(at: Moment, ref: Text, currency: Currency?, units: Int) -> Entry {
 
 // The record, with just this many units left of it.
 fn bank_row(record: BankRecord, units: Int) -> BankRecord {
-  match record.event {
-    :refunded(cash) if units > 0 => BankRecord {
-      ..record,
-      event: :refunded(Money { ..cash, units }),
-    }
-    :refunded(_) | :reversed(_) => BankRecord { ..record, event: :offset }
-    else => record
-  }
+  cash = record.refund() else return record
+  BankRecord { ..record, taken_off: record.taken_off + cash.units - units }
 }
 
 fn partner_row(record: PartnerRecord, units: Int) -> PartnerRecord {
-  match record.event {
-    :paid(cash) if units > 0 => PartnerRecord { ..record, event: :paid(Money { ..cash, units }) }
-    :paid(_) | :reversed(_) => PartnerRecord { ..record, event: :offset }
-    else => record
-  }
+  cash = record.payout() else return record
+  PartnerRecord { ..record, taken_off: record.taken_off + cash.units - units }
 }

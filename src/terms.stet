@@ -101,13 +101,14 @@ fn is_revision(record: BankRecord) -> Bool {
 
 fn is_since(record: BankRecord, moment: Moment?) -> Bool { moment is some(at) and record.at >= at }
 
+// Money that has been reversed since had still moved.
 fn money_moved_at(chain: Chain) -> Moment? {
   claim every at: Moment {
     had_money_moved(chain, as_of: at) == (result is some(moved) and moved <= at)
   }
 
-  payouts = chain.partner.filter(record => record.event is :paid(_) | :offset)
-  refunds = chain.bank.filter(record => record.event is :refunded(_) | :offset)
+  payouts = chain.partner.filter(record => record.event is :paid(_))
+  refunds = chain.bank.filter(record => record.event is :refunded(_))
   (payouts.map(record => record.at) + refunds.map(record => record.at)).min()
 }
 
@@ -116,8 +117,8 @@ fn money_moved_at(chain: Chain) -> Moment? {
 pub proof fn promise_is_fixed_once_money_moves(chain: Chain, amended: Chain, late: BankRecord) {
   require amended.bank == chain.bank + [late], amended.partner == chain.partner
   require late.event is not :sent(_)
-  require chain.partner.any(record => record.event is :paid(_) | :offset and record.at <= late.at)
-    or chain.bank.any(record => record.event is :refunded(_) | :offset and record.at <= late.at)
+  require chain.partner.any(record => record.event is :paid(_) and record.at <= late.at)
+    or chain.bank.any(record => record.event is :refunded(_) and record.at <= late.at)
   claim promise(amended) == promise(chain)
   claim if late.terms() is some(terms) and promise(amended) != terms { is_contradictory(amended) }
 
@@ -178,7 +179,7 @@ pub fn contradictions(chain: Chain) -> List<Contradiction> {
   // A sound chain has none, and any other has one.
   claim result.is_empty() != is_contradictory(chain)
   claim result.has(:cancelled_payout) == was_payout_cancelled(chain.partner)
-  claim result.has(:excess_reversal) == evidence.has_stray_reversal(chain)
+  claim result.has(:excess_reversal) == chain.has_excess_reversal
 
   var found = List<Contradiction>()
   sends = chain.bank.filter(record => record.event is :sent(_))
@@ -200,9 +201,7 @@ pub fn contradictions(chain: Chain) -> List<Contradiction> {
   }
 
   if is_payout_cancelled(chain.partner) { found.push(:cancelled_payout) }
-
-  // If they counted, they'd have been taken off by now.
-  if chain.has_reversals() { found.push(:excess_reversal) }
+  if chain.has_excess_reversal { found.push(:excess_reversal) }
   found
 }
 
@@ -210,12 +209,12 @@ fn is_payout_cancelled(records: [PartnerRecord]) -> Bool {
   claim result == was_payout_cancelled(records)
 
   if not records.any(record => record.event is :cancelled) { return false }
-  paid = first_times(records.filter(record => record.event is :paid(_)))
+  paid = first_times(records.filter(record => record.is_payout()))
   records.any(record => record.event is :cancelled and record.follows(paid))
 }
 
 fn is_paid_before(chain: Chain, at: Moment) -> Bool {
-  chain.partner.any(record => record.event is :paid(_) and record.at < at)
+  chain.partner.any(record => record.is_payout() and record.at < at)
 }
 
 fn has_late_terms(chain: Chain, agreed: Promise) -> Bool {
@@ -256,7 +255,7 @@ fn clashing_moments(records: [BankRecord]) -> Set<Moment> {
 fn is_reissued_after_refund(records: [BankRecord]) -> Bool {
   claim result == was_reissued_after_refund(records)
 
-  refunds = records.filter(record => record.event is :refunded(_))
+  refunds = records.filter(record => record.is_refund())
   refunded = refunds.map(record => record.at).min() else return false
   records.any(record => record.event is :reissued(_, _) and record.at > refunded)
 }

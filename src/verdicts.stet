@@ -5,9 +5,9 @@ import ./chains { Chain }
 import ./closing
 import ./endings { Endings }
 import ./evidence {
-  bank_issued_late, bank_missed_payout, cash_paid, cash_recovered, cash_refunded,
-  has_stray_reversal, is_consistent, is_ready, reversals_count, stands_open, was_collected,
-  was_paid_in_full, was_refunded, was_refunded_and_collected, was_refunded_in_full,
+  bank_issued_late, bank_missed_payout, cash_paid, cash_recovered, cash_refunded, is_consistent,
+  is_payout, is_ready, reversals_count, stands_open, was_collected, was_paid_in_full, was_refunded,
+  was_refunded_and_collected, was_refunded_in_full,
 }
 import ./findings { Finding, findings_of, is_called_for }
 import ./money { Currency, Promise }
@@ -18,8 +18,7 @@ import ./terms
 part proofs/verdicts
 
 pub type Obligation {
-  pub readonly chain: Chain,  // what's left after the reversals that count
-  before_reversals: Frozen<Chain>? = none,
+  pub readonly chain: Chain,
   pub readonly endings: Endings,
   pub readonly findings: List<Finding>,
   pub readonly agreements: List<Agreement> = [],
@@ -45,11 +44,6 @@ pub type Obligation {
       or (@endings.promise is some(promise)
         and cash_refunded(@chain.bank, promise.sent.currency) >= promise.sent.units)
   }
-
-// The chain as the firms' files have it.
-pub fn Obligation.recorded(self) -> read Chain {
-  if @before_reversals is some(chain) { chain.value } else { @chain }
-}
 
 pub fn Obligation.is_delivered(self) -> Bool {
   @findings.is_empty() and not @is_closed() and not @endings.payouts.is_empty()
@@ -95,7 +89,7 @@ pub fn Obligation.agree(edit self, take rows: List<Agreement>) {
   claim closing.hides_nothing(self, old self)
 
   // A payout that someone tried and failed to void is never taken as the family's.
-  claim if has_stray_reversal(@chain) { not @is_closed() }
+  claim if @chain.has_excess_reversal { not @is_closed() }
 
   // Unless it's closed, it keeps all its findings, and a misfit is the only one that it can gain.
   claim every finding: Finding {
@@ -120,64 +114,34 @@ pub fn judge_all(
   take partner: List<PartnerRecord>,
   cutoffs: Cutoffs,
 ) -> List<Obligation> {
-  claim result.map(obligation => obligation.recorded()) == chains.link(old bank, old partner)
-  claim every obligation in result { obligation == judge_recorded(obligation.recorded(), cutoffs) }
-
-  // The obligations have all the cash in the partner's report, and none of it twice.
-  claim every currency: Currency {
-    result.sum(obligation => cash_paid(obligation.recorded().partner, currency))
-      == cash_paid(old partner, currency)
+  spec recorded = chains.link(old bank, old partner)
+  claim result.size == recorded.size
+  claim every at, chain in recorded { result[at] == judge(reversals.take_off(chain), cutoffs) }
+  claim every at, chain in recorded {
+    if not reversals_count(chain) { result[at].findings.has(:contradictory) }
   }
 
-  claim every obligation in result {
-    every currency: Currency {
-      cash_paid(obligation.chain.partner, currency)
-        == cash_paid(obligation.recorded().partner, currency)
-          - cash_recovered(obligation.recorded(), currency)
-    }
+  // The obligations have all the cash in the partner's report that it hasn't recovered, and none of
+  // it twice.
+  claim every currency: Currency {
+    result.sum(obligation => cash_paid(obligation.chain.partner, currency))
+      == cash_paid(old partner, currency) - recorded.sum(chain => cash_recovered(chain, currency))
   }
 
   linked = chains.link(bank, partner)
-  spec all = linked
   var obligations = List<Obligation>()
   for done, chain in take linked {
-    invariant obligations.map(obligation => obligation.recorded()) == all[..done]
+    invariant obligations.size == done
     invariant every currency: Currency {
-      obligations.sum(obligation => cash_paid(obligation.recorded().partner, currency))
-        == cash_paid(all[..done].flat_map(each => each.partner), currency)
+      obligations.sum(obligation => cash_paid(obligation.chain.partner, currency))
+        == cash_paid(recorded[..done].flat_map(each => each.partner), currency)
+          - recorded[..done].sum(each => cash_recovered(each, currency))
     }
 
-    obligations.push(judge_recorded(chain, cutoffs))
+    obligations.push(judge(reversals.take_off(chain), cutoffs))
   }
 
   obligations
-}
-
-fn judge_recorded(take chain: Chain, cutoffs: Cutoffs) -> Obligation {
-  claim result.recorded() == old chain
-
-  // The verdict is on what the reversals leave, or on the records as they are if none counts.
-  claim if reversals_count(old chain) {
-    reversals.is_left_of(result.chain, old chain)
-  } else {
-    result.chain == old chain and result.findings.has(:contradictory)
-  }
-
-  claim every currency: Currency {
-    cash_paid(result.chain.partner, currency)
-      == cash_paid(old chain.partner, currency) - cash_recovered(old chain, currency)
-  }
-
-  claim result.endings == judge(result.chain, cutoffs).endings
-  claim result.findings == judge(result.chain, cutoffs).findings and result.agreements.is_empty()
-  claim result.put_off_until is none
-  claim has_stray_reversal(result.chain) != reversals_count(old chain)
-
-  if chain.has_reversals() and reversals.take_off(chain) is some(left) {
-    return Obligation { ..judge(left, cutoffs), before_reversals: Frozen.of(chain) }
-  }
-
-  judge(chain, cutoffs)
 }
 
 // Judges a chain whose reversals have been taken off, if they count.
@@ -185,8 +149,7 @@ pub fn judge(take chain: Chain, cutoffs: Cutoffs) -> Obligation {
   spec bank = old chain.bank
   spec partner = old chain.partner
   claim result.chain == old chain and result.endings.promise == terms.promise(old chain)
-  claim result.before_reversals is none and result.agreements.is_empty()
-  claim result.put_off_until is none
+  claim result.agreements.is_empty() and result.put_off_until is none
 
   // Each finding is made just when the records call for it.
   claim every finding: Finding {

@@ -3,7 +3,7 @@ import ./records { BankRecord, PartnerRecord }
 import ./samples { by_bank, by_partner, hour, php, terms, usd }
 
 fn judged(bank: [BankRecord], partner: [PartnerRecord]) -> Obligation {
-  judge_recorded(Chain { bank, partner }, Cutoffs { bank: hour(10), partner: hour(10) })
+  judge(reversals.take_off(Chain { bank, partner }), Cutoffs { bank: hour(10), partner: hour(10) })
 }
 
 // B1 is sent at hour 1, with a promise of 5,000 centavos. A record after hour 10 is past the other

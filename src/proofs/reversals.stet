@@ -4,7 +4,8 @@ part of reversals
 spec fn has_bank_amounts(entries: [Entry], records: [BankRecord]) -> Bool {
   entries.size == records.size and every row, each in entries {
     match records[row].event {
-      :refunded(cash) => each.account.currency == cash.currency and each.units == cash.units
+      :refunded(cash) if evidence.is_refund(records[row]) =>
+        each.account.currency == cash.currency and each.units == cash.units - records[row].taken_off
       :reversed(cash) => each.account.currency == cash.currency and each.units == -cash.units
       else => each.units == 0
     }
@@ -20,6 +21,25 @@ proof fn bank_totals_match(records: [BankRecord], entries: [Entry]) {
 
   if records.size > 0 {
     bank_totals_match(records[..records.size - 1], entries[..records.size - 1])
+  }
+}
+
+proof fn bank_rest_matches(rows: [BankRecord], left: [Entry]) {
+  require left.size == rows.size,
+    every row, each in left {
+      if rows[row].refund() is some(cash) {
+        each.account.currency == cash.currency and each.units == cash.units
+      } else {
+        each.units == 0
+      }
+    }
+
+  claim every currency: Currency {
+    ledger.total(left, currency) == cash_refunded(rows, currency)
+  }
+
+  if rows.size > 0 {
+    bank_rest_matches(rows[..rows.size - 1], left[..rows.size - 1])
   }
 }
 
@@ -40,24 +60,11 @@ proof fn bank_cover_matches(records: [BankRecord], entries: [Entry]) {
   }
 }
 
-// A reversal that counts is never the first time that money moves.
-proof fn bank_still_moved(left: [BankRecord], records: [BankRecord], as_of: Moment) {
-  require is_bank_left(left, records), refunds_cover_reversals(records)
-  claim left.any(record => record.event is :refunded(_) | :offset and record.at <= as_of)
-    == records.any(record => record.event is :refunded(_) | :offset and record.at <= as_of)
-
-  if records.first_where(record => record.event is :reversed(_) and record.at <= as_of)
-        is some(reversal)
-      and reversal.event is :reversed(cash) {
-    spec so_far = records.filter(record => record.ref == reversal.ref and record.at <= reversal.at)
-    prove cash_refunded(so_far, cash.currency) > 0
-  }
-}
-
 spec fn has_partner_amounts(entries: [Entry], records: [PartnerRecord]) -> Bool {
   entries.size == records.size and every row, each in entries {
     match records[row].event {
-      :paid(cash) => each.account.currency == cash.currency and each.units == cash.units
+      :paid(cash) if evidence.is_payout(records[row]) =>
+        each.account.currency == cash.currency and each.units == cash.units - records[row].taken_off
       :reversed(cash) => each.account.currency == cash.currency and each.units == -cash.units
       else => each.units == 0
     }
@@ -76,6 +83,23 @@ proof fn partner_totals_match(records: [PartnerRecord], entries: [Entry]) {
   }
 }
 
+proof fn partner_rest_matches(rows: [PartnerRecord], left: [Entry]) {
+  require left.size == rows.size,
+    every row, each in left {
+      if rows[row].payout() is some(cash) {
+        each.account.currency == cash.currency and each.units == cash.units
+      } else {
+        each.units == 0
+      }
+    }
+
+  claim every currency: Currency { ledger.total(left, currency) == cash_paid(rows, currency) }
+
+  if rows.size > 0 {
+    partner_rest_matches(rows[..rows.size - 1], left[..rows.size - 1])
+  }
+}
+
 proof fn partner_cover_matches(records: [PartnerRecord], entries: [Entry]) {
   require has_partner_amounts(entries, records)
   require every row, record in records {
@@ -90,20 +114,6 @@ proof fn partner_cover_matches(records: [PartnerRecord], entries: [Entry]) {
       ledger.balance(entries, entries[row].account, entries[row].at)
         == cash_paid(so_far, cash.currency) - payouts_reversed(so_far, cash.currency)
     }
-  }
-}
-
-// The same holds of the partner's.
-proof fn partner_still_moved(left: [PartnerRecord], records: [PartnerRecord], as_of: Moment) {
-  require is_partner_left(left, records), payouts_cover_reversals(records)
-  claim left.any(record => record.event is :paid(_) | :offset and record.at <= as_of)
-    == records.any(record => record.event is :paid(_) | :offset and record.at <= as_of)
-
-  if records.first_where(record => record.event is :reversed(_) and record.at <= as_of)
-        is some(reversal)
-      and reversal.event is :reversed(cash) {
-    spec so_far = records.filter(record => record.ref == reversal.ref and record.at <= reversal.at)
-    prove cash_paid(so_far, cash.currency) > 0
   }
 }
 

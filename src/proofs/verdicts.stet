@@ -96,7 +96,7 @@ pub proof fn wrong_recipient_is_not_vouched_for(
     record.ref == payout.ref and record.at <= payout.at and record.bank_ref is not none
   })
 
-  require chain.partner.has(payout), payout.event is :paid(_), not orders.is_empty()
+  require chain.partner.has(payout), is_payout(payout), not orders.is_empty()
   require chain.bank.has(reissue), reissue.event is :reissued(_, _)
   require reissue.recipient is not none
   require chain.bank.any(record => record.recipient is some(name) and name != reissue.recipient)
@@ -129,15 +129,13 @@ pub proof fn live_reissue_stays_listed(
   payout: PartnerRecord,
   reissue: BankRecord,
 ) {
-  require chain.partner.has(payout), payout.event is :paid(_)
+  require chain.partner.has(payout), is_payout(payout)
   require chain.bank.has(reissue), reissue.event is :reissued(_, _), payout.at <= reissue.at
   require not was_refunded(chain.bank)
   require chain.bank.all(record => record.event is not :completed or record.at < reissue.at)
 
   claim judge(chain, cutoffs).findings.has(:payout_overlooked) or any later in chain.partner {
-    later.event is :paid(_)
-      and later.at > reissue.at
-      and not evidence.is_on_replaced_order(later, chain)
+    is_payout(later) and later.at > reissue.at and not evidence.is_on_replaced_order(later, chain)
   }
 }
 
@@ -145,6 +143,7 @@ pub proof fn live_reissue_stays_listed(
 // out.
 pub proof fn plain_payout_is_delivered(chain: Chain, cutoffs: Cutoffs, promise: Promise) {
   require chain.bank.size == 1, chain.partner.size == 1
+  require not chain.has_excess_reversal, chain.partner[0].taken_off == 0
   require chain.bank[0].event == :sent(promise), chain.bank[0].at <= chain.partner[0].at
   require chain.partner[0].event is :paid(cash)
     and cash.currency == promise.rate.to
