@@ -1,14 +1,11 @@
 // What the two firms owe each other, in each currency.
 import ./agreements { borne_by, cash_borne }
 import ./chains { Chain }
+import ./charges { charge, units_in }
 import ./closing
-import ./endings { Endings }
-import ./evidence {
-  cash_paid, cash_recovered, is_consistent, is_too_much, was_payout_cancelled, was_promised,
-  was_refunded,
-}
+import ./evidence { cash_paid, cash_recovered, was_payout_cancelled, was_refunded }
 import ./grace
-import ./money { Currency, Money }
+import ./money { Currency }
 import ./records { BankRecord, Cutoffs, PartnerRecord }
 import ./settlements { Settlement }
 import ./totals { Totals }
@@ -28,70 +25,6 @@ spec fn are_parts(one: Totals, other: Totals, whole: Totals, currency: Currency)
     and one.get(currency) + other.get(currency) <= whole.get(currency)
 }
 
-// What the bank owes the partner for one obligation: the cash that kept the sender's promise.
-pub fn charge(obligation: Obligation) -> Money? {
-  spec chain = obligation.chain
-
-  // The bank pays for no more than was promised, and for no more than was handed over.
-  claim if result is some(owed) {
-    obligation.endings.promise is some(promise)
-      and was_promised(chain, promise)
-      and owed.currency == promise.rate.to
-      and not is_too_much(owed.units, promise)
-      and owed.units <= cash_paid(chain.partner, owed.currency)
-  }
-
-  // It isn't charged for money that it has already given back to the sender, or on records that
-  // can't be believed.
-  claim if was_refunded(chain.bank) or not is_consistent(chain) { result is none }
-
-  // Otherwise the partner is repaid all that it paid up to the promise.
-  claim if is_consistent(chain) and not was_refunded(chain.bank) {
-    obligation.endings.promise is some(promise)
-      and units_in(result, promise.rate.to)
-        == min(cash_paid(chain.partner, promise.rate.to), promise.most)
-  }
-
-  // The rest is in dispute.
-  claim every currency: Currency {
-    units_in(result, currency) + in_dispute(obligation.endings, currency)
-      == money.exact_total(obligation.endings.payouts, currency)
-  }
-
-  proof evidence.refunds_match(chain.bank)
-  promise = try obligation.endings.promise
-  if not obligation.endings.refunds.is_empty() { return none }
-  if not obligation.endings.contradictions.is_empty() { return none }
-  proof evidence.payouts_add_up(chain.partner, promise.rate.to)
-  units = Int(min(money.total(obligation.endings.payouts, promise.rate.to), promise.most))
-  if units == 0 { none } else { Money { units, currency: promise.rate.to } }
-}
-
-spec fn units_in(amount: Money?, currency: Currency) -> Int {
-  if amount is some(cash) and cash.currency == currency { cash.units } else { 0 }
-}
-
-pub spec fn in_dispute(endings: Endings, currency: Currency) -> Int {
-  paid = money.exact_total(endings.payouts, currency)
-  is_chargeable = endings.refunds.is_empty() and endings.contradictions.is_empty()
-  if is_chargeable and endings.promise is some(promise) and promise.rate.to == currency {
-    max(paid - promise.most, 0)
-  } else {
-    paid
-  }
-}
-
-// The cash that's held back on one obligation, before any agreement.
-pub fn disputed(obligation: Obligation) -> Totals {
-  claim every currency: Currency {
-    result.get(currency) == in_dispute(obligation.endings, currency)
-  }
-
-  var cash = Totals.of(obligation.endings.payouts)
-  if charge(obligation) is some(owed) { cash.add(-owed.units, owed.currency) }
-  cash
-}
-
 pub fn Accounts.of(obligations: [Obligation], settlements: [Settlement]) -> Accounts {
   // Each currency's totals have everything that's in that currency, and nothing that isn't.
   claim every currency: Currency {
@@ -101,7 +34,7 @@ pub fn Accounts.of(obligations: [Obligation], settlements: [Settlement]) -> Acco
 
   claim every currency: Currency {
     result.owed.get(currency) == obligations.sum(
-      obligation => units_in(charge(obligation), currency)
+      obligation => units_in(charge(obligation.endings), currency)
         + cash_borne(:bank, obligation.shares(), currency)
     )
   }
@@ -131,7 +64,7 @@ pub fn Accounts.of(obligations: [Obligation], settlements: [Settlement]) -> Acco
 
     proof agreements.shares_add_up(obligation.shares())
     paid_out.add_all(obligation.endings.payouts)
-    if charge(obligation) is some(amount) { owed.add(amount.units, amount.currency) }
+    if charge(obligation.endings) is some(amount) { owed.add(amount.units, amount.currency) }
     owed.add_all(borne_by(:bank, obligation.shares()))
     written_off.add_all(borne_by(:partner, obligation.shares()))
   }
@@ -207,7 +140,7 @@ pub proof fn cancelled_payout_is_not_believed(chain: Chain, cutoffs: Cutoffs) {
 
   spec judged = verdicts.judge(chain, cutoffs)
   claim not judged.is_delivered() and judged.needs_action()
-  claim charge(judged) is none
+  claim charge(judged.endings) is none
 }
 
 pub proof fn grace_changes_no_amount(

@@ -1,3 +1,4 @@
+import ./money { Money }
 import ./samples { by_bank, by_partner, hour, php, rate, terms, usd }
 
 // A promise of 5,000 centavos, and these payouts.
@@ -9,11 +10,11 @@ fn paid(payouts: [Money], later: [BankRecord] = []) -> Obligation {
 }
 
 test "the bank owes what was paid, up to one promise" {
-  expect charge(paid([php(5000)])) == php(5000)
-  expect charge(paid([php(4000)])) == php(4000)
-  expect charge(paid([php(5000), php(5000)], [by_bank(2, "B2", :reissued("B1", none))]))
+  expect charge(paid([php(5000)]).endings) == php(5000)
+  expect charge(paid([php(4000)]).endings) == php(4000)
+  expect charge(paid([php(5000), php(5000)], [by_bank(2, "B2", :reissued("B1", none))]).endings)
     == php(5000)
-  expect charge(paid([])) is none
+  expect charge(paid([]).endings) is none
 }
 
 test "cash in dispute is held back" {

@@ -1,6 +1,6 @@
 // What the firms' agreements do to a remittance that has been judged.
-import ./accounts { in_dispute }
 import ./agreements { Agreement, cash_agreed }
+import ./charges { in_dispute }
 import ./endings { Endings }
 import ./evidence {
   cash_paid, cash_refunded, is_plain_double_loss, is_too_little, may_have_paid_wrong_person,
@@ -82,7 +82,7 @@ pub fn misfit(obligation: Obligation, rows: [Agreement]) -> Misfit? {
 
   if obligation.endings.contradictions.has(:cancelled_payout) { return :cancelled_payout }
   agreed = agreements.total(rows)
-  disputed = accounts.disputed(obligation)
+  disputed = charges.disputed(obligation.endings)
   for currency in agreed.currencies() {
     if agreed.get(currency) > disputed.get(currency) {
       return :too_much(currency, agreed.get(currency), disputed.get(currency))
@@ -106,7 +106,8 @@ pub fn can_close(obligation: Obligation, rows: [Agreement]) -> Bool {
 
   agreed = agreements.total(rows)
   findings = obligation.findings
-  accounts.disputed(obligation).by_currency.all((currency, units) => agreed.get(currency) == units)
+  charges.disputed(obligation.endings).by_currency
+      .all((currency, units) => agreed.get(currency) == units)
     and (is_anyone_made_whole(obligation.endings) or findings.has(:unknown_to_bank))
     and not findings.has(:still_collectable)
     and not findings.has(:payout_overlooked)

@@ -1,7 +1,7 @@
 // Judges whether the two firms' endings of a chain are compatible.
-import ./accounts
 import ./agreements { Agreement }
 import ./chains { Chain }
+import ./charges
 import ./closing
 import ./endings { Endings }
 import ./evidence {
@@ -26,7 +26,7 @@ pub type Obligation {
 }
   claim @endings.describe(@chain)
   claim if @findings.is_empty() and @agreements.is_empty() {
-    every currency: Currency { accounts.in_dispute(@endings, currency) == 0 }
+    every currency: Currency { charges.in_dispute(@endings, currency) == 0 }
   }
   claim @findings.has(:agreement_misfit)
     == (not @agreements.is_empty() and not closing.fit(@agreements, @endings))
