@@ -6,10 +6,11 @@ import ./closing
 import ./evidence { cash_paid, cash_recovered, was_payout_cancelled, was_refunded }
 import ./grace
 import ./money { Currency }
+import ./obligations { Obligation }
 import ./records { BankRecord, Cutoffs, PartnerRecord }
 import ./settlements { Settlement }
 import ./totals { Totals }
-import ./verdicts { Obligation }
+import ./verdicts
 
 pub type Accounts {
   pub readonly paid_out: Totals,     // all the cash in the partner's report, less reversals
@@ -35,13 +36,13 @@ pub fn Accounts.of(obligations: [Obligation], settlements: [Settlement]) -> Acco
   claim every currency: Currency {
     result.owed.get(currency) == obligations.sum(
       obligation => units_in(charge(obligation.endings), currency)
-        + cash_borne(:bank, obligation.shares(), currency)
+        + cash_borne(:bank, obligation.shares, currency)
     )
   }
 
   claim every currency: Currency {
     result.written_off.get(currency)
-      == obligations.sum(obligation => cash_borne(:partner, obligation.shares(), currency))
+      == obligations.sum(obligation => cash_borne(:partner, obligation.shares, currency))
   }
 
   claim every currency: Currency {
@@ -62,11 +63,11 @@ pub fn Accounts.of(obligations: [Obligation], settlements: [Settlement]) -> Acco
       evidence.payouts_add_up(obligation.chain.partner, currency)
     }
 
-    proof agreements.shares_add_up(obligation.shares())
+    proof agreements.shares_add_up(obligation.shares)
     paid_out.add_all(obligation.endings.payouts)
     if charge(obligation.endings) is some(amount) { owed.add(amount.units, amount.currency) }
-    owed.add_all(borne_by(:bank, obligation.shares()))
-    written_off.add_all(borne_by(:partner, obligation.shares()))
+    owed.add_all(borne_by(:bank, obligation.shares))
+    written_off.add_all(borne_by(:partner, obligation.shares))
   }
 
   for wire in settlements {
@@ -122,7 +123,7 @@ proof fn same_chains_hold_same_cash(
 // that it has refunded. Not even an agreement makes it pay for a payout that was cancelled.
 pub proof fn bank_is_never_overcharged(obligation: Obligation, currency: Currency) {
   spec owed = Accounts.of([obligation], []).owed.get(currency)
-  spec unagreed = owed - cash_borne(:bank, obligation.agreements, currency)
+  spec unagreed = owed - cash_borne(:bank, obligation.shares, currency)
   claim if unagreed > 0 {
     not was_refunded(obligation.chain.bank)
       and obligation.endings.promise is some(promise)

@@ -1,4 +1,6 @@
 // What the firms have agreed to bear of the cash that's held back.
+import ./charges { in_dispute }
+import ./endings { Endings }
 import ./money { Currency, Money }
 import ./settlements { Firm }
 import ./sheets { Sheet }
@@ -38,6 +40,29 @@ pub fn borne_by(bearer: Firm, rows: [Agreement]) -> List<Money> {
   }
 
   rows.filter(row => row.bearer == bearer).map(row => row.share)
+}
+
+pub spec fn fit(rows: [Agreement], endings: Endings) -> Bool {
+  not endings.contradictions.has(:cancelled_payout)
+    and every currency: Currency { cash_agreed(rows, currency) <= in_dispute(endings, currency) }
+}
+
+pub type Misfit = cancelled_payout | too_much(Currency, agreed: i128, held_back: i128)
+
+// Why none of a remittance's agreements counts, if none does.
+pub fn misfit(rows: [Agreement], endings: Endings) -> Misfit? {
+  claim (result is none) == fit(rows, endings)
+
+  if endings.contradictions.has(:cancelled_payout) { return :cancelled_payout }
+  agreed = total(rows)
+  disputed = charges.disputed(endings)
+  for currency in agreed.currencies() {
+    if agreed.get(currency) > disputed.get(currency) {
+      return :too_much(currency, agreed.get(currency), disputed.get(currency))
+    }
+  }
+
+  none
 }
 
 const columns: [Str] = ["id", "partner_ref", "bearer", "amount", "currency"]

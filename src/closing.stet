@@ -1,5 +1,5 @@
 // What the firms' agreements do to a remittance that has been judged.
-import ./agreements { Agreement, cash_agreed }
+import ./agreements { Agreement, cash_agreed, fit }
 import ./charges { in_dispute }
 import ./endings { Endings }
 import ./evidence {
@@ -7,7 +7,8 @@ import ./evidence {
   stands_completed, was_refunded_and_collected,
 }
 import ./money { Currency, is_all_in }
-import ./verdicts { Obligation }
+import ./obligations { Obligation }
+import ./findings { Finding }
 
 // Gives each obligation the agreements under any of its partner references.
 pub fn apply(edit obligations: List<Obligation>, rows: [Agreement]) {
@@ -29,71 +30,43 @@ pub fn apply(edit obligations: List<Obligation>, rows: [Agreement]) {
       if by_ref.get(ref) is some(found) { its_rows.extend(found) }
     }
 
-    if not its_rows.is_empty() { obligation.agree(its_rows) }
+    if not its_rows.is_empty() { agree(edit obligation, its_rows) }
   }
 }
 
-pub spec fn have_same_chains(agreed: [Obligation], judged: [Obligation]) -> Bool {
-  agreed.size == judged.size and every at, each in agreed { each.chain == judged[at].chain }
-}
+// `rows` are all of the remittance's agreements, since they only count together.
+fn agree(edit obligation: Obligation, take rows: List<Agreement>) {
+  require obligation.is_just_judged(), not rows.is_empty()
+  spec fits = fit(old rows, (old obligation).endings)
+  claim obligation.chain == old obligation.chain and obligation.endings == old obligation.endings
+  claim obligation.put_off_until is none
+  claim if fits { obligation.shares == old rows } else { obligation.shares.is_empty() }
+  claim obligation.findings.has(:agreement_misfit) != fits
+  claim obligation.is_closed() == (fits and leave_nothing_to_do(old rows, old obligation))
+  claim hides_nothing(obligation, old obligation)
 
-// No agreement makes a remittance delivered or refunded. If the bank has a record of it, and its
-// family and its sender are both still short, then it keeps every finding.
-pub spec fn hides_nothing(agreed: Obligation, judged: Obligation) -> Bool {
-  (judged.is_delivered() or not agreed.is_delivered())
-    and (judged.is_refunded() or not agreed.is_refunded())
-    and (judged.findings.has(:unknown_to_bank)
-      or is_someone_whole(judged)
-      or judged.findings.all(finding => agreed.findings.has(finding)))
-}
+  // A payout that someone tried and failed to void is never taken as the family's.
+  claim if obligation.chain.has_excess_reversal { not obligation.is_closed() }
 
-// The family has at least the promise, or the sender has back at least what they sent. Cash that
-// the wrong person may have is only the family's on the bank's word.
-pub spec fn is_someone_whole(obligation: Obligation) -> Bool {
-  chain = obligation.chain
-  is_cash_theirs = not may_have_paid_wrong_person(chain) or stands_completed(chain)
-  obligation.endings.promise is some(promise)
-    and ((is_cash_theirs and not is_too_little(cash_paid(chain.partner, promise.rate.to), promise))
-      or cash_refunded(chain.bank, promise.sent.currency) >= promise.sent.units)
-}
-
-pub spec fn fit(rows: [Agreement], endings: Endings) -> Bool {
-  not endings.contradictions.has(:cancelled_payout)
-    and every currency: Currency { cash_agreed(rows, currency) <= in_dispute(endings, currency) }
-}
-
-pub spec fn leave_nothing_to_do(rows: [Agreement], obligation: Obligation) -> Bool {
-  (every currency: Currency {
-    cash_agreed(rows, currency) == in_dispute(obligation.endings, currency)
-  })
-    and (is_someone_whole(obligation) or obligation.findings.has(:unknown_to_bank))
-    and not obligation.findings.any(finding => finding is :still_collectable | :payout_overlooked)
-    and not obligation.chain.has_excess_reversal
-    and (not was_refunded_and_collected(obligation.chain)
-      or (obligation.endings.promise is some(promise)
-        and is_plain_double_loss(obligation.chain, promise)))
-}
-
-pub type Misfit = cancelled_payout | too_much(Currency, agreed: i128, held_back: i128)
-
-// Why none of an obligation's agreements counts, if none does.
-pub fn misfit(obligation: Obligation, rows: [Agreement]) -> Misfit? {
-  claim (result is none) == fit(rows, obligation.endings)
-
-  if obligation.endings.contradictions.has(:cancelled_payout) { return :cancelled_payout }
-  agreed = agreements.total(rows)
-  disputed = charges.disputed(obligation.endings)
-  for currency in agreed.currencies() {
-    if agreed.get(currency) > disputed.get(currency) {
-      return :too_much(currency, agreed.get(currency), disputed.get(currency))
+  // Unless it's closed, it keeps all its findings, and a misfit is the only one that it can gain.
+  claim every finding: Finding {
+    if not obligation.is_closed() and finding is not :agreement_misfit {
+      obligation.findings.has(finding) == (old obligation.findings).has(finding)
     }
   }
 
-  none
+  if agreements.misfit(rows, obligation.endings) is some(reason) {
+    obligation.reject_agreements(reason)
+    return
+  }
+
+  is_settled = can_close(obligation, rows)
+  obligation.accept_agreements(rows)
+  if is_settled { obligation.close() }
 }
 
 // Whether agreements that fit leave nothing more to do.
-pub fn can_close(obligation: Obligation, rows: [Agreement]) -> Bool {
+fn can_close(obligation: Obligation, rows: [Agreement]) -> Bool {
   claim if fit(rows, obligation.endings) { result == leave_nothing_to_do(rows, obligation) }
 
   proof evidence.payouts_match(obligation.chain.partner)
@@ -132,4 +105,40 @@ fn is_anyone_made_whole(endings: Endings) -> Bool {
   reached_family = not endings.is_collector_in_doubt or endings.standing is :completed
   (reached_family and money.total(endings.payouts, promise.rate.to) >= promise.least)
     or money.total(endings.refunds, promise.sent.currency) >= promise.sent.units
+}
+
+pub spec fn have_same_chains(agreed: [Obligation], judged: [Obligation]) -> Bool {
+  agreed.size == judged.size and every at, each in agreed { each.chain == judged[at].chain }
+}
+
+// No agreement makes a remittance delivered or refunded. If the bank has a record of it, and its
+// family and its sender are both still short, then it keeps every finding.
+spec fn hides_nothing(agreed: Obligation, judged: Obligation) -> Bool {
+  (judged.is_delivered() or not agreed.is_delivered())
+    and (judged.is_refunded() or not agreed.is_refunded())
+    and (judged.findings.has(:unknown_to_bank)
+      or is_someone_whole(judged)
+      or judged.findings.all(finding => agreed.findings.has(finding)))
+}
+
+// The family has at least the promise, or the sender has back at least what they sent. Cash that
+// the wrong person may have is only the family's on the bank's word.
+spec fn is_someone_whole(obligation: Obligation) -> Bool {
+  chain = obligation.chain
+  is_cash_theirs = not may_have_paid_wrong_person(chain) or stands_completed(chain)
+  obligation.endings.promise is some(promise)
+    and ((is_cash_theirs and not is_too_little(cash_paid(chain.partner, promise.rate.to), promise))
+      or cash_refunded(chain.bank, promise.sent.currency) >= promise.sent.units)
+}
+
+spec fn leave_nothing_to_do(rows: [Agreement], obligation: Obligation) -> Bool {
+  (every currency: Currency {
+    cash_agreed(rows, currency) == in_dispute(obligation.endings, currency)
+  })
+    and (is_someone_whole(obligation) or obligation.findings.has(:unknown_to_bank))
+    and not obligation.findings.any(finding => finding is :still_collectable | :payout_overlooked)
+    and not obligation.chain.has_excess_reversal
+    and (not was_refunded_and_collected(obligation.chain)
+      or (obligation.endings.promise is some(promise)
+        and is_plain_double_loss(obligation.chain, promise)))
 }

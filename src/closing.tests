@@ -4,6 +4,7 @@ import ./money { Money }
 import ./records { BankRecord, Cutoffs, PartnerRecord }
 import ./samples { by_bank, by_partner, hour, php, terms, usd }
 import ./settlements { Firm }
+import ./verdicts
 
 fn cutoffs() -> Cutoffs { Cutoffs { bank: hour(10), partner: hour(10) } }
 
@@ -34,10 +35,10 @@ test "rows add up across a remittance's references, and the rest stays held back
 
 test "a misfit names a cancelled payout first, and then the first currency" {
   rows = [bears(:bank, usd(1)), bears(:partner, php(5002))]
-  expect misfit(agreed_on([sent()], [paid(php(5001))], rows), rows) == :too_much("PHP", 5002, 1)
+  expect agreed_on([sent()], [paid(php(5001))], rows).misfit?.value == :too_much("PHP", 5002, 1)
 
   cancelled = [paid(php(5001)), by_partner(6, "P1", :cancelled)]
-  expect misfit(agreed_on([sent()], cancelled, rows), rows) == :cancelled_payout
+  expect agreed_on([sent()], cancelled, rows).misfit?.value == :cancelled_payout
 }
 
 test "an agreement on a remittance with no payout needs action" {
@@ -78,7 +79,7 @@ test "refunds add up, and a cent too many or any other currency keeps a case ope
   bank = [sent(), refunded(usd(60)), refunded(second)]
   obligation = agreed_on(bank, [paid(php(5000))], [bears(:bank, php(5000))])
   expect obligation.is_under(:refunded_and_collected) != is_closed
-  expect obligation.is_closed() == is_closed and obligation.shares().size == 1
+  expect obligation.is_closed() == is_closed and obligation.shares.size == 1
 }
 
 test "cash that's held back in any currency keeps a case open" {
@@ -126,7 +127,7 @@ test "late terms can be closed, but an unclear promise can't" {
   expect agreed_on([sent(), late], [paid(php(5000))], rows).is_closed()
 
   unclear = agreed_on([sent(), sent()], [paid(php(5000))], rows)
-  expect unclear.findings == [:contradictory] and unclear.shares() == rows
+  expect unclear.findings == [:contradictory] and unclear.shares == rows
 }
 
 test "a case stays open if either firm reversed too much, though its agreements count" {
@@ -138,11 +139,11 @@ test "a case stays open if either firm reversed too much, though its agreements 
     agreed_on([sent()], [payout, void], rows),
     agreed_on([], [payout, void], rows),
   )
-  expect obligation.findings.has(:contradictory) and obligation.shares() == rows
+  expect obligation.findings.has(:contradictory) and obligation.shares == rows
 }
 
 test "a payout that the bank may yet record isn't closed" {
   rows = [bears(:bank, php(9))]
   early = agreed_on([], [paid(php(9), 11)], rows)
-  expect early.findings == [:too_early] and early.shares() == rows
+  expect early.findings == [:too_early] and early.shares == rows
 }

@@ -1,7 +1,7 @@
 // Puts off remittances that may right themselves once the firms have caught up.
 import ./chains { Chain }
+import ./obligations { Obligation }
 import ./records { Cutoffs }
-import ./verdicts { Obligation }
 
 pub type Hours = Int where 1 <= it <= 720
 

@@ -3,6 +3,7 @@ import ./closing
 import ./records { BankRecord, PartnerRecord }
 import ./report
 import ./samples { by_bank, by_partner, hour, php, terms, usd }
+import ./verdicts
 
 fn both_at(count: Int) -> Cutoffs { Cutoffs { bank: hour(count), partner: hour(count) } }
 

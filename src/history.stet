@@ -2,11 +2,11 @@
 import unicode
 import ./agreements { borne_by }
 import ./chains { Chain }
+import ./obligations { Obligation }
 import ./records { BankRecord, Cutoffs, PartnerRecord }
 import ./report
 import ./settlements { Firm }
 import ./totals { Totals }
-import ./verdicts { Obligation }
 
 // Whether either firm mentions the reference anywhere in the chain.
 pub fn mentions(chain: Chain, ref: Str) -> Bool {
@@ -32,7 +32,7 @@ pub fn history(obligation: Obligation, cutoffs: Cutoffs) -> Text {
   var text = report.line(report.title(chain))
   for row in unicode.format_table(rows, []).lines() { text.add("  {row}\n") }
   for firm in Firm.all {
-    shares = borne_by(firm, obligation.shares())
+    shares = borne_by(firm, obligation.shares)
     if not shares.is_empty() { text.add("  The {firm.name} bears {Totals.of(shares)}.\n") }
   }
 
@@ -40,7 +40,9 @@ pub fn history(obligation: Obligation, cutoffs: Cutoffs) -> Text {
   if obligation.is_delivered() { text.add("  Delivered.\n") }
   if obligation.is_refunded() { text.add("  Refunded.\n") }
   for finding in obligation.findings {
-    text.add(report.line("  {finding.heading}: {report.explanation(finding, obligation, cutoffs)}"))
+    if report.explanation(finding, obligation, cutoffs) is some(sentence) {
+      text.add(report.line("  {finding.heading}: {sentence}"))
+    }
   }
 
   if report.settling(obligation) is some(advice) {

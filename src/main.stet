@@ -11,12 +11,13 @@ import ./grace
 import ./history
 import ./money { Currency }
 import ./netting
+import ./obligations { Obligation }
 import ./records { BankRecord, Cutoffs, PartnerRecord }
 import ./report
 import ./settlements { Settlement }
 import ./sheets { Invalid }
 import ./statement { Netting }
-import ./verdicts { Obligation }
+import ./verdicts
 
 // Reconciles a bank's remittance records with its payout partner's report. Exits with 1 if anything
 // needs action, and with 2 if the input can't be used.

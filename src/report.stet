@@ -1,15 +1,15 @@
 // The report's words: a summary, and the obligations under each finding.
 import printf
 import time
+import ./agreements { Misfit }
 import ./chains { Chain }
-import ./closing
 import ./endings { Endings }
 import ./findings { Finding }
 import ./money { Promise }
+import ./obligations { Obligation }
 import ./records { Cutoffs }
 import ./terms { reissue_counts }
 import ./totals { Totals }
-import ./verdicts { Obligation }
 
 pub fn summary(obligations: [Obligation], cutoffs: Cutoffs, has_agreements: Bool) -> Text {
   delivered = obligations.count(obligation => obligation.is_delivered())
@@ -92,7 +92,11 @@ fn recipient(chain: Chain) -> Text {
   latest?.recipient else "Unnamed recipient"
 }
 
-pub fn explanation(finding: Finding, obligation: Obligation, cutoffs: Cutoffs) -> Text {
+// Returns none if the obligation doesn't have the finding.
+pub fn explanation(finding: Finding, obligation: Obligation, cutoffs: Cutoffs) -> Text? {
+  claim (result is not none) == obligation.findings.has(finding)
+
+  if not obligation.findings.has(finding) { return none }
   endings = obligation.endings
   paid = Totals.of(endings.payouts)
   refunded = Totals.of(endings.refunds)
@@ -112,7 +116,7 @@ pub fn explanation(finding: Finding, obligation: Obligation, cutoffs: Cutoffs) -
         + "Check who collected it."
     :unknown_to_bank => "{money_moved(endings)}, and {quoted_refs(obligation.chain)}."
     :contradictory => "{money_moved(endings)}, and {endings.contradictions.map(reason => reason.message).join(", and ")}."
-    :agreement_misfit => misfit(obligation)
+    :agreement_misfit => misfit((try obligation.misfit).value)
     :waiting => waiting(obligation, cutoffs)
     :too_early => too_early(obligation)
   }
@@ -167,8 +171,7 @@ fn quoted_refs(chain: Chain) -> Text {
   "the bank has no record of {quoted.join(" or ")}"
 }
 
-fn misfit(obligation: Obligation) -> Text {
-  reason = closing.misfit(obligation, obligation.agreements) else panic("it was found not to fit")
+fn misfit(reason: Misfit) -> Text {
   match reason {
     :cancelled_payout => "The partner has cancelled a payout, and must reverse it first."
     :too_much(currency, agreed, held_back) =>

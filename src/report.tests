@@ -3,12 +3,13 @@ import ./grace
 import ./history
 import ./records { BankRecord, PartnerRecord }
 import ./samples { by_bank, by_partner, hour, php, terms, usd }
+import ./verdicts
 
 // The second line of each entry, for a chain whose cutoffs are both at hour 50.
 fn explained(bank: [BankRecord], partner: [PartnerRecord]) -> List<Text> {
   cutoffs = Cutoffs { bank: hour(50), partner: hour(50) }
   obligation = verdicts.judge(Chain { bank, partner }, cutoffs)
-  obligation.findings.map(finding => explanation(finding, obligation, cutoffs))
+  obligation.findings.filter_map(finding => explanation(finding, obligation, cutoffs))
 }
 
 // The sample report has the commonest findings, and these are the others.
