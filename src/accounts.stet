@@ -140,7 +140,7 @@ pub proof fn cancelled_payout_is_not_believed(chain: Chain, cutoffs: Cutoffs) {
   require was_payout_cancelled(chain.partner)
 
   spec judged = verdicts.judge(chain, cutoffs)
-  claim not judged.is_delivered() and judged.needs_action()
+  claim judged.outcome is not :delivered and judged.needs_action()
   claim charge(judged.endings) is none
 }
 

@@ -42,15 +42,15 @@ fn agree(edit obligation: Obligation, take rows: List<Agreement>) {
   claim obligation.put_off_until is none
   claim if fits { obligation.shares == old rows } else { obligation.shares.is_empty() }
   claim obligation.findings.has(:agreement_misfit) != fits
-  claim obligation.is_closed() == (fits and leave_nothing_to_do(old rows, old obligation))
+  claim (obligation.outcome is :closed) == (fits and leave_nothing_to_do(old rows, old obligation))
   claim hides_nothing(obligation, old obligation)
 
   // A payout that someone tried and failed to void is never taken as the family's.
-  claim if obligation.chain.has_excess_reversal { not obligation.is_closed() }
+  claim if obligation.chain.has_excess_reversal { obligation.outcome is not :closed }
 
   // Unless it's closed, it keeps all its findings, and a misfit is the only one that it can gain.
   claim every finding: Finding {
-    if not obligation.is_closed() and finding is not :agreement_misfit {
+    if obligation.outcome is not :closed and finding is not :agreement_misfit {
       obligation.findings.has(finding) == (old obligation.findings).has(finding)
     }
   }
@@ -114,8 +114,8 @@ pub spec fn have_same_chains(agreed: [Obligation], judged: [Obligation]) -> Bool
 // No agreement makes a remittance delivered or refunded. If the bank has a record of it, and its
 // family and its sender are both still short, then it keeps every finding.
 spec fn hides_nothing(agreed: Obligation, judged: Obligation) -> Bool {
-  (judged.is_delivered() or not agreed.is_delivered())
-    and (judged.is_refunded() or not agreed.is_refunded())
+  (judged.outcome is :delivered or agreed.outcome is not :delivered)
+    and (judged.outcome is :refunded or agreed.outcome is not :refunded)
     and (judged.findings.has(:unknown_to_bank)
       or is_someone_whole(judged)
       or judged.findings.all(finding => agreed.findings.has(finding)))

@@ -44,7 +44,7 @@ test "a misfit names a cancelled payout first, and then the first currency" {
 test "an agreement on a remittance with no payout needs action" {
   rows = [bears(:bank, php(1))]
   returned = agreed_on([sent(), refunded(usd(100))], [by_partner(2, "P1", :cancelled, "B1")], rows)
-  expect returned.findings == [:agreement_misfit] and not returned.is_refunded()
+  expect returned.findings == [:agreement_misfit] and returned.outcome is not :refunded
 
   waiting = agreed_on([sent()], [by_partner(2, "P1", :received, "B1")], rows)
   expect waiting.findings == [:agreement_misfit, :waiting] and waiting.needs_action()
@@ -70,8 +70,8 @@ test "a case closes only if the family has the promise, or the sender all that t
     (usd(5000), php(100), false),
   )
   obligation = agreed_on([sent(), refunded(refund)], [paid(payout)], [bears(:partner, payout)])
-  expect obligation.is_closed() == is_closed and obligation.needs_action() != is_closed
-  expect not obligation.is_delivered() and not obligation.is_refunded()
+  expect (obligation.outcome is :closed) == is_closed and obligation.needs_action() != is_closed
+  expect obligation.outcome is not :delivered and obligation.outcome is not :refunded
 }
 
 test "refunds add up, and a cent too many or any other currency keeps a case open" {
@@ -79,13 +79,13 @@ test "refunds add up, and a cent too many or any other currency keeps a case ope
   bank = [sent(), refunded(usd(60)), refunded(second)]
   obligation = agreed_on(bank, [paid(php(5000))], [bears(:bank, php(5000))])
   expect obligation.is_under(:refunded_and_collected) != is_closed
-  expect obligation.is_closed() == is_closed and obligation.shares.size == 1
+  expect (obligation.outcome is :closed) == is_closed and obligation.shares.size == 1
 }
 
 test "cash that's held back in any currency keeps a case open" {
   partner = [paid(php(5001)), paid(usd(7))]
   rows = [bears(:bank, php(1)), bears(:bank, usd(7))]
-  expect agreed_on([sent()], partner, rows).is_closed()
+  expect agreed_on([sent()], partner, rows).outcome is :closed
   expect agreed_on([sent()], partner, [rows[each(0, 1)]]).findings == [:paid_twice, :wrong_currency]
 }
 
@@ -104,14 +104,14 @@ test "cash on a former recipient's order is only the family's while a completion
     by_bank(9, "B2", :refunded(usd(cents))),
   ]
   obligation = agreed_on(bank, [paid(php(5000))], [bears(:partner, php(5000))])
-  expect obligation.is_closed() == is_closed
+  expect (obligation.outcome is :closed) == is_closed
   expect is_closed or obligation.findings == [:refunded_and_collected]
 }
 
 test "a later record reopens a case, with all its findings" {
   rows = [bears(:bank, php(1))]
   payout = paid(php(5001))
-  expect agreed_on([sent()], [payout], rows).is_closed()
+  expect agreed_on([sent()], [payout], rows).outcome is :closed
   expect agreed_on([sent()], [payout, paid(php(1), 7)], rows).findings == [:paid_twice]
   expect agreed_on([sent(), by_bank(7, "B1", :cancelled)], [payout], rows).findings
     == [:overpaid, :payout_overlooked]
@@ -124,7 +124,7 @@ test "a later record reopens a case, with all its findings" {
 test "late terms can be closed, but an unclear promise can't" {
   rows = [bears(:bank, php(5000))]
   late = by_bank(7, "B1", :amended(terms(200)))
-  expect agreed_on([sent(), late], [paid(php(5000))], rows).is_closed()
+  expect agreed_on([sent(), late], [paid(php(5000))], rows).outcome is :closed
 
   unclear = agreed_on([sent(), sent()], [paid(php(5000))], rows)
   expect unclear.findings == [:contradictory] and unclear.shares == rows

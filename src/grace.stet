@@ -88,9 +88,9 @@ pub proof fn grace_hides_nothing(
   cutoffs: Cutoffs,
 ) {
   require plain.put_off_until is none, follows_rule(eased, plain, hours, cutoffs)
-  claim eased.is_delivered() == plain.is_delivered()
-  claim eased.is_refunded() == plain.is_refunded()
-  claim eased.is_closed() == plain.is_closed()
+  claim (eased.outcome is :delivered) == (plain.outcome is :delivered)
+  claim (eased.outcome is :refunded) == (plain.outcome is :refunded)
+  claim (eased.outcome is :closed) == (plain.outcome is :closed)
 
   // It only leaves a heading for a time that one firm's files have yet to reach.
   claim every finding in plain.findings {

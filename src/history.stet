@@ -36,9 +36,13 @@ pub fn history(obligation: Obligation, cutoffs: Cutoffs) -> Text {
     if not shares.is_empty() { text.add("  The {firm.name} bears {Totals.of(shares)}.\n") }
   }
 
-  if obligation.is_closed() { text.add("  Closed by agreement.\n") }
-  if obligation.is_delivered() { text.add("  Delivered.\n") }
-  if obligation.is_refunded() { text.add("  Refunded.\n") }
+  text.add(match obligation.outcome {
+    :delivered => "  Delivered.\n"
+    :refunded => "  Refunded.\n"
+    :closed => "  Closed by agreement.\n"
+    :pending | :to_act_on => ""
+  })
+
   for finding in obligation.findings {
     if report.explanation(finding, obligation, cutoffs) is some(sentence) {
       text.add(report.line("  {finding.heading}: {sentence}"))

@@ -91,22 +91,22 @@ fn read_netting(options: Options) -> Netting? {
   request
 }
 
-data Outcome { text: Text, needs_action: Bool }
+data Printout { text: Text, needs_action: Bool }
 
 // Each firm may have used the reference for a different remittance, and then both are shown.
-fn look_up(ref: Str, obligations: [Obligation], cutoffs: Cutoffs) -> Outcome {
+fn look_up(ref: Str, obligations: [Obligation], cutoffs: Cutoffs) -> Printout {
   found = obligations.filter(obligation => history.mentions(obligation.chain, ref))
   if found.is_empty() {
     fail BadInput { message: "neither firm has a record of {ref}" }
   }
 
-  Outcome {
+  Printout {
     text: found.map(obligation => history.history(obligation, cutoffs)).join("\n"),
     needs_action: found.any(obligation => obligation.needs_action()),
   }
 }
 
-fn reconcile(options: Options) -> Outcome {
+fn reconcile(options: Options) -> Printout {
   cutoffs = Cutoffs { bank: options.bank_cutoff.moment(), partner: options.partner_cutoff.moment() }
   var obligations = read_obligations(options, cutoffs)
   has_agreements = not options.agreements.is_empty()
@@ -122,7 +122,7 @@ fn reconcile(options: Options) -> Outcome {
     fail BadInput { message: "the {e.currency} balance is too large to convert at its rate" }
   }
 
-  Outcome {
+  Printout {
     text: report.summary(obligations, cutoffs, has_agreements)
       + report.sections(obligations, cutoffs)
       + owed,
@@ -132,13 +132,13 @@ fn reconcile(options: Options) -> Outcome {
 
 fn main() -> u8 {
   options = cli.read<Options>("arrived", reject_repeats: true) catch e { return cli.report(e) }
-  outcome = reconcile(options) catch e {
+  printout = reconcile(options) catch e {
     return io.report(2, "arrived: {system.unquoted_line(e.message)}")
   }
 
-  io.with_stdout(add => add(outcome.text)) catch e {
+  io.with_stdout(add => add(printout.text)) catch e {
     return io.report(3, "arrived: the report is incomplete: {e}")
   }
 
-  if outcome.needs_action { 1 } else { 0 }
+  if printout.needs_action { 1 } else { 0 }
 }

@@ -6,23 +6,17 @@ import ./chains { Chain }
 import ./endings { Endings }
 import ./findings { Finding }
 import ./money { Promise }
-import ./obligations { Obligation }
+import ./obligations { Obligation, Outcome }
 import ./records { Cutoffs }
 import ./terms { reissue_counts }
 import ./totals { Totals }
 
 pub fn summary(obligations: [Obligation], cutoffs: Cutoffs, has_agreements: Bool) -> Text {
-  delivered = obligations.count(obligation => obligation.is_delivered())
-  refunded = obligations.count(obligation => obligation.is_refunded())
-  closed = obligations.count(obligation => obligation.is_closed())
-  troubled = obligations.count(obligation => obligation.needs_action())
-  var counts: List<Text> = [
-    "{delivered.with_commas()} delivered",
-    "{refunded.with_commas()} refunded",
-    "{(obligations.size - delivered - refunded - closed - troubled).with_commas()} pending",
-    "{troubled.with_commas()} to act on",
-  ]
-  if has_agreements { counts.insert(2, "{closed.with_commas()} closed") }
+  outcomes = Outcome.all.filter(outcome => outcome is not :closed or has_agreements)
+  counts = outcomes.map(outcome => {
+    count = obligations.count(obligation => obligation.outcome == outcome)
+    "{count.with_commas()} {outcome.label}"
+  })
 
   line("Bank's records to {utc(cutoffs.bank)}, partner's to {utc(cutoffs.partner)}")
     + line("{obligations.size.with_noun("remittance")}: {counts.join(", ")}")

@@ -189,8 +189,8 @@ test "any history can be reported, and neither row order nor a cutoff hides a pr
     if not answered[at].findings.is_empty() { expect not obligation.findings.is_empty() }
     story = history.history(obligation, cutoffs)
     expect story.starts_with(title(obligation.chain))
-    expect story.contains("  Delivered.\n") == obligation.is_delivered()
-    expect story.contains("  Refunded.\n") == obligation.is_refunded()
+    expect story.contains("  Delivered.\n") == (obligation.outcome is :delivered)
+    expect story.contains("  Refunded.\n") == (obligation.outcome is :refunded)
 
     // There's a line for the title, for each record and for each verdict.
     records = obligation.chain.bank.size + obligation.chain.partner.size

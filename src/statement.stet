@@ -8,6 +8,14 @@ import ./totals { Totals }
 // The currency to net the balances in, and the rates that the firms recorded.
 pub data Netting { target: Currency, rates: List<money.Rate> }
 
+table Column  | title: Str {
+  paid_out    | "Paid out"
+  held_back   | "Held back"
+  written_off | "Written off"
+  wired       | "Wired by bank"
+  balance     | "Bank owes"
+}
+
 pub fn statement(accounts: Accounts, request: Netting?, has_agreements: Bool = false) -> Text {
   balances = accounts.balances()
   var text = "\nBetween the firms\n"
@@ -31,26 +39,25 @@ pub fn statement(accounts: Accounts, request: Netting?, has_agreements: Bool = f
 fn table_of(accounts: Accounts, balances: Totals, has_agreements: Bool) -> Text {
   currencies = (accounts.paid_out.currencies() + balances.currencies()).sorted()
   if currencies.is_empty() { return "Nothing has been paid out or wired." }
-  var rows: List<List<Text>> = [
-    ["Paid out", "Held back", "Written off", "Wired by bank", "Bank owes"],
-  ]
-  for currency in Set.of(currencies) {
-    columns = [
-      accounts.paid_out.get(currency),
-      accounts.held_back(currency),
-      accounts.written_off.get(currency),
-      accounts.wired.get(currency),
-      balances.get(currency),
-    ]
-    rows.push(columns.map(units => money.format(units, currency)))
-  }
 
   // Only an agreement writes anything off.
-  if not has_agreements {
-    for edit row in rows { _ = row.remove(2) }
+  columns = Column.all.filter(column => column is not :written_off or has_agreements)
+  var rows: List<List<Text>> = [columns.map(column => copy column.title)]
+  for currency in Set.of(currencies) {
+    rows.push(columns.map(column => {
+      units = match column {
+        :paid_out => accounts.paid_out.get(currency)
+        :held_back => accounts.held_back(currency)
+        :written_off => accounts.written_off.get(currency)
+        :wired => accounts.wired.get(currency)
+        :balance => balances.get(currency)
+      }
+
+      money.format(units, currency)
+    }))
   }
 
-  unicode.format_table(rows, [:right; 5])
+  unicode.format_table(rows, columns.map(_ => :right))
 }
 
 fn debts(balances: Totals) -> Text {

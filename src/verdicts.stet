@@ -66,13 +66,13 @@ pub fn judge(take chain: Chain, cutoffs: Cutoffs) -> Obligation {
 
   // A sound remittance is called delivered or refunded, and no other is.
   spec is_sound = is_consistent(old chain) and not is_ready(partner)
-  claim result.is_delivered()
+  claim (result.outcome is :delivered)
     == (is_sound
       and result.endings.promise is some(promise)
       and was_paid_in_full(partner, promise)
       and not was_refunded(bank)
       and not bank_missed_payout(old chain))
-  claim result.is_refunded()
+  claim (result.outcome is :refunded)
     == (is_sound
       and result.endings.promise is some(promise)
       and was_refunded_in_full(bank, promise)

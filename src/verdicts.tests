@@ -26,10 +26,10 @@ fn refunded(cents: Positive, at: Int = 6) -> BankRecord { by_bank(at, "B1", :ref
 
 test "a full payout is delivered, and a full refund is refunded" {
   send = by_bank(1, "B1", :sent(terms(100)))
-  expect judged([send], [received(), paid(5000)]).is_delivered()
-  expect judged([send], [paid(4000), paid(1000)]).is_delivered()
-  expect judged([send, cancelled(), refunded(100)], [received(), stopped()]).is_refunded()
-  expect judged([send, refunded(100)], []).is_refunded()
+  expect judged([send], [received(), paid(5000)]).outcome is :delivered
+  expect judged([send], [paid(4000), paid(1000)]).outcome is :delivered
+  expect judged([send, cancelled(), refunded(100)], [received(), stopped()]).outcome is :refunded
+  expect judged([send, refunded(100)], []).outcome is :refunded
 }
 
 test "the bank's word isn't a payout record" {
@@ -52,7 +52,7 @@ test "a payout is judged to the unit" {
 test "a promise between two units is kept by either" {
   (centavos, is_kept) = each((5049, false), (5050, true), (5051, true), (5052, false))
   obligation = judged([by_bank(1, "B1", :sent(terms(100, "50.505")))], [paid(centavos)])
-  expect obligation.is_delivered() == is_kept
+  expect (obligation.outcome is :delivered) == is_kept
 }
 
 test "cash in another currency isn't counted toward the promise" {

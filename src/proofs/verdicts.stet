@@ -10,8 +10,8 @@ pub proof fn no_money_is_stranded_quietly(chain: Chain, cutoffs: Cutoffs) {
   spec judged = judge(chain, cutoffs)
   claim not judged.findings.has(:too_early)
   claim if not judged.needs_action() and not chain.bank.is_empty() {
-    judged.is_delivered()
-      or judged.is_refunded()
+    judged.outcome is :delivered
+      or judged.outcome is :refunded
       or (judged.findings.has(:waiting) and is_ready(chain.partner))
   }
 }
@@ -101,7 +101,7 @@ pub proof fn wrong_recipient_is_not_vouched_for(
   require reissue.recipient is not none
   require chain.bank.any(record => record.recipient is some(name) and name != reissue.recipient)
 
-  claim if judge(chain, cutoffs).is_delivered() {
+  claim if judge(chain, cutoffs).outcome is :delivered {
     chain.bank.any(record => evidence.confirms(record, chain.bank) and record.at >= reissue.at)
       or orders.any(order => {
         not chain.bank.any(record => record.event is :reissued(ref, _) and ref == order.bank_ref)
@@ -109,7 +109,7 @@ pub proof fn wrong_recipient_is_not_vouched_for(
   }
 
   prove orders.has(orders[0]) and chain.partner.any(record => evidence.quotes_for(record, payout))
-  if judge(chain, cutoffs).is_delivered() {
+  if judge(chain, cutoffs).outcome is :delivered {
     if evidence.was_paid_on_replaced_order(chain) {
       // Only the bank's word can have cleared it, and a replaced order's completion doesn't count.
       prove evidence.stands_completed(chain)
@@ -148,7 +148,7 @@ pub proof fn plain_payout_is_delivered(chain: Chain, cutoffs: Cutoffs, promise: 
   require chain.partner[0].event is :paid(cash)
     and cash.currency == promise.rate.to
     and cash.units == promise.most
-  claim judge(chain, cutoffs).is_delivered()
+  claim judge(chain, cutoffs).outcome is :delivered
 
   line: List<Text> = [chain.bank[0].ref]
   prove evidence.is_line(chain.bank, line)
