@@ -1,7 +1,7 @@
 // How each firm's side of a chain ends.
 import ./chains { Chain }
 import ./evidence {
-  bank_ended_late, bank_issued_late, cancels, closes_for_good, is_collectable, is_consistent,
+  bank_ended_late, bank_issued_late, cancels, stops_for_good, is_collectable, is_consistent,
   is_contradictory, is_ready, is_ready_twice, may_have_paid_wrong_person, opens,
   partner_cancelled_late, partner_started_late, stands_cancelled, stands_open,
   was_paid_on_replaced_order, was_payout_cancelled, was_promised, was_reissued_since_payout,
@@ -66,7 +66,7 @@ pub fn Endings.of(chain: Chain, cutoffs: Cutoffs) -> Endings {
   claim is_unanswered_in(result.unanswered, chain, cutoffs)
 
   current = terms.current_reference(chain.bank)
-  closed = closed_since(chain.partner)
+  stopped = stopped_since(chain.partner)
   is_collector_in_doubt = is_renamed(chain.bank) and is_paid_on_replaced_order(chain)
   Endings {
     promise: terms.promise(chain),
@@ -74,10 +74,10 @@ pub fn Endings.of(chain: Chain, cutoffs: Cutoffs) -> Endings {
     standing: standing(chain, current, is_collector_in_doubt),
     refunds: chain.bank.filter_map(record => record.refund()),
     payouts: chain.partner.filter_map(record => record.payout()),
-    collectable: collectable(chain, closed),
+    collectable: collectable(chain, stopped),
     is_reissued_since_payout: is_reissued_since_payout(chain),
     is_collector_in_doubt,
-    unanswered: unanswered(chain, current, closed, cutoffs),
+    unanswered: unanswered(chain, current, stopped, cutoffs),
   }
 }
 
@@ -134,29 +134,29 @@ fn is_since(event: Moment?, other: Moment?) -> Bool {
   at >= (other else at)
 }
 
-fn collectable(chain: Chain, closed: Map<Text, Moment>) -> List<Text> {
-  proved require are_closings(closed, chain.partner, chain.partner)
+fn collectable(chain: Chain, stopped: Map<Text, Moment>) -> List<Text> {
+  proved require are_first_stops(stopped, chain.partner, chain.partner)
   claim lists_collectable(result, chain.partner)
 
-  refs = chain.partner_refs().filter(ref => not closed.has(ref))
+  refs = chain.partner_refs().filter(ref => not stopped.has(ref))
   prove every ref: Text {
     is_collectable(chain.partner, ref)
-      == (chain.partner.any(record => record.ref == ref) and not closed.has(ref))
+      == (chain.partner.any(record => record.ref == ref) and not stopped.has(ref))
   }
 
   proof count_collectable(refs, chain.partner)
   refs
 }
 
-// The partner's closed references, and since when. One stays collectable until the partner itself
+// The partner's stopped references, and since when. One stays collectable until the partner itself
 // pays, cancels or replaces it, and becomes so again if the partner takes it in afresh.
-fn closed_since(records: [PartnerRecord]) -> Map<Text, Moment> {
-  claim are_closings(result, records, records)
+fn stopped_since(records: [PartnerRecord]) -> Map<Text, Moment> {
+  claim are_first_stops(result, records, records)
 
   opened = last_opened(records)
-  var closed = Map<Text, Moment>()
+  var stopped = Map<Text, Moment>()
   for done, record in records {
-    invariant are_closings(closed, records[..done], records)
+    invariant are_first_stops(stopped, records[..done], records)
 
     ref = match record.event {
       :reissued(replaced) => replaced
@@ -166,11 +166,11 @@ fn closed_since(records: [PartnerRecord]) -> Map<Text, Moment> {
     }
 
     if not is_since(record.at, opened.get(ref)) { continue }
-    edit first = closed.get_or_insert(ref, record.at)
+    edit first = stopped.get_or_insert(ref, record.at)
     first = min(first, record.at)
   }
 
-  closed
+  stopped
 }
 
 fn last_opened(records: [PartnerRecord]) -> Map<Text, Moment> {
@@ -237,24 +237,24 @@ fn Quotes.are_all_replaced(self, payout: PartnerRecord) -> Bool {
 fn unanswered(
   chain: Chain,
   current: Text?,
-  closed: Map<Text, Moment>,
+  stopped: Map<Text, Moment>,
   cutoffs: Cutoffs,
 ) -> Unanswered {
   proved require tells_cancellations(current, chain.bank)
-  proved require are_closings(closed, chain.partner, chain.partner)
+  proved require are_first_stops(stopped, chain.partner, chain.partner)
   claim is_unanswered_in(result, chain, cutoffs)
 
   issued = last_time(chain.bank, record => record.is_issue())
   endings = chain.bank.filter(record => {
-    is_closing = record.event is :completed or is_cancellation(record, current)
-    record.is_refund() or (is_closing and is_since(record.at, issued))
+    is_ending = record.event is :completed or is_cancellation(record, current)
+    record.is_refund() or (is_ending and is_since(record.at, issued))
   })
 
   prove every record in chain.bank { endings.has(record) == evidence.ends(record, chain.bank) }
   is_cancelled_late = chain.partner.any(record => {
     record.event is :cancelled
       and record.at > cutoffs.bank
-      and not (closed.get(record.ref) is some(since) and since <= cutoffs.bank)
+      and not (stopped.get(record.ref) is some(since) and since <= cutoffs.bank)
   })
 
   Unanswered {
@@ -271,6 +271,6 @@ fn is_stopped_by(moment: Moment, records: [PartnerRecord]) -> Bool {
   claim result == evidence.was_stopped_by(moment, records)
 
   so_far = records.filter(record => record.at <= moment)
-  closed = closed_since(so_far)
-  not so_far.is_empty() and so_far.all(record => closed.has(record.ref))
+  stopped = stopped_since(so_far)
+  not so_far.is_empty() and so_far.all(record => stopped.has(record.ref))
 }

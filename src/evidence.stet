@@ -349,20 +349,20 @@ pub spec fn opens(record: PartnerRecord, ref: Text) -> Bool {
   record.ref == ref and record.event is :received | :reissued(_)
 }
 
-pub spec fn closes(record: PartnerRecord, ref: Text) -> Bool {
+pub spec fn stops(record: PartnerRecord, ref: Text) -> Bool {
   (record.ref == ref and (record.event is :cancelled or is_payout(record)))
     or record.event == :reissued(ref)
 }
 
-// The record closes the reference, and the partner hasn't opened it since.
-pub spec fn closes_for_good(record: PartnerRecord, ref: Text, records: [PartnerRecord]) -> Bool {
-  closes(record, ref) and records.all(other => not opens(other, ref) or other.at <= record.at)
+// The record stops the reference, and the partner hasn't opened it since.
+pub spec fn stops_for_good(record: PartnerRecord, ref: Text, records: [PartnerRecord]) -> Bool {
+  stops(record, ref) and records.all(other => not opens(other, ref) or other.at <= record.at)
 }
 
-// The partner has used the reference, and has opened it again after each time that it closed it.
+// The partner has used the reference, and has opened it again after each time that it stopped it.
 pub spec fn is_collectable(records: [PartnerRecord], ref: Text) -> Bool {
   records.any(record => record.ref == ref) and every record in records {
-    if closes(record, ref) {
+    if stops(record, ref) {
       records.any(later => opens(later, ref) and later.at > record.at)
     }
   }
@@ -382,7 +382,7 @@ pub spec fn is_ready_twice(records: [PartnerRecord]) -> Bool {
   }
 }
 
-// The rows up to that moment show at least one reference, and all of them closed.
+// The rows up to that moment show at least one reference, and all of them stopped.
 pub spec fn was_stopped_by(moment: Moment, records: [PartnerRecord]) -> Bool {
   so_far = records.filter(record => record.at <= moment)
   not so_far.is_empty() and not is_ready(so_far)
@@ -402,12 +402,12 @@ pub spec fn partner_started_late(records: [PartnerRecord], cutoffs: Cutoffs) -> 
   not records.is_empty() and records.all(record => record.at > cutoffs.bank)
 }
 
-// Cancelling a reference that was already closed at the cutoff tells the bank nothing new. Nor does
-// any cancellation, if they all were.
+// Cancelling a reference that was already stopped at the cutoff tells the bank nothing new. Nor
+// does any cancellation, if they all were.
 pub spec fn partner_cancelled_late(records: [PartnerRecord], cutoffs: Cutoffs) -> Bool {
   not was_stopped_by(cutoffs.bank, records) and any record in records {
     record.event is :cancelled and record.at > cutoffs.bank and every other in records {
-      if closes_for_good(other, record.ref, records) { other.at > cutoffs.bank }
+      if stops_for_good(other, record.ref, records) { other.at > cutoffs.bank }
     }
   }
 }

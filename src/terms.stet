@@ -251,7 +251,7 @@ fn clashing_moments(records: [BankRecord]) -> Set<Moment> {
   Set.of(clashing.map(record => record.at))
 }
 
-// Without this, the refund would close a remittance that a family is expecting again.
+// Without this, the refund would pass as the end of a remittance that a family is expecting again.
 fn is_reissued_after_refund(records: [BankRecord]) -> Bool {
   claim result == was_reissued_after_refund(records)
 

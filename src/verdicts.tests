@@ -94,7 +94,7 @@ test "a late cancellation of a dead reference doesn't excuse a missing refund" {
     == [:neither]
 }
 
-test "once every reference was closed by the cutoff, no later cancellation excuses the refund" {
+test "once every reference was stopped by the cutoff, no later cancellation excuses the refund" {
   ref = each("P1", "P2")
   again = by_partner(11, ref, :received, "B1")
   stopped_again = by_partner(each(11, 12), ref, :cancelled)
@@ -136,7 +136,7 @@ test "an amendment after a short payout doesn't hide it" {
     == [:short_payout, :contradictory]
 }
 
-test "a refund doesn't close a remittance that was reissued afterward" {
+test "a refund doesn't end a remittance that was reissued afterward" {
   expect found([refunded(100), by_bank(7, "B2", :reissued("B1", none))], []) == [:contradictory]
   expect found([by_bank(5, "B2", :reissued("B1", none)), refunded(100)], []).is_empty()
 }

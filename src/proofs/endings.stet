@@ -14,18 +14,18 @@ spec fn are_last_openings(times: Map<Text, Moment>, records: [PartnerRecord]) ->
     }
 }
 
-// The first time that each reference was closed for good, by those of the records that are `done`.
-spec fn are_closings(
+// The first time that each reference was stopped for good, by those of the records that are `done`.
+spec fn are_first_stops(
   times: Map<Text, Moment>,
   done: [PartnerRecord],
   records: [PartnerRecord],
 ) -> Bool {
   (every ref, at in times {
-    done.any(record => closes_for_good(record, ref, records) and record.at == at)
+    done.any(record => stops_for_good(record, ref, records) and record.at == at)
   })
     and every record in done {
       every ref: Text {
-        if closes_for_good(record, ref, records) { times.get(ref) is some(at) and at <= record.at }
+        if stops_for_good(record, ref, records) { times.get(ref) is some(at) and at <= record.at }
       }
     }
 }

@@ -47,13 +47,13 @@ pub proof fn overdue_refund_is_never_excused(chain: Chain, cutoffs: Cutoffs) {
   claim if opens_nothing { judge(chain, cutoffs).findings.has(:neither) }
 
   if opens_nothing {
-    // Each of the partner's references was closed for good by the bank's cutoff.
+    // Each of the partner's references was stopped for good by the bank's cutoff.
     prove every record in chain.partner {
-      in_time.any(stop => evidence.closes_for_good(stop, record.ref, chain.partner))
+      in_time.any(stop => evidence.stops_for_good(stop, record.ref, chain.partner))
     } by {
       prove in_time.any(earlier => earlier.ref == record.ref)
       prove not evidence.is_collectable(in_time, record.ref)
-      prove in_time.any(stop => evidence.closes_for_good(stop, record.ref, in_time))
+      prove in_time.any(stop => evidence.stops_for_good(stop, record.ref, in_time))
     }
 
     prove not is_ready(chain.partner)
