@@ -2,14 +2,14 @@
 import ./chains { Chain }
 import ./evidence {
   bank_ended_late, bank_issued_late, cancels, stops_for_good, is_collectable, is_consistent,
-  is_contradictory, is_ready, is_ready_twice, may_have_paid_wrong_person, opens,
-  partner_cancelled_late, partner_started_late, stands_cancelled, stands_open,
-  was_paid_on_replaced_order, was_payout_cancelled, was_promised, was_reissued_since_payout,
-  was_renamed,
+  is_contradictory, is_ready, is_ready_twice, may_have_paid_wrong_person, partner_cancelled_late,
+  partner_started_late, stands_cancelled, stands_open, was_paid_on_replaced_order,
+  was_payout_cancelled, was_promised, was_reissued_since_payout, was_renamed,
 }
 import ./money { Money, Promise }
 import ./records { BankRecord, Cutoffs, PartnerRecord, first_times }
 import ./terms { Contradiction }
+import ./times
 
 part proofs/endings
 
@@ -135,7 +135,7 @@ fn is_since(event: Moment?, other: Moment?) -> Bool {
 }
 
 fn collectable(chain: Chain, stopped: Map<Text, Moment>) -> List<Text> {
-  proved require are_first_stops(stopped, chain.partner, chain.partner)
+  proved require are_first_stops(stopped, chain.partner)
   claim lists_collectable(result, chain.partner)
 
   refs = chain.partner_refs().filter(ref => not stopped.has(ref))
@@ -151,41 +151,25 @@ fn collectable(chain: Chain, stopped: Map<Text, Moment>) -> List<Text> {
 // The partner's stopped references, and since when. One stays collectable until the partner itself
 // pays, cancels or replaces it, and becomes so again if the partner takes it in afresh.
 fn stopped_since(records: [PartnerRecord]) -> Map<Text, Moment> {
-  claim are_first_stops(result, records, records)
+  claim are_first_stops(result, records)
 
-  opened = last_opened(records)
-  var stopped = Map<Text, Moment>()
-  for done, record in records {
-    invariant are_first_stops(stopped, records[..done], records)
+  opened = times.by_reference(:last, records, record => {
+    if record.event is :received | :reissued(_) { (record.ref, record.at) } else { none }
+  })
 
-    ref = match record.event {
-      :reissued(replaced) => replaced
-      :cancelled => record.ref
-      :paid(_) if record.is_payout() => record.ref
-      :received | :amended | :paid(_) | :reversed(_) => continue
-    }
-
-    if not is_since(record.at, opened.get(ref)) { continue }
-    edit first = stopped.get_or_insert(ref, record.at)
-    first = min(first, record.at)
-  }
-
-  stopped
+  times.by_reference(:first, records, record => {
+    ref = try stopped_ref(record)
+    if is_since(record.at, opened.get(ref)) { (ref, record.at) } else { none }
+  })
 }
 
-fn last_opened(records: [PartnerRecord]) -> Map<Text, Moment> {
-  claim are_last_openings(result, records)
-
-  var opened = Map<Text, Moment>()
-  for done, record in records {
-    invariant are_last_openings(opened, records[..done])
-
-    if record.event is not :received | :reissued(_) { continue }
-    edit latest = opened.get_or_insert(record.ref, record.at)
-    latest = max(latest, record.at)
+fn stopped_ref(record: PartnerRecord) -> Text? {
+  match record.event {
+    :reissued(replaced) => replaced
+    :cancelled => record.ref
+    :paid(_) if record.is_payout() => record.ref
+    :received | :amended | :paid(_) | :reversed(_) => none
   }
-
-  opened
 }
 
 fn is_reissued_since_payout(chain: Chain) -> Bool {
@@ -224,9 +208,13 @@ fn Quotes.of(chain: Chain) -> Quotes {
   }
 
   replaced = terms.replacements(chain.bank)
-  quotes = chain.partner.filter(record => record.bank_ref is not none)
-  unreplaced = quotes.filter(record => record.bank_ref is some(order) and not replaced.has(order))
-  Quotes { of_any: first_times(quotes), of_unreplaced: first_times(unreplaced) }
+  Quotes {
+    of_any: first_times(chain.partner, record => record.bank_ref is not none),
+    of_unreplaced: first_times(
+      chain.partner,
+      record => record.bank_ref is some(order) and not replaced.has(order),
+    ),
+  }
 }
 
 // By the time of the payout, its reference had quoted the bank's orders, but only replaced ones.
@@ -241,7 +229,7 @@ fn unanswered(
   cutoffs: Cutoffs,
 ) -> Unanswered {
   proved require tells_cancellations(current, chain.bank)
-  proved require are_first_stops(stopped, chain.partner, chain.partner)
+  proved require are_first_stops(stopped, chain.partner)
   claim is_unanswered_in(result, chain, cutoffs)
 
   issued = last_time(chain.bank, record => record.is_issue())

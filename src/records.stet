@@ -1,6 +1,7 @@
 // The two firms' histories, and how they're read from CSV.
 import ./money { Money, Promise }
 import ./sheets { Sheet }
+import ./times
 
 type Units = Int where it >= 0
 
@@ -70,29 +71,21 @@ fn less(cash: Money, units: Units) -> Money? {
   if cash.units > units { Money { ..cash, units: cash.units - units } } else { none }
 }
 
-// The time of the earliest record under each reference.
-pub fn first_times(records: [PartnerRecord]) -> Map<Text, Moment> {
-  claim are_first_times(result, records)
-
-  var times = Map<Text, Moment>()
-  for done, record in records {
-    invariant are_first_times(times, records[..done])
-
-    edit first = times.get_or_insert(record.ref, record.at)
-    first = min(first, record.at)
-  }
-
-  times
+// The time of the earliest record that `counts` under each reference.
+pub fn first_times(
+  records: [PartnerRecord],
+  counts: fn(PartnerRecord) -> Bool,
+) -> Map<Text, Moment> {
+  times.by_reference(:first, records, record => if counts(record) {
+    (record.ref, record.at)
+  } else {
+    none
+  })
 }
 
 // Whether the record's reference has one of the times, and the record is no earlier than that.
-pub fn PartnerRecord.follows(self, times: Map<Text, Moment>) -> Bool {
-  times.get(@ref) is some(first) and first <= @at
-}
-
-spec fn are_first_times(times: Map<Text, Moment>, records: [PartnerRecord]) -> Bool {
-  (every ref, at in times { records.any(record => record.ref == ref and record.at == at) })
-    and every record in records { times.get(record.ref) is some(at) and at <= record.at }
+pub fn PartnerRecord.follows(self, firsts: Map<Text, Moment>) -> Bool {
+  firsts.get(@ref) is some(first) and first <= @at
 }
 
 // Each firm's files hold everything that it recorded up to its own cutoff, and nothing later.

@@ -8,6 +8,7 @@ import ./evidence {
 }
 import ./money { Promise }
 import ./records { BankRecord, PartnerRecord, first_times }
+import ./times
 
 part proofs/terms
 
@@ -49,7 +50,7 @@ pub fn promise(chain: Chain) -> Promise? {
   [send] = sends[..] else return none
   moved = money_moved_at(chain)
   var revisions = chain.bank.filter(record => {
-    is_revision(record) and record.at >= send.at and not is_since(record, moved)
+    is_revision(record) and record.at >= send.at and not is_too_late(record, moved)
   })
 
   revisions.sort_by(record => record.at)
@@ -99,7 +100,8 @@ fn is_revision(record: BankRecord) -> Bool {
   record.event is :amended(some(_)) | :reissued(_, some(_))
 }
 
-fn is_since(record: BankRecord, moment: Moment?) -> Bool { moment is some(at) and record.at >= at }
+// Whether money had moved by the time of the record.
+fn is_too_late(record: BankRecord, moved: Moment?) -> Bool { moved is some(at) and record.at >= at }
 
 // Money that has been reversed since had still moved.
 fn money_moved_at(chain: Chain) -> Moment? {
@@ -209,7 +211,7 @@ fn is_payout_cancelled(records: [PartnerRecord]) -> Bool {
   claim result == was_payout_cancelled(records)
 
   if not records.any(record => record.event is :cancelled) { return false }
-  paid = first_times(records.filter(record => record.is_payout()))
+  paid = first_times(records, record => record.is_payout())
   records.any(record => record.event is :cancelled and record.follows(paid))
 }
 
@@ -222,7 +224,7 @@ fn has_late_terms(chain: Chain, agreed: Promise) -> Bool {
 
   moved = money_moved_at(chain)
   chain.bank.any(
-    record => is_revision(record) and is_since(record, moved) and record.terms() != agreed
+    record => is_revision(record) and is_too_late(record, moved) and record.terms() != agreed
   )
 }
 
@@ -263,14 +265,9 @@ fn is_reissued_after_refund(records: [BankRecord]) -> Bool {
 fn uses_unissued_reference(records: [BankRecord]) -> Bool {
   claim result != uses_only_issued(records)
 
-  var issued_at = Map<Text, Moment>()
-  for done, record in records {
-    invariant are_first_issues(issued_at, records[..done])
-
-    if not record.is_issue() { continue }
-    edit first = issued_at.get_or_insert(record.ref, record.at)
-    first = min(first, record.at)
-  }
+  issued_at = times.by_reference(:first, records, record => {
+    if record.is_issue() { (record.ref, record.at) } else { none }
+  })
 
   records.any(record => {
     used = if record.event is :reissued(replaced, _) { replaced[..] } else { record.ref[..] }

@@ -5,27 +5,14 @@ spec fn tells_cancellations(current: Text?, records: [BankRecord]) -> Bool {
   every record in records { is_cancellation(record, current) == cancels(record, records) }
 }
 
-spec fn are_last_openings(times: Map<Text, Moment>, records: [PartnerRecord]) -> Bool {
-  (every ref, at in times {
-    records.any(record => opens(record, ref) and record.at == at)
+// The first time that each reference was stopped for good.
+spec fn are_first_stops(stopped: Map<Text, Moment>, records: [PartnerRecord]) -> Bool {
+  (every ref, at in stopped {
+    records.any(record => stops_for_good(record, ref, records) and record.at == at)
   })
     and every record in records {
-      if opens(record, record.ref) { times.get(record.ref) is some(at) and record.at <= at }
-    }
-}
-
-// The first time that each reference was stopped for good, by those of the records that are `done`.
-spec fn are_first_stops(
-  times: Map<Text, Moment>,
-  done: [PartnerRecord],
-  records: [PartnerRecord],
-) -> Bool {
-  (every ref, at in times {
-    done.any(record => stops_for_good(record, ref, records) and record.at == at)
-  })
-    and every record in done {
       every ref: Text {
-        if stops_for_good(record, ref, records) { times.get(ref) is some(at) and at <= record.at }
+        if stops_for_good(record, ref, records) { stopped.get(ref) is some(at) and at <= record.at }
       }
     }
 }

@@ -30,15 +30,6 @@ spec fn is_best_left(
     }
 }
 
-spec fn are_first_issues(times: Map<Text, Moment>, records: [BankRecord]) -> Bool {
-  (every ref, at in times {
-    records.any(issue => is_issue(issue) and issue.ref == ref and issue.at == at)
-  })
-    and every issue in records {
-      if is_issue(issue) { times.get(issue.ref) is some(at) and at <= issue.at }
-    }
-}
-
 // The map has fewer entries than there are reissues only if a reference was replaced twice.
 spec fn are_replacements(found: Map<Text, Text>, records: [BankRecord]) -> Bool {
   reissues = records.count(record => record.event is :reissued(_, _))
