@@ -8,6 +8,7 @@ import ./evidence {
 }
 import ./money { Money, Promise }
 import ./records { BankRecord, Cutoffs, PartnerRecord, first_times }
+import ./reissues { Line }
 import ./terms { Contradiction }
 import ./times
 
@@ -65,7 +66,7 @@ pub fn Endings.of(chain: Chain, cutoffs: Cutoffs) -> Endings {
   claim result.describe(chain)
   claim is_unanswered_in(result.unanswered, chain, cutoffs)
 
-  current = terms.current_reference(chain.bank)
+  current = Line.of(chain.bank)?.current
   stopped = stopped_since(chain.partner)
   is_collector_in_doubt = is_renamed(chain.bank) and is_paid_on_replaced_order(chain)
   Endings {
@@ -115,7 +116,7 @@ fn standing(chain: Chain, current: Text?, is_collector_in_doubt: Bool) -> Standi
   if records.is_empty() { return :unknown }
 
   // Completing a former recipient's order doesn't say that the new one has anything.
-  doubted = if is_collector_in_doubt { terms.replacements(records) } else { Map<Text, Text>() }
+  doubted = if is_collector_in_doubt { reissues.replacements(records) } else { Map<Text, Text>() }
   issued = last_time(records, record => record.is_issue())
   completed =
     last_time(records, record => record.event is :completed and not doubted.has(record.ref))
@@ -207,7 +208,7 @@ fn Quotes.of(chain: Chain) -> Quotes {
     result.are_all_replaced(payout) == evidence.is_on_replaced_order(payout, chain)
   }
 
-  replaced = terms.replacements(chain.bank)
+  replaced = reissues.replacements(chain.bank)
   Quotes {
     of_any: first_times(chain.partner, record => record.bank_ref is not none),
     of_unreplaced: first_times(

@@ -8,7 +8,7 @@ import ./findings { Finding }
 import ./money { Promise }
 import ./obligations { Obligation, Outcome }
 import ./records { Cutoffs }
-import ./terms { reissue_counts }
+import ./reissues { Line }
 import ./totals { Totals }
 
 pub fn summary(obligations: [Obligation], cutoffs: Cutoffs, has_agreements: Bool) -> Text {
@@ -76,11 +76,11 @@ fn listed(refs: [Text]) -> Text {
 // The latest name on the newest reference that has one, where an amendment counts as later than the
 // record that it amends. The name itself settles a tie, so that the order of rows doesn't.
 fn recipient(chain: Chain) -> Text {
-  reissues = reissue_counts(chain.bank)
+  places = Line.of(chain.bank)?.places else Map<Text, Int>()
   named = chain.bank.filter(record => record.recipient is not none)
   latest = named.max_by(record => {
     is_amendment = record.event is :amended(_)
-    (reissues.get(record.ref) else 0, record.at, is_amendment, record.recipient else "")
+    (places.get(record.ref) else 0, record.at, is_amendment, record.recipient else "")
   })
 
   latest?.recipient else "Unnamed recipient"

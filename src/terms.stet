@@ -1,13 +1,13 @@
 // What a chain's sender was promised, and whether its records can be believed.
 import ./chains { Chain, is_oldest_first }
 import ./evidence {
-  had_money_moved, is_contradictory, is_current, is_issue, is_line, is_timely_change, is_worse,
-  new_terms, reissues_line_up, replaces, reprices, still_stands, terms_clash, uses_only_issued,
-  was_changed_late, was_paid_before_sent, was_payout_cancelled, was_promised,
-  was_reissued_after_refund, was_sent_once,
+  had_money_moved, is_contradictory, is_timely_change, is_worse, new_terms, reprices, still_stands,
+  terms_clash, uses_only_issued, was_changed_late, was_paid_before_sent, was_payout_cancelled,
+  was_promised, was_reissued_after_refund, was_sent_once,
 }
 import ./money { Promise }
 import ./records { BankRecord, PartnerRecord, first_times }
+import ./reissues { Line }
 import ./times
 
 part proofs/terms
@@ -187,7 +187,7 @@ pub fn contradictions(chain: Chain) -> List<Contradiction> {
   sends = chain.bank.filter(record => record.event is :sent(_))
   if sends[..] is [send] {
     if uses_unissued_reference(chain.bank) { found.push(:not_issued) }
-    if current_reference(chain.bank) is none { found.push(:tangled_reissues) }
+    if Line.of(chain.bank) is none { found.push(:tangled_reissues) }
     if is_reissued_after_refund(chain.bank) { found.push(:reissued_after_refund) }
     if is_paid_before(chain, send.at) { found.push(:paid_before_sent) }
     if not clashing_moments(chain.bank).is_empty() { found.push(:unclear_terms) }
@@ -273,62 +273,4 @@ fn uses_unissued_reference(records: [BankRecord]) -> Bool {
     used = if record.event is :reissued(replaced, _) { replaced[..] } else { record.ref[..] }
     not (issued_at.get(used) is some(at) and at <= record.at)
   })
-}
-
-// Follows the reissues from the sent record to the reference that nothing has replaced. Returns
-// none unless they all lie on that one line. Times aren't used, since several may be the same.
-pub fn current_reference(records: [BankRecord]) -> Text? {
-  claim (result is not none) == reissues_line_up(records)
-  claim if result is some(current) {
-    every ref: Text { is_current(records, ref) == (ref == current) }
-  }
-
-  send = try records.first_where(record => record.event is :sent(_))
-  var unfollowed = replacements(records)
-  var current = send.ref, line = Set.of([send.ref])
-  spec all = unfollowed
-  spec var path: List<Text> = [send.ref]
-  while unfollowed.swap_remove(current) is some(next) {
-    invariant path.first() == send.ref and path.last() == current and lists_once(path, line)
-    invariant has_followed(path, all, unfollowed) and starts_any_line(path, records)
-
-    if line.has(next) { return none }
-    line.add(next)
-    current = next
-    spec path = path + [current]
-  }
-
-  proof issues_add_up(records)
-  if line.size != records.count(record => record.is_issue()) { return none }
-  proof full_path_is_a_line(records, path, all, unfollowed)
-  proof line_ends_at_current(records, path)
-  current
-}
-
-// How many reissues led to each of the bank's new references. It's empty unless they line up.
-pub fn reissue_counts(records: [BankRecord]) -> Map<Text, Int> {
-  var counts = Map<Text, Int>()
-  if current_reference(records) is none { return counts }
-
-  send =
-    records.first_where(record => record.event is :sent(_)) else panic("a line starts with one")
-  var unfollowed = replacements(records), current = send.ref
-  while unfollowed.swap_remove(current) is some(next) {
-    counts[next] = counts.size + 1
-    current = next
-  }
-
-  counts
-}
-
-// Each reference that was reissued, and the one that took its place.
-pub fn replacements(records: [BankRecord]) -> Map<Text, Text> {
-  claim are_replacements(result, records)
-
-  var found = Map<Text, Text>()
-  for record in records {
-    if record.event is :reissued(replaced, _) { found[replaced] = record.ref }
-  }
-
-  found
 }

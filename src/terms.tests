@@ -15,7 +15,7 @@ test "a reissue or an amendment with no terms keeps the promised rate" {
   chain = sent_then([by_bank(2, "B2", :reissued("B1", none)), by_bank(3, "B2", :amended(none))])
   expect promise(chain) == terms(100)
   expect contradictions(chain).is_empty()
-  expect current_reference(chain.bank) == "B2"
+  expect Line.of(chain.bank)?.current == "B2"
 }
 
 test "the latest terms are the promise" {
@@ -126,7 +126,7 @@ test "a chain needs exactly one sent record" {
 
 test "reissues at one moment are followed by reference" {
   chain = sent_then([by_bank(1, "A", :reissued("Z", none)), by_bank(1, "Z", :reissued("B1", none))])
-  expect current_reference(chain.bank) == "A"
+  expect Line.of(chain.bank)?.current == "A"
   expect contradictions(chain).is_empty()
 }
 
