@@ -1,5 +1,6 @@
 // How each firm's side of a chain ends.
 import ./chains { Chain }
+import ./contradictions { Contradiction }
 import ./evidence {
   bank_ended_late, bank_issued_late, cancels, stops_for_good, is_collectable, is_consistent,
   is_contradictory, is_ready, is_ready_twice, may_have_paid_wrong_person, partner_cancelled_late,
@@ -9,7 +10,7 @@ import ./evidence {
 import ./money { Money, Promise }
 import ./records { BankRecord, Cutoffs, PartnerRecord, first_times }
 import ./reissues { Line }
-import ./terms { Contradiction }
+import ./terms
 import ./times
 
 part proofs/endings
@@ -37,7 +38,8 @@ pub data Endings {
   unanswered: Unanswered,
 }
 
-// The endings say just what the chain's records do, apart from what depends on the cutoffs.
+// The endings say just what the chain's records do, apart from what depends on the cutoffs. Every
+// payout and every refund counts, whenever it was and under whichever reference.
 pub spec fn Endings.describe(self, chain: Chain) -> Bool {
   @payouts == chain.partner.filter_map(record => record.payout())
     and @refunds == chain.bank.filter_map(record => record.refund())
@@ -53,25 +55,17 @@ pub spec fn Endings.describe(self, chain: Chain) -> Bool {
 }
 
 pub fn Endings.of(chain: Chain, cutoffs: Cutoffs) -> Endings {
-  // Every payout record and every refund counts, whenever it was and under whichever reference.
-  claim result.payouts == chain.partner.filter_map(record => record.payout())
-  claim result.refunds == chain.bank.filter_map(record => record.refund())
-  claim result.promise == terms.promise(chain)
-  claim (result.standing is :unknown) == chain.bank.is_empty()
-  claim if result.promise is none {
-    chain.bank.is_empty() or not result.contradictions.is_empty()
-  }
-
-  // The rest is what the records show too.
-  claim result.describe(chain)
+  claim result.describe(chain) and result.promise == terms.promise(chain)
   claim is_unanswered_in(result.unanswered, chain, cutoffs)
 
-  current = Line.of(chain.bank)?.current
+  promise = terms.promise(chain)
+  line = Line.of(chain.bank)
+  current = line?.current
   stopped = stopped_since(chain.partner)
   is_collector_in_doubt = is_renamed(chain.bank) and is_paid_on_replaced_order(chain)
   Endings {
-    promise: terms.promise(chain),
-    contradictions: terms.contradictions(chain),
+    promise,
+    contradictions: contradictions.found_in(chain, promise, line),
     standing: standing(chain, current, is_collector_in_doubt),
     refunds: chain.bank.filter_map(record => record.refund()),
     payouts: chain.partner.filter_map(record => record.payout()),

@@ -1,4 +1,5 @@
 // Short ways for tests to write records. Times are hours after the start of 1970.
+import ./chains { Chain }
 import ./money { Currency, Money, Positive, Promise, Rate }
 import ./records { BankEvent, BankRecord, PartnerEvent, PartnerRecord }
 
@@ -23,4 +24,15 @@ pub fn by_bank(at: Int, ref: Str, event: BankEvent) -> BankRecord {
 
 pub fn by_partner(at: Int, ref: Str, event: PartnerEvent, bank_ref: Str? = none) -> PartnerRecord {
   PartnerRecord { at: hour(at), ref, event, bank_ref }
+}
+
+// A chain in which B1 was sent at hour 1 for 100 cents, and perhaps paid out later.
+pub fn sent_then(later: [BankRecord], paid_at: Int? = none) -> Chain {
+  var chain = Chain { bank: [by_bank(1, "B1", :sent(terms(100)))], partner: [] }
+  chain.bank.extend(later)
+  if paid_at is some(at) {
+    chain.partner.push(by_partner(at, "P1", :paid(php(4000)), "B1"))
+  }
+
+  chain
 }

@@ -1,29 +1,13 @@
-// What a chain's sender was promised, and whether its records can be believed.
+// What a chain's sender was promised.
 import ./chains { Chain, is_oldest_first }
 import ./evidence {
   had_money_moved, is_contradictory, is_timely_change, is_worse, new_terms, reprices, still_stands,
-  terms_clash, uses_only_issued, was_changed_late, was_paid_before_sent, was_payout_cancelled,
-  was_promised, was_reissued_after_refund, was_sent_once,
+  terms_clash, was_changed_late, was_promised, was_sent_once,
 }
 import ./money { Promise }
-import ./records { BankRecord, PartnerRecord, first_times }
-import ./reissues { Line }
-import ./times
+import ./records { BankRecord }
 
 part proofs/terms
-
-pub table Contradiction | message: Str {
-  never_sent            | "the bank has no sent record for it"
-  sent_repeatedly       | "it links more than one sent record"
-  not_issued            | "the bank used a reference that it hadn't issued"
-  tangled_reissues      | "the bank's reissues fork, loop or reuse a reference"
-  unclear_terms         | "the bank gave it different terms at the same moment"
-  late_terms            | "its terms were changed after money had moved"
-  reissued_after_refund | "the bank reissued it after refunding it"
-  paid_before_sent      | "it was paid out before it was sent"
-  cancelled_payout      | "the partner cancelled a reference that it had paid"
-  excess_reversal       | "more was reversed than was paid or refunded"
-}
 
 // The terms in force just before the first payout or refund, so that an amendment can't make a
 // short payout look right. Returns none if the records don't say what they were.
@@ -114,6 +98,40 @@ fn money_moved_at(chain: Chain) -> Moment? {
   (payouts.map(record => record.at) + refunds.map(record => record.at)).min()
 }
 
+pub fn has_late_terms(chain: Chain, agreed: Promise) -> Bool {
+  claim result == was_changed_late(chain, agreed)
+
+  moved = money_moved_at(chain)
+  chain.bank.any(
+    record => is_revision(record) and is_too_late(record, moved) and record.terms() != agreed
+  )
+}
+
+// An amendment at the moment of sending is no clash, since it can only have come second.
+pub fn clashing_moments(records: [BankRecord]) -> Set<Moment> {
+  claim result.is_empty() != terms_clash(records)
+  claim every record in records {
+    if is_revision(record) { result.has(record.at) != is_unopposed(record, records) }
+  }
+
+  revisions = records.filter(record => is_revision(record))
+  terms_at = Map.of(revisions, record => (record.at, record.terms()))
+  clashing = revisions.filter(record => terms_at[record.at] != record.terms())
+  prove every record in revisions {
+    clashing.any(other => other.at == record.at) != is_unopposed(record, records)
+  } by {
+    prove revisions.any(other => other.at == record.at and other.terms() == terms_at[record.at])
+  }
+
+  prove clashing.is_empty() != terms_clash(records) by {
+    if not clashing.is_empty() {
+      prove revisions.has(clashing[0]) and not is_unopposed(clashing[0], records)
+    }
+  }
+
+  Set.of(clashing.map(record => record.at))
+}
+
 // A short payout or refund can't be hidden: from the very moment that money first moves, nothing
 // that the bank adds changes the promise, and any other terms are reported.
 pub proof fn promise_is_fixed_once_money_moves(chain: Chain, amended: Chain, late: BankRecord) {
@@ -171,106 +189,4 @@ pub proof fn reissue_never_lowers_promise(
       is_timely_change(other, reissued) and other.at >= reissue.at and other != reissue
     })
   }
-}
-
-// Having no bank records isn't one: the chain is unknown to the bank, which is another matter.
-pub fn contradictions(chain: Chain) -> List<Contradiction> {
-  // A remittance whose promise can't be told never passes as sound.
-  claim if not chain.bank.is_empty() and promise(chain) is none { not result.is_empty() }
-
-  // A sound chain has none, and any other has one.
-  claim result.is_empty() != is_contradictory(chain)
-  claim result.has(:cancelled_payout) == was_payout_cancelled(chain.partner)
-  claim result.has(:excess_reversal) == chain.has_excess_reversal
-
-  var found = List<Contradiction>()
-  sends = chain.bank.filter(record => record.event is :sent(_))
-  if sends[..] is [send] {
-    if uses_unissued_reference(chain.bank) { found.push(:not_issued) }
-    if Line.of(chain.bank) is none { found.push(:tangled_reissues) }
-    if is_reissued_after_refund(chain.bank) { found.push(:reissued_after_refund) }
-    if is_paid_before(chain, send.at) { found.push(:paid_before_sent) }
-    if not clashing_moments(chain.bank).is_empty() { found.push(:unclear_terms) }
-    if promise(chain) is some(agreed) and has_late_terms(chain, agreed) { found.push(:late_terms) }
-
-    prove every record in chain.bank {
-      if record.event is :sent(_) { record == send }
-    }
-
-    prove is_paid_before(chain, send.at) == was_paid_before_sent(chain)
-  } else if not chain.bank.is_empty() {
-    found.push(if sends.is_empty() { :never_sent } else { :sent_repeatedly })
-  }
-
-  if is_payout_cancelled(chain.partner) { found.push(:cancelled_payout) }
-  if chain.has_excess_reversal { found.push(:excess_reversal) }
-  found
-}
-
-fn is_payout_cancelled(records: [PartnerRecord]) -> Bool {
-  claim result == was_payout_cancelled(records)
-
-  if not records.any(record => record.event is :cancelled) { return false }
-  paid = first_times(records, record => record.is_payout())
-  records.any(record => record.event is :cancelled and record.follows(paid))
-}
-
-fn is_paid_before(chain: Chain, at: Moment) -> Bool {
-  chain.partner.any(record => record.is_payout() and record.at < at)
-}
-
-fn has_late_terms(chain: Chain, agreed: Promise) -> Bool {
-  claim result == was_changed_late(chain, agreed)
-
-  moved = money_moved_at(chain)
-  chain.bank.any(
-    record => is_revision(record) and is_too_late(record, moved) and record.terms() != agreed
-  )
-}
-
-// An amendment at the moment of sending is no clash, since it can only have come second.
-fn clashing_moments(records: [BankRecord]) -> Set<Moment> {
-  claim result.is_empty() != terms_clash(records)
-  claim every record in records {
-    if is_revision(record) { result.has(record.at) != is_unopposed(record, records) }
-  }
-
-  revisions = records.filter(record => is_revision(record))
-  terms_at = Map.of(revisions, record => (record.at, record.terms()))
-  clashing = revisions.filter(record => terms_at[record.at] != record.terms())
-  prove every record in revisions {
-    clashing.any(other => other.at == record.at) != is_unopposed(record, records)
-  } by {
-    prove revisions.any(other => other.at == record.at and other.terms() == terms_at[record.at])
-  }
-
-  prove clashing.is_empty() != terms_clash(records) by {
-    if not clashing.is_empty() {
-      prove revisions.has(clashing[0]) and not is_unopposed(clashing[0], records)
-    }
-  }
-
-  Set.of(clashing.map(record => record.at))
-}
-
-// Without this, the refund would pass as the end of a remittance that a family is expecting again.
-fn is_reissued_after_refund(records: [BankRecord]) -> Bool {
-  claim result == was_reissued_after_refund(records)
-
-  refunds = records.filter(record => record.is_refund())
-  refunded = refunds.map(record => record.at).min() else return false
-  records.any(record => record.event is :reissued(_, _) and record.at > refunded)
-}
-
-fn uses_unissued_reference(records: [BankRecord]) -> Bool {
-  claim result != uses_only_issued(records)
-
-  issued_at = times.by_reference(:first, records, record => {
-    if record.is_issue() { (record.ref, record.at) } else { none }
-  })
-
-  records.any(record => {
-    used = if record.event is :reissued(replaced, _) { replaced[..] } else { record.ref[..] }
-    not (issued_at.get(used) is some(at) and at <= record.at)
-  })
 }
