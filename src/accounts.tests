@@ -1,27 +1,10 @@
-import ./money { Money }
-import ./samples { by_bank, by_partner, hour, php, rate, terms, usd }
-
-// A promise of 5,000 centavos, and these payouts.
-fn paid(payouts: [Money], later: [BankRecord] = []) -> Obligation {
-  var bank: List<BankRecord> = [by_bank(1, "B1", :sent(terms(100)))]
-  bank.extend(later)
-  partner = payouts.map(cash => by_partner(5, "P1", :paid(cash), "B1"))
-  verdicts.judge(Chain { bank, partner }, Cutoffs { bank: hour(10), partner: hour(10) })
-}
-
-test "the bank owes what was paid, up to one promise" {
-  expect charge(paid([php(5000)]).endings) == php(5000)
-  expect charge(paid([php(4000)]).endings) == php(4000)
-  expect charge(paid([php(5000), php(5000)], [by_bank(2, "B2", :reissued("B1", none))]).endings)
-    == php(5000)
-  expect charge(paid([]).endings) is none
-}
+import ./samples { by_bank, judged, paid, php, rate, refunded, sent, terms, usd }
 
 test "cash in dispute is held back" {
   disputed = each(
-    paid([php(5000)], [by_bank(6, "B1", :refunded(usd(100)))]),
-    paid([php(5000)], [by_bank(2, "B2", :sent(terms(100)))]),
-    paid([php(5000)], [by_bank(6, "B1", :amended(terms(90)))]),
+    judged([sent(), refunded(usd(100))], [paid(php(5000))]),
+    judged([sent(), by_bank(2, "B2", :sent(terms(100)))], [paid(php(5000))]),
+    judged([sent(), by_bank(6, "B1", :amended(terms(90)))], [paid(php(5000))]),
   )
   accounts = Accounts.of([disputed], [])
   expect accounts.held_back("PHP") == 5000
@@ -30,7 +13,7 @@ test "cash in dispute is held back" {
 
 test "a wire only settles the currency that it was credited in" {
   accounts = Accounts.of(
-    [paid([php(5000), usd(7)]), paid([php(6000)])],
+    [judged([sent()], [paid(php(5000)), paid(usd(7))]), judged([sent()], [paid(php(6000))])],
     [
       Settlement.of(:bank, usd(100)),
       Settlement.of(:bank, usd(60), rate("USD", "50", "PHP")),

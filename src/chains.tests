@@ -1,4 +1,4 @@
-import ./samples { by_bank, by_partner, php, terms }
+import ./samples { by_bank, by_partner, php, sent, terms }
 
 fn names(chains: [Chain]) -> List<Text> {
   chains.map(chain => "{chain.bank_refs().join(" ")} / {chain.partner_refs().join(" ")}")
@@ -7,7 +7,7 @@ fn names(chains: [Chain]) -> List<Text> {
 test "reissues on both sides make one chain, in whatever order the rows come" {
   bank: List<BankRecord> = [
     by_bank(5, "B3", :reissued("B2", none)),
-    by_bank(1, "B1", :sent(terms(100))),
+    sent(),
     by_bank(3, "B2", :reissued("B1", none)),
   ]
   partner: List<PartnerRecord> = [

@@ -1,24 +1,12 @@
 import ./accounts { Accounts }
 import ./history
 import ./money { Money }
-import ./records { BankRecord, Cutoffs, PartnerRecord }
-import ./samples { by_bank, by_partner, hour, php, terms, usd }
-import ./settlements { Firm }
-import ./verdicts
-
-fn cutoffs() -> Cutoffs { Cutoffs { bank: hour(10), partner: hour(10) } }
-
-fn agreed_on(bank: [BankRecord], partner: [PartnerRecord], rows: [Agreement]) -> Obligation {
-  var obligations = verdicts.judge_all(bank, partner, cutoffs())
-  apply(edit obligations, rows)
-  [only] = obligations[..] else panic("a test's records are all linked")
-  only
+import ./records { BankRecord }
+import ./samples {
+  both_at, by_bank, by_partner, cancelled, judged, paid, php, received, refunded, sent, stopped,
+  terms, usd,
 }
-
-// A promise of 5,000 centavos.
-fn sent() -> BankRecord { by_bank(1, "B1", :sent(terms(100))) }
-fn refunded(cash: Money) -> BankRecord { by_bank(6, "B1", :refunded(cash)) }
-fn paid(cash: Money, at: Int = 5) -> PartnerRecord { by_partner(at, "P1", :paid(cash), "B1") }
+import ./settlements { Firm }
 
 fn bears(bearer: Firm, share: Money, partner_ref: Str = "P1") -> Agreement {
   Agreement { partner_ref, bearer, share }
@@ -28,35 +16,35 @@ test "rows add up across a remittance's references, and the rest stays held back
   partner = [paid(php(5000)), by_partner(6, "P2", :paid(php(10)), "B1")]
   (centavos, owed, written_off) = each((5, 5004, 5), (6, 5004, 6), (7, 5000, 0))
   rows = [bears(:bank, php(4)), bears(:partner, php(centavos), "P2")]
-  totals = Accounts.of([agreed_on([sent()], partner, rows)], [])
+  totals = Accounts.of([judged([sent()], partner, rows)], [])
   expect totals.owed.get("PHP") == owed and totals.written_off.get("PHP") == written_off
   expect totals.held_back("PHP") == 5010 - owed - written_off
 }
 
 test "a misfit names a cancelled payout first, and then the first currency" {
   rows = [bears(:bank, usd(1)), bears(:partner, php(5002))]
-  expect agreed_on([sent()], [paid(php(5001))], rows).misfit?.value == :too_much("PHP", 5002, 1)
+  expect judged([sent()], [paid(php(5001))], rows).misfit?.value == :too_much("PHP", 5002, 1)
 
-  cancelled = [paid(php(5001)), by_partner(6, "P1", :cancelled)]
-  expect agreed_on([sent()], cancelled, rows).misfit?.value == :cancelled_payout
+  disowned = [paid(php(5001)), by_partner(6, "P1", :cancelled)]
+  expect judged([sent()], disowned, rows).misfit?.value == :cancelled_payout
 }
 
 test "an agreement on a remittance with no payout needs action" {
   rows = [bears(:bank, php(1))]
-  returned = agreed_on([sent(), refunded(usd(100))], [by_partner(2, "P1", :cancelled, "B1")], rows)
+  returned = judged([sent(), refunded(usd(100))], [stopped(2)], rows)
   expect returned.findings == [:agreement_misfit] and returned.outcome is not :refunded
 
-  waiting = agreed_on([sent()], [by_partner(2, "P1", :received, "B1")], rows)
+  waiting = judged([sent()], [received()], rows)
   expect waiting.findings == [:agreement_misfit, :waiting] and waiting.needs_action()
 }
 
 test "a history gives only the shares that count, before the findings" {
   partner = [paid(php(5002)), paid(usd(7))]
   rows: List<Agreement> = [bears(:partner, usd(7)), bears(:partner, php(1))]
-  expect history.history(agreed_on([sent()], partner, rows), cutoffs())
+  expect history.history(judged([sent()], partner, rows), both_at(10))
     .contains(", for B1\n  The partner bears PHP 0.01 and USD 0.07.\n  Double payments: ")
 
-  story = history.history(agreed_on([sent()], partner, rows + [bears(:bank, usd(1))]), cutoffs())
+  story = history.history(judged([sent()], partner, rows + [bears(:bank, usd(1))]), both_at(10))
   expect not story.contains("bears")
   expect story.ends_with("don't fit: The firms agreed on USD 0.08, but USD 0.07 is held back.\n")
 }
@@ -69,7 +57,7 @@ test "a case closes only if the family has the promise, or the sender all that t
     (php(1), usd(101), false),
     (usd(5000), php(100), false),
   )
-  obligation = agreed_on([sent(), refunded(refund)], [paid(payout)], [bears(:partner, payout)])
+  obligation = judged([sent(), refunded(refund)], [paid(payout)], [bears(:partner, payout)])
   expect (obligation.outcome is :closed) == is_closed and obligation.needs_action() != is_closed
   expect obligation.outcome is not :delivered and obligation.outcome is not :refunded
 }
@@ -77,7 +65,7 @@ test "a case closes only if the family has the promise, or the sender all that t
 test "refunds add up, and a cent too many or any other currency keeps a case open" {
   (second, is_closed) = each((usd(40), true), (usd(41), false), (php(1), false))
   bank = [sent(), refunded(usd(60)), refunded(second)]
-  obligation = agreed_on(bank, [paid(php(5000))], [bears(:bank, php(5000))])
+  obligation = judged(bank, [paid(php(5000))], [bears(:bank, php(5000))])
   expect obligation.is_under(:refunded_and_collected) != is_closed
   expect (obligation.outcome is :closed) == is_closed and obligation.shares.size == 1
 }
@@ -85,8 +73,8 @@ test "refunds add up, and a cent too many or any other currency keeps a case ope
 test "cash that's held back in any currency keeps a case open" {
   partner = [paid(php(5001)), paid(usd(7))]
   rows = [bears(:bank, php(1)), bears(:bank, usd(7))]
-  expect agreed_on([sent()], partner, rows).outcome is :closed
-  expect agreed_on([sent()], partner, [rows[each(0, 1)]]).findings == [:paid_twice, :wrong_currency]
+  expect judged([sent()], partner, rows).outcome is :closed
+  expect judged([sent()], partner, [rows[each(0, 1)]]).findings == [:paid_twice, :wrong_currency]
 }
 
 test "cash on a former recipient's order is only the family's while a completion stands" {
@@ -103,7 +91,7 @@ test "cash on a former recipient's order is only the family's while a completion
     last_word,
     by_bank(9, "B2", :refunded(usd(cents))),
   ]
-  obligation = agreed_on(bank, [paid(php(5000))], [bears(:partner, php(5000))])
+  obligation = judged(bank, [paid(php(5000))], [bears(:partner, php(5000))])
   expect (obligation.outcome is :closed) == is_closed
   expect is_closed or obligation.findings == [:refunded_and_collected]
 }
@@ -111,22 +99,21 @@ test "cash on a former recipient's order is only the family's while a completion
 test "a later record reopens a case, with all its findings" {
   rows = [bears(:bank, php(1))]
   payout = paid(php(5001))
-  expect agreed_on([sent()], [payout], rows).outcome is :closed
-  expect agreed_on([sent()], [payout, paid(php(1), 7)], rows).findings == [:paid_twice]
-  expect agreed_on([sent(), by_bank(7, "B1", :cancelled)], [payout], rows).findings
-    == [:overpaid, :payout_overlooked]
-  expect agreed_on([sent()], [payout, by_partner(7, "P1", :received)], rows).findings
+  expect judged([sent()], [payout], rows).outcome is :closed
+  expect judged([sent()], [payout, paid(php(1), 7)], rows).findings == [:paid_twice]
+  expect judged([sent(), cancelled(7)], [payout], rows).findings == [:overpaid, :payout_overlooked]
+  expect judged([sent()], [payout, by_partner(7, "P1", :received)], rows).findings
     == [:overpaid, :still_collectable]
-  expect agreed_on([sent()], [payout, by_partner(7, "P1", :reversed(php(1)))], rows).findings
+  expect judged([sent()], [payout, by_partner(7, "P1", :reversed(php(1)))], rows).findings
     == [:agreement_misfit]
 }
 
 test "late terms can be closed, but an unclear promise can't" {
   rows = [bears(:bank, php(5000))]
   late = by_bank(7, "B1", :amended(terms(200)))
-  expect agreed_on([sent(), late], [paid(php(5000))], rows).outcome is :closed
+  expect judged([sent(), late], [paid(php(5000))], rows).outcome is :closed
 
-  unclear = agreed_on([sent(), sent()], [paid(php(5000))], rows)
+  unclear = judged([sent(), sent()], [paid(php(5000))], rows)
   expect unclear.findings == [:contradictory] and unclear.shares == rows
 }
 
@@ -135,15 +122,15 @@ test "a case stays open if either firm reversed too much, though its agreements 
   payout = paid(php(5000))
   void = by_partner(7, "P1", :reversed(php(5001)))
   obligation = each(
-    agreed_on([sent(), by_bank(7, "B1", :reversed(usd(1)))], [payout], rows),
-    agreed_on([sent()], [payout, void], rows),
-    agreed_on([], [payout, void], rows),
+    judged([sent(), by_bank(7, "B1", :reversed(usd(1)))], [payout], rows),
+    judged([sent()], [payout, void], rows),
+    judged([], [payout, void], rows),
   )
   expect obligation.findings.has(:contradictory) and obligation.shares == rows
 }
 
 test "a payout that the bank may yet record isn't closed" {
   rows = [bears(:bank, php(9))]
-  early = agreed_on([], [paid(php(9), 11)], rows)
+  early = judged([], [paid(php(9), 11)], rows)
   expect early.findings == [:too_early] and early.shares == rows
 }

@@ -1,4 +1,4 @@
-import ./samples { by_bank, by_partner, php, sent_then, usd }
+import ./samples { by_bank, by_partner, cancelled, php, sent, sent_then, usd }
 
 pub fn reasons(chain: Chain) -> List<Contradiction> {
   found_in(chain, terms.promise(chain), Line.of(chain.bank))
@@ -35,14 +35,14 @@ test "a reference can't be used before it's issued" {
 expect reasons(sent_then([], paid_at: 0)) == [:paid_before_sent]
 
 test "a cancelled payout is the last reason, whatever the bank has recorded" {
-  send = by_bank(3, "B1", :sent(samples.terms(100)))
   partner: List<PartnerRecord> = [
     by_partner(5, "P1", :paid(php(1000))),
     by_partner(4, "P1", :cancelled),
     by_partner(2, "P1", :paid(php(4000)), "B1"),
   ]
-  expect reasons(Chain { bank: [send], partner }) == [:paid_before_sent, :cancelled_payout]
-  expect reasons(Chain { bank: [send, send], partner }) == [:sent_repeatedly, :cancelled_payout]
+  expect reasons(Chain { bank: [sent(3)], partner }) == [:paid_before_sent, :cancelled_payout]
+  expect reasons(Chain { bank: [sent(3), sent(3)], partner })
+    == [:sent_repeatedly, :cancelled_payout]
   expect reasons(Chain { bank: [by_bank(3, "B1", :cancelled)], partner })
     == [:never_sent, :cancelled_payout]
   expect reasons(Chain { bank: [], partner }) == [:cancelled_payout]

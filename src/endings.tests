@@ -1,11 +1,11 @@
 import ./records { PartnerRecord }
-import ./samples { by_bank, by_partner, hour, php, usd }
+import ./samples {
+  both_at, by_bank, by_partner, cancelled, hour, php, received, sent_then, stopped, usd,
+}
 
 // B1 is sent at hour 1, and both cutoffs are at hour 10.
 fn endings(bank: [BankRecord] = [], partner: [PartnerRecord] = []) -> Endings {
-  var chain = Chain { bank: [by_bank(1, "B1", :sent(samples.terms(100)))], partner }
-  chain.bank.extend(bank)
-  Endings.of(chain, Cutoffs { bank: hour(10), partner: hour(10) })
+  Endings.of(Chain { ..sent_then(bank), partner }, both_at(10))
 }
 
 test "only cancelling the current reference cancels the remittance" {
@@ -38,7 +38,7 @@ test "completing a replaced order counts, unless the wrong person may have colle
 }
 
 test "a reference is collectable until the partner pays, cancels or replaces it" {
-  receipt = by_partner(2, "P1", :received, "B1")
+  receipt = received()
   expect endings([by_bank(3, "B1", :cancelled)], [receipt]).collectable == ["P1"]
   expect endings([], [receipt, by_partner(2, "P2", :reissued("P1"))]).collectable == ["P2"]
   expect endings([], [receipt, by_partner(2, "P1", :cancelled)]).collectable.is_empty()
@@ -46,7 +46,7 @@ test "a reference is collectable until the partner pays, cancels or replaces it"
 }
 
 test "a cancelled reference is reopened by a receipt, but not by an amendment" {
-  cancellation = by_partner(3, "P1", :cancelled, "B1")
+  cancellation = stopped(3)
   expect endings([], [cancellation, by_partner(4, "P1", :received)]).collectable == ["P1"]
   expect endings([], [cancellation, by_partner(4, "P1", :amended)]).collectable.is_empty()
 }

@@ -96,10 +96,11 @@ pub fn explanation(finding: Finding, obligation: Obligation, cutoffs: Cutoffs) -
   refunded = Totals.of(endings.refunds)
   match finding {
     :refunded_and_collected => "The sender got {refunded} back, and the family collected {paid}."
-    :neither => "{sent(endings)} was {bank_position(endings)}, but {partner_position(obligation)}."
+    :neither =>
+      "{amount_sent(endings)} was {bank_position(endings)}, but {partner_position(obligation)}."
     :paid_twice => "Paid {endings.payouts.size} times. {comparison(endings)}"
     :short_payout | :overpaid | :wrong_currency => comparison(endings)
-    :wrong_refund => "{sent(endings)} was sent, but {refunded} was refunded."
+    :wrong_refund => "{amount_sent(endings)} was sent, but {refunded} was refunded."
     :still_collectable => "{money_moved(endings)}, and {partner_position(obligation)}."
     :payout_overlooked if endings.standing is :cancelled =>
       "{paid} was collected, but the bank has cancelled it. Don't refund it."
@@ -116,7 +117,7 @@ pub fn explanation(finding: Finding, obligation: Obligation, cutoffs: Cutoffs) -
   }
 }
 
-fn sent(endings: Endings) -> Text {
+fn amount_sent(endings: Endings) -> Text {
   if endings.promise is some(promise) { "{promise.sent}" } else { "An unclear amount" }
 }
 
@@ -201,8 +202,8 @@ fn too_early(obligation: Obligation) -> Text {
   } else if not endings.refunds.is_empty() {
     "{Totals.of(endings.refunds)} was refunded, and the partner's next report must show it stopped."
   } else if endings.unanswered.bank_ending {
-    "{sent(endings)} was {bank_position(endings)}, after the partner's cutoff."
+    "{amount_sent(endings)} was {bank_position(endings)}, after the partner's cutoff."
   } else {
-    "{sent(endings)} isn't refunded yet, but the partner cancelled it after the bank's cutoff."
+    "{amount_sent(endings)} isn't refunded yet, but the partner cancelled it after the bank's cutoff."
   }
 }

@@ -2,39 +2,40 @@ import ./accounts { Accounts }
 import ./grace
 import ./history
 import ./records { BankRecord, PartnerRecord }
-import ./samples { by_bank, by_partner, hour, php, terms, usd }
+import ./samples {
+  both_at, by_bank, by_partner, cancelled, hour, judged, paid, php, received, refunded, sent,
+  stopped, terms, usd,
+}
 import ./verdicts
 
 // The second line of each entry, for a chain whose cutoffs are both at hour 50.
 fn explained(bank: [BankRecord], partner: [PartnerRecord]) -> List<Text> {
-  cutoffs = Cutoffs { bank: hour(50), partner: hour(50) }
-  obligation = verdicts.judge(Chain { bank, partner }, cutoffs)
+  cutoffs = both_at(50)
+  obligation = judged(bank, partner, cutoffs: cutoffs)
   obligation.findings.filter_map(finding => explanation(finding, obligation, cutoffs))
 }
 
 // The sample report has the commonest findings, and these are the others.
 test "each finding says what happened" {
-  send = by_bank(1, "B1", :sent(terms(100)))
-  receipt = by_partner(2, "P1", :received, "B1")
-  payout = by_partner(3, "P1", :paid(php(5000)), "B1")
-  expect explained([send], []) == ["USD 1.00 was sent, but the partner has no record of it."]
-  expect explained([send, by_bank(4, "B1", :completed)], [receipt]) == [
+  payout = paid(php(5000), 3)
+  expect explained([sent()], []) == ["USD 1.00 was sent, but the partner has no record of it."]
+  expect explained([sent(), by_bank(4, "B1", :completed)], [received()]) == [
     "USD 1.00 was marked completed with no payout record, but the partner would still pay on P1.",
   ]
-  expect explained([send], [by_partner(3, "P1", :paid(usd(100)))])
+  expect explained([sent()], [by_partner(3, "P1", :paid(usd(100)))])
     == ["Promised PHP 50.00 for USD 1.00, paid USD 1.00."]
-  expect explained([send], [by_partner(3, "P1", :paid(php(5001)))])
+  expect explained([sent()], [by_partner(3, "P1", :paid(php(5001)))])
     == ["Promised PHP 50.00 for USD 1.00, paid PHP 50.01: PHP 0.01 too much."]
-  expect explained([send, by_bank(4, "B1", :refunded(usd(90)))], [receipt]) == [
+  expect explained([sent(), by_bank(4, "B1", :refunded(usd(90)))], [received()]) == [
     "USD 1.00 was sent, but USD 0.90 was refunded.",
     "USD 0.90 was refunded, and the partner would still pay on P1.",
   ]
-  expect explained([send, by_bank(4, "B1", :cancelled)], [payout])
+  expect explained([sent(), by_bank(4, "B1", :cancelled)], [payout])
     == ["PHP 50.00 was collected, but the bank has cancelled it. Don't refund it."]
-  expect explained([send, by_bank(4, "B2", :reissued("B1", none))], [payout])
+  expect explained([sent(), by_bank(4, "B2", :reissued("B1", none))], [payout])
     == ["PHP 50.00 was collected, but the bank has reissued it since."]
   expect explained([], [payout]) == ["PHP 50.00 was collected, and the bank has no record of B1."]
-  expect explained([send, by_bank(2, "B2", :sent(terms(100)))], [payout])
+  expect explained([sent(), by_bank(2, "B2", :sent(terms(100)))], [payout])
     == ["PHP 50.00 was collected, and it links more than one sent record."]
 }
 
@@ -45,17 +46,18 @@ test "a gap is measured to the nearer of the two amounts that keep the promise" 
 }
 
 test "what's too early to tell says which file is awaited" {
-  send = by_bank(1, "B1", :sent(terms(100)))
   expect explained([], [by_partner(51, "P1", :received)])
     == ["Nothing was collected, and the partner first recorded it after the bank's cutoff."]
-  expect explained([send], [by_partner(51, "P1", :cancelled)])
+  expect explained([sent()], [by_partner(51, "P1", :cancelled)])
     == ["USD 1.00 isn't refunded yet, but the partner cancelled it after the bank's cutoff."]
-  expect explained([send, by_bank(51, "B1", :refunded(usd(100)))], [by_partner(2, "P1", :received)])
-    == ["USD 1.00 was refunded, and the partner's next report must show it stopped."]
+  expect explained(
+    [sent(), by_bank(51, "B1", :refunded(usd(100)))],
+    [by_partner(2, "P1", :received)],
+  ) == ["USD 1.00 was refunded, and the partner's next report must show it stopped."]
 }
 
 test "a reissue doesn't restart a family's wait" {
-  bank = [by_bank(1, "B1", :sent(terms(100))), by_bank(51, "B2", :reissued("B1", none))]
+  bank = [sent(), by_bank(51, "B2", :reissued("B1", none))]
   expect explained(bank, []) == ["PHP 50.00, waiting 2 days. Reissued after the partner's cutoff."]
 }
 
@@ -63,7 +65,7 @@ fn naming(recipient: Str, record: BankRecord) -> BankRecord { BankRecord { ..rec
 
 test "cancelling the old reference doesn't bring back the old recipient" {
   bank: List<BankRecord> = [
-    naming("Ana", by_bank(1, "B1", :sent(terms(100)))),
+    naming("Ana", sent()),
     naming("Ana", by_bank(each(2, 3), "B1", :cancelled)),
     naming("Ben", by_bank(2, "B2", :reissued("B1", none))),
   ]
@@ -72,7 +74,7 @@ test "cancelling the old reference doesn't bring back the old recipient" {
 
 test "a payout on a replaced order gives way to the heading's other sentences, and to a refund" {
   bank: List<BankRecord> = [
-    naming("Ana", by_bank(1, "B1", :sent(terms(100)))),
+    naming("Ana", sent()),
     naming("ana", by_bank(3, "B2", :reissued("B1", none))),
   ]
   payout = by_partner(4, "P1", :paid(php(5000)), "B1")
@@ -116,8 +118,8 @@ test "the title names whoever the money is now for, in any order of rows" (chang
         is_just_amended = true
       }
       :cancel(which) => {
-        (cancelled, its_name) = issued[Int(which) % issued.size]
-        bank.push(naming(its_name, by_bank(at, cancelled, :cancelled)))
+        (earlier, its_name) = issued[Int(which) % issued.size]
+        bank.push(naming(its_name, by_bank(at, earlier, :cancelled)))
       }
       :wait => at += 1
     }
@@ -147,7 +149,7 @@ type Step =
   | void(Cents)
 
 // Every history starts from one ordinary remittance, so that the steps have something to act on.
-fn judged(steps: [(Hour, Name, Step)], cutoffs: Cutoffs) -> List<Obligation> {
+fn judged_steps(steps: [(Hour, Name, Step)], cutoffs: Cutoffs) -> List<Obligation> {
   var bank: List<BankRecord> = [by_bank(0, "a", :sent(terms(2, "1")))]
   var partner: List<PartnerRecord> = [by_partner(0, "a", :received, "a")]
   for (at, name, step) in steps {
@@ -179,11 +181,11 @@ test "any history can be reported, and neither row order nor a cutoff hides a pr
   partner_cutoff: Hour,
 ) {
   cutoffs = Cutoffs { bank: hour(bank_cutoff), partner: hour(partner_cutoff) }
-  obligations = judged(steps, cutoffs)
-  expect judged(steps.reversed(), cutoffs).map(other => other.findings)
+  obligations = judged_steps(steps, cutoffs)
+  expect judged_steps(steps.reversed(), cutoffs).map(other => other.findings)
     == obligations.map(obligation => obligation.findings)
 
-  answered = judged(steps, Cutoffs { bank: hour(9), partner: hour(9) })
+  answered = judged_steps(steps, Cutoffs { bank: hour(9), partner: hour(9) })
   for at, obligation in obligations {
     expect not answered[at].findings.has(:too_early)
     if not answered[at].findings.is_empty() { expect not obligation.findings.is_empty() }
@@ -208,7 +210,7 @@ test "grace adds at most a line to a history, and once it's over it changes noth
   partner_cutoff: Hour,
 ) {
   cutoffs = Cutoffs { bank: hour(3 + bank_cutoff), partner: hour(3 + partner_cutoff) }
-  plain = judged(steps, cutoffs)
+  plain = judged_steps(steps, cutoffs)
   var eased = copy plain
   grace.apply(edit eased, 2, cutoffs)
   if min(bank_cutoff, partner_cutoff) >= 2 {

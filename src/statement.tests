@@ -1,21 +1,15 @@
-import ./chains { Chain }
-import ./records { BankRecord, Cutoffs }
-import ./samples { by_bank, by_partner, hour, php, rate, terms, usd }
+import ./records { BankRecord }
+import ./samples { judged, paid, php, rate, sent, usd }
 import ./settlements { Settlement }
-import ./verdicts
 
 // The partner has paid out PHP 50.00 on these records of the bank's, and the bank has wired these
 // sums.
 fn paid_on(bank: [BankRecord], wired: [money.Money]) -> Accounts {
-  chain = Chain { bank, partner: [by_partner(2, "P1", :paid(php(5000)), "B1")] }
-  Accounts.of(
-    [verdicts.judge(chain, Cutoffs { bank: hour(3), partner: hour(3) })],
-    wired.map(cash => Settlement.of(:bank, cash)),
-  )
+  Accounts.of([judged(bank, [paid(php(5000))])], wired.map(cash => Settlement.of(:bank, cash)))
 }
 
 test "each firm may owe the other, until a rate is recorded" {
-  sample = paid_on([by_bank(1, "B1", :sent(terms(100)))], [usd(100)])
+  sample = paid_on([sent()], [usd(100)])
   expect statement(sample, none)
     .ends_with("  The bank owes the partner PHP 50.00.\n  The partner owes the bank USD 1.00.\n")
   expect statement(sample, Netting { target: "USD", rates: [] }).ends_with("""
