@@ -8,79 +8,130 @@ const settlements_sample: [u8] = embed "../sample/settlements.csv"
 const rates_sample: [u8] = embed "../sample/rates.csv"
 const sample_report: [u8] = embed "../sample/report.txt"
 
-const bank_header = "id,at,event,ref,replaces,recipient,amount,currency,rate,pay_currency"
-const partner_header = "id,at,event,ref,replaces,bank_ref,amount,currency"
-const agreements_header = "id,partner_ref,bearer,amount,currency"
+pub const bank_header = "id,at,event,ref,replaces,recipient,amount,currency,rate,pay_currency"
+pub const partner_header = "id,at,event,ref,replaces,bank_ref,amount,currency"
+pub const agreements_header = "id,partner_ref,bearer,amount,currency"
+pub const settlements_header = "id,payer,amount,currency,rate,pay_currency"
+pub const rates_header = "currency,rate,pay_currency"
 
-const cutoff_options =
-  "--bank-cutoff 2027-01-07T17:00:00-05:00 --partner-cutoff 2027-01-07T20:00:00+08:00"
+pub data CutoffTimes { bank: Text, partner: Text }
 
-fn with_samples(scene: fn()) {
-  files = [
-    ("bank.csv", bank_sample),
-    ("partner.csv", partner_sample),
-    ("settlements.csv", settlements_sample),
-    ("rates.csv", rates_sample),
-  ]
-  scenarios.run(main, autostart: false, files: files, scene)
+pub const january_7 = CutoffTimes { bank: "2027-01-07T12:00:00Z", partner: "2027-01-07T18:00:00Z" }
+pub const january_11 = CutoffTimes { bank: "2027-01-11T00:00:00Z", partner: "2027-01-11T00:00:00Z" }
+
+pub const sample_cutoffs = CutoffTimes {
+  bank: "2027-01-07T17:00:00-05:00",
+  partner: "2027-01-07T20:00:00+08:00",
 }
 
-fn run(more_options: Str = "") -> CommandResult {
-  files = "--bank bank.csv --partner partner.csv --settlements settlements.csv"
-  run_command("{files} {cutoff_options} --net-in USD --rates rates.csv {more_options}")
+// A command line, and the files that are on the machine when it's run.
+pub data Command { options: Text, cutoffs: CutoffTimes, files: Map<Text, Text> = Map() }
+
+// Here and in `with_agreements`, the rows have no header.
+pub fn Command.on(bank: Str, partner: Str, cutoffs: CutoffTimes = january_7) -> Command {
+  Command { options: "--bank bank.csv --partner partner.csv", cutoffs }
+    .with_file("bank.csv", "{bank_header}\n{bank}\n")
+    .with_file("partner.csv", "{partner_header}\n{partner}\n")
+}
+
+// The example in README.md.
+pub fn Command.sample() -> Command {
+  Command {
+    options: "--bank bank.csv --partner partner.csv",
+    cutoffs: sample_cutoffs,
+  }.with_options("--settlements settlements.csv --net-in USD --rates rates.csv")
+    .with_file("bank.csv", bank_sample.utf8_lossy())
+    .with_file("partner.csv", partner_sample.utf8_lossy())
+    .with_file("settlements.csv", settlements_sample.utf8_lossy())
+    .with_file("rates.csv", rates_sample.utf8_lossy())
+}
+
+pub fn Command.with_options(self, more: Str) -> Command {
+  Command { ..self, options: "{@options} {more}" }
+}
+
+// Adds a file, or replaces the one with this name.
+pub fn Command.with_file(self, name: Str, text: Str) -> Command {
+  var command = copy self
+  command.files[name] = text
+  command
+}
+
+pub fn Command.with_agreements(self, rows: Str) -> Command {
+  @with_file("agreed.csv", "{agreements_header}\n{rows}\n").with_options("--agreements agreed.csv")
+}
+
+pub fn Command.run(self) -> CommandResult {
+  line = "--bank-cutoff {@cutoffs.bank} --partner-cutoff {@cutoffs.partner} {@options}"
+  var ran = CommandResult {}
+  scenarios.run(main, autostart: false, () => {
+    for name, text in @files { write_file(name, text) }
+    ran = run_command(line)
+  })
+
+  ran
+}
+
+pub fn Command.expect_output(self, text: Str, exit_code: u8) {
+  expect @run() == CommandResult { exit_code, stdout: "{text}\n" }
+}
+
+// `report` starts after the line that gives the cutoffs, so those have to be in UTC.
+pub fn Command.expect_report(self, report: Str, exit_code: u8) {
+  @expect_output(
+    "Bank's records to {@cutoffs.bank}, partner's to {@cutoffs.partner}\n{report}",
+    exit_code,
+  )
+}
+
+pub fn Command.expect_refusal(self, message: Str) {
+  expect @run() == CommandResult { exit_code: 2, stderr: "arrived: {message}\n" }
 }
 
 test "the sample gives the sample report" with scenarios {
-  with_samples(() => {
-    expect run() == CommandResult { exit_code: 1, stdout: sample_report.utf8_lossy() }
-  })
+  expect Command.sample().run()
+    == CommandResult { exit_code: 1, stdout: sample_report.utf8_lossy() }
 }
 
 test "overlapping files, in any order, give the same report" with scenarios {
-  with_samples(() => {
-    rows = partner_sample.utf8_lossy().lines()[1..].map(row => "{row}")
-    write_file("partner.csv", "{partner_header}\n{rows[8..].reversed().join("\n")}")
-    write_file("earlier.csv", "{partner_header}\r\n{rows[..12].join("\r\n")}\r\n")
-    expect run("--partner earlier.csv --bank bank.csv").stdout.bytes == sample_report
-  })
+  rows = partner_sample.utf8_lossy().lines()[1..].map(row => "{row}")
+  command = Command.sample()
+    .with_file("partner.csv", "{partner_header}\n{rows[8..].reversed().join("\n")}")
+    .with_file("earlier.csv", "{partner_header}\r\n{rows[..12].join("\r\n")}\r\n")
+    .with_options("--partner earlier.csv --bank bank.csv")
+  expect command.run().stdout.bytes == sample_report
 }
 
 test "no kind of space around a cell or a reference changes the report" with scenarios {
   space = each(" ", "\u{a0}", "\u{3000}")
-  with_samples(() => {
-    rows = partner_sample.utf8_lossy().lines()[1..].map(row => row.replace(",", "{space},{space}"))
-    write_file("partner.csv", "{partner_header}\n{rows.join("\n")}")
-    expect run() == CommandResult { exit_code: 1, stdout: sample_report.utf8_lossy() }
-    expect run("--history '{space}B103{space}'") == run("--history B103")
-  })
+  rows = partner_sample.utf8_lossy().lines()[1..].map(row => row.replace(",", "{space},{space}"))
+  command = Command.sample().with_file("partner.csv", "{partner_header}\n{rows.join("\n")}")
+  expect command.run() == CommandResult { exit_code: 1, stdout: sample_report.utf8_lossy() }
+  expect command.with_options("--history '{space}B103{space}'").run()
+    == command.with_options("--history B103").run()
 }
 
 test "a waiting family alone exits with 0, and a name can't forge a line" with scenarios {
-  with_samples(() => {
-    write_file("bank.csv", "{bank_header}\n1,2027-01-07T20:00:00Z,sent,B1,,\"A\nB\",1,USD,56,PHP")
-    write_file("partner.csv", partner_header)
-    outcome = run()
-    expect outcome.exit_code == 0
-    expect outcome.stdout.contains("\n  A\u{fffd}B (bank B1; partner none)\n")
-  })
+  ran = Command.sample()
+    .with_file("bank.csv", "{bank_header}\n1,2027-01-07T20:00:00Z,sent,B1,,\"A\nB\",1,USD,56,PHP")
+    .with_file("partner.csv", partner_header)
+    .run()
+  expect ran.exit_code == 0
+  expect ran.stdout.contains("\n  A\u{fffd}B (bank B1; partner none)\n")
 }
 
 test "input that can't be used exits with 2, and prints no report" with scenarios {
-  with_samples(() => {
-    write_file("bad.csv", "{partner_header}\n77,2027-01-05T00:00:00Z,paid,P1,,B1,56.10,PHP")
-    expect run("--partner bad.csv") == CommandResult {
-      exit_code: 2,
-      stderr: "arrived: bad.csv, line 2: amount must be a count of smallest units above zero, "
-        + "like 20000 for 200.00, not \"56.10\"\n",
-    }
-
-    expect run("--bank x")
-      == CommandResult { exit_code: 2, stderr: "arrived: x: no such file or folder\n" }
-    expect run_command("--bank bank.csv {cutoff_options}") == CommandResult {
-      exit_code: 2,
-      stderr: "arrived: --partner: name at least one file (see --help)\n",
-    }
-  })
+  Command.sample()
+    .with_file("bad.csv", "{partner_header}\n77,2027-01-05T00:00:00Z,paid,P1,,B1,56.10,PHP")
+    .with_options("--partner bad.csv")
+    .expect_refusal(
+      "bad.csv, line 2: amount must be a count of smallest units above zero, "
+        + "like 20000 for 200.00, not \"56.10\""
+    )
+  Command.sample().with_options("--bank x").expect_refusal("x: no such file or folder")
+  Command { ..Command.sample(), options: "--bank bank.csv" }.expect_refusal(
+    "--partner: name at least one file (see --help)"
+  )
 }
 
 test "each firm's records are held to its own cutoff, to the second" with scenarios {
@@ -88,75 +139,60 @@ test "each firm's records are held to its own cutoff, to the second" with scenar
     ("--bank", bank_header, "2027-01-07T22:00:0S,cancelled,B1,,,,,,"),
     ("--partner", partner_header, "2027-01-07T12:00:0S,cancelled,P1,,,,"),
   )
-  with_samples(() => {
-    write_file("last.csv", "{header}\nlast,{row.replace("S", "0Z")}")
-    expect run("{option} last.csv").exit_code == 1
+  command = Command.sample().with_options("{option} last.csv")
+  expect command.with_file("last.csv", "{header}\nlast,{row.replace("S", "0Z")}").run().exit_code
+    == 1
 
-    write_file("last.csv", "{header}\nlast,{row.replace("S", "1Z")}")
-    refused = run("{option} last.csv")
-    expect refused.exit_code == 2 and refused.stdout.is_empty()
-    expect refused.stderr.contains("is after this file's cutoff")
-  })
+  refused = command.with_file("last.csv", "{header}\nlast,{row.replace("S", "1Z")}").run()
+  expect refused.exit_code == 2 and refused.stdout.is_empty()
+  expect refused.stderr.contains("is after this file's cutoff")
 }
 
 test "netting needs rates, and a balance that fits" with scenarios {
-  with_samples(() => {
-    expect run_command("--bank bank.csv --partner partner.csv {cutoff_options} --net-in USD")
-      == CommandResult {
-        exit_code: 2,
-        stderr: "arrived: --net-in and --rates go together (see --help)\n",
-      }
-
-    write_file("rates.csv", "currency,rate,pay_currency\nPHP,999999999999999,USD")
-    expect run() == CommandResult {
-      exit_code: 2,
-      stderr: "arrived: the PHP balance is too large to convert at its rate\n",
-    }
-  })
+  Command.on("", "")
+    .with_options("--net-in USD")
+    .expect_refusal("--net-in and --rates go together (see --help)")
+  Command.sample()
+    .with_file("rates.csv", "{rates_header}\nPHP,999999999999999,USD")
+    .expect_refusal("the PHP balance is too large to convert at its rate")
 }
 
-test "any of a remittance's references finds its whole history" with scenarios {
-  ref = each("B102", "B104", "P502", "P504")
-  with_samples(() => {
-    expect run("--history {ref}") == CommandResult {
-      stdout: """
-        Jose Reyes (bank B102, B104; partner P502, P504)
-          2027-01-02T16:30:00Z  bank     B102  sent: USD 150.00 to pay PHP 8,415.00
-          2027-01-02T16:35:00Z  partner  P502  received, for B102
-          2027-01-03T14:15:00Z  bank     B102  cancelled
-          2027-01-03T14:20:00Z  bank     B104  reissued in place of B102
-          2027-01-03T14:30:00Z  partner  P504  reissued in place of P502, for B104
-          2027-01-04T01:30:00Z  partner  P504  paid PHP 8,415.00
-          Delivered.
+fn sample_history(ref: Str) -> Command { Command.sample().with_options("--history {ref}") }
 
-        """,
-    }
-  })
+test "any of a remittance's references finds its whole history" with scenarios {
+  story = """
+    Jose Reyes (bank B102, B104; partner P502, P504)
+      2027-01-02T16:30:00Z  bank     B102  sent: USD 150.00 to pay PHP 8,415.00
+      2027-01-02T16:35:00Z  partner  P502  received, for B102
+      2027-01-03T14:15:00Z  bank     B102  cancelled
+      2027-01-03T14:20:00Z  bank     B104  reissued in place of B102
+      2027-01-03T14:30:00Z  partner  P504  reissued in place of P502, for B104
+      2027-01-04T01:30:00Z  partner  P504  paid PHP 8,415.00
+      Delivered.
+    """
+  sample_history(each("B102", "B104", "P502", "P504")).expect_output(story, exit_code: 0)
 }
 
 test "a history ends with its verdict" with scenarios {
-  with_samples(() => {
-    expect run("--history B110").stdout.ends_with("  Refunded.\n")
-    both = run("--history B103")
-    expect both.exit_code == 1 and both.stdout.contains("\n  Refunded and collected: The sender")
-    expect run("--history B1")
-      == CommandResult { exit_code: 2, stderr: "arrived: neither firm has a record of B1\n" }
-  })
+  expect sample_history("B110").run().stdout.ends_with("  Refunded.\n")
+  both = sample_history("B103").run()
+  expect both.exit_code == 1 and both.stdout.contains("\n  Refunded and collected: The sender")
+  sample_history("B1").expect_refusal("neither firm has a record of B1")
 }
 
 test "a reference that's only quoted, or that both firms used, finds every history" with scenarios {
-  with_samples(() => {
-    write_file("more.csv", "{partner_header}\nmore,2027-01-05T00:00:00Z,paid,B102,,B9,500,PHP")
-    stray = """
-      Unnamed recipient (bank none; partner B102)
-        2027-01-05T00:00:00Z  partner  B102  paid PHP 5.00, for B9
-        Unknown to the bank: PHP 5.00 was collected, and the bank has no record of B9.
+  command = Command.sample()
+    .with_file("more.csv", "{partner_header}\nmore,2027-01-05T00:00:00Z,paid,B102,,B9,500,PHP")
+    .with_options("--partner more.csv")
+  stray = """
+    Unnamed recipient (bank none; partner B102)
+      2027-01-05T00:00:00Z  partner  B102  paid PHP 5.00, for B9
+      Unknown to the bank: PHP 5.00 was collected, and the bank has no record of B9.
+    """
+  command.with_options("--history B9").expect_output(stray, exit_code: 1)
 
-      """
-    expect run("--partner more.csv --history B9") == CommandResult { exit_code: 1, stdout: stray }
-    expect run("--partner more.csv --history B102")
-      == CommandResult { exit_code: 1, stdout: "{run("--history B102").stdout}\n{stray}" }
-  })
+  banks = sample_history("B102").run().stdout
+  command.with_options("--history B102").expect_output("{banks}\n{stray}", exit_code: 1)
 }
 
 // Dollars are wired as they are, or credited in dong at 24,000, which is 240 for a cent.
@@ -200,17 +236,16 @@ fn expect_true_net_amount(wires: [Wire]) {
   }
 
   truth = World.of([Plan { dollars: 1, fate: :delivered, reissues: [], amended_to: none }])
-  header = "id,payer,amount,currency,rate,pay_currency"
-  with_samples(() => {
-    write_file("bank.csv", "{bank_header}\n{truth.bank.join("\n")}")
-    write_file("partner.csv", "{partner_header}\n{truth.partner.join("\n")}")
-    write_file("rates.csv", "currency,rate,pay_currency\nUSD,25000,VND")
 
-    // The two files overlap.
-    write_file("settlements.csv", "{header}\n{rows[..rows.size * 2 / 3].join("\n")}")
-    write_file("later.csv", "{header}\n{rows[rows.size / 3..].join("\n")}")
-    expect run("--settlements later.csv").stdout.ends_with("\n  {debt}.\n")
-  })
+  // The two files of settlements overlap.
+  command = Command.on(truth.bank.join("\n"), truth.partner.join("\n"), sample_cutoffs)
+    .with_file("earlier.csv", "{settlements_header}\n{rows[..rows.size * 2 / 3].join("\n")}")
+    .with_file("later.csv", "{settlements_header}\n{rows[rows.size / 3..].join("\n")}")
+    .with_file("rates.csv", "{rates_header}\nUSD,25000,VND")
+    .with_options(
+      "--settlements earlier.csv --settlements later.csv --net-in USD --rates rates.csv"
+    )
+  expect command.run().stdout.ends_with("\n  {debt}.\n")
 }
 
 test "the net amount counts every wire once, at its recorded rate" (wires: List<Wire>)
@@ -234,21 +269,20 @@ fn expect_true_report(plans: [Plan], is_reversed: Bool, hours: Int? = none) {
   if debts.is_empty() { debts = "  Neither firm owes the other anything.\n" }
 
   has_agreements = not truth.agreements.is_empty()
-  var options: Text = if has_agreements { "--agreements agreed.csv" } else { "" }
-  if hours is some(count) { options.add(" --grace {count}") }
+  var command = Command.on(bank.join("\n"), partner.join("\n"), sample_cutoffs)
+  if has_agreements {
+    command = command.with_agreements(truth.agreements.join("\n"))
+  }
+
+  if hours is some(count) { command = command.with_options("--grace {count}") }
   counts = ["delivered", "refunded", "closed", "pending", "to act on"]
     .filter(verdict => verdict != "closed" or has_agreements)
     .map(verdict => "{truth.verdicts.count(each => each == verdict)} {verdict}")
-  with_samples(() => {
-    write_file("bank.csv", "{bank_header}\n{bank.join("\n")}")
-    write_file("partner.csv", "{partner_header}\n{partner.join("\n")}")
-    write_file("agreed.csv", "{agreements_header}\n{truth.agreements.join("\n")}")
-    outcome = run_command("--bank bank.csv --partner partner.csv {cutoff_options} {options}")
-    expect outcome.exit_code == if truth.verdicts.has("to act on") { 1 } else { 0 }
-    expect outcome.stdout.contains(": {counts.join(", ")}\n")
-    expect world.listed_in(outcome.stdout).sorted() == truth.listed.sorted()
-    expect outcome.stdout.ends_with("Net amount owed\n{debts}")
-  })
+  ran = command.run()
+  expect ran.exit_code == if truth.verdicts.has("to act on") { 1 } else { 0 }
+  expect ran.stdout.contains(": {counts.join(", ")}\n")
+  expect world.listed_in(ran.stdout).sorted() == truth.listed.sorted()
+  expect ran.stdout.ends_with("Net amount owed\n{debts}")
 }
 
 test "the report shows what really happened" (plans: List<Plan>, is_reversed: Bool) with scenarios {
@@ -278,48 +312,6 @@ test "each fate and deal is put off until the hour that its grace ends" with sce
   expect_true_report(plans, is_reversed: true, hours: each(1, 32, 33, 34, 57, 58, 720))
 }
 
-data CutoffTimes { bank: Text, partner: Text }
-
-const january_7 = CutoffTimes { bank: "2027-01-07T12:00:00Z", partner: "2027-01-07T18:00:00Z" }
-const january_11 = CutoffTimes { bank: "2027-01-11T00:00:00Z", partner: "2027-01-11T00:00:00Z" }
-
-// The rows have no header here.
-fn run_on(
-  bank: Str,
-  partner: Str,
-  agreed: Str?,
-  more_options: Str = "",
-  cutoffs: CutoffTimes = january_7,
-) -> CommandResult {
-  var files = "--bank bank.csv --partner partner.csv"
-  write_file("bank.csv", "{bank_header}\n{bank}\n")
-  write_file("partner.csv", "{partner_header}\n{partner}\n")
-  if agreed is some(rows) {
-    files.add(" --agreements agreed.csv")
-    write_file("agreed.csv", "{agreements_header}\n{rows}\n")
-  }
-
-  ends = "--bank-cutoff {cutoffs.bank} --partner-cutoff {cutoffs.partner}"
-  run_command("{files} {ends} {more_options}")
-}
-
-// `report` starts after the line that gives the cutoffs.
-fn expect_report(
-  bank: Str,
-  partner: Str,
-  report: Str,
-  exit_code: u8,
-  agreed: Str? = none,
-  options: Str = "",
-  cutoffs: CutoffTimes = january_7,
-) {
-  first_line = "Bank's records to {cutoffs.bank}, partner's to {cutoffs.partner}"
-  with_samples(() => {
-    expect run_on(bank, partner, agreed, options, cutoffs)
-      == CommandResult { exit_code, stdout: "{first_line}\n{report}\n" }
-  })
-}
-
 test "a payout that the partner cancels is held back" with scenarios {
   bank = """
     1,2027-01-02T01:00:00Z,sent,B1,,Ana Cruz,10000,USD,56,PHP
@@ -343,7 +335,7 @@ test "a payout that the partner cancels is held back" with scenarios {
     Net amount owed
       Neither firm owes the other anything.
     """
-  expect_report(bank, partner, report, exit_code: 1)
+  Command.on(bank, partner).expect_report(report, exit_code: 1)
 }
 
 test "only a cancellation of the paid reference, at or after its payout, contradicts"
@@ -391,7 +383,7 @@ test "only a cancellation of the paid reference, at or after its payout, contrad
     Net amount owed
       The bank owes the partner PHP 11,200.00.
     """
-  expect_report(bank, partner, report, exit_code: 1)
+  Command.on(bank, partner).expect_report(report, exit_code: 1)
 }
 
 test "a payout on a replaced order is listed if the recipient has changed" with scenarios {
@@ -417,7 +409,7 @@ test "a payout on a replaced order is listed if the recipient has changed" with 
     Net amount owed
       The bank owes the partner PHP 5,600.00.
     """
-  expect_report(bank, partner, report, exit_code: 1)
+  Command.on(bank, partner).expect_report(report, exit_code: 1)
 }
 
 test "an order is judged by what its own reference had quoted when it was paid" with scenarios {
@@ -471,7 +463,7 @@ test "an order is judged by what its own reference had quoted when it was paid" 
     Net amount owed
       The bank owes the partner PHP 33,600.00.
     """
-  expect_report(bank, partner, report, exit_code: 1)
+  Command.on(bank, partner).expect_report(report, exit_code: 1)
 }
 
 test "a repriced reissue doesn't make a short payout right" with scenarios {
@@ -498,7 +490,7 @@ test "a repriced reissue doesn't make a short payout right" with scenarios {
     Net amount owed
       The bank owes the partner PHP 5,000.00.
     """
-  expect_report(bank, partner, report, exit_code: 1)
+  Command.on(bank, partner).expect_report(report, exit_code: 1)
 }
 
 test "a top-up, an amendment, a new amount or a higher rate follows a reissue" with scenarios {
@@ -538,7 +530,7 @@ test "a top-up, an amendment, a new amount or a higher rate follows a reissue" w
     Net amount owed
       The bank owes the partner PHP 20,600.00.
     """
-  expect_report(bank, partner, report, exit_code: 0)
+  Command.on(bank, partner).expect_report(report, exit_code: 0)
 }
 
 test "an amendment at the moment of a short payout or refund doesn't hide it" with scenarios {
@@ -587,7 +579,7 @@ test "an amendment at the moment of a short payout or refund doesn't hide it" wi
     Net amount owed
       The bank owes the partner PHP 10,600.00.
     """
-  expect_report(bank, partner, report, exit_code: 1)
+  Command.on(bank, partner).expect_report(report, exit_code: 1)
 }
 
 test "a stray quote, an old reference's amendment, a late cancellation and a tie pass"
@@ -627,7 +619,7 @@ test "a stray quote, an old reference's amendment, a late cancellation and a tie
     Net amount owed
       The bank owes the partner PHP 11,100.00.
     """
-  expect_report(bank, partner, report, exit_code: 0)
+  Command.on(bank, partner).expect_report(report, exit_code: 0)
 }
 
 test "findings and the accounts use what reversals leave" with scenarios {
@@ -673,7 +665,7 @@ test "findings and the accounts use what reversals leave" with scenarios {
     Net amount owed
       The bank owes the partner PHP 11,200.00.
     """
-  expect_report(bank, partner, report, exit_code: 1)
+  Command.on(bank, partner).expect_report(report, exit_code: 1)
 }
 
 test "a refund can be taken back, and a reversed payout still fixes the promise" with scenarios {
@@ -719,7 +711,7 @@ test "a refund can be taken back, and a reversed payout still fixes the promise"
     Net amount owed
       The bank owes the partner PHP 5,600.00.
     """
-  expect_report(bank, partner, report, exit_code: 1)
+  Command.on(bank, partner).expect_report(report, exit_code: 1)
 }
 
 test "no reversal counts if one finds too little to take" with scenarios {
@@ -758,7 +750,7 @@ test "no reversal counts if one finds too little to take" with scenarios {
     Net amount owed
       Neither firm owes the other anything.
     """
-  expect_report(bank, partner, report, exit_code: 1)
+  Command.on(bank, partner).expect_report(report, exit_code: 1)
 }
 
 test "an agreement needs a row of the partner's under its reference" with scenarios {
@@ -772,13 +764,10 @@ test "an agreement needs a row of the partner's under its reference" with scenar
     """
   (more_rows, ref) = each(("", "B1"), ("\n4,2027-01-02T09:00:00Z,reissued,P1,P0,,,", "P0"))
   agreed = "1,P1,bank,280000,PHP\n2,{ref},partner,280000,PHP"
-  options = each("", "--history B1")
-  with_samples(() => {
-    expect run_on(bank, partner + more_rows, agreed, options) == CommandResult {
-      exit_code: 2,
-      stderr: "arrived: agreed.csv, line 3: the partner has no record under {ref}\n",
-    }
-  })
+  Command.on(bank, partner + more_rows)
+    .with_agreements(agreed)
+    .with_options(each("", "--history B1"))
+    .expect_refusal("agreed.csv, line 3: the partner has no record under {ref}")
 }
 
 test "agreements in overlapping files close cases, and reach the net amount" with scenarios {
@@ -808,7 +797,6 @@ test "agreements in overlapping files close cases, and reach the net amount" wit
     4,P9,partner,100000,PHP
     """
   report = """
-    Bank's records to 2027-01-07T12:00:00Z, partner's to 2027-01-07T18:00:00Z
     4 remittances: 1 delivered, 0 refunded, 3 closed, 0 pending, 0 to act on
 
     Between the firms
@@ -819,13 +807,13 @@ test "agreements in overlapping files close cases, and reach the net amount" wit
       PHP 14,000.00 is USD 250.00 at the recorded rate.
       The bank owes the partner USD 250.00.
     """
-  with_samples(() => {
-    write_file("more.csv", "{agreements_header}\n{more}\n")
-    write_file("wires.csv", "id,payer,amount,currency,rate,pay_currency\n1,bank,560000,PHP,,\n")
-    write_file("rates.csv", "currency,rate,pay_currency\nUSD,56,PHP\n")
-    options = "--agreements more.csv --settlements wires.csv --net-in USD --rates rates.csv"
-    expect run_on(bank, partner, agreed, options) == CommandResult { stdout: "{report}\n" }
-  })
+  Command.on(bank, partner)
+    .with_agreements(agreed)
+    .with_file("more.csv", "{agreements_header}\n{more}\n")
+    .with_file("wires.csv", "{settlements_header}\n1,bank,560000,PHP,,\n")
+    .with_file("rates.csv", "{rates_header}\nUSD,56,PHP\n")
+    .with_options("--agreements more.csv --settlements wires.csv --net-in USD --rates rates.csv")
+    .expect_report(report, exit_code: 0)
 }
 
 test "cash held back, a shortfall or a spare reference keeps a case open" with scenarios {
@@ -880,7 +868,7 @@ test "cash held back, a shortfall or a spare reference keeps a case open" with s
     Net amount owed
       The bank owes the partner PHP 8,600.00.
     """
-  expect_report(bank, partner, report, exit_code: 1, agreed: agreed)
+  Command.on(bank, partner).with_agreements(agreed).expect_report(report, exit_code: 1)
 }
 
 test "agreements that don't fit count for nothing, and need action" with scenarios {
@@ -932,7 +920,7 @@ test "agreements that don't fit count for nothing, and need action" with scenari
     Net amount owed
       The bank owes the partner PHP 11,200.00.
     """
-  expect_report(bank, partner, report, exit_code: 1, agreed: agreed)
+  Command.on(bank, partner).with_agreements(agreed).expect_report(report, exit_code: 1)
 }
 
 test "a history has the rows as recorded, and then each firm's share" with scenarios {
@@ -961,17 +949,16 @@ test "a history has the rows as recorded, and then each firm's share" with scena
       The partner bears PHP 3,000.00.
       Closed by agreement.
     """
-  with_samples(() => {
-    expect run_on(bank, partner, agreed, "--history B1") == CommandResult { stdout: "{story}\n" }
-  })
+  Command.on(bank, partner)
+    .with_agreements(agreed)
+    .with_options("--history B1")
+    .expect_output(story, exit_code: 0)
 }
 
 test "an agreements file with no rows still adds the count and the column" with scenarios {
-  with_samples(() => {
-    write_file("agreed.csv", agreements_header)
-    printed = run("--agreements agreed.csv").stdout
-    expect printed.contains("1 refunded, 0 closed, 3 pending") and printed.contains("Written off")
-  })
+  command = Command.sample().with_file("agreed.csv", agreements_header)
+  printed = command.with_options("--agreements agreed.csv").run().stdout
+  expect printed.contains("1 refunded, 0 closed, 3 pending") and printed.contains("Written off")
 }
 
 test "a mistyped void keeps a case open, with all its cash agreed on" with scenarios {
@@ -999,7 +986,7 @@ test "a mistyped void keeps a case open, with all its cash agreed on" with scena
     Net amount owed
       Neither firm owes the other anything.
     """
-  expect_report(bank, partner, report, exit_code: 1, agreed: agreed)
+  Command.on(bank, partner).with_agreements(agreed).expect_report(report, exit_code: 1)
 }
 
 test "a remittance is put off until the very second that its grace ends" with scenarios {
@@ -1027,7 +1014,7 @@ test "a remittance is put off until the very second that its grace ends" with sc
     Net amount owed
       Neither firm owes the other anything.
     """
-  expect_report(bank, "", report, exit_code: 1, options: "--grace 2")
+  Command.on(bank, "").with_options("--grace 2").expect_report(report, exit_code: 1)
 }
 
 test "grace runs from either firm's latest record, and leaves what needs no action" with scenarios {
@@ -1068,7 +1055,7 @@ test "grace runs from either firm's latest record, and leaves what needs no acti
     Net amount owed
       The bank owes the partner PHP 5,600.00.
     """
-  expect_report(bank, partner, report, exit_code: 0, options: "--grace 72")
+  Command.on(bank, partner).with_options("--grace 72").expect_report(report, exit_code: 0)
 }
 
 test "one that's put off is listed once, and its cash is still held back" with scenarios {
@@ -1104,7 +1091,7 @@ test "one that's put off is listed once, and its cash is still held back" with s
     Net amount owed
       The bank owes the partner PHP 11,000.00.
     """
-  expect_report(bank, partner, report, exit_code: 1, options: "--grace 24")
+  Command.on(bank, partner).with_options("--grace 24").expect_report(report, exit_code: 1)
 }
 
 test "one where acting today can prevent a loss keeps all its headings" with scenarios {
@@ -1140,7 +1127,7 @@ test "one where acting today can prevent a loss keeps all its headings" with sce
     Net amount owed
       The bank owes the partner PHP 5,500.00.
     """
-  expect_report(bank, partner, report, exit_code: 1, options: "--grace 720")
+  Command.on(bank, partner).with_options("--grace 720").expect_report(report, exit_code: 1)
 }
 
 test "grace comes after agreements, and waits for the partner's cutoff too" with scenarios {
@@ -1171,14 +1158,11 @@ test "grace comes after agreements, and waits for the partner's cutoff too" with
     Net amount owed
       The bank owes the partner PHP 11,240.00.
     """
-  files = "--bank bank.csv --partner partner.csv --agreements agreed.csv"
-  cutoffs = "--bank-cutoff 2027-01-07T17:00:00-05:00 --partner-cutoff 2027-01-07T12:00:00+08:00"
-  with_samples(() => {
-    write_file("bank.csv", "{bank_header}\n{bank}\n")
-    write_file("partner.csv", "{partner_header}\n{partner}\n")
-    write_file("agreed.csv", "{agreements_header}\n{agreed}\n")
-    expect run_command("{files} {cutoffs} --grace 3") == CommandResult { stdout: "{report}\n" }
-  })
+  cutoffs = CutoffTimes { ..sample_cutoffs, partner: "2027-01-07T12:00:00+08:00" }
+  Command.on(bank, partner, cutoffs)
+    .with_agreements(agreed)
+    .with_options("--grace 3")
+    .expect_output(report, exit_code: 0)
 }
 
 test "the history of one that's put off ends with the end of its grace" with scenarios {
@@ -1197,21 +1181,18 @@ test "the history of one that's put off ends with the end of its grace" with sce
       Short payouts: Promised PHP 5,600.00 for USD 100.00, paid PHP 5,500.00: PHP 100.00 short.
       Still settling: Give it until 2027-01-07T15:00:00Z.
     """
-  with_samples(() => {
-    expect run_on(bank, partner, none, "--grace 1 --history B1")
-      == CommandResult { stdout: "{story}\n" }
-  })
+  Command.on(bank, partner)
+    .with_options("--grace 1 --history B1")
+    .expect_output(story, exit_code: 0)
 }
 
 test "grace is a whole number of hours from 1 to 720" with scenarios {
   hours =
     each("0", "721", "-1", "1.5", "2h", "1e2", "0x10", "1_0", "99999999999999999999", "''", "")
   bank = "1,2027-01-07T11:00:00Z,sent,B1,,Ana Cruz,10000,USD,56,PHP"
-  with_samples(() => {
-    refused = run_on(bank, "", none, "--grace {hours}")
-    expect refused.exit_code == 2 and refused.stdout.is_empty()
-    expect refused.stderr.contains("--grace")
-  })
+  refused = Command.on(bank, "").with_options("--grace {hours}").run()
+  expect refused.exit_code == 2 and refused.stdout.is_empty()
+  expect refused.stderr.contains("--grace")
 }
 
 test "a refund reopens a case that's contradictory or paid in the wrong currency" with scenarios {
@@ -1264,7 +1245,7 @@ test "a refund reopens a case that's contradictory or paid in the wrong currency
       The bank owes the partner PHP 22,440.00.
       The bank owes the partner USD 200.00.
     """
-  expect_report(bank, partner, report, exit_code: 1, agreed: agreed, cutoffs: january_11)
+  Command.on(bank, partner, january_11).with_agreements(agreed).expect_report(report, exit_code: 1)
 }
 
 test "a case stays open if more was refunded than was sent, or in another currency" with scenarios {
@@ -1309,7 +1290,7 @@ test "a case stays open if more was refunded than was sent, or in another curren
     Net amount owed
       The bank owes the partner PHP 22,440.00.
     """
-  expect_report(bank, partner, report, exit_code: 1, agreed: agreed, cutoffs: january_11)
+  Command.on(bank, partner, january_11).with_agreements(agreed).expect_report(report, exit_code: 1)
 }
 
 test "completing a replaced order doesn't vouch for a new recipient" with scenarios {
@@ -1346,7 +1327,7 @@ test "completing a replaced order doesn't vouch for a new recipient" with scenar
     Net amount owed
       The bank owes the partner PHP 33,660.00.
     """
-  expect_report(bank, partner, report, exit_code: 1, cutoffs: january_11)
+  Command.on(bank, partner, january_11).expect_report(report, exit_code: 1)
 }
 
 test "completing an order as it's reissued to someone else doesn't deliver it" with scenarios {
@@ -1368,10 +1349,9 @@ test "completing an order as it's reissued to someone else doesn't deliver it" w
       2027-01-02T00:00:00Z  bank     B1R  reissued in place of B1
       Collected, but cancelled or reissued by the bank: PHP 11,220.00 was collected, but the bank has reissued it since.
     """
-  with_samples(() => {
-    expect run_on(bank, partner, none, "--history B1", january_11)
-      == CommandResult { exit_code: 1, stdout: "{story}\n" }
-  })
+  Command.on(bank, partner, january_11)
+    .with_options("--history B1")
+    .expect_output(story, exit_code: 1)
 }
 
 test "a small refund doesn't settle who collected" with scenarios {
@@ -1423,7 +1403,7 @@ test "a small refund doesn't settle who collected" with scenarios {
     Net amount owed
       The bank owes the partner PHP 11,220.00.
     """
-  expect_report(bank, partner, report, exit_code: 1, agreed: agreed, cutoffs: january_11)
+  Command.on(bank, partner, january_11).with_agreements(agreed).expect_report(report, exit_code: 1)
 }
 
 test "a top-up on the old order doesn't lift the warning about a reissue" with scenarios {
@@ -1461,7 +1441,7 @@ test "a top-up on the old order doesn't lift the warning about a reissue" with s
     Net amount owed
       The bank owes the partner PHP 33,660.00.
     """
-  expect_report(bank, partner, report, exit_code: 1, cutoffs: january_11)
+  Command.on(bank, partner, january_11).expect_report(report, exit_code: 1)
 }
 
 test "a top-up on the old order doesn't let grace put off a reissue" with scenarios {
@@ -1492,7 +1472,9 @@ test "a top-up on the old order doesn't let grace put off a reissue" with scenar
     Net amount owed
       The bank owes the partner PHP 11,010.00.
     """
-  expect_report(bank, partner, report, exit_code: 1, options: "--grace 720", cutoffs: january_11)
+  Command.on(bank, partner, january_11)
+    .with_options("--grace 720")
+    .expect_report(report, exit_code: 1)
 }
 
 test "taking an order in and cancelling it again doesn't excuse a refund" with scenarios {
@@ -1535,5 +1517,5 @@ test "taking an order in and cancelling it again doesn't excuse a refund" with s
       Neither firm owes the other anything.
     """
   cutoffs = CutoffTimes { ..january_11, bank: "2027-01-10T00:00:00Z" }
-  expect_report(bank, partner, report, exit_code: 1, cutoffs: cutoffs)
+  Command.on(bank, partner, cutoffs).expect_report(report, exit_code: 1)
 }
