@@ -285,3 +285,7 @@ pub fn listed_in(report: Str) -> List<(Text, Text)> {
 
   listed
 }
+
+pub fn in_dollars(cents: Int) -> Text {
+  "USD {(cents / 100).with_commas()}.{(cents % 100).zero_pad(2)}"
+}

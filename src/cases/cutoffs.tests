@@ -1,0 +1,60 @@
+// What a cutoff does and doesn't excuse.
+import server/scenarios
+import /src/main { Command, CutoffTimes, bank_header, january_11, partner_header }
+
+test "each firm's records are held to its own cutoff, to the second" with scenarios {
+  (option, header, row) = each(
+    ("--bank", bank_header, "2027-01-07T22:00:0S,cancelled,B1,,,,,,"),
+    ("--partner", partner_header, "2027-01-07T12:00:0S,cancelled,P1,,,,"),
+  )
+  command = Command.sample().with_options("{option} last.csv")
+  expect command.with_file("last.csv", "{header}\nlast,{row.replace("S", "0Z")}").run().exit_code
+    == 1
+
+  refused = command.with_file("last.csv", "{header}\nlast,{row.replace("S", "1Z")}").run()
+  expect refused.exit_code == 2 and refused.stdout.is_empty()
+  expect refused.stderr.contains("is after this file's cutoff")
+}
+
+test "taking an order in and cancelling it again doesn't excuse a refund" with scenarios {
+  bank = """
+    1,2027-01-01T00:00:00Z,sent,B1,,Ana Cruz,20000,USD,56.10,PHP
+    2,2027-01-01T00:00:00Z,sent,B2,,Cora Lim,20000,USD,56.10,PHP
+    3,2027-01-01T00:00:00Z,sent,B3,,Elena Ramos,20000,USD,56.10,PHP
+    """
+  partner = """
+    1,2027-01-01T01:00:00Z,received,P1,,B1,,
+    2,2027-01-02T00:00:00Z,cancelled,P1,,,,
+    3,2027-01-10T01:00:00Z,received,P1,,B1,,
+    4,2027-01-10T02:00:00Z,cancelled,P1,,,,
+    5,2027-01-01T01:00:00Z,received,P2,,B2,,
+    6,2027-01-02T00:00:00Z,cancelled,P2,,,,
+    7,2027-01-10T01:00:00Z,received,P2R,,B2,,
+    8,2027-01-10T02:00:00Z,cancelled,P2R,,,,
+    9,2027-01-01T01:00:00Z,received,P3,,B3,,
+    10,2027-01-02T00:00:00Z,cancelled,P3,,,,
+    11,2027-01-10T00:00:00Z,received,P3,,B3,,
+    12,2027-01-10T02:00:00Z,cancelled,P3,,,,
+    """
+  report = """
+    3 remittances: 0 delivered, 0 refunded, 1 pending, 2 to act on
+
+    Neither refunded nor collected (2)
+      Ana Cruz (bank B1; partner P1)
+        USD 200.00 was sent, but the partner has cancelled it.
+      Cora Lim (bank B2; partner P2, P2R)
+        USD 200.00 was sent, but the partner has cancelled it.
+
+    Too early to tell (1)
+      Elena Ramos (bank B3; partner P3)
+        USD 200.00 isn't refunded yet, but the partner cancelled it after the bank's cutoff.
+
+    Between the firms
+      Nothing has been paid out or wired.
+
+    Net amount owed
+      Neither firm owes the other anything.
+    """
+  cutoffs = CutoffTimes { ..january_11, bank: "2027-01-10T00:00:00Z" }
+  Command.on(bank, partner, cutoffs).expect_report(report, exit_code: 1)
+}
