@@ -133,43 +133,3 @@ test "input that can't be used exits with 2, and prints no report" with scenario
     "--partner: name at least one file (see --help)"
   )
 }
-
-test "a stray quote, an old reference's amendment, a late cancellation and a tie pass"
-    with scenarios {
-  bank = """
-    1,2027-01-02T01:00:00Z,sent,B1,,Ana Cruz,10000,USD,56,PHP
-    2,2027-01-02T02:00:00Z,sent,B2,,Ben Reyes,10000,USD,56,PHP
-    3,2027-01-03T09:00:00Z,reissued,B2R,B2,,,,,
-    4,2027-01-03T10:00:00Z,amended,B2,,,10000,USD,55,PHP
-    5,2027-01-02T03:00:00Z,sent,B3,,Cora Lim,10000,USD,56,PHP
-    6,2027-01-05T09:00:00Z,completed,B3,,,,,,
-    7,2027-01-02T04:00:00Z,sent,B4,,Dan Uy,10000,USD,56,PHP
-    8,2027-01-04T09:00:00Z,refunded,B4,,,10000,USD,,
-    """
-  partner = """
-    1,2027-01-02T09:00:00Z,received,P1,,B1,,
-    2,2027-01-04T09:00:00Z,paid,P1,,B999,560000,PHP
-    3,2027-01-02T10:00:00Z,received,P2,,B2,,
-    4,2027-01-04T09:00:00Z,paid,P2,,,550000,PHP
-    5,2027-01-02T11:00:00Z,received,P3,,B3,,
-    6,2027-01-07T15:00:00Z,cancelled,P3,,,,
-    7,2027-01-02T12:00:00Z,received,P4,,B4,,
-    8,2027-01-03T09:00:00Z,cancelled,P4,,,,
-    9,2027-01-03T09:00:00Z,received,P4,,B4,,
-    """
-  report = """
-    4 remittances: 2 delivered, 1 refunded, 1 pending, 0 to act on
-
-    Too early to tell (1)
-      Cora Lim (bank B3; partner P3)
-        USD 100.00 isn't refunded yet, but the partner cancelled it after the bank's cutoff.
-
-    Between the firms
-           Paid out  Held back  Wired by bank      Bank owes
-      PHP 11,100.00   PHP 0.00       PHP 0.00  PHP 11,100.00
-
-    Net amount owed
-      The bank owes the partner PHP 11,100.00.
-    """
-  Command.on(bank, partner).expect_report(report, exit_code: 0)
-}

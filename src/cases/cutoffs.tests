@@ -58,3 +58,28 @@ test "taking an order in and cancelling it again doesn't excuse a refund" with s
   cutoffs = CutoffTimes { ..january_11, bank: "2027-01-10T00:00:00Z" }
   Command.on(bank, partner, cutoffs).expect_report(report, exit_code: 1)
 }
+
+test "a late cancellation is too early to tell, even after a completion" with scenarios {
+  bank = """
+    1,2027-01-02T03:00:00Z,sent,B3,,Cora Lim,10000,USD,56,PHP
+    2,2027-01-05T09:00:00Z,completed,B3,,,,,,
+    """
+  partner = """
+    1,2027-01-02T11:00:00Z,received,P3,,B3,,
+    2,2027-01-07T15:00:00Z,cancelled,P3,,,,
+    """
+  report = """
+    1 remittance: 0 delivered, 0 refunded, 1 pending, 0 to act on
+
+    Too early to tell (1)
+      Cora Lim (bank B3; partner P3)
+        USD 100.00 isn't refunded yet, but the partner cancelled it after the bank's cutoff.
+
+    Between the firms
+      Nothing has been paid out or wired.
+
+    Net amount owed
+      Neither firm owes the other anything.
+    """
+  Command.on(bank, partner).expect_report(report, exit_code: 0)
+}

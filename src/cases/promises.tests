@@ -117,3 +117,26 @@ test "an amendment at the moment of a short payout or refund doesn't hide it" wi
     """
   Command.on(bank, partner).expect_report(report, exit_code: 1)
 }
+
+test "an amendment under a replaced reference still sets the promise" with scenarios {
+  bank = """
+    1,2027-01-02T02:00:00Z,sent,B2,,Ben Reyes,10000,USD,56,PHP
+    2,2027-01-03T09:00:00Z,reissued,B2R,B2,,,,,
+    3,2027-01-03T10:00:00Z,amended,B2,,,10000,USD,55,PHP
+    """
+  partner = """
+    1,2027-01-02T10:00:00Z,received,P2,,B2,,
+    2,2027-01-04T09:00:00Z,paid,P2,,,550000,PHP
+    """
+  report = """
+    1 remittance: 1 delivered, 0 refunded, 0 pending, 0 to act on
+
+    Between the firms
+          Paid out  Held back  Wired by bank     Bank owes
+      PHP 5,500.00   PHP 0.00       PHP 0.00  PHP 5,500.00
+
+    Net amount owed
+      The bank owes the partner PHP 5,500.00.
+    """
+  Command.on(bank, partner).expect_report(report, exit_code: 0)
+}
