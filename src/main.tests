@@ -36,10 +36,8 @@ pub fn Command.on(bank: Str, partner: Str, cutoffs: CutoffTimes = january_7) -> 
 
 // The example in README.md.
 pub fn Command.sample() -> Command {
-  Command {
-    options: "--bank bank.csv --partner partner.csv",
-    cutoffs: sample_cutoffs,
-  }.with_options("--settlements settlements.csv --net-in USD --rates rates.csv")
+  files = "--bank bank.csv --partner partner.csv --settlements settlements.csv"
+  Command { options: "{files} --net-in USD --rates rates.csv", cutoffs: sample_cutoffs }
     .with_file("bank.csv", bank_sample.utf8_lossy())
     .with_file("partner.csv", partner_sample.utf8_lossy())
     .with_file("settlements.csv", settlements_sample.utf8_lossy())
@@ -132,4 +130,39 @@ test "input that can't be used exits with 2, and prints no report" with scenario
   Command { ..Command.sample(), options: "--bank bank.csv" }.expect_refusal(
     "--partner: name at least one file (see --help)"
   )
+}
+
+test "a later file may order its columns differently, and only its repeated id counts once"
+    with scenarios {
+  bank = """
+    1,2027-01-01T00:00:00Z,sent,B1,,Ana Cruz,20000,USD,56.10,PHP
+    2,2027-01-02T00:00:00Z,sent,B2,,"Reyes, Ben",20000,USD,56.10,PHP
+    """
+  partner = """
+    1,2027-01-03T00:00:00Z,paid,P1,,B1,1122000,PHP
+    2,2027-01-03T00:00:00Z,paid,P2,,B2,1122000,PHP
+    """
+  later = """
+    ref,bank_ref,branch,event,currency,amount,at,replaces,id
+    P2,B2,Cebu,paid,PHP,1122000,2027-01-03T08:00:00+08:00,,3
+     P1 ,B1,Cebu,paid,PHP,1122000,2027-01-03T08:00:00+08:00,,1
+    """
+  report = """
+    2 remittances: 1 delivered, 0 refunded, 0 pending, 1 to act on
+
+    Double payments (1)
+      Reyes, Ben (bank B2; partner P2)
+        Paid 2 times. Promised PHP 11,220.00 for USD 200.00, paid PHP 22,440.00: PHP 11,220.00 too much.
+
+    Between the firms
+           Paid out      Held back  Wired by bank      Bank owes
+      PHP 33,660.00  PHP 11,220.00       PHP 0.00  PHP 22,440.00
+
+    Net amount owed
+      The bank owes the partner PHP 22,440.00.
+    """
+  Command.on(bank, partner, january_11)
+    .with_file("later.csv", "{later}\n")
+    .with_options("--partner later.csv")
+    .expect_report(report, exit_code: 1)
 }

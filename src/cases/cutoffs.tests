@@ -83,3 +83,72 @@ test "a late cancellation is too early to tell, even after a completion" with sc
     """
   Command.on(bank, partner).expect_report(report, exit_code: 0)
 }
+
+test "the partner is only given time to answer what the bank did after its cutoff" with scenarios {
+  bank = """
+    1,2027-01-01T00:00:00Z,sent,B1,,Ana Cruz,20000,USD,56.10,PHP
+    2,2027-01-05T00:00:00Z,cancelled,B1,,,,,,
+    3,2027-01-02T00:00:00Z,sent,B2,,Ben Reyes,20000,USD,56.10,PHP
+    4,2027-01-05T00:00:00Z,completed,B2,,,,,,
+    5,2027-01-03T00:00:00Z,sent,B3,,Cora Lim,20000,USD,56.10,PHP
+    6,2027-01-10T06:00:00Z,cancelled,B3,,,,,,
+    7,2027-01-04T00:00:00Z,sent,B4,,Dan Uy,20000,USD,56.10,PHP
+    8,2027-01-10T06:00:00Z,refunded,B4,,,20000,USD,,
+    9,2027-01-05T00:00:00Z,sent,B5,,Elena Ramos,20000,USD,56.10,PHP
+    10,2027-01-10T06:00:00Z,reissued,B5R,B5,,,,,
+    11,2027-01-10T06:00:00Z,sent,B6,,Fe Santos,20000,USD,56.10,PHP
+    """
+  partner = """
+    1,2027-01-01T01:00:00Z,received,P1,,B1,,
+    2,2027-01-02T01:00:00Z,received,P2,,B2,,
+    3,2027-01-03T01:00:00Z,received,P3,,B3,,
+    4,2027-01-04T01:00:00Z,received,P4,,B4,,
+    5,2027-01-05T01:00:00Z,received,P5,,B5,,
+    6,2027-01-08T00:00:00Z,cancelled,P5,,,,
+    """
+  report = """
+    6 remittances: 0 delivered, 0 refunded, 4 pending, 2 to act on
+
+    Neither refunded nor collected (2)
+      Ana Cruz (bank B1; partner P1)
+        USD 200.00 was cancelled with no refund, but the partner would still pay on P1.
+      Ben Reyes (bank B2; partner P2)
+        USD 200.00 was marked completed with no payout record, but the partner would still pay on P2.
+
+    Families still waiting (2)
+      Elena Ramos (bank B5, B5R; partner P5)
+        PHP 11,220.00, waiting 6 days. Reissued after the partner's cutoff.
+      Fe Santos (bank B6; partner none)
+        PHP 11,220.00, sent after the partner's cutoff.
+
+    Too early to tell (2)
+      Cora Lim (bank B3; partner P3)
+        USD 200.00 was cancelled with no refund, after the partner's cutoff.
+      Dan Uy (bank B4; partner P4)
+        USD 200.00 was refunded, and the partner's next report must show it stopped.
+
+    Between the firms
+      Nothing has been paid out or wired.
+
+    Net amount owed
+      Neither firm owes the other anything.
+    """
+  cutoffs = CutoffTimes { ..january_11, partner: "2027-01-10T00:00:00Z" }
+  Command.on(bank, partner, cutoffs).expect_report(report, exit_code: 1)
+}
+
+test "a payout after the partner's own cutoff stops the run, and isn't skipped" with scenarios {
+  bank = """
+    1,2027-01-01T00:00:00Z,sent,B1,,Ana Cruz,20000,USD,56.10,PHP
+    2,2027-01-05T00:00:00Z,refunded,B1,,,20000,USD,,
+    """
+  partner = """
+    1,2027-01-01T01:00:00Z,received,P1,,B1,,
+    2,2027-01-10T00:00:01Z,paid,P1,,,1122000,PHP
+    """
+  cutoffs = CutoffTimes { ..january_11, partner: "2027-01-10T00:00:00Z" }
+  Command.on(bank, partner, cutoffs).expect_refusal(
+    "partner.csv, line 3: 2027-01-10T00:00:01.000Z is after this file's cutoff, "
+      + "2027-01-10T00:00:00.000Z"
+  )
+}

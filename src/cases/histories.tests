@@ -1,6 +1,6 @@
 // A remittance's history, as --history prints it.
 import server/scenarios
-import /src/main { Command, partner_header }
+import /src/main { Command, january_11, partner_header }
 
 fn sample_history(ref: Str) -> Command { Command.sample().with_options("--history {ref}") }
 
@@ -69,5 +69,47 @@ test "a history has the rows as recorded, and then each firm's share" with scena
   Command.on(bank, partner)
     .with_agreements(agreed)
     .with_options("--history B1")
+    .expect_output(story, exit_code: 0)
+}
+
+test "each firm's remittance under one reference is shown, with its rows as recorded"
+    with scenarios {
+  bank = """
+    1,2027-01-01T00:00:00Z,sent,77,,Ana Cruz,20000,USD,56.10,PHP
+    2,2027-01-02T00:00:00Z,amended,77,,,10000,USD,56.10,PHP
+    3,2027-01-03T00:00:00Z,cancelled,77,,,,,,
+    4,2027-01-04T00:00:00Z,refunded,77,,,10000,USD,,
+    5,2027-01-04T01:00:00Z,refunded,77,,,10000,USD,,
+    6,2027-01-05T00:00:00Z,reversed,77,,,10000,USD,,
+    7,2027-01-02T00:00:00Z,sent,B2,,Ben Reyes,20000,USD,56.10,PHP
+    """
+  partner = """
+    1,2027-01-01T01:00:00Z,received,P1,,77,,
+    2,2027-01-03T00:00:00Z,cancelled,P1,,,,
+    3,2027-01-02T01:00:00Z,received,77,,B2,,
+    4,2027-01-03T00:00:00Z,reissued,78,77,,,
+    5,2027-01-04T00:00:00Z,paid,78,,,1122000,PHP
+    """
+  story = """
+    Ana Cruz (bank 77; partner P1)
+      2027-01-01T00:00:00Z  bank     77  sent: USD 200.00 to pay PHP 11,220.00
+      2027-01-01T01:00:00Z  partner  P1  received, for 77
+      2027-01-02T00:00:00Z  bank     77  amended: USD 100.00 to pay PHP 5,610.00
+      2027-01-03T00:00:00Z  bank     77  cancelled
+      2027-01-03T00:00:00Z  partner  P1  cancelled
+      2027-01-04T00:00:00Z  bank     77  refunded USD 100.00
+      2027-01-04T01:00:00Z  bank     77  refunded USD 100.00
+      2027-01-05T00:00:00Z  bank     77  reversed USD 100.00
+      Refunded.
+
+    Ben Reyes (bank B2; partner 77, 78)
+      2027-01-02T00:00:00Z  bank     B2  sent: USD 200.00 to pay PHP 11,220.00
+      2027-01-02T01:00:00Z  partner  77  received, for B2
+      2027-01-03T00:00:00Z  partner  78  reissued in place of 77
+      2027-01-04T00:00:00Z  partner  78  paid PHP 11,220.00
+      Delivered.
+    """
+  Command.on(bank, partner, january_11)
+    .with_options("--history 77")
     .expect_output(story, exit_code: 0)
 }

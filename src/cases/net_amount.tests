@@ -1,6 +1,6 @@
 // The net amount that one firm owes the other.
 import server/scenarios
-import /src/main { Command, rates_header, sample_cutoffs, settlements_header }
+import /src/main { Command, january_11, rates_header, sample_cutoffs, settlements_header }
 import /src/world { Plan, World, in_dollars }
 
 test "netting needs rates, and a balance that fits" with scenarios {
@@ -69,4 +69,49 @@ test "the net amount counts every wire once, at its recorded rate" (wires: List<
 test "a single cent is owed in either direction" with scenarios {
   wire = Wire { is_from_bank: true, units: 33, credit: :dollars }
   expect_true_net_amount([wire, wire, Wire { ..wire, units: each(33, 34, 35) }])
+}
+
+test "a balance is only netted at a rate that's recorded for the target currency" with scenarios {
+  bank = """
+    1,2027-01-01T00:00:00Z,sent,B1,,Ana Cruz,20000,USD,56.10,PHP
+    2,2027-01-02T00:00:00Z,sent,B2,,Tran Van Minh,10000,USD,25000,VND
+    3,2027-01-03T00:00:00Z,sent,B3,,Cora Lim,10000,USD,0.307,KWD
+    """
+  partner = """
+    1,2027-01-04T00:00:00Z,paid,P1,,B1,1122000,PHP
+    2,2027-01-04T00:00:00Z,paid,P2,,B2,2500000,VND
+    3,2027-01-04T00:00:00Z,paid,P3,,B3,30700,KWD
+    """
+  wires = """
+    1,bank,10000,USD,56.10,PHP
+    2,partner,500,USD,,
+    3,bank,375,VND,,
+    """
+  rates = """
+    USD,56.10,PHP
+    USD,25000,VND
+    KWD,182,PHP
+    """
+  report = """
+    3 remittances: 3 delivered, 0 refunded, 0 pending, 0 to act on
+
+    Between the firms
+           Paid out  Held back  Wired by bank      Bank owes
+         KWD 30.700  KWD 0.000      KWD 0.000     KWD 30.700
+      PHP 11,220.00   PHP 0.00   PHP 5,610.00   PHP 5,610.00
+           USD 0.00   USD 0.00      USD -5.00       USD 5.00
+      VND 2,500,000      VND 0        VND 375  VND 2,499,625
+
+    Net amount owed
+      KWD 30.700 stays apart, as no rate to USD is recorded.
+      PHP 5,610.00 is USD 100.00 at the recorded rate.
+      VND 2,499,625 is USD 99.98 at the recorded rate.
+      The bank owes the partner KWD 30.700.
+      The bank owes the partner USD 204.98.
+    """
+  Command.on(bank, partner, january_11)
+    .with_file("wires.csv", "{settlements_header}\n{wires}\n")
+    .with_file("rates.csv", "{rates_header}\n{rates}\n")
+    .with_options("--settlements wires.csv --net-in USD --rates rates.csv")
+    .expect_report(report, exit_code: 0)
 }

@@ -1,6 +1,6 @@
 // Which terms a payout is held to.
 import server/scenarios
-import /src/main { Command }
+import /src/main { Command, january_11 }
 
 test "a repriced reissue doesn't make a short payout right" with scenarios {
   bank = """
@@ -139,4 +139,38 @@ test "an amendment under a replaced reference still sets the promise" with scena
       The bank owes the partner PHP 5,500.00.
     """
   Command.on(bank, partner).expect_report(report, exit_code: 0)
+}
+
+test "a promise between two smallest units is kept by either, and by no other" with scenarios {
+  bank = """
+    1,2027-01-01T00:00:00Z,sent,B1,,Ana Cruz,3333,USD,56.105,PHP
+    2,2027-01-02T00:00:00Z,sent,B2,,Ben Reyes,3333,USD,56.105,PHP
+    3,2027-01-03T00:00:00Z,sent,B3,,Cora Lim,3333,USD,56.105,PHP
+    4,2027-01-04T00:00:00Z,sent,B4,,Dan Uy,3333,USD,56.105,PHP
+    """
+  partner = """
+    1,2027-01-05T00:00:00Z,paid,P1,,B1,186996,PHP
+    2,2027-01-05T00:00:00Z,paid,P2,,B2,186997,PHP
+    3,2027-01-05T00:00:00Z,paid,P3,,B3,186998,PHP
+    4,2027-01-05T00:00:00Z,paid,P4,,B4,186999,PHP
+    """
+  report = """
+    4 remittances: 2 delivered, 0 refunded, 0 pending, 2 to act on
+
+    Short payouts (1)
+      Ana Cruz (bank B1; partner P1)
+        Promised PHP 1,869.97 for USD 33.33, paid PHP 1,869.96: PHP 0.01 short.
+
+    Overpaid (1)
+      Dan Uy (bank B4; partner P4)
+        Promised PHP 1,869.97 for USD 33.33, paid PHP 1,869.99: PHP 0.01 too much.
+
+    Between the firms
+          Paid out  Held back  Wired by bank     Bank owes
+      PHP 7,479.90   PHP 0.01       PHP 0.00  PHP 7,479.89
+
+    Net amount owed
+      The bank owes the partner PHP 7,479.89.
+    """
+  Command.on(bank, partner, january_11).expect_report(report, exit_code: 1)
 }
