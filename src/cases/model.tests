@@ -2,7 +2,7 @@
 import server/scenarios
 import /src/grace
 import /src/main { Command, sample_cutoffs }
-import /src/world { Deal, Fate, Plan, World, in_dollars }
+import /src/world { Deal, Fate, Plan, Stage, World, in_dollars }
 
 fn expect_true_report(plans: [Plan], is_reversed: Bool, hours: Int? = none) {
   truth = World.of(plans, hours)
@@ -51,9 +51,17 @@ test "grace puts off what it should, and changes no debt" (plans: List<Plan>, ho
   expect_true_report(plans, is_reversed: false, hours: hours)
 }
 
+fn every_fate(deal: Deal?) -> List<Plan> {
+  Fate.all.map(fate => Plan { dollars: 2, fate, reissues: [:replaces], amended_to: 3, deal })
+}
+
 test "each fate and deal is put off until the hour that its grace ends" with scenarios {
-  deal: Deal? = each(none, Deal.part, Deal.whole, Deal.too_much)
-  plans =
-    Fate.all.map(fate => Plan { dollars: 2, fate, reissues: [:replaces], amended_to: 3, deal })
-  expect_true_report(plans, is_reversed: true, hours: each(1, 32, 33, 34, 57, 58, 720))
+  plans = every_fate(each(none, Deal.part, Deal.whole, Deal.too_much))
+  quiet = each(Stage.all).quiet_hours()
+  expect_true_report(plans, is_reversed: true, hours: max(quiet + each(0, 1), 1))
+}
+
+test "the longest grace puts off each fate and deal that it can" with scenarios {
+  plans = every_fate(each(none, Deal.part, Deal.whole, Deal.too_much))
+  expect_true_report(plans, is_reversed: true, hours: 720)
 }
