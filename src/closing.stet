@@ -6,9 +6,9 @@ import ./evidence {
   cash_paid, cash_refunded, is_plain_double_loss, is_too_little, may_have_paid_wrong_person,
   stands_completed, was_refunded_and_collected,
 }
+import ./findings { Finding }
 import ./money { Currency, is_all_in }
 import ./obligations { Obligation }
-import ./findings { Finding }
 
 // Gives each obligation the agreements under any of its partner references.
 pub fn apply(edit obligations: List<Obligation>, rows: [Agreement]) {
