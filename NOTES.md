@@ -36,10 +36,9 @@ These are the ones that SPEC.md and README.md don't give. A *chain* is all of on
 - If the exact promise falls between two smallest units, either one keeps it. The report shows the lower as promised. If too much was paid, the bank is charged the higher, and the excess is counted from that.
 
 ### Payouts and refunds
-- Payouts add up, so a top-up cures a short payout. Too much in one payout is "overpaid", and in several it's a double payment.
+- Payouts add up, so a top-up cures a short payout. Cash in another currency is never called short, and on top of a full payout it's a double payment.
 - Any refund beside any payout is reported, so a partial refund can't make up for a short payout. Money handed back because an amendment lowered the amount is part of that amendment, and not a `refunded` record.
-- A remittance with no payout and no refund is "waiting" if the bank wants it paid and the partner has it ready, or if it was issued after the partner's cutoff. Otherwise it's "neither", even if the bank marked it completed. The wait is counted from the bank's first row.
-- A reference that can still be collected on is reported if money has moved, or if there's a second one.
+- The bank marking a remittance completed doesn't keep it from "Neither refunded nor collected" if it has no payout.
 - A payout is *on a replaced order* if the rows under its own partner reference, up to and including its moment, quote at least one bank reference, and the bank has replaced every one that they quote, before the payout or after. The recipient *has changed* if the chain's bank rows hold more than one name, compared exactly.
 - A paid remittance is under "Collected, but cancelled or reissued by the bank" until the bank refunds it, or marks it completed after any cancellation and since the last reissue. The sentence is about the first of these that applies:
   1. The bank has cancelled it.
@@ -48,6 +47,7 @@ These are the ones that SPEC.md and README.md don't give. A *chain* is all of on
 
 ### Cutoffs
 - A cutoff only explains a missing record. It never excuses a wrong payout, or one that's beside a refund. A payout after the bank's cutoff counts as delivered if the bank's records so far agree with it.
+- A remittance that was issued after the partner's cutoff isn't called refunded yet. If nothing was collected or is left to collect, its refund is too early to tell.
 - The partner is given time to answer the bank's completion, cancellation or refund only if the first of those that still stands is after the partner's cutoff.
 - If the partner cancels an unpaid order after the bank's cutoff, a missing refund is too early to tell, even if the bank marked it completed. That's no excuse if the partner had stopped that reference by the cutoff, and hasn't opened it since. If its rows up to the cutoff show at least one reference, and all of them stopped, no later cancellation is an excuse, even under a new reference.
 
@@ -75,5 +75,4 @@ These are the ones that SPEC.md and README.md don't give. A *chain* is all of on
 
 ### Between the firms
 - The bank owes the partner when the cash is paid out, in the currency that it was paid in. Money wired ahead is a settlement, and counts in the bank's favor. Fees and commissions are left out.
-- Neither firm bears a transfer that was both refunded and collected, until they agree: its cash is held out of the net amount and shown beside it. So is cash paid beyond the promise, in the wrong currency, without a bank record, or on records that contradict each other.
 - A rates file has one rate for a pair of currencies, which is used both ways and never through a third. Balances and settlements are converted to the nearest unit, with halves going to the even one.
