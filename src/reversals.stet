@@ -83,7 +83,6 @@ fn bank_left(records: [BankRecord]) -> List<BankRecord>? {
   proof bank_cover_matches(records, entries)
   left = try ledger.offset(entries)
   rows = List.filled_by(records.size, row => bank_row(records[row], left[row].units))
-  proof bank_totals_match(records, entries)
   proof bank_rest_matches(rows, left)
   rows
 }
@@ -96,7 +95,6 @@ fn partner_left(records: [PartnerRecord]) -> List<PartnerRecord>? {
   proof partner_cover_matches(records, entries)
   left = try ledger.offset(entries)
   rows = List.filled_by(records.size, row => partner_row(records[row], left[row].units))
-  proof partner_totals_match(records, entries)
   proof partner_rest_matches(rows, left)
   rows
 }

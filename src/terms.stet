@@ -39,12 +39,15 @@ pub fn promise(chain: Chain) -> Promise? {
 
   revisions.sort_by(record => record.at)
 
-  // The revisions are just the timely changes.
+  // There is no other sending.
   prove every record in chain.bank {
     if record.event is :sent(_) { record == send }
   }
 
+  // Each revision is a timely change.
   prove every record in revisions { chain.bank.has(record) and is_timely_change(record, chain) }
+
+  // And each timely change is a revision.
   prove every record in chain.bank {
     if is_timely_change(record, chain) { revisions.has(record) }
   }

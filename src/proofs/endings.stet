@@ -22,9 +22,10 @@ proof fn count_collectable(refs: [Text], records: [PartnerRecord]) {
   require every ref: Text { refs.has(ref) == is_collectable(records, ref) }
   claim lists_collectable(refs, records)
 
-  // The first two in the list are the references that "ready" and "ready twice" ask for.
+  // The first in the list is the reference that "ready" asks for.
   if refs.size > 0 { prove is_collectable(records, refs[0]) }
   if refs.size > 1 {
+    // The second is the other one that "ready twice" asks for.
     prove is_collectable(records, refs[1]) and refs[0] != refs[1]
   }
 }

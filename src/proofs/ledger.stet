@@ -37,6 +37,7 @@ proof fn order_keeps_cover(entries: [Entry], order: [Int], sorted: [Entry]) {
   claim is_covered(sorted) == is_covered(entries)
 
   if entries.size > 0 {
+    // Sorting only permutes the entries, so it changes no balance.
     permutation_map(order, range_list(0, entries.size), row => entries.get(row) else entries[0])
     prove range_list(0, entries.size).map(row => entries.get(row) else entries[0]) == entries
     prove order.map(row => entries.get(row) else entries[0]) == sorted

@@ -56,9 +56,12 @@ proof fn full_path_is_a_line(
   require records.any(record => record.event is :sent(_) and path.first() == record.ref)
   claim was_sent_once(records) and is_line(records, path)
 
-  // The path used up every replacement, and no reference had two.
   issues_add_up(records)
+
+  // The path used up every replacement.
   prove was_sent_once(records) and unfollowed.size == 0
+
+  // And no reference had two.
   prove every record in records {
     if record.event is :reissued(replaced, _) {
       all.get(replaced) == record.ref and path.has(replaced) and path.last() != replaced

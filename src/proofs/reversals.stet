@@ -12,18 +12,6 @@ spec fn has_bank_amounts(entries: [Entry], records: [BankRecord]) -> Bool {
   }
 }
 
-proof fn bank_totals_match(records: [BankRecord], entries: [Entry]) {
-  require has_bank_amounts(entries, records)
-  claim every currency: Currency {
-    ledger.total(entries, currency)
-      == cash_refunded(records, currency) - refunds_reversed(records, currency)
-  }
-
-  if records.size > 0 {
-    bank_totals_match(records[..records.size - 1], entries[..records.size - 1])
-  }
-}
-
 proof fn bank_rest_matches(rows: [BankRecord], left: [Entry]) {
   require left.size == rows.size,
     every row, each in left {
@@ -68,18 +56,6 @@ spec fn has_partner_amounts(entries: [Entry], records: [PartnerRecord]) -> Bool 
       :reversed(cash) => each.account.currency == cash.currency and each.units == -cash.units
       else => each.units == 0
     }
-  }
-}
-
-proof fn partner_totals_match(records: [PartnerRecord], entries: [Entry]) {
-  require has_partner_amounts(entries, records)
-  claim every currency: Currency {
-    ledger.total(entries, currency)
-      == cash_paid(records, currency) - payouts_reversed(records, currency)
-  }
-
-  if records.size > 0 {
-    partner_totals_match(records[..records.size - 1], entries[..records.size - 1])
   }
 }
 

@@ -152,9 +152,6 @@ pub proof fn plain_payout_is_delivered(chain: Chain, cutoffs: Cutoffs, promise: 
 
   line: List<Text> = [chain.bank[0].ref]
   prove evidence.is_line(chain.bank, line)
-  prove is_consistent(chain)
-  prove evidence.was_promised(chain, promise)
-  evidence.rounding_is_exact(promise.most, promise)
   prove was_paid_in_full(chain.partner, promise)
   prove not is_ready(chain.partner) and not bank_missed_payout(chain)
 }
